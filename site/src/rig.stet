@@ -1,0 +1,106 @@
+// A rig is a hand, the piano, and whichever machines stand between them. This file decides whether
+// the piano rises.
+import ./fraction { Fraction, whole }
+import ./machines { Gearbox, Machine, Notch, Strands, lever_ratio }
+
+// Forces are in newtons.
+pub const piano_weight = 1800
+
+pub table Grip | title: Str    | strength: Int | fingers: Int {
+  whole_hand   | "Whole hand"  | 300           | 4
+  two_fingers  | "Two fingers" | 50            | 2
+  one_finger   | "One finger"  | 10            | 1
+}
+
+// Riggers allow for friction by adding a percentage to the load for each wheel. Here that rule
+// covers the gears' meshes and the lever's pivot too.
+pub const most_friction = 20
+pub type Percent = Int where 0 <= it <= most_friction
+pub data Friction { gears: Percent = 0, pulleys: Percent = 0, lever: Percent = 0 }
+
+pub fn Friction.of(self, machine: Machine) -> edit Percent {
+  match machine {
+    :gears => @gears
+    :pulleys => @pulleys
+    :lever => @lever
+  }
+}
+
+// The hand turns the gears, which haul on the pulleys, which pull the lever down.
+pub data Rig {
+  grip: Grip = :whole_hand,
+  gearbox: Gearbox? = none,
+  strands: Strands? = none,
+  pivot: Notch? = none,
+  friction: Friction = Friction {},
+}
+
+// `drag` is the percentage that all of the stage's contacts together add to its load.
+pub data Stage { ratio: Fraction = whole(1), drag: Size = 0 } where ratio.top >= 1
+
+// A machine that the rig doesn't have is a stage that changes nothing.
+pub fn Rig.stage(self, machine: Machine) -> Stage {
+  match machine {
+    :gears if @gearbox is some(gearbox) => Stage {
+      ratio: gearbox.ratio(),
+      drag: 2 * @friction.gears,
+    }
+    :pulleys if @strands is some(strands) => Stage {
+      ratio: whole(strands),
+      drag: strands * @friction.pulleys,
+    }
+    :lever if @pivot is some(pivot) => Stage { ratio: lever_ratio(pivot), drag: @friction.lever }
+    else => Stage {}
+  }
+}
+
+// The force that leaves the stage when this one enters it.
+fn Stage.pass_on(self, force: Fraction) -> Fraction {
+  force.times(@ratio).times(Fraction { top: 100, bottom: 100 + @drag })
+}
+
+// How far the hand moves for each metre that the piano does.
+pub fn Rig.ratio(self) -> Fraction {
+  @stage(:gears).ratio.times(@stage(:pulleys).ratio).times(@stage(:lever).ratio)
+}
+
+// The force that reaches the piano when the hand pulls as hard as it can.
+pub fn Rig.force_at_piano(self) -> Fraction {
+  claim result.top == @grip.strength * @ratio().top * 100 * 100 * 100
+  claim result.bottom
+    == @ratio().bottom * (100 + @stage(:gears).drag) * (100 + @stage(:pulleys).drag)
+      * (100 + @stage(:lever).drag)
+
+  from_gears = @stage(:gears).pass_on(whole(@grip.strength))
+  from_pulleys = @stage(:pulleys).pass_on(from_gears)
+  @stage(:lever).pass_on(from_pulleys)
+}
+
+pub fn Rig.force_without_friction(self) -> Fraction { whole(@grip.strength).times(@ratio()) }
+
+// With `lost_to_friction`, the same machines would have lifted the piano if nothing rubbed.
+pub type Outcome = rises | balances | too_weak | lost_to_friction
+
+pub fn Rig.outcome(self) -> Outcome {
+  spec real = @force_at_piano()
+  spec ideal = @force_without_friction()
+  spec surplus = real.top - piano_weight * real.bottom
+  claim (result == :rises) == (surplus > 0)
+  claim (result == :balances) == (surplus == 0)
+  claim (result == :lost_to_friction) == (surplus < 0 and ideal.top > piano_weight * ideal.bottom)
+
+  (force, weight) = (@force_at_piano(), whole(piano_weight))
+  if force.exceeds(weight) { return :rises }
+  if force.equals(weight) { return :balances }
+  if @force_without_friction().exceeds(weight) { :lost_to_friction } else { :too_weak }
+}
+
+pub fn Rig.lifts(self) -> Bool { @outcome() == :rises }
+
+// Friction never helps, and no rig lifts the piano unless the hand goes over six times as far.
+pub proof fn nothing_is_free(rig: Rig) {
+  spec real = rig.force_at_piano()
+  spec ideal = rig.force_without_friction()
+  claim real.top * ideal.bottom <= ideal.top * real.bottom
+  claim if rig.lifts() { rig.ratio().top > 6 * rig.ratio().bottom }
+}
