@@ -1,0 +1,103 @@
+// The accounts of a lift. Once the piano is moving, the hand pulls just hard enough to keep it
+// going at a steady speed, so these are worked out backward from the piano.
+import ./fraction { Fraction, Whole, whole }
+import ./machines { Machine }
+import ./rig { Rig, Stage, piano_weight }
+
+// Heights are in micrometres, since a whole turn of a crank can be less than 2 mm at the piano.
+pub const micrometres_per_metre = 1_000_000
+pub const full_height = 200_000
+pub type Height = Int where 0 <= it <= full_height
+
+// What one part of a rig does to the next, in newtons, metres and joules. The work is kept beside
+// its factors because multiplying them out could overflow.
+pub type Pull {
+  pub readonly force: Fraction,
+  pub readonly distance: Fraction,
+  pub readonly work: Fraction,
+}
+  claim @work.top * @force.bottom * @distance.bottom == @force.top * @distance.top * @work.bottom
+
+pub fn pull_on_piano(height: Height) -> Pull {
+  force = whole(piano_weight)
+  distance = Fraction { top: height, bottom: micrometres_per_metre }
+  Pull { force, distance, work: force.times(distance) }
+}
+
+// Returns the pull that a stage has to be given, if it's to give out this one.
+fn input_for(stage: Stage, output: Pull) -> Pull {
+  burden = Fraction { top: 100 + stage.drag, bottom: 100 }
+  relief = Fraction { top: stage.ratio.bottom, bottom: stage.ratio.top }
+  Pull {
+    force: output.force.times(burden).times(relief),
+    distance: output.distance.times(stage.ratio),
+    work: output.work.times(burden),
+  }
+}
+
+// Returns the pulls on the gears, the pulleys, the lever and the piano. The first is the hand's.
+pub fn pulls(rig: Rig, height: Height) -> [Pull; 4] {
+  on_piano = pull_on_piano(height)
+  on_lever = input_for(rig.stage(:lever), on_piano)
+  on_pulleys = input_for(rig.stage(:pulleys), on_lever)
+  on_gears = input_for(rig.stage(:gears), on_pulleys)
+  [on_gears, on_pulleys, on_lever, on_piano]
+}
+
+pub fn pull_by_hand(rig: Rig, height: Height) -> Pull {
+  // Working back from the piano agrees with working forward from the hand.
+  claim rig.lifts() == (result.force.top < rig.grip.strength * result.force.bottom)
+
+  // The hand's rectangle is never smaller than the piano's, so an easier pull is a longer one.
+  claim result.force.top * result.distance.top * micrometres_per_metre
+    >= piano_weight * height * result.force.bottom * result.distance.bottom
+
+  pulls(rig, height)[0]
+}
+
+// The amounts of work that the page prints, in tenths of a joule. The losses are in Machine's
+// order.
+pub type Ledger {
+  pub readonly put_in: Whole,
+  pub readonly delivered: Whole,
+  pub readonly losses: [Whole; 3],
+}
+  claim @put_in == @delivered + @losses[0] + @losses[1] + @losses[2]
+
+// Whether a loss is within a tenth of a joule of the stage's percentage of the work that it gives
+// out. Without friction it's exactly nothing.
+spec fn is_heat_of(loss: Int, stage: Stage, output: Pull) -> Bool {
+  error = loss * 10 * output.work.bottom - stage.drag * output.work.top
+  -10 * output.work.bottom < error < 10 * output.work.bottom
+}
+
+// Losses that were each rounded might not add up. So this rounds the work at each handover, and
+// takes the differences.
+pub fn ledger(rig: Rig, height: Height) -> Ledger {
+  spec exact = pulls(rig, height)
+  claim result.put_in == exact[0].work.rounded(10)
+  claim result.delivered == pull_on_piano(height).work.rounded(10)
+  claim is_heat_of(result.losses[0], rig.stage(:gears), exact[1])
+  claim is_heat_of(result.losses[1], rig.stage(:pulleys), exact[2])
+  claim is_heat_of(result.losses[2], rig.stage(:lever), exact[3])
+  claim never panics
+
+  tenths = pulls(rig, height).map(pull => pull.work.rounded(10))
+  Ledger {
+    put_in: tenths[0],
+    delivered: tenths[3],
+    losses: [tenths[0] - tenths[1], tenths[1] - tenths[2], tenths[2] - tenths[3]],
+  }
+}
+
+pub fn Ledger.lost_in(self, machine: Machine) -> Whole { @losses[Int(machine)] }
+
+pub fn Ledger.reaching(self, machine: Machine) -> Whole { @put_in - @losses[..Int(machine)].sum() }
+
+// Stages that tie all count as the worst, and none does if nothing is lost.
+pub fn Ledger.wastes_most(self, machine: Machine) -> Bool {
+  claim result
+    == (@lost_in(machine) > 0 and every other: Machine { @lost_in(other) <= @lost_in(machine) })
+
+  @lost_in(machine) > 0 and @losses.max() == @lost_in(machine)
+}

@@ -1,0 +1,29 @@
+import ./machines { Gearbox }
+import ./rig { Friction }
+
+fn chain(friction: Friction) -> Rig { Rig { gearbox: Gearbox(), strands: 5, pivot: 3, friction } }
+
+test "four strands take a quarter of the force, over four times the distance" {
+  pull = pull_by_hand(Rig { strands: 4 }, full_height)
+  expect pull.force.equals(whole(450))
+  expect pull.distance.equals(Fraction { top: 8, bottom: 10 })
+  expect pull.work.equals(whole(360))
+}
+
+test "each stage's friction is a share of all the work that it passes on" {
+  // 360 J and 4% is 374.4 J. Another 25% makes 468 J, and another 20% makes 561.6 J.
+  books = ledger(chain(Friction { gears: 10, pulleys: 5, lever: 4 }), full_height)
+  expect books == Ledger { put_in: 5616, delivered: 3600, losses: [936, 936, 144] }
+  expect Machine.all.map(machine => books.reaching(machine)) == [5616, 4680, 3744]
+  expect Machine.all.filter(machine => books.wastes_most(machine)) == [:gears, :pulleys]
+}
+
+test "without friction, nothing is lost and no stage is blamed" {
+  books = ledger(chain(Friction {}), full_height)
+  expect books == Ledger { put_in: 3600, delivered: 3600, losses: [0, 0, 0] }
+  expect not Machine.all.any(machine => books.wastes_most(machine))
+}
+
+test "a piano that hasn't moved has taken no work" (friction: Friction) {
+  expect ledger(chain(friction), 0).put_in == 0
+}
