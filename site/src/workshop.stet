@@ -1,0 +1,95 @@
+// All that the student has set up, guessed and lifted.
+import ./machines { Gearbox, Notch, Strands }
+import ./rig { Friction, Grip, Rig }
+import ./work { Height }
+
+pub table Figure | title: Str {
+  bare           | "Bare hand"
+  lever          | "Lever"
+  pulleys        | "Pulleys"
+  gears          | "Gears"
+  chain          | "Chain"
+}
+
+// There's one of each machine, which its own figure shares with the chain.
+pub data Setup {
+  pivot: Notch = 14,
+  strands: Strands = 2,
+  gearbox: Gearbox = Gearbox(),
+  friction: Friction = Friction { gears: 8, pulleys: 5, lever: 4 },
+  grip: Grip = :one_finger,
+}
+
+// Only the chain has friction, or a choice of grip.
+pub fn Setup.rig(self, figure: Figure) -> Rig {
+  match figure {
+    :bare => Rig {}
+    :lever => Rig { pivot: @pivot }
+    :pulleys => Rig { strands: @strands }
+    :gears => Rig { gearbox: @gearbox }
+    :chain => Rig {
+      grip: @grip,
+      gearbox: @gearbox,
+      strands: @strands,
+      pivot: @pivot,
+      friction: @friction,
+    }
+  }
+}
+
+pub type Guess = rises | stays
+
+pub data Attempt { figure: Figure, rig: Rig, guess: Guess }
+
+pub fn Attempt.was_right(self) -> Bool { (@guess == :rises) == @rig.lifts() }
+
+// How far one figure has got with the rig that it has now.
+pub data Trial { guess: Guess? = none, height: Height = 0 }
+
+pub type Workshop {
+  pub readonly setup: Setup = Setup {},
+  pub readonly attempts: List<Attempt> = [],
+  trials: [Trial; 5] = [Trial {}; 5],
+}
+  // A piano is off the floor only after a guess, and only if the rig that holds it now can lift it.
+  claim every figure: Figure {
+    if @trials[Int(figure)].height > 0 {
+      @trials[Int(figure)].guess is not none and @setup.rig(figure).lifts()
+    }
+  }
+
+pub fn Workshop.new() -> Workshop { Workshop {} }
+
+pub fn Workshop.trial(self, figure: Figure) -> Trial { @trials[Int(figure)] }
+
+// Each figure whose rig changes puts its piano down and asks for a new guess.
+pub fn Workshop.refit(edit self, setup: Setup) {
+  claim @setup == setup
+
+  for figure in Figure.all {
+    if setup.rig(figure) != @setup.rig(figure) { @trials[Int(figure)] = Trial {} }
+  }
+
+  @setup = setup
+}
+
+// A guess can't be changed once the answer is out.
+pub fn Workshop.make_guess(edit self, figure: Figure, guess: Guess) {
+  if @trial(figure).guess is not none { return }
+  @trials[Int(figure)].guess = guess
+  @attempts.push(Attempt { figure, rig: @setup.rig(figure), guess })
+}
+
+pub fn Workshop.can_move(self, figure: Figure) -> Bool {
+  @trial(figure).guess is not none and @setup.rig(figure).lifts()
+}
+
+pub fn Workshop.raise_to(edit self, figure: Figure, height: Height) {
+  claim if old @can_move(figure) {
+    @trial(figure).height == height
+  } else {
+    identical(self, old self)
+  }
+
+  if @can_move(figure) { @trials[Int(figure)].height = height }
+}

@@ -1,0 +1,43 @@
+import ./work { full_height }
+
+fn with_two_pianos_up() -> Workshop {
+  var shop = Workshop()
+  shop.refit(Setup { pivot: 4, strands: 8 })
+  for figure in [Figure.lever, Figure.pulleys] {
+    shop.make_guess(figure, :rises)
+    shop.raise_to(figure, full_height)
+  }
+
+  shop
+}
+
+test "nothing moves before a guess, or with a rig that's too weak" {
+  var shop = Workshop()
+  shop.refit(Setup { pivot: 4 })
+  shop.raise_to(:lever, 100)
+  shop.make_guess(:pulleys, :rises)
+  shop.raise_to(:pulleys, 100)
+  expect shop.trial(:lever).height == 0 and shop.trial(:pulleys).height == 0
+}
+
+test "changing a machine starts its figure and the chain over, and leaves the others" {
+  var shop = with_two_pianos_up()
+  shop.make_guess(:chain, :stays)
+  shop.refit(Setup { ..shop.setup, pivot: 5 })
+  expect shop.trial(:lever) == Trial {} and shop.trial(:chain) == Trial {}
+  expect shop.trial(:pulleys) == Trial { guess: :rises, height: full_height }
+}
+
+test "friction and grip belong to the chain alone" {
+  var shop = with_two_pianos_up()
+  shop.refit(Setup { ..shop.setup, grip: :two_fingers, friction: Friction { lever: 20 } })
+  expect shop.trial(:lever).height == full_height
+}
+
+test "only the first guess counts" {
+  var shop = Workshop()
+  shop.make_guess(:bare, :rises)
+  shop.make_guess(:bare, :stays)
+  shop.make_guess(:lever, :stays)
+  expect shop.attempts.map(attempt => attempt.was_right()) == [false, true]
+}
