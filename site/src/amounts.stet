@@ -1,0 +1,51 @@
+// How numbers are printed. A force or a distance that had to be rounded starts with "≈".
+import ./fraction { Fraction, Positive, Whole }
+
+// Prints a count of tenths, hundredths or thousandths, without zeros at the end.
+fn decimal(count: Whole, places: Size) -> Text {
+  if places > 0 and count % 10 == 0 { return decimal(count / 10, places - 1) }
+  if places == 0 { return count.with_commas() }
+  parts = 10.pow(places)
+  "{(count / parts).with_commas()}.{(count % parts).zero_pad(places)}"
+}
+
+fn fits(exact: Fraction, parts: Positive) -> Bool { exact.top * parts % exact.bottom == 0 }
+
+fn rounding_sign(is_exact: Bool) -> Str {
+  if is_exact { "" } else { "≈" }
+}
+
+pub fn joules(tenths: Whole) -> Text { "{decimal(tenths, 1)} J" }
+
+pub fn metres(distance: Fraction) -> Text {
+  "{rounding_sign(fits(distance, 1000))}{decimal(distance.rounded(1000), 3)} m"
+}
+
+// A force that has been rounded once, so that the differences between printed forces are right.
+pub data Newtons { hundredths: Whole, is_exact: Bool = true }
+
+// `beside` is the force that the reader will compare this one with.
+pub fn newtons(force: Fraction, beside: Positive) -> Newtons {
+  Newtons { hundredths: force.rounded_beside(beside, 100), is_exact: fits(force, 100) }
+}
+
+pub fn Newtons.gap_to(self, other: Newtons) -> Newtons {
+  Newtons {
+    hundredths: (@hundredths - other.hundredths).abs(),
+    is_exact: @is_exact and other.is_exact,
+  }
+}
+
+pub fn Newtons.text(self) -> Text { "{rounding_sign(@is_exact)}{decimal(@hundredths, 2)} N" }
+
+pub fn ratio(exact: Fraction) -> Text {
+  reduced = exact.in_lowest_terms()
+  if reduced.bottom == 1 { "{reduced.top}" } else { "{reduced.top}/{reduced.bottom}" }
+}
+
+expect joules(0) == "0 J" and joules(3600) == "360 J" and joules(15_725) == "1,572.5 J"
+expect metres(Fraction { top: 21, bottom: 20 }) == "1.05 m"
+expect metres(Fraction { top: 2, bottom: 3 }) == "≈0.667 m"
+expect newtons(Fraction { top: 9000, bottom: 37 }, 300).text() == "≈243.24 N"
+expect ratio(Fraction { top: 38, bottom: 4 }) == "19/2"
+expect ratio(Fraction { top: 36, bottom: 6 }) == "6"

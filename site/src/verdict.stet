@@ -1,0 +1,68 @@
+// The words that tell the student what happened to the piano, and why.
+import ./amounts { Newtons, metres, newtons, ratio }
+import ./fraction { Fraction, whole }
+import ./rig { Outcome, Rig, piano_weight }
+import ./work { full_height, pull_by_hand, pull_on_piano }
+import ./workshop { Figure }
+
+pub table headline(outcome: Outcome) -> Str {
+  :rises            => "It rises!"
+  :balances         => "It only balances."
+  :too_weak         => "It stays put."
+  :lost_to_friction => "Friction holds it down."
+}
+
+fn at_piano(force: Fraction) -> Newtons { newtons(force, piano_weight) }
+
+pub fn comparison(rig: Rig) -> Text {
+  reaching = at_piano(rig.force_at_piano())
+  gap = reaching.gap_to(at_piano(whole(piano_weight))).text()
+  ending = match rig.outcome() {
+    :rises => "{gap} more than its weight"
+    :balances => "exactly its weight"
+    :too_weak | :lost_to_friction => "{gap} short of its weight"
+  }
+
+  "Your {rig.grip.strength} N reaches the piano as {reaching.text()}, which is {ending}."
+}
+
+pub fn reason(rig: Rig) -> Text {
+  match rig.outcome() {
+    :rises => price_in_distance(rig)
+    :balances => "A tie leaves nothing over to start it moving."
+    :too_weak => ratio_needed(rig)
+    :lost_to_friction => toll_of_friction(rig)
+  }
+}
+
+fn price_in_distance(rig: Rig) -> Text {
+  pulled = metres(pull_by_hand(rig, full_height).distance)
+  lifted = metres(pull_on_piano(full_height).distance)
+  "You pay in distance: your hand travels {pulled} to lift it {lifted}."
+}
+
+fn ratio_needed(rig: Rig) -> Text {
+  needed = ratio(Fraction { top: piano_weight, bottom: rig.grip.strength })
+  has_friction = rig.force_without_friction().exceeds(rig.force_at_piano())
+  "Your ratio is {ratio(rig.ratio())}, and it has to be more than {needed}"
+    + (if has_friction { " even without friction." } else { "." })
+}
+
+fn toll_of_friction(rig: Rig) -> Text {
+  ideal = at_piano(rig.force_without_friction())
+  taken = ideal.gap_to(at_piano(rig.force_at_piano()))
+  "Perfect machines would deliver {ideal.text()}, but friction takes {taken.text()} of that."
+}
+
+pub table advice(figure: Figure, outcome: Outcome) -> Str {
+  :bare    | _                 => "You need a machine."
+  :lever   | :rises            => "Move the pivot to guess again."
+  :lever   | _                 => "Slide the pivot closer to the piano."
+  :pulleys | :rises            => "Rethread the rope to guess again."
+  :pulleys | _                 => "Thread the rope around more wheels."
+  :gears   | :rises            => "Swap two gears to guess again."
+  :gears   | _                 => "Let smaller gears drive larger ones."
+  :chain   | :rises            => "How short a pull can still lift it?"
+  :chain   | :lost_to_friction => "Turn the friction down, or raise a ratio."
+  :chain   | _                 => "Raise the ratio of any stage."
+}
