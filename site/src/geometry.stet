@@ -1,0 +1,20 @@
+// The scenes are drawn to scale, with one unit to a centimetre, and y pointing down.
+import ./work { Height, micrometres_per_metre }
+
+pub data Point { x: F64, y: F64 }
+pub Point is vector
+
+pub fn point(x: F64, y: F64) -> Point { Point { x, y } }
+pub fn Point.length(self) -> F64 { @x.hypot(@y) }
+
+// The point as it's written in a path or a transform.
+pub fn Point.svg(self) -> Text { "{@x.round_to(2)} {@y.round_to(2)}" }
+
+pub const room_width = 640.0
+pub const room_height = 416.0
+pub const floor_y = 390.0
+
+// This is where the ring of the piano's sling is while the piano stands on the floor.
+pub const resting_ring_y = 244.0
+
+pub fn centimetres(height: Height) -> F64 { F64(height) * 100.0 / F64(micrometres_per_metre) }

@@ -1,0 +1,67 @@
+// Asks whether the piano will rise, and then gives the answer.
+import icons { Icon }
+import ./bench
+import ./rig { Rig, piano_weight }
+import ./verdict
+import ./workshop { Attempt, Figure }
+
+pub view Question(figure: Figure) {
+  live rig = bench.setup.rig(figure)
+  live guess = bench.shop.trial(figure).guess
+
+  // The tabindex keeps the focus here when the button that had it goes away.
+  <div class="question" tabindex="-1">
+    if @guess is none {
+      <h3>"Will the piano rise?"</h3>
+      <p>
+        "You can pull with {@rig.grip.strength} N, and it weighs {piano_weight.with_commas()} N."
+      </p>
+      <div class="guesses">
+        <button on.click={bench.guess_and_pull(figure, :rises)}>
+          <Icon name={icons.arrow_up_from_line}/>"It will rise"
+        </button>
+        <button on.click={bench.guess_and_pull(figure, :stays)}>
+          <Icon name={icons.anchor}/>"It will stay"
+        </button>
+      </div>
+    }
+    <div role="status">
+      if @guess is some(guess) { <Answer attempt={Attempt { figure, rig: @rig, guess }}/> }
+    </div>
+  </div>
+}
+
+view Answer(attempt: Attempt) {
+  live outcome = attempt.rig.outcome()
+
+  <header>
+    <h3>{verdict.headline(@outcome)}</h3>
+    if attempt.was_right() {
+      <span class="badge success">"You guessed right"</span>
+    } else {
+      <span class="badge warning">"Not what you guessed"</span>
+    }
+  </header>
+  <Gauge rig={attempt.rig}/>
+  <p class="explanation">
+    "{verdict.comparison(attempt.rig)} {verdict.reason(attempt.rig)} "
+    <strong>{verdict.advice(attempt.figure, @outcome)}</strong>
+  </p>
+}
+
+// A bar for the force that reaches the piano, which has to pass the mark for its weight.
+view Gauge(rig: Rig) {
+  live ideal = rig.force_without_friction().to_float()
+  live percent_per_newton = 100.0 / max(@ideal, F64(piano_weight) * 1.25)
+
+  <div class="gauge" aria-hidden="true">
+    <div class="ideal" style.width="{(@ideal * @percent_per_newton).round_to(2)}%"></div>
+    <div
+      class="reaching"
+      style.width="{(rig.force_at_piano().to_float() * @percent_per_newton).round_to(2)}%"
+    ></div>
+    <div class="weight-mark" style.left="{(F64(piano_weight) * @percent_per_newton).round_to(2)}%">
+      "weight"
+    </div>
+  </div>
+}
