@@ -34,12 +34,42 @@ h1 { margin: 0; font: 700 clamp(2.6rem, 6vw, 4.4rem) / 1 var(--font-heading); le
 
 .scene { display: block; width: 100%; user-select: none; -webkit-user-select: none }
 .rope { fill: none; stroke: var(--rope); stroke-width: 3.5; stroke-linecap: round; stroke-linejoin: round }
+.iron { fill: var(--iron) }
+.ironwork { fill: none; stroke: var(--iron); stroke-width: 4; stroke-linecap: round; stroke-linejoin: round }
+.brass { fill: var(--brass); stroke: #7d5c12; stroke-width: 1.3; stroke-linejoin: round }
+.wood { fill: var(--wood); stroke: #7f5623; stroke-width: 1.3 }
+.notches { stroke: #7f5623; stroke-width: 5; stroke-dasharray: 1 9 }
+.caption { fill: var(--foreground); font-size: 15px; font-weight: 600; text-anchor: middle }
+.slider-hint { fill: transparent; cursor: ew-resize }
+.slider-hint path { stroke: var(--hand); stroke-width: 3.5; stroke-linecap: round; stroke-linejoin: round }
 
 .opening { display: grid; grid-template-columns: 5fr 6fr; gap: 0.75rem 3.5rem; padding-top: 3.5rem }
 .opening .picture { grid-row: span 2; align-self: center; overflow: hidden; border-radius: 1rem }
 .opening .asking { display: grid; min-height: 10.5rem }
 
+.lesson { margin-top: 4.5rem }
+.heading { display: grid; grid-template-columns: 15rem 1fr; gap: 0.5rem 2rem; align-items: end; margin-bottom: 1rem }
+.heading h2 { margin: 0; font: 700 2.3rem / 1.1 var(--font-heading) }
+.heading small {
+  display: block;
+  color: var(--hand);
+  font: 700 0.78rem / 1.5 var(--font-sans);
+  letter-spacing: 0.1em;
+  text-transform: uppercase;
+}
+.heading p { margin: 0; font: 1.15rem / 1.45 var(--font-heading) }
+
+.sheet { display: grid; overflow: hidden; border: 1px solid var(--trim); border-radius: 1rem; background: var(--sheet) }
+.sheet > * { min-width: 0 }
+.sheet > .picture { grid-area: picture }
+.sheet > .controls { grid-area: controls; display: grid; gap: 0.5rem; align-content: center; padding: 0.75rem 1.5rem }
+.sheet > .asking { grid-area: asking; display: grid; min-height: 11.5rem; padding: 0.5rem 1.5rem }
+.single { grid-template: "picture chart" "controls asking" / 4fr 3fr }
+input[type="range"] { width: 100% }
+
 @media (max-width: 56rem) {
   main { padding-inline: 0.75rem }
   .opening { grid-template-columns: 1fr; padding-top: 1.5rem }
+  .heading { grid-template-columns: 1fr }
+  .single { grid-template: "picture" "controls" "asking" "chart" / 1fr }
 }

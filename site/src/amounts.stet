@@ -17,9 +17,12 @@ fn rounding_sign(is_exact: Bool) -> Str {
 
 pub fn joules(tenths: Whole) -> Text { "{decimal(tenths, 1)} J" }
 
-pub fn metres(distance: Fraction) -> Text {
-  "{rounding_sign(fits(distance, 1000))}{decimal(distance.rounded(1000), 3)} m"
+pub fn in_decimals(exact: Fraction, places: Size) -> Text {
+  parts = 10.pow(places)
+  "{rounding_sign(fits(exact, parts))}{decimal(exact.rounded(parts), places)}"
 }
+
+pub fn metres(distance: Fraction) -> Text { "{in_decimals(distance, 3)} m" }
 
 // A force that has been rounded once, so that the differences between printed forces are right.
 pub data Newtons { hundredths: Whole, is_exact: Bool = true }

@@ -1,11 +1,14 @@
 // The page, from top to bottom.
 import ./geometry { point, resting_ring_y }
+import ./lesson { Lesson }
+import ./lever
 import ./question { Question }
 import ./scene { Scene }
 
 view Page() {
   <main>
     <Opening/>
+    <LeverLesson/>
   </main>
 }
 
@@ -35,4 +38,17 @@ view Opening() {
     </div>
     <div class="asking"><Question figure={:bare}/></div>
   </section>
+}
+
+view LeverLesson() {
+  <Lesson figure={:lever} title="The lever">
+    view introduction() {
+      "A lever multiplies your force by a "
+      <i>"ratio"</i>
+      ": the length of your side over the length of the piano’s. "
+      <b>"Drag the pivot"</b> " along the beam, and then guess what your pull will do."
+    }
+    view picture() { <lever.Picture/> }
+    view controls() { <lever.Control/> <lever.Sum/> }
+  </Lesson>
 }

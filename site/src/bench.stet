@@ -1,7 +1,59 @@
-// The page's state.
-import ./workshop { Figure, Guess, Workshop }
+// The page's state: the workshop, and the pulls that are playing out in it.
+import ./workshop { Figure, Guess, Setup, Workshop }
+import ./work { full_height, pull_by_hand }
 
 pub var shop = Workshop()
 pub live setup = @shop.setup
 
-pub fn guess_and_pull(figure: Figure, guess: Guess) { @shop.make_guess(figure, guess) }
+// These figures' hands are pulling by themselves.
+var hauling: List<Figure> = []
+
+pub fn refit(setup: Setup) {
+  @shop.refit(setup)
+  @hauling = @hauling.filter(figure => @shop.can_move(figure))
+}
+
+pub fn guess_and_pull(figure: Figure, guess: Guess) {
+  @shop.make_guess(figure, guess)
+  pull_from_start(figure)
+}
+
+pub fn pull_from_start(figure: Figure) {
+  if not @shop.can_move(figure) { return }
+  if Window.matches_media("(prefers-reduced-motion: reduce)") {
+    @shop.raise_to(figure, full_height)
+    return
+  }
+
+  @shop.raise_to(figure, 0)
+  if not @hauling.has(figure) { @hauling.push(figure) }
+}
+
+task haul {
+  run while not @hauling.is_empty()
+
+  var last_frame = await Window.next_frame()
+  loop {
+    now = await Window.next_frame()
+
+    // A hidden tab gets no frames, so a long gap counts as a short one.
+    seconds = min(now - last_frame, 100.0) / 1000.0
+    last_frame = now
+    for figure in @hauling {
+      raise_by(figure, F64(full_height) * seconds / seconds_to_lift(figure))
+    }
+
+    @hauling = @hauling.filter(figure => @shop.trial(figure).height < full_height)
+  }
+}
+
+// A longer pull takes longer, but not in proportion, or the chain would take minutes.
+fn seconds_to_lift(figure: Figure) -> F64 {
+  metres = pull_by_hand(@setup.rig(figure), full_height).distance.to_float()
+  min(1.5 + metres.sqrt(), 14.0)
+}
+
+fn raise_by(figure: Figure, micrometres: F64) {
+  height = F64(@shop.trial(figure).height) + micrometres
+  @shop.raise_to(figure, height.round().to_int_clamped(0, full_height))
+}

@@ -1,5 +1,6 @@
 // Steps and questions that the page tests share. Each is about one figure.
 import test_tabs { BrowserTab, css }
+import ./geometry { Point, point, resting_ring_y }
 import ./workshop { Figure }
 
 pub fn part(figure: Figure, selector: Str) -> Text { css("#{figure.name} {selector}") }
@@ -10,4 +11,39 @@ pub fn guess(tab: BrowserTab, figure: Figure, words: Str) {
 
 pub fn words_in(tab: BrowserTab, figure: Figure, selector: Str) -> Text {
   tab.texts(part(figure, selector)).join(" | ")
+}
+
+// Reads where something is drawn from its transform, which begins "translate(X Y)".
+pub fn position(tab: BrowserTab, figure: Figure, selector: Str) -> Point {
+  numbers = numbers_in(tab, figure, selector, "transform")
+  point(numbers[0], numbers[1])
+}
+
+pub fn numbers_in(tab: BrowserTab, figure: Figure, selector: Str, attribute: Str) -> List<F64> {
+  text = tab.attribute(part(figure, selector), attribute) else panic("the attribute is missing")
+  text.replace("(", " ").replace(")", " ").words().list().filter_map(word => word.to_float())
+}
+
+// How many centimetres above the floor the piano is drawn.
+pub fn lifted(tab: BrowserTab, figure: Figure) -> F64 {
+  resting_ring_y - position(tab, figure, ".piano").y
+}
+
+// Converts a place in the room to pixels from the corner of its picture.
+pub fn pixels(tab: BrowserTab, figure: Figure, at: Point) -> Point {
+  room_width = numbers_in(tab, figure, ".scene", "viewBox")[2]
+  at * (tab.bounding_box(part(figure, ".scene")).width / room_width)
+}
+
+pub fn point_to(tab: BrowserTab, figure: Figure, at: Point) {
+  on_screen = pixels(tab, figure, at)
+  tab.point_at(part(figure, ".scene"), on_screen.x, on_screen.y)
+}
+
+// Presses at the first place, and lets go at the last.
+pub fn drag_along(tab: BrowserTab, figure: Figure, places: [Point]) {
+  point_to(tab, figure, places[0])
+  tab.pointer_down()
+  for place in places[1..] { point_to(tab, figure, place) }
+  tab.pointer_up()
 }

@@ -1,0 +1,71 @@
+import test_tabs { open_blank_tab, open_tab, wait }
+import ./helpers { drag_along, guess, lifted, part, pixels, point_to, position, words_in }
+
+with test_tabs
+
+test "with the pivot half a metre away, the hand goes down 148 cm and the piano up 20" {
+  tab = open_tab("/")
+  tab.type(part(:lever, "[name=pivot]"), "37")
+  expect words_in(tab, :lever, ".arm") == "3.7 m | 0.5 m"
+  expect words_in(tab, :lever, ".formula")
+    == "Ratio = 3.7 m on your side / 0.5 m on the piano’s = 37 / 5 or 7.4"
+  start = position(tab, :lever, ".hand")
+  guess(tab, :lever, "It will rise")
+  wait(4s)
+  expect words_in(tab, :lever, ".badge") == "You guessed right"
+  expect lifted(tab, :lever) == 20.0
+  expect position(tab, :lever, ".hand") - start == point(0.0, 148.0)
+}
+
+test "a lever that only balances the piano leaves it on the floor" {
+  tab = open_tab("/")
+  tab.type(part(:lever, "[name=pivot]"), "36")
+  guess(tab, :lever, "It will rise")
+  wait(4s)
+  expect words_in(tab, :lever, ".question h3") == "It only balances."
+  expect lifted(tab, :lever) == 0.0
+}
+
+test "moving the pivot during a lift puts the piano down and asks again" {
+  tab = open_tab("/")
+  tab.type(part(:lever, "[name=pivot]"), "39")
+  guess(tab, :lever, "It will stay")
+  wait(1s)
+  expect 0.0 < lifted(tab, :lever) < 20.0
+  tab.type(part(:lever, "[name=pivot]"), "38")
+  wait(1s)
+  expect lifted(tab, :lever) == 0.0
+  expect words_in(tab, :lever, ".question h3") == "Will the piano rise?"
+}
+
+test "with reduced motion, the piano is up at once" {
+  tab = open_tab("/")
+  tab.set_reduced_motion(true)
+  tab.type(part(:lever, "[name=pivot]"), "39")
+  guess(tab, :lever, "It will rise")
+  expect lifted(tab, :lever) == 20.0
+}
+
+test "the pivot follows a drag as far as the last notch, and stays where it's let go" {
+  tab = open_tab("/")
+  drag_along(tab, :lever, [point(426.0, 190.0), point(486.0, 190.0)])
+  point_to(tab, :lever, point(300.0, 190.0))
+  expect words_in(tab, :lever, ".arm") == "3.4 m | 0.8 m"
+  drag_along(tab, :lever, [point(466.0, 100.0), point(630.0, 100.0)])
+  expect words_in(tab, :lever, ".arm") == "3.9 m | 0.3 m"
+}
+
+test "an interrupted touch lets go of the pivot" {
+  tab = open_blank_tab()
+  tab.add_touch_screen()
+  tab.visit("/")
+  scene = part(:lever, ".scene")
+  pivot = pixels(tab, :lever, point(406.0, 190.0))
+  moved = pixels(tab, :lever, point(446.0, 230.0))
+  tab.finger_down(scene, pivot.x, pivot.y)
+  tab.finger_move(scene, moved.x, moved.y)
+  tab.cancel_touch()
+  expect words_in(tab, :lever, ".arm") == "3.2 m | 1 m"
+  drag_along(tab, :lever, [point(446.0, 190.0), point(456.0, 190.0)])
+  expect words_in(tab, :lever, ".arm") == "3.3 m | 0.9 m"
+}
