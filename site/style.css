@@ -40,6 +40,8 @@ h1 { margin: 0; font: 700 clamp(2.6rem, 6vw, 4.4rem) / 1 var(--font-heading); le
 .wood { fill: var(--wood); stroke: #7f5623; stroke-width: 1.3 }
 .notches { stroke: #7f5623; stroke-width: 5; stroke-dasharray: 1 9 }
 .caption { fill: var(--foreground); font-size: 15px; font-weight: 600; text-anchor: middle }
+.trail { fill: none; stroke: currentColor; opacity: 0.55; pointer-events: none }
+.trail.of-piano { opacity: 0.3 }
 .slider-hint { fill: transparent; cursor: ew-resize }
 .slider-hint path { stroke: var(--hand); stroke-width: 3.5; stroke-linecap: round; stroke-linejoin: round }
 
@@ -64,12 +66,12 @@ h1 { margin: 0; font: 700 clamp(2.6rem, 6vw, 4.4rem) / 1 var(--font-heading); le
 .sheet > .picture { grid-area: picture }
 .sheet > .controls { grid-area: controls; display: grid; gap: 0.5rem; align-content: center; padding: 0.75rem 1.5rem }
 .sheet > .asking { grid-area: asking; display: grid; min-height: 11.5rem; padding: 0.5rem 1.5rem }
-.single { grid-template: "picture chart" "controls asking" / 4fr 3fr }
+.single { grid-template: "picture chart" "controls asking" "account account" / 4fr 3fr }
 input[type="range"] { width: 100% }
 
 @media (max-width: 56rem) {
   main { padding-inline: 0.75rem }
   .opening { grid-template-columns: 1fr; padding-top: 1.5rem }
   .heading { grid-template-columns: 1fr }
-  .single { grid-template: "picture" "controls" "asking" "chart" / 1fr }
+  .single { grid-template: "picture" "controls" "asking" "account" "chart" / 1fr }
 }

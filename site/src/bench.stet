@@ -1,12 +1,15 @@
 // The page's state: the workshop, and the pulls that are playing out in it.
 import ./workshop { Figure, Guess, Setup, Workshop }
-import ./work { full_height, pull_by_hand }
+import ./work { Height, full_height, micrometres_per_metre, pull_by_hand }
 
 pub var shop = Workshop()
 pub live setup = @shop.setup
 
 // These figures' hands are pulling by themselves.
 var hauling: List<Figure> = []
+
+// The student tried to drag this figure's hand before she had guessed.
+pub var pulled_too_soon: Figure? = none
 
 pub fn refit(setup: Setup) {
   @shop.refit(setup)
@@ -15,6 +18,7 @@ pub fn refit(setup: Setup) {
 
 pub fn guess_and_pull(figure: Figure, guess: Guess) {
   @shop.make_guess(figure, guess)
+  @pulled_too_soon = none
   pull_from_start(figure)
 }
 
@@ -27,6 +31,20 @@ pub fn pull_from_start(figure: Figure) {
 
   @shop.raise_to(figure, 0)
   if not @hauling.has(figure) { @hauling.push(figure) }
+}
+
+pub fn hold_at(figure: Figure, height: Height) {
+  take_hand(figure)
+  @shop.raise_to(figure, height)
+}
+
+pub fn take_hand(figure: Figure) {
+  @hauling.retain(other => other != figure)
+  if @shop.trial(figure).guess is none { @pulled_too_soon = figure }
+}
+
+pub fn move_hand(figure: Figure, metres: F64) {
+  raise_by(figure, metres * F64(micrometres_per_metre) / @setup.rig(figure).ratio().to_float())
 }
 
 task haul {

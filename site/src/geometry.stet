@@ -5,7 +5,9 @@ pub data Point { x: F64, y: F64 }
 pub Point is vector
 
 pub fn point(x: F64, y: F64) -> Point { Point { x, y } }
+pub fn polar(length: F64, angle: F64) -> Point { point(angle.cos(), angle.sin()) * length }
 pub fn Point.length(self) -> F64 { @x.hypot(@y) }
+pub fn Point.angle(self) -> F64 { @y.atan2(@x) }
 
 // The point as it's written in a path or a transform.
 pub fn Point.svg(self) -> Text { "{@x.round_to(2)} {@y.round_to(2)}" }

@@ -29,15 +29,8 @@ pub fn lifted(tab: BrowserTab, figure: Figure) -> F64 {
   resting_ring_y - position(tab, figure, ".piano").y
 }
 
-// Converts a place in the room to pixels from the corner of its picture.
-pub fn pixels(tab: BrowserTab, figure: Figure, at: Point) -> Point {
-  room_width = numbers_in(tab, figure, ".scene", "viewBox")[2]
-  at * (tab.bounding_box(part(figure, ".scene")).width / room_width)
-}
-
 pub fn point_to(tab: BrowserTab, figure: Figure, at: Point) {
-  on_screen = pixels(tab, figure, at)
-  tab.point_at(part(figure, ".scene"), on_screen.x, on_screen.y)
+  tab.point_at(part(figure, ".scene"), at.x, at.y)
 }
 
 // Presses at the first place, and lets go at the last.

@@ -1,5 +1,7 @@
 // The layout of one machine's part of the page.
+import ./account { Account }
 import ./question { Question }
+import ./rectangles { Rectangles }
 import ./workshop { Figure }
 
 pub view Heading(figure: Figure, title: Str, children: view()) {
@@ -22,6 +24,8 @@ pub view Lesson(
       <div class="picture">picture()</div>
       <div class="controls">controls()</div>
       <div class="asking"><Question figure={figure}/></div>
+      <Account figure={figure}/>
+      <Rectangles figure={figure}/>
     </div>
   </section>
 }

@@ -91,7 +91,10 @@ pub view Picture() {
       notches={beam_notches - @notch}
     />
     <ArmLabel
-      at={point(max((@now.pivot.x + figure_end_x) / 2.0, @now.pivot.x + 48.0), pivot_y - 16.0)}
+      at={point(
+        max((@now.pivot.x + figure_end_x) / 2.0, @now.pivot.x + 48.0),
+        @now.loaded_end.y - 22.0,
+      )}
       notches={@notch}
     />
     <g class="slider-hint" transform="translate({@now.pivot.svg()})">

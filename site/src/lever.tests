@@ -1,5 +1,5 @@
 import test_tabs { open_blank_tab, open_tab, wait }
-import ./helpers { drag_along, guess, lifted, part, pixels, point_to, position, words_in }
+import ./helpers { drag_along, guess, lifted, part, point_to, position, words_in }
 
 with test_tabs
 
@@ -60,10 +60,8 @@ test "an interrupted touch lets go of the pivot" {
   tab.add_touch_screen()
   tab.visit("/")
   scene = part(:lever, ".scene")
-  pivot = pixels(tab, :lever, point(406.0, 190.0))
-  moved = pixels(tab, :lever, point(446.0, 230.0))
-  tab.finger_down(scene, pivot.x, pivot.y)
-  tab.finger_move(scene, moved.x, moved.y)
+  tab.finger_down(scene, 406.0, 190.0)
+  tab.finger_move(scene, 446.0, 230.0)
   tab.cancel_touch()
   expect words_in(tab, :lever, ".arm") == "3.2 m | 1 m"
   drag_along(tab, :lever, [point(446.0, 190.0), point(456.0, 190.0)])

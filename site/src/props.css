@@ -14,6 +14,7 @@
 .sling { fill: none; stroke: var(--iron); stroke-width: 2.5; stroke-linejoin: round }
 .ring { fill: none; stroke: var(--iron); stroke-width: 3 }
 .weight { fill: #fffaf0; font: 700 21px var(--font-heading); text-anchor: middle }
+.note { fill: var(--piano); stroke: var(--piano); stroke-width: 1.5; opacity: 0 }
 
 .hand { cursor: grab }
 .skin { fill: #dfa377; stroke: #8a5230; stroke-width: 1.3; stroke-linejoin: round }
@@ -23,6 +24,12 @@
 
 @media (prefers-reduced-motion: no-preference) {
   .straining { animation: strain 130ms 10 alternate }
+  .note { animation: float 1.8s ease-out }
+}
+
+@keyframes float {
+  20%, 60% { opacity: 1 }
+  to { transform: translateY(-46px) rotate(14deg) }
 }
 
 @keyframes strain {

@@ -44,6 +44,19 @@ view Keyboard() {
   }
 }
 
+// The piano celebrates reaching the top.
+pub view Notes(ring: Point) {
+  for index, x in [-78.0, -44.0, 46.0, 74.0] key index {
+    <g transform="translate({ring.x + x} {ring.y + 24.0})">
+      <path
+        class="note"
+        style.animation-delay="{index * 180}ms"
+        d="M 0 0 a 4 3 0 1 1 0 -1 V -17 q 2 5 7 7 q -5 -1 -7 -3 Z"
+      />
+    </g>
+  }
+}
+
 // The hand reaches in from the left, and its fingers close around `at`.
 pub view Hand(at: Point, grip: Grip, is_straining: Bool, ...g) {
   <g class="hand" transform="translate({at.svg()})" ...>

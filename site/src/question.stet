@@ -12,7 +12,10 @@ pub view Question(figure: Figure) {
   // The tabindex keeps the focus here when the button that had it goes away.
   <div class="question" tabindex="-1">
     if @guess is none {
-      <h3>"Will the piano rise?"</h3>
+      <h3>
+        if bench.pulled_too_soon == figure { <span class="of-hand">"Guess first! "</span> }
+        "Will the piano rise?"
+      </h3>
       <p>
         "You can pull with {@rig.grip.strength} N, and it weighs {piano_weight.with_commas()} N."
       </p>

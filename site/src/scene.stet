@@ -1,7 +1,11 @@
 // The frame of a figure's picture: the room, with a machine between the hand and the piano.
+import ./amounts { metres }
 import ./bench
-import ./geometry { Point, point, room_height, room_width }
-import ./props { Hand, Piano, Room }
+import ./geometry { Point, floor_y, point, room_height, room_width }
+import ./props { Hand, Notes, Piano, Room }
+import ./rig { piano_weight }
+import ./track { Track }
+import ./work { Pull, full_height, pull_by_hand, pull_on_piano }
 import ./workshop { Figure }
 
 // `top` crops the room, for a closer view. The handlers follow one pointer, in the room's units.
@@ -12,6 +16,7 @@ pub view Scene(
   label: Str,
   hand: Point,
   ring: Point,
+  track: Track = :down,
   width: F64 = room_width,
   top: F64 = 0.0,
   is_holding: Bool = false,
@@ -21,6 +26,8 @@ pub view Scene(
   on.release: Point?,
 ) {
   var pointer: Int? = none
+  var pointer_at = point(0.0, 0.0)
+  var has_hand = false
 
   live rig = bench.setup.rig(figure)
   live trial = bench.shop.trial(figure)
@@ -30,20 +37,40 @@ pub view Scene(
     point(event.x, event.y) * (width / max(event.width, 1.0)) + point(0.0, top)
   }
 
+  fn is_ignored(event: PointerEvent) -> Bool {
+    event.button != 0 or (@pointer is some(id) and id != event.id)
+  }
+
   fn press(event: PointerEvent) {
-    if event.button != 0 or (@pointer is some(id) and id != event.id) { return }
+    if is_ignored(event) { return }
     @pointer = event.id
-    on.press(locate(event))
+    @pointer_at = locate(event)
+    if not @has_hand { on.press(@pointer_at) }
+  }
+
+  fn press_hand(event: PointerEvent) {
+    if is_ignored(event) { return }
+    @has_hand = true
+    bench.take_hand(figure)
   }
 
   fn follow(event: PointerEvent) {
-    if @pointer == event.id { on.drag(locate(event)) }
+    if @pointer != event.id { return }
+    at = locate(event)
+    if @has_hand {
+      bench.move_hand(figure, track.travel(@pointer_at, at) / 100.0)
+    } else {
+      on.drag(at)
+    }
+
+    @pointer_at = at
   }
 
   fn let_go(event: PointerEvent, at: Point?) {
     if @pointer != event.id { return }
     @pointer = none
-    on.release(at)
+    if not @has_hand { on.release(at) }
+    @has_hand = false
   }
 
   <svg
@@ -55,11 +82,43 @@ pub view Scene(
     on.pointermove={follow(event)}
     on.pointerup={let_go(event, locate(event))}
     on.pointercancel={let_go(event, none)}
-    on.touchmove={if is_holding { event.prevent_default() }}
+    on.touchmove={if is_holding or @has_hand { event.prevent_default() }}
   >
     <Room width={width}/>
     children()
+    if @trial.height > 0 {
+      lift = pull_on_piano(@trial.height)
+      <Trail class="of-piano" pull={lift} track={:down} end={point(ring.x, floor_y)}/>
+      <text class="caption floor-note" x={ring.x} y={floor_y + 19.0}>
+        "Lifted {metres(lift.distance)}"
+      </text>
+
+      pull = pull_by_hand(@rig, @trial.height)
+      <Trail class="of-hand" pull={pull} track={track} end={hand}/>
+      <text class="caption floor-note" x="126" y={floor_y + 19.0}>
+        "Pulled {metres(pull.distance)}"
+      </text>
+    }
     <Piano ring={ring}/>
-    <Hand at={hand} grip={@rig.grip} is_straining={@is_straining}/>
+    if @trial.height == full_height { <Notes ring={ring}/> }
+    <Hand
+      at={hand}
+      grip={@rig.grip}
+      is_straining={@is_straining}
+      on.pointerdown={press_hand(event)}
+    />
   </svg>
+}
+
+// At this scale, the strip under the piano is as wide as the piano.
+const width_per_newton = 130.0 / F64(piano_weight)
+
+// The strip that a pull has swept out. It's as wide as the force, so its area is the work.
+view Trail(pull: Pull, track: Track, end: Point, ...path) {
+  <path
+    class="trail"
+    d={track.trail(end, pull.distance.to_float() * 100.0)}
+    stroke-width={(pull.force.to_float() * width_per_newton).round_to(2)}
+    ...
+  />
 }

@@ -1,0 +1,24 @@
+.account {
+  grid-area: account;
+  display: flex;
+  flex-wrap: wrap;
+  gap: 0.5rem 3rem;
+  align-items: center;
+  justify-content: center;
+  padding: 0.6rem 1.5rem;
+  border-top: 1px solid var(--trim);
+}
+.playback, .idle { display: flex; flex: 1 1 16rem; gap: 1rem; align-items: center; min-height: 3rem; margin: 0 }
+.idle { color: var(--muted-foreground) }
+.playback button { flex: none }
+.equation {
+  display: flex;
+  gap: 0.3em;
+  align-items: baseline;
+  margin: 0;
+  font: 1.4rem / 1.2 var(--font-heading);
+  font-variant-numeric: lining-nums tabular-nums;
+}
+.term { display: grid; width: 4.6em; text-align: center }
+.term b { white-space: nowrap }
+.term small { color: inherit; font: 0.8rem / 1.2 var(--font-sans) }

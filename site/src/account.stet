@@ -1,0 +1,50 @@
+// The running total of a figure's work, and a slider that plays the pull back and forth.
+import icons { Icon }
+import ./amounts { joules }
+import ./bench
+import ./fraction { Whole }
+import ./work { full_height, ledger }
+import ./workshop { Figure }
+
+pub view Account(figure: Figure) {
+  live height = bench.shop.trial(figure).height
+  live books = ledger(bench.setup.rig(figure), @height)
+  live can_move = bench.shop.can_move(figure)
+
+  <div class="account">
+    if @can_move {
+      <Playback figure={figure} percent={@height * 100 / full_height}/>
+    } else {
+      <p class="idle">"However hard you pull, no work is done until something moves."</p>
+    }
+    <p class="equation">
+      <Term class="of-hand" tenths={@books.put_in} label="put in"/>
+      <span>"="</span>
+      <Term class="of-piano" tenths={@books.delivered} label="delivered"/>
+      <span>"+"</span>
+      <Term class="of-heat" tenths={@books.losses.sum()} label="lost to friction"/>
+    </p>
+  </div>
+}
+
+view Term(tenths: Whole, label: Str, ...span) {
+  <span class="term" ...><b>{joules(tenths)}</b><small>{label}</small></span>
+}
+
+view Playback(figure: Figure, percent: Int) {
+  <div class="playback">
+    <button on.click={bench.pull_from_start(figure)}>
+      <Icon name={icons.rotate_ccw}/>"Pull again"
+    </button>
+    <input
+      type="range"
+      name="pull"
+      aria-label="How far you’ve pulled"
+      aria-valuetext="{percent}%"
+      min="0"
+      max="100"
+      value={percent}
+      on.input={bench.hold_at(figure, value * full_height / 100)}
+    />
+  </div>
+}

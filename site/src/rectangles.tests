@@ -1,0 +1,45 @@
+import test_tabs { BrowserTab, open_tab }
+import ./helpers { guess, numbers_in, part, words_in }
+
+with test_tabs
+
+fn size(tab: BrowserTab, selector: Str) -> List<F64> {
+  ["width", "height"].flat_map(side => numbers_in(tab, :lever, ".rectangles {selector}", side))
+}
+
+test "a fifth of the force is a rectangle five times as tall" {
+  tab = open_tab("/")
+  tab.type(part(:lever, "[name=pivot]"), "35")
+  expect size(tab, ".of-piano .whole") == [378.0, 24.0]
+  expect size(tab, ".of-hand .whole") == [75.6, 120.0]
+}
+
+test "a lever that makes things worse still fits on the chart" {
+  tab = open_tab("/")
+  tab.type(part(:lever, "[name=pivot]"), "14")
+  expect size(tab, ".of-piano .whole") == [189.0, 24.0]
+  expect size(tab, ".of-hand .whole") == [378.0, 12.0]
+}
+
+test "the force and the hand's limit are hidden until the guess" {
+  tab = open_tab("/")
+  expect words_in(tab, :lever, "figcaption .of-hand")
+    == "The pull that it takes ? N × 0.4 m = 360 J"
+  expect tab.count(part(:lever, ".limit")) == 0
+  guess(tab, :lever, "It will stay")
+  expect words_in(tab, :lever, "figcaption p")
+    == "The pull that it takes 900 N × 0.4 m = 360 J | The lift 1,800 N × 0.2 m = 360 J"
+  expect numbers_in(tab, :lever, ".limit path", "d")[0] == 52.0 + 378.0 / 6.0
+}
+
+test "the rectangles fill as the work is done, and each attempt leaves a dot" {
+  tab = open_tab("/")
+  guess(tab, :lever, "It will stay")
+  tab.type(part(:lever, "[name=pivot]"), "39")
+  guess(tab, :lever, "It will stay")
+  tab.type(part(:lever, "[name=pull]"), "25")
+  expect size(tab, ".of-piano .done") == [378.0, 6.0]
+  expect size(tab, ".of-hand .done") == [29.08, 78.0]
+  expect numbers_in(tab, :lever, ".tried:not(.rose)", "cy") == [352.0 - 48.0]
+  expect numbers_in(tab, :lever, ".tried.rose", "cy") == [352.0 - 312.0]
+}
