@@ -42,6 +42,14 @@ h1 { margin: 0; font: 700 clamp(2.6rem, 6vw, 4.4rem) / 1 var(--font-heading); le
 .caption { fill: var(--foreground); font-size: 15px; font-weight: 600; text-anchor: middle }
 .trail { fill: none; stroke: currentColor; opacity: 0.55; pointer-events: none }
 .trail.of-piano { opacity: 0.3 }
+.bar { stroke: var(--iron); stroke-linecap: square }
+.holes { stroke: #7d5c12; stroke-width: 7; stroke-linecap: round }
+.unused { opacity: 0.4 }
+.threadable .wheel { cursor: pointer }
+.threadable .wheel:hover { opacity: 1 }
+.target { fill: none; stroke: var(--hand); stroke-width: 2; stroke-dasharray: 5 4; pointer-events: none }
+.knot { fill: #e8731c; stroke: white; stroke-width: 2.5; cursor: grab }
+.tag { fill: var(--sheet); stroke: var(--iron) }
 .slider-hint { fill: transparent; cursor: ew-resize }
 .slider-hint path { stroke: var(--hand); stroke-width: 3.5; stroke-linecap: round; stroke-linejoin: round }
 

@@ -2,6 +2,7 @@
 import ./geometry { point, resting_ring_y }
 import ./lesson { Lesson }
 import ./lever
+import ./pulleys
 import ./question { Question }
 import ./scene { Scene }
 
@@ -9,6 +10,7 @@ view Page() {
   <main>
     <Opening/>
     <LeverLesson/>
+    <PulleyLesson/>
   </main>
 }
 
@@ -50,5 +52,17 @@ view LeverLesson() {
     }
     view picture() { <lever.Picture/> }
     view controls() { <lever.Control/> <lever.Sum/> }
+  </Lesson>
+}
+
+view PulleyLesson() {
+  <Lesson figure={:pulleys} title="The pulleys">
+    view introduction() {
+      "Every strand of a rope pulls as hard as you do, but you have to shorten every one of them. "
+      <b>"Drag the orange knot"</b>
+      " from wheel to wheel, or tap the last wheel that you want to use."
+    }
+    view picture() { <pulleys.Picture/> }
+    view controls() { <pulleys.Control/> <pulleys.Sum/> }
   </Lesson>
 }

@@ -9,6 +9,12 @@ pub fn polar(length: F64, angle: F64) -> Point { point(angle.cos(), angle.sin())
 pub fn Point.length(self) -> F64 { @x.hypot(@y) }
 pub fn Point.angle(self) -> F64 { @y.atan2(@x) }
 
+// The angle at which a taut rope meets a wheel, if it comes from `offset` away from the axle.
+// `side` is 1 or -1, for the two ways around.
+pub fn tangent_angle(offset: Point, radius: F64, side: F64) -> F64 {
+  offset.angle() + side * (radius / offset.length()).acos()
+}
+
 // The point as it's written in a path or a transform.
 pub fn Point.svg(self) -> Text { "{@x.round_to(2)} {@y.round_to(2)}" }
 

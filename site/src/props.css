@@ -4,6 +4,7 @@
 .floor, .ceiling { fill: var(--floor) }
 .floorboards { stroke: #0002; stroke-dasharray: 150 8 }
 .shadow { fill: #0004 }
+.twist { fill: none; stroke: light-dark(#e8cf9f, #7f5623); stroke-width: 2; stroke-dasharray: 3 7 }
 
 .case { fill: #2b4a7c }
 .edge { fill: #1b3159 }

@@ -11,6 +11,11 @@ pub view Room(width: F64) {
   <rect class="ceiling" width={width} height="14"/>
 }
 
+pub view Rope(path: Str) {
+  <path class="rope" d={path}/>
+  <path class="twist" d={path}/>
+}
+
 // `ring` is the top of the sling that the piano hangs in.
 pub view Piano(ring: Point) {
   live lifted = resting_ring_y - ring.y

@@ -1,0 +1,36 @@
+import test_tabs { open_tab, wait }
+import ./helpers { drag_along, guess, lifted, numbers_in, part, position, words_in }
+
+with test_tabs
+
+test "with seven strands, the hand pulls seven times as much rope as the piano rises" {
+  tab = open_tab("/")
+  tab.type(part(:pulleys, "[name=strands]"), "7")
+  expect words_in(tab, :pulleys, ".formula")
+    == "Ratio = 7 strands holding the piano / 1 strand in your hand = 7"
+  start = position(tab, :pulleys, ".hand")
+  guess(tab, :pulleys, "It will rise")
+  wait(4s)
+  expect lifted(tab, :pulleys) == 20.0 and lifted(tab, :lever) == 0.0
+  expect position(tab, :pulleys, ".hand") - start == point(0.0, 140.0)
+  expect words_in(tab, :pulleys, "figcaption .of-hand")
+    == "The pull that it takes ≈257.14 N × 1.4 m = 360 J"
+}
+
+test "the knot threads each wheel that it's led to, and is tied off when it's let go" {
+  tab = open_tab("/")
+  drag_along(tab, :pulleys, [
+    point(276.0, 17.0), point(296.0, 47.0), point(336.0, 209.0), point(600.0, 300.0),
+  ])
+  expect words_in(tab, :pulleys, ".strand") == "1 | 2 | 3 | 4"
+  expect numbers_in(tab, :pulleys, ".knot", "cx") == [356.0]
+  expect numbers_in(tab, :pulleys, ".knot", "cy") == [17.0]
+}
+
+test "pressing a wheel makes it the last, but a drag that starts on the wall threads nothing" {
+  tab = open_tab("/")
+  drag_along(tab, :pulleys, [point(216.0, 47.0)])
+  expect words_in(tab, :pulleys, ".strand") == "1"
+  drag_along(tab, :pulleys, [point(600.0, 100.0), point(456.0, 47.0)])
+  expect words_in(tab, :pulleys, ".strand") == "1"
+}
