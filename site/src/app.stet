@@ -1,4 +1,5 @@
 // The page, from top to bottom.
+import ./gears
 import ./geometry { point, resting_ring_y }
 import ./lesson { Lesson }
 import ./lever
@@ -11,6 +12,7 @@ view Page() {
     <Opening/>
     <LeverLesson/>
     <PulleyLesson/>
+    <GearLesson/>
   </main>
 }
 
@@ -64,5 +66,16 @@ view PulleyLesson() {
     }
     view picture() { <pulleys.Picture/> }
     view controls() { <pulleys.Control/> <pulleys.Sum/> }
+  </Lesson>
+}
+
+view GearLesson() {
+  <Lesson figure={:gears} title="The gears">
+    view introduction() {
+      "When 10 teeth drive 30, three turns become one, with three times the twist. This crank is as long as the drum’s radius, so only the teeth count. "
+      <b>"Drag one gear onto another"</b> " to swap them, or tap them both."
+    }
+    view picture() { <gears.Picture/> }
+    view controls() { <gears.Control/> <gears.Sum/> }
   </Lesson>
 }

@@ -1,0 +1,74 @@
+import math { pi }
+import test_tabs { BrowserTab, open_tab }
+import ./geometry { polar }
+import ./helpers { drag_along, guess, lifted, part, position, words_in }
+
+with test_tabs
+
+// These are where the gears are when the page opens.
+const crank_gear = point(283.8, 124.0)
+const second_gear = point(393.8, 70.0)
+const third_gear = point(393.8, 124.0)
+const spare_of_10 = point(80.0, 324.0)
+const bare_wall = point(60.0, 40.0)
+const untouched = "Ratio = 30 / 20 × 36 / 15 = 18 / 5 or 3.6"
+
+fn formula_of(tab: BrowserTab) -> Text { words_in(tab, :gears, ".formula") }
+
+fn tap_each(tab: BrowserTab, places: [Point]) {
+  for place in places { drag_along(tab, :gears, [place]) }
+}
+
+test "choosing a gear that's in use swaps the two, and the ratio stays an exact fraction" {
+  tab = open_tab("/")
+  tab.type(part(:gears, "[name=crank]"), "23")
+  expect formula_of(tab) == "Ratio = 30 / 23 × 36 / 15 = 72 / 23 or ≈3.13"
+  tab.type(part(:gears, "[name=drum]"), "23")
+  expect formula_of(tab) == "Ratio = 30 / 36 × 23 / 15 = 23 / 18 or ≈1.28"
+  expect tab.value(part(:gears, "[name=crank]")) == "36"
+  expect words_in(tab, :gears, ".first-pair") == "36 | 30"
+  expect words_in(tab, :gears, ".spare") == "10 | 12 | 20 | 40"
+}
+
+test "a spare that's dragged onto the crank lifts the piano, and the crank can be wound back" {
+  tab = open_tab("/")
+  drag_along(tab, :gears, [spare_of_10, crank_gear])
+  expect formula_of(tab) == "Ratio = 30 / 10 × 36 / 15 = 36 / 5 or 7.2"
+  guess(tab, :gears, "It will rise")
+  tab.type(part(:gears, "[name=pull]"), "100")
+
+  // The hand has gone 144 cm around a circle of radius 40, which is 3.6 radians from its left.
+  axle = point(305.8, 124.0)
+  hand = position(tab, :gears, ".hand")
+  expect (hand - axle - polar(40.0, pi - 3.6)).length() < 0.01
+  drag_along(tab, :gears, [hand, axle + polar(70.0, pi - 2.7)])
+  expect lifted(tab, :gears).is_near(15.0, 0.1)
+}
+
+test "tapping the two gears on the middle axle swaps them" {
+  tab = open_tab("/")
+  tap_each(tab, [second_gear])
+  expect words_in(tab, :gears, ".picked") == "30"
+  tap_each(tab, [third_gear])
+  expect formula_of(tab) == "Ratio = 15 / 20 × 36 / 30 = 9 / 10 or 0.9"
+}
+
+test "a gear is put back by tapping it again, tapping the wall, or dropping it on nothing" {
+  tab = open_tab("/")
+  tap_each(tab, [spare_of_10, spare_of_10, third_gear, bare_wall])
+  drag_along(tab, :gears, [crank_gear, bare_wall])
+  expect formula_of(tab) == untouched
+  expect tab.count(part(:gears, ":is(.picked, .carried)")) == 0
+}
+
+test "an interrupted drag swaps nothing, even with a second finger down" {
+  tab = open_tab("/")
+  scene = part(:gears, ".scene")
+  tab.finger_down(scene, spare_of_10.x, spare_of_10.y)
+  tab.finger_move(scene, crank_gear.x, crank_gear.y)
+  tab.finger_down(scene, third_gear.x, third_gear.y, finger: 2)
+  expect words_in(tab, :gears, ".carried") == "10"
+  tab.cancel_touch()
+  expect formula_of(tab) == untouched
+  expect tab.count(part(:gears, ":is(.picked, .carried)")) == 0
+}
