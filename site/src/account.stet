@@ -3,6 +3,7 @@ import icons { Icon }
 import ./amounts { joules }
 import ./bench
 import ./fraction { Whole }
+import ./machines { Machine }
 import ./work { full_height, ledger }
 import ./workshop { Figure }
 
@@ -21,8 +22,15 @@ pub view Account(figure: Figure) {
       <Term class="of-hand" tenths={@books.put_in} label="put in"/>
       <span>"="</span>
       <Term class="of-piano" tenths={@books.delivered} label="delivered"/>
-      <span>"+"</span>
-      <Term class="of-heat" tenths={@books.losses.sum()} label="lost to friction"/>
+      if figure == :chain {
+        for machine in Machine.all {
+          <span>"+"</span>
+          <Term class="of-heat" tenths={@books.lost_in(machine)} label="lost in {machine.name}"/>
+        }
+      } else {
+        <span>"+"</span>
+        <Term class="of-heat" tenths={@books.losses.sum()} label="lost to friction"/>
+      }
     </p>
   </div>
 }

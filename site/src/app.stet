@@ -1,7 +1,8 @@
 // The page, from top to bottom.
+import ./chain
 import ./gears
 import ./geometry { point, resting_ring_y }
-import ./lesson { Lesson }
+import ./lesson { Heading, Lesson }
 import ./lever
 import ./pulleys
 import ./question { Question }
@@ -13,6 +14,7 @@ view Page() {
     <LeverLesson/>
     <PulleyLesson/>
     <GearLesson/>
+    <ChainLesson/>
   </main>
 }
 
@@ -78,4 +80,15 @@ view GearLesson() {
     view picture() { <gears.Picture/> }
     view controls() { <gears.Control/> <gears.Sum/> }
   </Lesson>
+}
+
+view ChainLesson() {
+  <section id="chain" class="lesson">
+    <Heading figure={:chain} title="All together">
+      "Chain your machines and their ratios multiply. " <b>"Can one finger lift the piano?"</b>
+      " This time the parts rub: each mesh, wheel and pivot adds a percentage to its stage’s load, and the extra work turns into "
+      <b class="of-heat">"heat"</b> "."
+    </Heading>
+    <chain.Sheet/>
+  </section>
 }

@@ -40,3 +40,12 @@ pub fn drag_along(tab: BrowserTab, figure: Figure, places: [Point]) {
   for place in places[1..] { point_to(tab, figure, place) }
   tab.pointer_up()
 }
+
+// This chain's ratio is 18/5 × 4 × 13, and friction adds 20%, 40% and 5% at its three stages.
+pub fn build_rough_chain(tab: BrowserTab) {
+  tab.type(part(:chain, "[name=strands]"), "4")
+  tab.type(part(:chain, "[name=pivot]"), "39")
+  tab.type(part(:chain, "[name=friction-gears]"), "10")
+  tab.type(part(:chain, "[name=friction-pulleys]"), "10")
+  tab.type(part(:chain, "[name=friction-lever]"), "5")
+}

@@ -21,10 +21,11 @@ pub fn Track.trail(self, hand: Point, length: F64) -> Text {
   match self {
     :down => "M {hand.svg()} v {(-length).round_to(2)}"
     :around(axle, radius) => {
-      // Each half is less than a semicircle, which leaves SVG only one arc to choose.
+      // A whole circle takes two of SVG's arcs, and further turns would only retrace it.
+      turn = min(length / radius, tau)
       angle = (hand - axle).angle()
-      halfway = axle + polar(radius, angle + length / radius / 2.0)
-      start = axle + polar(radius, angle + length / radius)
+      halfway = axle + polar(radius, angle + turn / 2.0)
+      start = axle + polar(radius, angle + turn)
       arc = "A {radius} {radius} 0 0 1"
       "M {hand.svg()} {arc} {halfway.svg()} {arc} {start.svg()}"
     }

@@ -1,0 +1,128 @@
+// The last figure, in which the three machines work one after another, with friction.
+import ./account { Account }
+import ./bench
+import ./formula { Formula, Reduced }
+import ./gears
+import ./geometry { centimetres, floor_y, point, polar, tangent_angle }
+import ./lever
+import ./machines { Machine, lever_ratio, most_strands }
+import ./props { Rope }
+import ./pulleys
+import ./question { Question }
+import ./rig { Grip, Percent, most_friction }
+import ./scene { Scene }
+import ./tackle { Tackle }
+import ./winch { Winch, drum_radius }
+import ./workshop { Setup }
+
+pub view Sheet() {
+  <div class="sheet chained">
+    <div class="stages">
+      <fieldset><legend>"You"</legend><GripControl/></fieldset>
+      <fieldset><legend>"turn the gears,"</legend><gears.Control/></fieldset>
+      <fieldset><legend>"which haul the pulleys,"</legend><pulleys.Control/></fieldset>
+      <fieldset><legend>"which pull the lever."</legend><lever.Control/></fieldset>
+    </div>
+    <div class="picture"><Picture/></div>
+    <div class="controls">
+      <Sum/>
+      <div class="frictions">
+        for machine in Machine.all { <FrictionControl machine={machine}/> }
+      </div>
+    </div>
+    <div class="asking"><Question figure={:chain}/></div>
+    <Account figure={:chain}/>
+  </div>
+}
+
+const lever_end_x = 1010.0
+const wheel_radius = 8.0
+
+// The tackle stands on the floor, and hauls the lever's end down toward it.
+fn tackle_under(pose: lever.Pose, rest: lever.Pose) -> Tackle {
+  half_width = F64(most_strands + 1) * wheel_radius
+  Tackle {
+    fixed: point(rest.pulled_end.x - half_width, floor_y - 14.0),
+    moving: pose.pulled_end + point(-half_width, 28.0),
+    radius: wheel_radius,
+  }
+}
+
+view Picture() {
+  live setup = bench.setup
+  live lifted = centimetres(bench.shop.trial(:chain).height)
+  live pose = lever.pose(@setup.pivot, @lifted, lever_end_x)
+  live tackle = tackle_under(@pose, lever.pose(@setup.pivot, 0.0, lever_end_x))
+  live closed_by = @lifted * lever_ratio(@setup.pivot).to_float()
+  live winch = Winch {
+    gearbox: @setup.gearbox,
+    drum: point(424.0, 224.0),
+    wound: @closed_by * F64(@setup.strands),
+  }
+
+  live lead =
+    @winch.drum + polar(drum_radius, tangent_angle(@tackle.fixed - @winch.drum, drum_radius, -1.0))
+
+  <Scene
+    figure={:chain}
+    label="A hand cranks a winch, whose rope runs through pulleys that pull down a lever, which holds the piano."
+    hand={@winch.handle()}
+    ring={@pose.ring}
+    track={@winch.track()}
+    width={1110.0}
+  >
+    <gears.Gears winch={@winch} fixed_y={floor_y}/>
+    <lever.Lever pose={@pose}/>
+    <path class="ironwork" d="M {@pose.pulled_end.svg()} v 16"/>
+    <pulleys.Blocks tackle={@tackle} strands={@setup.strands} closed_by={@closed_by}/>
+    <Rope path={@tackle.rope(@setup.strands, @lead, none)}/>
+  </Scene>
+}
+
+view Sum() {
+  live rig = bench.setup.rig(:chain)
+
+  <Formula ratio={@rig.ratio()}>
+    for machine in Machine.all {
+      if machine != :gears { <span>"×"</span> }
+      <Reduced value={@rig.stage(machine).ratio}/>
+    }
+  </Formula>
+}
+
+view GripControl() {
+  <label>
+    "Pull with"
+    <select
+      name="grip"
+      value={bench.setup.grip}
+      on.change={bench.refit(Setup { ..bench.setup, grip: value })}
+    >
+      for grip in Grip.all {
+        <option value={grip.name}>"{grip.title}, {grip.strength} N"</option>
+      }
+    </select>
+  </label>
+}
+
+fn set_friction(machine: Machine, percent: Percent) {
+  var setup = copy bench.setup
+  setup.friction.of(machine) = percent
+  bench.refit(setup)
+}
+
+view FrictionControl(machine: Machine) {
+  live percent = bench.setup.friction.of(machine)
+
+  <label>
+    <span><b class="of-heat">"{@percent}% friction"</b> " per {machine.contact}"</span>
+    <input
+      type="range"
+      name="friction-{machine.name}"
+      min="0"
+      max={most_friction}
+      value={@percent}
+      on.input={set_friction(machine, value)}
+    />
+  </label>
+}

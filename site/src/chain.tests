@@ -1,0 +1,58 @@
+import test_tabs { open_tab, wait }
+import ./helpers { build_rough_chain, guess, lifted, part, words_in }
+
+with test_tabs
+
+test "the chain is made of the machines from the other figures" {
+  tab = open_tab("/")
+  tab.type(part(:lever, "[name=pivot]"), "37")
+  tab.type(part(:gears, "[name=crank]"), "10")
+  tab.type(part(:chain, "[name=strands]"), "3")
+  expect words_in(tab, :chain, ".formula") == "Ratio = 36 / 5 × 3 × 37 / 5 = 3996 / 25 or 159.84"
+  expect words_in(tab, :pulleys, ".strand") == "1 | 2 | 3"
+}
+
+test "friction holds the piano down until it's taken away" {
+  tab = open_tab("/")
+  build_rough_chain(tab)
+  guess(tab, :chain, "It will rise")
+  wait(1s)
+  expect lifted(tab, :chain) == 0.0
+  expect words_in(tab, :chain, ".explanation")
+    == "Your 10 N reaches the piano as ≈1,061.22 N, which is ≈738.78 N short of its weight. "
+      + "Perfect machines would deliver 1,872 N, but friction takes ≈810.78 N of that. "
+      + "Turn the friction down, or raise a ratio."
+  expect tab.attribute(part(:chain, ".reaching"), "style") == "width: 47.17%;"
+  expect tab.attribute(part(:chain, ".ideal"), "style") == "width: 83.2%;"
+  expect tab.attribute(part(:chain, ".weight-mark"), "style") == "left: 80%;"
+
+  for machine in Machine.all {
+    tab.type(part(:chain, "[name=friction-{machine.name}]"), "0")
+  }
+
+  guess(tab, :chain, "It will rise")
+  wait(1s)
+  expect lifted(tab, :chain) > 0.0
+}
+
+test "the account adds up all the way through a lift" {
+  tab = open_tab("/")
+  tab.set_frame_rate(10)
+  build_rough_chain(tab)
+  tab.type(part(:chain, "[name=grip]"), "Two fingers, 50 N")
+  guess(tab, :chain, "It will rise")
+  for _ in 0..16 {
+    wait(500ms)
+    tenths = tab.texts(part(:chain, ".term b")).map(in_tenths)
+    expect tenths.size == 5 and tenths[0] == tenths[1..].sum()
+  }
+
+  expect words_in(tab, :chain, ".equation")
+    == "635 J put in = 360 J delivered + 105.8 J lost in gears + 151.2 J lost in pulleys + 18 J lost in lever"
+  expect words_in(tab, :chain, ".floor-note") == "Lifted 0.2 m | Pulled 37.44 m"
+}
+
+fn in_tenths(amount: Text) -> Int {
+  number = amount.cut(' ').0.to_float() else panic("the amount isn't a number")
+  (number * 10.0).round().to_int_clamped()
+}
