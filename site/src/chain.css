@@ -1,4 +1,4 @@
-.chained { grid-template: "stages stages" "picture picture" "controls asking" "account account" / 4fr 3fr }
+.chained { grid-template: "stages stages" "picture picture" "controls asking" "account account" "waste waste" / 4fr 3fr }
 .stages { grid-area: stages; display: grid; grid-template-columns: 5fr 10fr 5fr 5fr; gap: 0.75rem 1.75rem; padding: 0.9rem 1.5rem }
 .stages fieldset { min-width: 0; margin: 0; padding: 0; border: 0 }
 .stages legend { margin-bottom: 0.25rem; padding: 0; font: 700 1.15rem / 1.3 var(--font-heading) }
@@ -6,7 +6,7 @@
 .frictions input { --primary: var(--heat); --ring: var(--heat) }
 
 @media (max-width: 56rem) {
-  .chained { grid-template: "stages" "picture" "controls" "asking" "account" / 1fr }
+  .chained { grid-template: "stages" "picture" "controls" "asking" "account" "waste" / 1fr }
   .stages { grid-template-columns: 1fr 1fr; padding-inline: 1rem }
   .stages fieldset:nth-child(-n + 2) { grid-column: span 2 }
   .stages legend { font-size: 0.95rem }

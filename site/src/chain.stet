@@ -12,6 +12,7 @@ import ./question { Question }
 import ./rig { Grip, Percent, most_friction }
 import ./scene { Scene }
 import ./tackle { Tackle }
+import ./waste { Waste }
 import ./winch { Winch, drum_radius }
 import ./workshop { Setup }
 
@@ -32,6 +33,7 @@ pub view Sheet() {
     </div>
     <div class="asking"><Question figure={:chain}/></div>
     <Account figure={:chain}/>
+    <Waste/>
   </div>
 }
 

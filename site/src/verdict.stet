@@ -1,8 +1,9 @@
 // The words that tell the student what happened to the piano, and why.
-import ./amounts { Newtons, metres, newtons, ratio }
+import ./amounts { Newtons, joules, metres, newtons, ratio }
 import ./fraction { Fraction, whole }
+import ./machines { Machine }
 import ./rig { Outcome, Rig, piano_weight }
-import ./work { full_height, pull_by_hand, pull_on_piano }
+import ./work { Ledger, full_height, pull_by_hand, pull_on_piano }
 import ./workshop { Figure }
 
 pub table headline(outcome: Outcome) -> Str {
@@ -65,4 +66,18 @@ pub table advice(figure: Figure, outcome: Outcome) -> Str {
   :chain   | :rises            => "How short a pull can still lift it?"
   :chain   | :lost_to_friction => "Turn the friction down, or raise a ratio."
   :chain   | _                 => "Raise the ratio of any stage."
+}
+
+pub fn blame(books: Ledger) -> Text {
+  worst = Machine.all.filter(machine => books.wastes_most(machine))
+  first = worst.first() else return "With no friction, every joule that you put in reaches the piano."
+  amount = joules(books.lost_in(first))
+  culprits = worst.map(machine => "the {machine.name}").join(" and ")
+  finding = if worst.size == 1 {
+    "The biggest loss is in {culprits}: {amount}."
+  } else {
+    "The biggest loss is a tie between {culprits}: {amount} each."
+  }
+
+  "{finding} In all, {joules(books.losses.sum())} of the {joules(books.put_in)} put in turns into heat."
 }

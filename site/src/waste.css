@@ -1,0 +1,18 @@
+.waste { grid-area: waste; display: grid; grid-template-columns: 4fr 3fr; border-top: 1px solid var(--trim) }
+.waste > div { min-width: 0; padding: 1.25rem 1.5rem }
+h3 { margin: 0; font: 700 1.4rem / 1.25 var(--font-heading) }
+p { min-height: 3em; margin: 0.35rem 0 0.5rem }
+
+svg { display: block; width: 100%; fill: currentColor }
+text { font-size: 16px; font-weight: 600; text-anchor: middle }
+.inside { fill: var(--sheet) }
+.kept { fill: var(--hand); opacity: 0.45 }
+.leak { color: var(--heat); opacity: 0.45 }
+.worst .leak { opacity: 1 }
+.stream { fill: none; stroke: currentColor }
+
+@media (max-width: 56rem) {
+  .waste { grid-template-columns: 1fr }
+  .waste > div { padding-inline: 0.75rem }
+  text { font-size: 18px }
+}

@@ -1,0 +1,129 @@
+// Where the work of the chain's whole lift goes, and which stage wastes the most of it.
+import fields
+import extra/data_table
+import ./amounts { joules, metres, newtons }
+import ./bench
+import ./fraction { Whole }
+import ./machines { Machine }
+import ./rig { Rig }
+import ./verdict
+import ./work { Ledger, full_height, ledger, pulls }
+
+pub view Waste() {
+  live rig = bench.setup.rig(:chain)
+  live books = ledger(@rig, full_height)
+
+  <div class="waste">
+    <div>
+      <h3>"Where the work of a full lift goes"</h3>
+      <p class="blame">{verdict.blame(@books)}</p>
+      <Flow books={@books}/>
+    </div>
+    <div>
+      <h3>"From hand to piano"</h3>
+      <p>
+        "Each stage trades force against distance, and none passes on more work than it’s given."
+      </p>
+      <Handovers rig={@rig} has_guessed={bench.shop.trial(:chain).guess is not none}/>
+    </div>
+  </div>
+}
+
+const flow_top = 30.0
+const flow_depth = 130.0
+const end_width = 84.0
+const stage_width = 144.0
+const outlet_y = 186.0
+
+fn depth(books: Ledger, tenths: Whole) -> F64 {
+  (flow_depth * F64(tenths) / F64(books.put_in)).round_to(2)
+}
+
+// The work flows from left to right, in a band whose depth is the work that's left.
+view Flow(books: Ledger) {
+  live far_end = end_width + 3.0 * stage_width
+
+  <svg
+    viewBox="0 0 600 250"
+    role="img"
+    aria-label="The work put in, flowing to the piano, with each stage’s loss branching off."
+  >
+    <End class="of-hand" x={0.0} title="Put in" tenths={books.put_in} books={books}/>
+    for machine in Machine.all { <StageBand machine={machine} books={books}/> }
+    <End class="of-piano" x={@far_end} title="Delivered" tenths={books.delivered} books={books}/>
+  </svg>
+}
+
+view End(x: F64, title: Str, tenths: Whole, books: Ledger, ...g) {
+  live height = depth(books, tenths)
+
+  <g transform="translate({x} {flow_top})" ...>
+    <rect width={end_width - 2.0} height={@height}/>
+    <text x={end_width / 2.0} y="-9">{title}</text>
+    <text class="inside" x={end_width / 2.0} y={@height / 2.0 + 5.0}>{joules(tenths)}</text>
+  </g>
+}
+
+view StageBand(machine: Machine, books: Ledger) {
+  live lost = depth(books, books.lost_in(machine))
+  live kept = depth(books, books.reaching(machine) - books.lost_in(machine))
+  live middle = stage_width / 2.0
+  live bend = @lost / 2.0 + 12.0
+
+  <g
+    class="stage-{machine.name}"
+    class.worst={books.wastes_most(machine)}
+    transform="translate({end_width + F64(Int(machine)) * stage_width} 0)"
+  >
+    <text x={@middle} y={flow_top - 9.0}>{machine.title}</text>
+    <rect class="kept" y={flow_top} width={stage_width - 2.0} height={@kept}/>
+    if @lost > 0.0 {
+      <g class="leak">
+        <path
+          class="stream"
+          stroke-width={@lost}
+          d="M 0 {flow_top + @kept + @lost / 2.0} H {@middle - @bend} a {@bend} {@bend} 0 0 1 {@bend} {@bend} V {outlet_y + 1.0}"
+        />
+        <path d="M {@middle - @bend + 6.0} {outlet_y} H {@middle + @bend - 6.0} L {@middle} {outlet_y + 16.0} Z"/>
+      </g>
+    }
+    <text class="of-heat" x={@middle} y={outlet_y + 36.0}>
+      "{joules(books.lost_in(machine))} of heat"
+    </text>
+    if books.wastes_most(machine) {
+      <text x={@middle} y={outlet_y + 56.0}>"most wasteful"</text>
+    }
+  </g>
+}
+
+data Handover { between: Text, force: Text, distance: Text, work: Text }
+Handover is fields.Fields
+
+const handover_names = ["Hand on crank", "Gears on pulleys", "Pulleys on lever", "Lever on piano"]
+
+// The forces would give the answer away, so they wait for the guess.
+fn handovers(rig: Rig, has_guessed: Bool) -> List<Handover> {
+  var rows = List<Handover>()
+  for index, pull in pulls(rig, full_height) {
+    rows.push(Handover {
+      between: handover_names[index],
+      force: if has_guessed { newtons(pull.force, rig.grip.strength).text() } else { "? N" },
+      distance: metres(pull.distance),
+      work: joules(pull.work.rounded(10)),
+    })
+  }
+
+  rows
+}
+
+view Handovers(rig: Rig, has_guessed: Bool) {
+  live columns = [
+    data_table.column("between", "Pull", sortable: false),
+    data_table.column("force", "Force needed", sortable: false, numeric: true),
+    data_table.column("distance", "Distance", sortable: false, numeric: true),
+    data_table.column("work", "Work", sortable: false, numeric: true),
+  ]
+  live table = data_table.table(handovers(rig, has_guessed), row => row.between, @columns)
+
+  <data_table.Table table={@table} label="The pull at each stage" cards={false}/>
+}

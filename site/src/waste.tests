@@ -1,0 +1,50 @@
+import test_tabs { open_tab }
+import ./helpers { build_rough_chain, guess, numbers_in, part, words_in }
+
+with test_tabs
+
+test "the diagram shows each stage's loss to scale, and marks the largest" {
+  tab = open_tab("/")
+  build_rough_chain(tab)
+  expect tab.texts(part(:chain, ".waste svg text")) == [
+    "Put in", "635 J", "Gears", "105.8 J of heat", "Pulleys", "151.2 J of heat", "most wasteful",
+    "Lever", "18 J of heat", "Delivered", "360 J",
+  ]
+  expect words_in(tab, :chain, ".blame")
+    == "The biggest loss is in the pulleys: 151.2 J. In all, 275 J of the 635 J put in turns into heat."
+
+  // The whole 635 J is 130 units deep.
+  expect numbers_in(tab, :chain, ".worst .stream", "stroke-width") == [30.95]
+  expect numbers_in(tab, :chain, ".worst .kept", "height") == [77.39]
+  expect numbers_in(tab, :chain, ".waste .of-piano rect", "height") == [73.7]
+}
+
+test "stages that tie share the blame, and without friction there's none" {
+  tab = open_tab("/")
+  build_rough_chain(tab)
+  tab.type(part(:chain, "[name=strands]"), "5")
+  tab.type(part(:chain, "[name=friction-pulleys]"), "5")
+  expect words_in(tab, :chain, ".blame")
+    .starts_with("The biggest loss is a tie between the gears and the pulleys: 94.5 J each.")
+  expect tab.count(part(:chain, ".worst")) == 2
+
+  for machine in Machine.all {
+    tab.type(part(:chain, "[name=friction-{machine.name}]"), "0")
+  }
+
+  expect words_in(tab, :chain, ".blame").starts_with("With no friction")
+  expect tab.count(part(:chain, ":is(.worst, .leak)")) == 0
+}
+
+test "the table follows the pull from hand to piano, and holds the forces back until the guess" {
+  tab = open_tab("/")
+  build_rough_chain(tab)
+  expect tab.texts(part(:chain, "td"))[..4] == ["Hand on crank", "? N", "37.44 m", "635 J"]
+  guess(tab, :chain, "It will stay")
+  expect tab.texts(part(:chain, "td")).chunks(4).map(row => row.join(", ")) == [
+    "Hand on crank, ≈16.96 N, 37.44 m, 635 J",
+    "Gears on pulleys, ≈50.88 N, 10.4 m, 529.2 J",
+    "Pulleys on lever, ≈145.38 N, 2.6 m, 378 J",
+    "Lever on piano, 1,800 N, 0.2 m, 360 J",
+  ]
+}
