@@ -26,7 +26,7 @@
 
 html, body { background: var(--paper) }
 main { max-width: 74rem; margin: 0 auto; padding: 0 1.5rem 4rem }
-h1 { margin: 0; font: 700 clamp(2.6rem, 6vw, 4.4rem) / 1 var(--font-heading); letter-spacing: -0.02em }
+h1 { margin: 0; outline: none; font: 700 clamp(2.6rem, 6vw, 4.4rem) / 1 var(--font-heading); letter-spacing: -0.02em }
 .lead { margin: 1rem 0 0; font: 1.25rem / 1.5 var(--font-heading) }
 .of-hand { color: var(--hand) }
 .of-piano { color: var(--piano) }

@@ -16,9 +16,15 @@
   gap: 0.3em;
   align-items: baseline;
   margin: 0;
-  font: 1.4rem / 1.2 var(--font-heading);
+  font: clamp(0.9rem, 3.8vw, 1.4rem) / 1.2 var(--font-heading);
   font-variant-numeric: lining-nums tabular-nums;
 }
 .term { display: grid; width: 4.6em; text-align: center }
 .term b { white-space: nowrap }
 .term small { color: inherit; font: 0.8rem / 1.2 var(--font-sans) }
+
+@media (max-width: 56rem) {
+  .account { padding-inline: 0.75rem }
+  .equation { width: 100%; gap: 0 }
+  .term { flex: 1; width: auto }
+}

@@ -1,5 +1,6 @@
 // The page, from top to bottom.
 import ./chain
+import ./ending { Ending }
 import ./gears
 import ./geometry { point, resting_ring_y }
 import ./lesson { Heading, Lesson }
@@ -15,13 +16,14 @@ view Page() {
     <PulleyLesson/>
     <GearLesson/>
     <ChainLesson/>
+    <Ending/>
   </main>
 }
 
 view Opening() {
   <section id="bare" class="opening">
     <div>
-      <h1>"Trading Force for Distance"</h1>
+      <h1 id="title" tabindex="-1">"Trading Force for Distance"</h1>
       <p class="lead">
         "Here is a "
         <b class="of-piano">"piano"</b>

@@ -1,5 +1,5 @@
-import test_tabs { open_tab }
-import ./helpers { guess, part, words_in }
+import test_tabs { css, open_tab, wait }
+import ./helpers { build_largest_chain, guess, lifted, part, words_in }
 
 with test_tabs
 
@@ -13,4 +13,51 @@ test "a bare hand can't lift the piano, and the page says by how much" {
     == "Your 300 N reaches the piano as 300 N, which is 1,500 N short of its weight. "
       + "Your ratio is 1, and it has to be more than 6. You need a machine."
   expect tab.is_focused(part(:bare, ".question"))
+}
+
+test "the ending keeps the score and each figure's shortest lift, until she starts over" {
+  tab = open_tab("/")
+  for strands in ["8", "7", "6"] {
+    tab.type(part(:pulleys, "[name=strands]"), strands)
+    guess(tab, :pulleys, "It will rise")
+  }
+
+  expect tab.texts(css(".score")) == ["You’ve guessed right 2 of 3 times."]
+  expect tab.texts(css(".lifted")) == ["Pulleys 1.4 m × ≈257.14 N = 360 J Whole hand"]
+
+  tab.type(part(:lever, "[name=pivot]"), "39")
+  guess(tab, :lever, "It will rise")
+  tab.click("Start over")
+  wait(1s)
+  expect tab.texts(css(".score")) == ["You haven’t made a guess yet."]
+  expect tab.count(css(".lifted")) == 0 and lifted(tab, :lever) == 0.0
+  expect tab.value(part(:pulleys, "[name=strands]")) == "2"
+}
+
+test "two pianos can be on their way up at once" {
+  tab = open_tab("/")
+  tab.type(part(:lever, "[name=pivot]"), "39")
+  tab.type(part(:pulleys, "[name=strands]"), "8")
+  guess(tab, :lever, "It will rise")
+  wait(1s)
+  guess(tab, :pulleys, "It will rise")
+  wait(4s)
+  expect lifted(tab, :lever) == 20.0 and lifted(tab, :pulleys) == 20.0
+}
+
+test "the longest, roughest chain fits on a phone" {
+  tab = open_tab("/")
+  tab.resize(360, 740)
+  build_largest_chain(tab)
+  guess(tab, :chain, "It will rise")
+  tab.type(part(:chain, "[name=pull]"), "100")
+  expect words_in(tab, :chain, ".term b") == "1,572.5 J | 360 J | 449.3 J | 691.2 J | 72 J"
+  expect not tab.overflows_horizontally(css("html"))
+  expect not tab.overflows_horizontally(part(:chain, ".sheet"))
+}
+
+test "nothing that's clicked or typed breaks the page" {
+  set_time_limit(120s)
+  tab = open_tab("/")
+  tab.run_random_steps(150)
 }

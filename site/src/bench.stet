@@ -11,6 +11,12 @@ var hauling: List<Figure> = []
 // The student tried to drag this figure's hand before she had guessed.
 pub var pulled_too_soon: Figure? = none
 
+pub fn start_over() {
+  @shop = Workshop()
+  @hauling = []
+  @pulled_too_soon = none
+}
+
 pub fn refit(setup: Setup) {
   @shop.refit(setup)
   @hauling = @hauling.filter(figure => @shop.can_move(figure))

@@ -1,6 +1,7 @@
 // Steps and questions that the page tests share. Each is about one figure.
 import test_tabs { BrowserTab, css }
 import ./geometry { Point, point, resting_ring_y }
+import ./machines { Machine }
 import ./workshop { Figure }
 
 pub fn part(figure: Figure, selector: Str) -> Text { css("#{figure.name} {selector}") }
@@ -48,4 +49,13 @@ pub fn build_rough_chain(tab: BrowserTab) {
   tab.type(part(:chain, "[name=friction-gears]"), "10")
   tab.type(part(:chain, "[name=friction-pulleys]"), "10")
   tab.type(part(:chain, "[name=friction-lever]"), "5")
+}
+
+// This chain's ratio is 12 × 8 × 13, with all the friction that the sliders allow.
+pub fn build_largest_chain(tab: BrowserTab) {
+  for (name, value) in [("crank", "10"), ("second", "40"), ("third", "12"), ("strands", "8"), ("pivot", "39")] {
+    tab.type(part(:chain, "[name={name}]"), value)
+  }
+
+  for machine in Machine.all { tab.type(part(:chain, "[name=friction-{machine.name}]"), "20") }
 }

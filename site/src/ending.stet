@@ -1,0 +1,52 @@
+// The moral of the page, and how the student has done.
+import ./amounts { joules, metres, newtons }
+import ./bench
+import ./work { full_height, pull_by_hand }
+import ./workshop { Figure }
+
+pub view Ending() {
+  live attempts = bench.shop.attempts
+  live right = @attempts.count(attempt => attempt.was_right())
+
+  <section id="ending">
+    <h2>"No machine saves you any work"</h2>
+    <p class="lead">
+      "Lifting this piano takes 360 joules, however you do it. A machine only lets you pay in smaller coins, and friction charges a fee on top."
+    </p>
+    <h3>"Your shortest pulls that lifted it"</h3>
+    <ul>
+      for figure in Figure.all {
+        if figure != :bare { <Record figure={figure}/> }
+      }
+    </ul>
+    <p class="score">
+      if @attempts.is_empty() {
+        "You haven’t made a guess yet."
+      } else {
+        "You’ve guessed right {@right} of {@attempts.size.with_noun("time", "times")}."
+      }
+    </p>
+    <button on.click={start_over()}>"Start over"</button>
+  </section>
+}
+
+fn start_over() {
+  bench.start_over()
+  Window.focus("title")
+}
+
+view Record(figure: Figure) {
+  live best = bench.shop.best_lift(figure)
+
+  <li class.lifted={@best is not none}>
+    <a href="#{figure.name}">{figure.title}</a>
+    if @best is some(rig) {
+      pull = pull_by_hand(rig, full_height)
+      <b class="of-hand">{metres(pull.distance)}</b>
+      <span>"× {newtons(pull.force, rig.grip.strength).text()} = {joules(pull.work.rounded(10))}"</span>
+      <small>{rig.grip.title}</small>
+    } else {
+      <small>"Not lifted yet"</small>
+    }
+  </li>
+}
