@@ -10,6 +10,7 @@
 }
 .playback, .idle { display: flex; flex: 1 1 16rem; gap: 1rem; align-items: center; min-height: 3rem; margin: 0 }
 .idle { color: var(--muted-foreground) }
+.playback label { flex: 1; gap: 0 }
 .playback button { flex: none }
 .equation {
   display: flex;

@@ -44,15 +44,17 @@ view Playback(figure: Figure, percent: Int) {
     <button on.click={bench.pull_from_start(figure)}>
       <Icon name={icons.rotate_ccw}/>"Pull again"
     </button>
-    <input
-      type="range"
-      name="pull"
-      aria-label="How far you’ve pulled"
-      aria-valuetext="{percent}%"
-      min="0"
-      max="100"
-      value={percent}
-      on.input={bench.hold_at(figure, value * full_height / 100)}
-    />
+    <label>
+      <small>"Drag the hand, or this slider"</small>
+      <input
+        type="range"
+        name="pull"
+        aria-valuetext="{percent}% of the pull"
+        min="0"
+        max="100"
+        value={percent}
+        on.input={bench.hold_at(figure, value * full_height / 100)}
+      />
+    </label>
   </div>
 }

@@ -11,7 +11,7 @@ test "a bare hand can't lift the piano, and the page says by how much" {
   expect words_in(tab, :bare, ".badge") == "Not what you guessed"
   expect words_in(tab, :bare, ".explanation")
     == "Your 300 N reaches the piano as 300 N, which is 1,500 N short of its weight. "
-      + "Your ratio is 1, and it has to be more than 6. You need a machine."
+      + "Nothing is multiplying your force. You need a machine."
   expect tab.is_focused(part(:bare, ".question"))
 }
 

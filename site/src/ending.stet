@@ -43,7 +43,9 @@ view Record(figure: Figure) {
     if @best is some(rig) {
       pull = pull_by_hand(rig, full_height)
       <b class="of-hand">{metres(pull.distance)}</b>
-      <span>"× {newtons(pull.force, rig.grip.strength).text()} = {joules(pull.work.rounded(10))}"</span>
+      <span>
+        "× {newtons(pull.force, rig.grip.strength).text()} = {joules(pull.work.rounded(10))}"
+      </span>
       <small>{rig.grip.title}</small>
     } else {
       <small>"Not lifted yet"</small>

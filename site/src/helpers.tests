@@ -53,9 +53,13 @@ pub fn build_rough_chain(tab: BrowserTab) {
 
 // This chain's ratio is 12 × 8 × 13, with all the friction that the sliders allow.
 pub fn build_largest_chain(tab: BrowserTab) {
-  for (name, value) in [("crank", "10"), ("second", "40"), ("third", "12"), ("strands", "8"), ("pivot", "39")] {
+  for (name, value) in [
+    ("crank", "10"), ("second", "40"), ("third", "12"), ("strands", "8"), ("pivot", "39"),
+  ] {
     tab.type(part(:chain, "[name={name}]"), value)
   }
 
-  for machine in Machine.all { tab.type(part(:chain, "[name=friction-{machine.name}]"), "20") }
+  for machine in Machine.all {
+    tab.type(part(:chain, "[name=friction-{machine.name}]"), "20")
+  }
 }

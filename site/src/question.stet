@@ -46,10 +46,26 @@ view Answer(attempt: Attempt) {
     }
   </header>
   <Gauge rig={attempt.rig}/>
+  if attempt.rig.has_friction() {
+    <small class="legend of-heat" aria-hidden="true">
+      "The stripes are the force that friction takes."
+    </small>
+  }
   <p class="explanation">
-    "{verdict.comparison(attempt.rig)} {verdict.reason(attempt.rig)} "
+    {with_units_attached("{verdict.comparison(attempt.rig)} {verdict.reason(attempt.rig)}")} " "
     <strong>{verdict.advice(attempt.figure, @outcome)}</strong>
   </p>
+}
+
+// This stops a line from breaking between a number and its unit.
+fn with_units_attached(text: Str) -> Text {
+  var joined = ""
+  for word in text.words() {
+    is_unit = word.first_bytes(2) is "N" | "N," | "m" | "m."
+    joined.add(if is_unit { "\u{a0}{word}" } else { " {word}" })
+  }
+
+  joined
 }
 
 // A bar for the force that reaches the piano, which has to pass the mark for its weight.

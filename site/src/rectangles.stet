@@ -55,6 +55,7 @@ pub view Rectangles(figure: Figure) {
         "Force × distance is "
         <i>"work"</i>
         ", in joules (J). Both rectangles have the same area, so a narrower one has to be taller."
+        if not @attempts.is_empty() { " The dots are your tries." }
       </small>
     </figcaption>
     <svg

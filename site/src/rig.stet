@@ -78,6 +78,8 @@ pub fn Rig.force_at_piano(self) -> Fraction {
 
 pub fn Rig.force_without_friction(self) -> Fraction { whole(@grip.strength).times(@ratio()) }
 
+pub fn Rig.has_friction(self) -> Bool { Machine.all.any(machine => @stage(machine).drag > 0) }
+
 // With `lost_to_friction`, the same machines would have lifted the piano if nothing rubbed.
 pub type Outcome = rises | balances | too_weak | lost_to_friction
 

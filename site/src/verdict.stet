@@ -31,22 +31,23 @@ pub fn reason(rig: Rig) -> Text {
   match rig.outcome() {
     :rises => price_in_distance(rig)
     :balances => "A tie leaves nothing over to start it moving."
+    :too_weak if rig == Rig {} => "Nothing is multiplying your force."
     :too_weak => ratio_needed(rig)
     :lost_to_friction => toll_of_friction(rig)
   }
 }
 
 fn price_in_distance(rig: Rig) -> Text {
-  pulled = metres(pull_by_hand(rig, full_height).distance)
+  pull = pull_by_hand(rig, full_height)
+  steady = newtons(pull.force, rig.grip.strength).text()
   lifted = metres(pull_on_piano(full_height).distance)
-  "You pay in distance: your hand travels {pulled} to lift it {lifted}."
+  "Once it’s moving you ease off to {steady}, but you pull {metres(pull.distance)} to lift it {lifted}."
 }
 
 fn ratio_needed(rig: Rig) -> Text {
   needed = ratio(Fraction { top: piano_weight, bottom: rig.grip.strength })
-  has_friction = rig.force_without_friction().exceeds(rig.force_at_piano())
   "Your ratio is {ratio(rig.ratio())}, and it has to be more than {needed}"
-    + (if has_friction { " even without friction." } else { "." })
+    + (if rig.has_friction() { " even without friction." } else { "." })
 }
 
 fn toll_of_friction(rig: Rig) -> Text {
@@ -70,7 +71,8 @@ pub table advice(figure: Figure, outcome: Outcome) -> Str {
 
 pub fn blame(books: Ledger) -> Text {
   worst = Machine.all.filter(machine => books.wastes_most(machine))
-  first = worst.first() else return "With no friction, every joule that you put in reaches the piano."
+  first =
+    worst.first() else return "With no friction, every joule that you put in reaches the piano."
   amount = joules(books.lost_in(first))
   culprits = worst.map(machine => "the {machine.name}").join(" and ")
   finding = if worst.size == 1 {

@@ -13,7 +13,8 @@ test "a lift is told with its price" {
   rig = Rig { pivot: 5 }
   expect comparison(rig)
     == "Your 300 N reaches the piano as 2,220 N, which is 420 N more than its weight."
-  expect reason(rig) == "You pay in distance: your hand travels 1.48 m to lift it 0.2 m."
+  expect reason(rig)
+    == "Once it’s moving you ease off to ≈243.24 N, but you pull 1.48 m to lift it 0.2 m."
 }
 
 test "a shortfall is told with the ratio that's needed" {
@@ -46,5 +47,5 @@ test "every rig can be explained" (
   for swap in swaps { gearbox = gearbox.swapped(swap.0, swap.1) }
   rig = Rig { grip, gearbox, strands, pivot, friction }
   expect comparison(rig).contains("more than") == rig.lifts()
-  expect reason(rig).contains("You pay") == rig.lifts()
+  expect reason(rig).contains("ease off") == rig.lifts()
 }

@@ -96,7 +96,8 @@ pub fn Workshop.raise_to(edit self, figure: Figure, height: Height) {
 
 // A figure's best lift is the shortest pull that has worked, with the weakest grip that has.
 pub fn Workshop.best_lift(self, figure: Figure) -> Rig? {
-  @attempts.filter(attempt => attempt.figure == figure and attempt.rig.lifts())
+  @attempts
+    .filter(attempt => attempt.figure == figure and attempt.rig.lifts())
     .map(attempt => attempt.rig)
     .min_by(rig => (rig.grip.strength, rig.ratio().rounded(1_000_000)))
 }
