@@ -73,7 +73,7 @@ h1 { margin: 0; outline: none; font: 700 clamp(2.6rem, 6vw, 4.4rem) / 1 var(--fo
 .sheet > * { min-width: 0 }
 .sheet > .picture { grid-area: picture }
 .sheet > .controls { grid-area: controls; display: grid; gap: 0.5rem; align-content: center; padding: 0.75rem 1.5rem }
-.sheet > .asking { grid-area: asking; display: grid; min-height: 11.5rem; padding: 0.5rem 1.5rem }
+.sheet > .asking { grid-area: asking; display: grid; min-height: 11.5rem; padding: 0.75rem 1.5rem }
 .single { grid-template: "picture chart" "controls asking" "account account" / 4fr 3fr }
 input[type="range"] { width: 100% }
 
@@ -81,5 +81,7 @@ input[type="range"] { width: 100% }
   main { padding-inline: 0.75rem }
   .opening { grid-template-columns: 1fr; padding-top: 1.5rem }
   .heading { grid-template-columns: 1fr }
+  .sheet > :is(.controls, .asking) { padding-inline: 0.75rem }
+  .arm, .floor-note { font-size: 20px }
   .single { grid-template: "picture" "controls" "asking" "account" "chart" / 1fr }
 }

@@ -54,6 +54,8 @@ test "the longest, roughest chain fits on a phone" {
   expect words_in(tab, :chain, ".term b") == "1,572.5 J | 360 J | 449.3 J | 691.2 J | 72 J"
   expect not tab.overflows_horizontally(css("html"))
   expect not tab.overflows_horizontally(part(:chain, ".sheet"))
+  table = tab.bounding_box(css("table"))
+  expect table.x + table.width < 360.0 - 12.0
 }
 
 test "nothing that's clicked or typed breaks the page" {

@@ -1,5 +1,5 @@
 .chained { grid-template: "stages stages" "picture picture" "controls asking" "account account" "waste waste" / 4fr 3fr }
-.stages { grid-area: stages; display: grid; grid-template-columns: 5fr 10fr 5fr 5fr; gap: 0.75rem 1.75rem; padding: 0.9rem 1.5rem }
+.stages { grid-area: stages; display: grid; grid-template-columns: minmax(11.5rem, 5fr) 10fr 5fr 5fr; align-items: end; gap: 0.75rem 1.75rem; padding: 0.9rem 1.5rem }
 .stages fieldset { min-width: 0; margin: 0; padding: 0; border: 0 }
 .stages legend { margin-bottom: 0.25rem; padding: 0; font: 700 1.15rem / 1.3 var(--font-heading) }
 .frictions { display: grid; grid-template-columns: repeat(3, 1fr); gap: 1rem; align-items: end }
@@ -7,7 +7,9 @@
 
 @media (max-width: 56rem) {
   .chained { grid-template: "stages" "picture" "controls" "asking" "account" "waste" / 1fr }
-  .stages { grid-template-columns: 1fr 1fr; padding-inline: 1rem }
+  .stages { grid-template-columns: 1fr 1fr; column-gap: 0.5rem; padding-inline: 0.75rem }
   .stages fieldset:nth-child(-n + 2) { grid-column: span 2 }
   .stages legend { font-size: 0.95rem }
+  .frictions label { font-size: 0.85rem }
+  .picture :global(.floor-note) { font-size: 27px }
 }

@@ -19,6 +19,11 @@
 .mounts { display: grid; grid-template-columns: repeat(4, minmax(0, 1fr)); gap: 0.5rem; align-items: end }
 .mounts select { width: 100%; min-width: 0 }
 
+@media (max-width: 56rem) {
+  .gear text, .rack-title { font-size: 19px }
+  .mounts label { font-size: 0.85rem }
+}
+
 @media (prefers-reduced-motion: no-preference) {
   .gear { animation: fit 250ms ease-out }
 }

@@ -11,26 +11,43 @@ import ./workshop { Setup }
 // The spares are drawn smaller, so that they fit on their rack.
 const spare_scale = 0.5
 
-data Spot { center: Point, scale: F64 = 1.0, degrees: F64 = 0.0, metal: Literal }
+// `count_y` is how far below the center the gear's tooth count is written.
+data Spot { center: Point, scale: F64 = 1.0, degrees: F64 = 0.0, metal: Literal, count_y: F64 }
+
+fn loose_spot(teeth: Teeth, center: Point, metal: Literal) -> Spot {
+  Spot { center, scale: spare_scale, metal, count_y: -gear_radius(teeth) * spare_scale - 8.0 }
+}
+
+fn mounted_spot(winch: Winch, mount: Mount) -> Spot {
+  rim = gear_radius(winch.gearbox.teeth(mount)) + 8.0
+  Spot {
+    center: winch.axle(mount),
+    degrees: winch.degrees(mount),
+    metal: if mount is :crank | :second { "first-pair" } else { "second-pair" },
+    count_y: match mount {
+      :crank | :second => -rim
+      :third => rim
+      :drum => max(rim, drum_radius + 13.0)
+    },
+  }
+}
 
 fn spot(winch: Winch, place: Place) -> Spot {
-  mount = Mount.all.get(place) else {
-    center = point(80.0 + F64(place - Mount.all.size) * 100.0, floor_y - 66.0)
-    return Spot { center, scale: spare_scale, metal: "spare" }
-  }
+  if Mount.all.get(place) is some(mount) { return mounted_spot(winch, mount) }
+  peg = point(80.0 + F64(place - Mount.all.size) * 100.0, floor_y - 66.0)
+  loose_spot(winch.gearbox.gears[place], peg, "spare")
+}
 
-  metal: Literal = if mount is :crank | :second { "first-pair" } else { "second-pair" }
-  Spot { center: winch.axle(mount), degrees: winch.degrees(mount), metal }
+fn Spot.is_under(self, at: Point, teeth: Teeth) -> Bool {
+  is_on_count = (at - @center - point(0.0, @count_y)).length() <= 14.0
+  is_on_count or (at - @center).length() <= max(gear_radius(teeth) * @scale + 4.0, 26.0)
 }
 
 // Where gears overlap, this finds the smallest, which is the hardest to hit.
 fn place_at(winch: Winch, at: Point) -> Place? {
   for teeth in gear_set {
     place = winch.gearbox.place_of(teeth)
-    gear = spot(winch, place)
-    if (at - gear.center).length() <= max(gear_radius(teeth) * gear.scale + 4.0, 26.0) {
-      return place
-    }
+    if spot(winch, place).is_under(at, teeth) { return place }
   }
 
   none
@@ -81,9 +98,7 @@ view Gear(teeth: Teeth, spot: Spot, is_picked: Bool = false) {
       }
       <circle class="iron" r="5"/>
     </g>
-    // The two gears on the middle axle have their counts on opposite sides.
-    side = if spot.metal == "second-pair" { 1.0 } else { -1.0 }
-    <g transform="translate(0 {side * (@radius * spot.scale + 8.0)})">
+    <g transform="translate(0 {spot.count_y})">
       <rect class="count" x="-15" y="-10" width="30" height="20" rx="10"/>
       <text y="5">"{teeth}"</text>
     </g>
@@ -145,7 +160,7 @@ pub view Picture() {
     </g>
     <Rope path="M {@ring.svg()} V {@winch.drum.y}"/>
     if @carried_to is some(center) and @held is some(place) {
-      <Gear teeth={@counts[place]} spot={Spot { center, scale: spare_scale, metal: "carried" }}/>
+      <Gear teeth={@counts[place]} spot={loose_spot(@counts[place], center, "carried")}/>
     }
   </Scene>
 }

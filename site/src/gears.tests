@@ -53,6 +53,12 @@ test "tapping the two gears on the middle axle swaps them" {
   expect formula_of(tab) == "Ratio = 15 / 20 × 36 / 30 = 9 / 10 or 0.9"
 }
 
+test "a gear can be picked by its tooth count" {
+  tab = open_tab("/")
+  tap_each(tab, [point(506.0, 216.0)])
+  expect words_in(tab, :gears, ".picked") == "36"
+}
+
 test "a gear is put back by tapping it again, tapping the wall, or dropping it on nothing" {
   tab = open_tab("/")
   tap_each(tab, [spare_of_10, spare_of_10, third_gear, bare_wall])

@@ -17,7 +17,7 @@ p { margin: 0.35rem 0 0 }
 .gauge { position: relative; height: 0.7rem; margin: 1.3rem 0 0.7rem; background: var(--trim) }
 .gauge div { position: absolute; bottom: 0; height: 100% }
 .ideal { background: repeating-linear-gradient(120deg, var(--heat) 0 2px, transparent 2px 5px) }
-.legend { margin-top: -0.4rem; font-size: 0.78rem; text-align: right }
+.legend { display: block; margin-top: -0.4rem; font-size: 0.78rem; text-align: right }
 .reaching { background: var(--hand) }
 .gauge .weight-mark {
   bottom: -0.2rem;

@@ -1,4 +1,4 @@
-.rectangles { grid-area: chart; position: relative; align-self: center; margin: 0.75rem 0.5rem 0; container-type: inline-size }
+.rectangles { grid-area: chart; position: relative; align-self: center; margin: 0.5rem; container-type: inline-size }
 svg { display: block; width: 100% }
 text { fill: var(--muted-foreground); font-size: 13px }
 

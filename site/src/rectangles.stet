@@ -128,7 +128,7 @@ view Limit(plot: Plot, strength: Int) {
   live foot = plot.at(F64(strength), 0.0)
 
   <g class="limit">
-    <path d="M {@foot.svg()} V 6"/>
-    <text x={max(@foot.x, 70.0) + 6.0} y="18">"your limit, {strength} N"</text>
+    <path d="M {@foot.svg()} v {-plot_height}"/>
+    <text x={max(@foot.x - 30.0, 80.0)} y="18">"your limit, {strength} N"</text>
   </g>
 }

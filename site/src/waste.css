@@ -2,6 +2,7 @@
 .waste > div { min-width: 0; padding: 1.25rem 1.5rem }
 h3 { margin: 0; font: 700 1.4rem / 1.25 var(--font-heading) }
 p { min-height: 3em; margin: 0.35rem 0 0.5rem }
+.waste :global(:is(div, table, thead, tr, th, td)) { background: none }
 
 svg { display: block; width: 100%; fill: currentColor }
 text { font-size: 16px; font-weight: 600; text-anchor: middle }
@@ -14,5 +15,12 @@ text { font-size: 16px; font-weight: 600; text-anchor: middle }
 @media (max-width: 56rem) {
   .waste { grid-template-columns: 1fr }
   .waste > div { padding-inline: 0.75rem }
-  text { font-size: 18px }
+  text:not(.inside) { font-size: 18px }
+}
+
+/* The table's columns close up, so that none is cut off in a narrow window. */
+@media (max-width: 70rem) {
+  .waste :global(table) { width: 100%; min-width: 0; font-size: 0.85rem }
+  .waste :global(:is(th, td)) { min-width: 0; padding-inline: 0.25rem }
+  .waste :global(:is(th, td:first-child)) { white-space: normal }
 }
