@@ -90,6 +90,7 @@ pub fn Rig.outcome(self) -> Outcome {
   claim (result == :rises) == (surplus > 0)
   claim (result == :balances) == (surplus == 0)
   claim (result == :lost_to_friction) == (surplus < 0 and ideal.top > piano_weight * ideal.bottom)
+  claim never panics
 
   (force, weight) = (@force_at_piano(), whole(piano_weight))
   if force.exceeds(weight) { return :rises }

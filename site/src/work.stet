@@ -51,6 +51,7 @@ pub fn pull_by_hand(rig: Rig, height: Height) -> Pull {
   // The hand's rectangle is never smaller than the piano's, so an easier pull is a longer one.
   claim result.force.top * result.distance.top * micrometres_per_metre
     >= piano_weight * height * result.force.bottom * result.distance.bottom
+  claim never panics
 
   pulls(rig, height)[0]
 }

@@ -1,6 +1,6 @@
 // All that the student has set up, guessed and lifted.
 import ./machines { Gearbox, Notch, Strands }
-import ./rig { Friction, Grip, Rig }
+import ./rig { Friction, Grip, Rig, piano_weight }
 import ./work { Height }
 
 pub table Figure | title: Str {
@@ -81,6 +81,9 @@ pub fn Workshop.make_guess(edit self, figure: Figure, guess: Guess) {
 }
 
 pub fn Workshop.can_move(self, figure: Figure) -> Bool {
+  spec force = @setup.rig(figure).force_at_piano()
+  claim result == (@trial(figure).guess is not none and force.top > piano_weight * force.bottom)
+
   @trial(figure).guess is not none and @setup.rig(figure).lifts()
 }
 
