@@ -1,5 +1,6 @@
+import math { pi }
 import test_tabs { open_tab, wait }
-import ./helpers { build_rough_chain, guess, lifted, part, words_in }
+import ./helpers { build_rough_chain, guess, lifted, part, position, wheels_wrapped, words_in }
 
 with test_tabs
 
@@ -33,6 +34,19 @@ test "friction holds the piano down until it's taken away" {
   guess(tab, :chain, "It will rise")
   wait(1s)
   expect lifted(tab, :chain) > 0.0
+}
+
+test "halfway up, the crank has been wound as far as the three ratios say" {
+  tab = open_tab("/")
+  build_rough_chain(tab)
+  tab.type(part(:chain, "[name=grip]"), "Whole hand, 300 N")
+  guess(tab, :chain, "It will rise")
+  tab.type(part(:chain, "[name=pull]"), "50")
+  expect lifted(tab, :chain) == 10.0 and wheels_wrapped(tab, :chain) == 4
+
+  // The hand has gone 1,872 cm around a circle of radius 40.
+  expected = point(201.8, 224.0) + polar(40.0, pi - 46.8)
+  expect (position(tab, :chain, ".hand") - expected).length() < 0.01
 }
 
 test "the account adds up all the way through a lift" {

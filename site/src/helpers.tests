@@ -63,3 +63,9 @@ pub fn build_largest_chain(tab: BrowserTab) {
     tab.type(part(:chain, "[name=friction-{machine.name}]"), "20")
   }
 }
+
+// The rope's path has one arc for each wheel that it goes around.
+pub fn wheels_wrapped(tab: BrowserTab, figure: Figure) -> Int {
+  path = tab.attribute(part(figure, ".scene > .twist"), "d") else panic("the rope has no path")
+  path.bytes.count(letter => letter == 'A')
+}

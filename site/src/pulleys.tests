@@ -1,5 +1,5 @@
 import test_tabs { open_tab, wait }
-import ./helpers { drag_along, guess, lifted, numbers_in, part, position, words_in }
+import ./helpers { drag_along, guess, lifted, numbers_in, part, position, wheels_wrapped, words_in }
 
 with test_tabs
 
@@ -23,6 +23,7 @@ test "the knot threads each wheel that it's led to, and is tied off when it's le
     point(276.0, 17.0), point(296.0, 47.0), point(336.0, 209.0), point(600.0, 300.0),
   ])
   expect words_in(tab, :pulleys, ".strand") == "1 | 2 | 3 | 4"
+  expect wheels_wrapped(tab, :pulleys) == 4
   expect numbers_in(tab, :pulleys, ".knot", "cx") == [356.0]
   expect numbers_in(tab, :pulleys, ".knot", "cy") == [17.0]
 }

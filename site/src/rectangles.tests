@@ -42,4 +42,5 @@ test "the rectangles fill as the work is done, and each attempt leaves a dot" {
   expect size(tab, ".of-hand .done") == [29.08, 78.0]
   expect numbers_in(tab, :lever, ".tried:not(.rose)", "cy") == [352.0 - 48.0]
   expect numbers_in(tab, :lever, ".tried.rose", "cy") == [352.0 - 312.0]
+  expect tab.count(part(:gears, ".tried")) == 0
 }

@@ -41,3 +41,14 @@ test "only the first guess counts" {
   shop.make_guess(:lever, :stays)
   expect shop.attempts.map(attempt => attempt.was_right()) == [false, true]
 }
+
+test "a lift with one finger beats a shorter one with the whole hand" {
+  var shop = Workshop()
+  for setup in [Setup { grip: :whole_hand }, Setup { pivot: 3, strands: 8 }, Setup {}] {
+    shop.refit(setup)
+    shop.make_guess(:chain, :rises)
+  }
+
+  expect shop.best_lift(:chain) == Setup { pivot: 3, strands: 8 }.rig(:chain)
+  expect shop.best_lift(:lever) is none
+}
