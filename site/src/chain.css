@@ -2,6 +2,7 @@
 .stages { grid-area: stages; display: grid; grid-template-columns: minmax(11.5rem, 5fr) 10fr 5fr 5fr; align-items: end; gap: 0.75rem 1.75rem; padding: 0.9rem 1.5rem }
 .stages fieldset { min-width: 0; margin: 0; padding: 0; border: 0 }
 .stages legend { margin-bottom: 0.25rem; padding: 0; font: 700 1.15rem / 1.3 var(--font-heading) }
+.stages :global(:is(input, select)) { height: 2rem }
 .frictions { display: grid; grid-template-columns: repeat(3, 1fr); gap: 1rem; align-items: end }
 .frictions input { --primary: var(--heat); --ring: var(--heat) }
 
