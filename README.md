@@ -53,4 +53,4 @@ It's all in site/src.
 | Pictures | `scene`, `props`, `lever`, `pulleys`, `gears`, `chain`, `rectangles`, `waste` |
 | The rest of the page | `app`, `lesson`, `question`, `formula`, `account`, `ending` |
 
-Of Stet's parts, it uses the look, icons and extra/data_table. It leaves extra/sortable, which moves a row within a list, since gears trade places inside a drawing. It leaves tabs, since the figures are meant to be read in order down the page, and tooltips, since each hint is always on show.
+Of Stet's parts, it uses the look, icons and extra/data_table. It leaves extra/sortable, which moves a row within a list, since gears trade places inside a drawing. It leaves tabs, since the figures are meant to be read in order down the page, and tooltips, since the hints are written on the page.

@@ -107,3 +107,10 @@ pub proof fn nothing_is_free(rig: Rig) {
   claim real.top * ideal.bottom <= ideal.top * real.bottom
   claim if rig.lifts() { rig.ratio().top > 6 * rig.ratio().bottom }
 }
+
+// Friction is blamed for a shortfall just when turning it off would really lift the piano.
+pub proof fn friction_is_blamed_fairly(rig: Rig) {
+  claim if rig.outcome() is :too_weak | :lost_to_friction {
+    (rig.outcome() == :lost_to_friction) == Rig { ..rig, friction: Friction {} }.lifts()
+  }
+}
