@@ -1,6 +1,8 @@
 import math { pi }
 import test_tabs { open_tab, wait }
-import ./helpers { build_rough_chain, guess, lifted, part, position, wheels_wrapped, words_in }
+import ./helpers {
+  build_rough_chain, guess, leave_friction_in, lifted, part, position, wheels_wrapped, words_in,
+}
 
 with test_tabs
 
@@ -69,4 +71,17 @@ test "the account adds up all the way through a lift" {
 fn in_tenths(amount: Text) -> Int {
   number = amount.cut(' ').0.to_float() else panic("the amount isn't a number")
   (number * 10.0).round().to_int_clamped()
+}
+
+test "friction in any one stage is mentioned, even if it isn't why the piano stays" {
+  rubbing = each(Machine.all)
+  tab = open_tab("/")
+  leave_friction_in(tab, rubbing)
+  guess(tab, :chain, "It will stay")
+  expect words_in(tab, :chain, ".question h3") == "It stays put."
+  expect words_in(tab, :chain, ".legend") == "The stripes are the force that friction takes."
+  expect words_in(tab, :chain, ".explanation").ends_with(
+    "Your ratio is 72/5, and it has to be more than 180 even without friction. "
+      + "Raise the ratio of any stage."
+  )
 }

@@ -6,9 +6,15 @@ pub type Positive = Int where it >= 1
 // A fraction isn't reduced unless that's asked for, so compare values with `equals`.
 pub data Fraction { top: Whole, bottom: Positive = 1 }
 
-pub fn whole(number: Whole) -> Fraction { Fraction { top: number } }
+pub fn whole(number: Whole) -> Fraction {
+  claim result.top == number and result.bottom == 1
+
+  Fraction { top: number }
+}
 
 pub fn Fraction.times(self, other: Fraction) -> Fraction {
+  claim result.top == @top * other.top and result.bottom == @bottom * other.bottom
+
   Fraction { top: @top * other.top, bottom: @bottom * other.bottom }
 }
 

@@ -64,6 +64,14 @@ pub fn build_largest_chain(tab: BrowserTab) {
   }
 }
 
+// Gives this machine 10% friction for each contact, and the others none.
+pub fn leave_friction_in(tab: BrowserTab, rubbing: Machine) {
+  for machine in Machine.all {
+    percent = if machine == rubbing { "10" } else { "0" }
+    tab.type(part(:chain, "[name=friction-{machine.name}]"), percent)
+  }
+}
+
 // The rope's path has one arc for each wheel that it goes around.
 pub fn wheels_wrapped(tab: BrowserTab, figure: Figure) -> Int {
   path = tab.attribute(part(figure, ".scene > .twist"), "d") else panic("the rope has no path")

@@ -14,6 +14,9 @@ pub const farthest_notch = 28
 pub type Notch = Int where nearest_notch <= it <= farthest_notch
 
 pub fn lever_ratio(pivot: Notch) -> Fraction {
+  // It's the hand's arm over the piano's, and together they make up the beam.
+  claim result.bottom == pivot and result.top + result.bottom == beam_notches
+
   Fraction { top: beam_notches - pivot, bottom: pivot }
 }
 
@@ -44,11 +47,16 @@ pub fn Gearbox.new() -> Gearbox { Gearbox { gears: [20, 30, 15, 36, 10, 12, 23, 
 pub fn Gearbox.teeth(self, mount: Mount) -> Teeth { @gears[Int(mount)] }
 
 pub fn Gearbox.place_of(self, teeth: Teeth) -> Place {
+  claim @gears[result] == teeth
+
   @gears.find(teeth) else panic("the set has no such gear")
 }
 
 pub fn Gearbox.swapped(self, one: Place, other: Place) -> Gearbox {
   claim result.gears[one] == @gears[other] and result.gears[other] == @gears[one]
+  claim every place: Place {
+    place == one or place == other or result.gears[place] == @gears[place]
+  }
 
   var gears = @gears
   gears.swap(one, other)

@@ -40,6 +40,17 @@ pub data Stage { ratio: Fraction = whole(1), drag: Size = 0 } where ratio.top >=
 
 // A machine that the rig doesn't have is a stage that changes nothing.
 pub fn Rig.stage(self, machine: Machine) -> Stage {
+  // There are two meshes, a wheel for each strand, and one pivot.
+  claim match machine {
+    :gears if @gearbox is some(gearbox) =>
+      identical(result.ratio, gearbox.ratio()) and result.drag == 2 * @friction.gears
+    :pulleys if @strands is some(strands) =>
+      identical(result.ratio, whole(strands)) and result.drag == strands * @friction.pulleys
+    :lever if @pivot is some(pivot) =>
+      identical(result.ratio, lever_ratio(pivot)) and result.drag == @friction.lever
+    else => identical(result.ratio, whole(1)) and result.drag == 0
+  }
+
   match machine {
     :gears if @gearbox is some(gearbox) => Stage {
       ratio: gearbox.ratio(),
@@ -61,6 +72,12 @@ fn Stage.pass_on(self, force: Fraction) -> Fraction {
 
 // How far the hand moves for each metre that the piano does.
 pub fn Rig.ratio(self) -> Fraction {
+  spec gears = @stage(:gears).ratio
+  spec pulleys = @stage(:pulleys).ratio
+  spec lever = @stage(:lever).ratio
+  claim result.top == gears.top * pulleys.top * lever.top
+  claim result.bottom == gears.bottom * pulleys.bottom * lever.bottom
+
   @stage(:gears).ratio.times(@stage(:pulleys).ratio).times(@stage(:lever).ratio)
 }
 
@@ -76,9 +93,20 @@ pub fn Rig.force_at_piano(self) -> Fraction {
   @stage(:lever).pass_on(from_pulleys)
 }
 
-pub fn Rig.force_without_friction(self) -> Fraction { whole(@grip.strength).times(@ratio()) }
+pub fn Rig.force_without_friction(self) -> Fraction {
+  claim result.top == @grip.strength * @ratio().top and result.bottom == @ratio().bottom
 
-pub fn Rig.has_friction(self) -> Bool { Machine.all.any(machine => @stage(machine).drag > 0) }
+  whole(@grip.strength).times(@ratio())
+}
+
+pub fn Rig.has_friction(self) -> Bool {
+  // It's true just when some force goes missing, whichever stage takes it.
+  spec real = @force_at_piano()
+  spec ideal = @force_without_friction()
+  claim result == (real.top * ideal.bottom < ideal.top * real.bottom)
+
+  Machine.all.any(machine => @stage(machine).drag > 0)
+}
 
 // With `lost_to_friction`, the same machines would have lifted the piano if nothing rubbed.
 pub type Outcome = rises | balances | too_weak | lost_to_friction
@@ -98,7 +126,12 @@ pub fn Rig.outcome(self) -> Outcome {
   if @force_without_friction().exceeds(weight) { :lost_to_friction } else { :too_weak }
 }
 
-pub fn Rig.lifts(self) -> Bool { @outcome() == :rises }
+pub fn Rig.lifts(self) -> Bool {
+  claim result == (@force_at_piano().top > piano_weight * @force_at_piano().bottom)
+  claim never panics
+
+  @outcome() == :rises
+}
 
 // Friction never helps, and no rig lifts the piano unless the hand goes over six times as far.
 pub proof fn nothing_is_free(rig: Rig) {

@@ -37,6 +37,9 @@ fn input_for(stage: Stage, output: Pull) -> Pull {
 
 // Returns the pulls on the gears, the pulleys, the lever and the piano. The first is the hand's.
 pub fn pulls(rig: Rig, height: Height) -> [Pull; 4] {
+  // The amounts of work are small enough to round without an overflow.
+  claim every pull in result { pull.work.top < 1 << 52 and pull.work.bottom < 1 << 52 }
+
   on_piano = pull_on_piano(height)
   on_lever = input_for(rig.stage(:lever), on_piano)
   on_pulleys = input_for(rig.stage(:pulleys), on_lever)
