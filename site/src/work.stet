@@ -19,13 +19,27 @@ pub type Pull {
   claim @work.top * @force.bottom * @distance.bottom == @force.top * @distance.top * @work.bottom
 
 pub fn pull_on_piano(height: Height) -> Pull {
+  claim result.force.top == piano_weight * result.force.bottom
+  claim result.distance.top * micrometres_per_metre == height * result.distance.bottom
+
   force = whole(piano_weight)
   distance = Fraction { top: height, bottom: micrometres_per_metre }
   Pull { force, distance, work: force.times(distance) }
 }
 
+// Whether the stage turns one pull into the other. The input goes further by the stage's ratio, and
+// has more work in it by the stage's percentage.
+spec fn passes_through(stage: Stage, input: Pull, output: Pull) -> Bool {
+  input.distance.top * output.distance.bottom * stage.ratio.bottom
+      == output.distance.top * stage.ratio.top * input.distance.bottom
+    and 100 * input.work.top * output.work.bottom
+      == (100 + stage.drag) * output.work.top * input.work.bottom
+}
+
 // Returns the pull that a stage has to be given, if it's to give out this one.
 fn input_for(stage: Stage, output: Pull) -> Pull {
+  claim passes_through(stage, result, output)
+
   burden = Fraction { top: 100 + stage.drag, bottom: 100 }
   relief = Fraction { top: stage.ratio.bottom, bottom: stage.ratio.top }
   Pull {
@@ -37,6 +51,11 @@ fn input_for(stage: Stage, output: Pull) -> Pull {
 
 // Returns the pulls on the gears, the pulleys, the lever and the piano. The first is the hand's.
 pub fn pulls(rig: Rig, height: Height) -> [Pull; 4] {
+  claim passes_through(rig.stage(:gears), result[0], result[1])
+  claim passes_through(rig.stage(:pulleys), result[1], result[2])
+  claim passes_through(rig.stage(:lever), result[2], result[3])
+  claim identical(result[3], pull_on_piano(height))
+
   // The amounts of work are small enough to round without an overflow.
   claim every pull in result { pull.work.top < 1 << 52 and pull.work.bottom < 1 << 52 }
 
@@ -48,6 +67,10 @@ pub fn pulls(rig: Rig, height: Height) -> [Pull; 4] {
 }
 
 pub fn pull_by_hand(rig: Rig, height: Height) -> Pull {
+  claim identical(result, pulls(rig, height)[0])
+  claim result.distance.top * micrometres_per_metre * rig.ratio().bottom
+    == height * rig.ratio().top * result.distance.bottom
+
   // Working back from the piano agrees with working forward from the hand.
   claim rig.lifts() == (result.force.top < rig.grip.strength * result.force.bottom)
 
@@ -68,6 +91,11 @@ pub type Ledger {
 }
   claim @put_in == @delivered + @losses[0] + @losses[1] + @losses[2]
 
+// Whether `tenths` is the count of tenths that's nearest to top/bottom, where a half goes up.
+spec fn is_nearest_tenth(tenths: Int, top: Int, bottom: Int) -> Bool {
+  -bottom < 2 * (tenths * bottom - 10 * top) <= bottom
+}
+
 // Whether a loss is within a tenth of a joule of the stage's percentage of the work that it gives
 // out. Without friction it's exactly nothing.
 spec fn is_heat_of(loss: Int, stage: Stage, output: Pull) -> Bool {
@@ -79,8 +107,8 @@ spec fn is_heat_of(loss: Int, stage: Stage, output: Pull) -> Bool {
 // takes the differences.
 pub fn ledger(rig: Rig, height: Height) -> Ledger {
   spec exact = pulls(rig, height)
-  claim result.put_in == exact[0].work.rounded(10)
-  claim result.delivered == pull_on_piano(height).work.rounded(10)
+  claim is_nearest_tenth(result.put_in, exact[0].work.top, exact[0].work.bottom)
+  claim is_nearest_tenth(result.delivered, piano_weight * height, micrometres_per_metre)
   claim is_heat_of(result.losses[0], rig.stage(:gears), exact[1])
   claim is_heat_of(result.losses[1], rig.stage(:pulleys), exact[2])
   claim is_heat_of(result.losses[2], rig.stage(:lever), exact[3])
@@ -94,9 +122,22 @@ pub fn ledger(rig: Rig, height: Height) -> Ledger {
   }
 }
 
-pub fn Ledger.lost_in(self, machine: Machine) -> Whole { @losses[Int(machine)] }
+pub fn Ledger.lost_in(self, machine: Machine) -> Whole {
+  claim result == match machine {
+    :gears => @losses[0]
+    :pulleys => @losses[1]
+    :lever => @losses[2]
+  }
 
-pub fn Ledger.reaching(self, machine: Machine) -> Whole { @put_in - @losses[..Int(machine)].sum() }
+  @losses[Int(machine)]
+}
+
+pub fn Ledger.reaching(self, machine: Machine) -> Whole {
+  // All that reaches a stage is delivered, or lost there or later.
+  claim result == @delivered + @losses[Int(machine)..].sum()
+
+  @put_in - @losses[..Int(machine)].sum()
+}
 
 // Stages that tie all count as the worst, and none does if nothing is lost.
 pub fn Ledger.wastes_most(self, machine: Machine) -> Bool {
@@ -104,4 +145,9 @@ pub fn Ledger.wastes_most(self, machine: Machine) -> Bool {
     == (@lost_in(machine) > 0 and every other: Machine { @lost_in(other) <= @lost_in(machine) })
 
   @lost_in(machine) > 0 and @losses.max() == @lost_in(machine)
+}
+
+// Rounding never hides friction: a full lift shows a loss in just the stages that rub.
+pub proof fn friction_always_shows(rig: Rig, machine: Machine) {
+  claim (ledger(rig, full_height).lost_in(machine) > 0) == (rig.stage(machine).drag > 0)
 }
