@@ -20,8 +20,34 @@ pub data Setup {
   grip: Grip = :one_finger,
 }
 
+// Whether the force that reaches a figure's piano exceeds its weight. This goes straight from the
+// settings and README.md's numbers, and calls none of the code that it judges.
+spec fn is_strong_enough(setup: Setup, figure: Figure) -> Bool {
+  teeth = setup.gearbox.gears
+  (driven, driving) = (teeth[1] * teeth[3], teeth[0] * teeth[2])
+  (hands_arm, pianos_arm) = (42 - setup.pivot, setup.pivot)
+  friction = setup.friction
+  match figure {
+    :bare => false
+    :lever => 300 * hands_arm > 1800 * pianos_arm
+    :pulleys => 300 * setup.strands > 1800
+    :gears => 300 * driven > 1800 * driving
+    :chain => setup.grip.strength * driven * setup.strands * hands_arm * 100 * 100 * 100
+      > 1800 * driving * pianos_arm * (100 + 2 * friction.gears)
+        * (100 + setup.strands * friction.pulleys) * (100 + friction.lever)
+  }
+}
+
 // Only the chain has friction, or a choice of grip.
 pub fn Setup.rig(self, figure: Figure) -> Rig {
+  claim result.pivot == if figure is :lever | :chain { some(@pivot) } else { none }
+  claim result.strands == if figure is :pulleys | :chain { some(@strands) } else { none }
+  claim result.gearbox == if figure is :gears | :chain { some(@gearbox) } else { none }
+  claim result.friction
+    == if figure == :chain { @friction } else { Friction { gears: 0, pulleys: 0, lever: 0 } }
+  claim result.grip == if figure == :chain { @grip } else { :whole_hand }
+  claim result.lifts() == is_strong_enough(self, figure)
+
   match figure {
     :bare => Rig {}
     :lever => Rig { pivot: @pivot }
@@ -41,7 +67,11 @@ pub type Guess = rises | stays
 
 pub data Attempt { figure: Figure, rig: Rig, guess: Guess }
 
-pub fn Attempt.was_right(self) -> Bool { (@guess == :rises) == @rig.lifts() }
+pub fn Attempt.was_right(self) -> Bool {
+  claim result == (@guess == if @rig.lifts() { Guess.rises } else { Guess.stays })
+
+  (@guess == :rises) == @rig.lifts()
+}
 
 // How far one figure has got with the rig that it has now.
 pub data Trial { guess: Guess? = none, height: Height = 0 }
@@ -54,7 +84,7 @@ pub type Workshop {
   // A piano is off the floor only after a guess, and only if the rig that holds it now can lift it.
   claim every figure: Figure {
     if @trials[Int(figure)].height > 0 {
-      @trials[Int(figure)].guess is not none and @setup.rig(figure).lifts()
+      @trials[Int(figure)].guess is not none and is_strong_enough(@setup, figure)
     }
   }
 
@@ -64,7 +94,11 @@ pub fn Workshop.trial(self, figure: Figure) -> Trial { @trials[Int(figure)] }
 
 // Each figure whose rig changes puts its piano down and asks for a new guess.
 pub fn Workshop.refit(edit self, setup: Setup) {
-  claim @setup == setup
+  claim @setup == setup and @attempts == old @attempts
+  claim every figure: Figure {
+    is_same_rig = setup.rig(figure) == (old @setup).rig(figure)
+    @trial(figure) == if is_same_rig { (old self).trial(figure) } else { Trial {} }
+  }
 
   for figure in Figure.all {
     if setup.rig(figure) != @setup.rig(figure) { @trials[Int(figure)] = Trial {} }
@@ -73,8 +107,23 @@ pub fn Workshop.refit(edit self, setup: Setup) {
   @setup = setup
 }
 
+// Whether the machines, and every figure but this one, are as they were.
+spec fn leaves_others_alone(before: Workshop, after: Workshop, figure: Figure) -> Bool {
+  after.setup == before.setup
+    and every other: Figure { other == figure or after.trial(other) == before.trial(other) }
+}
+
 // A guess can't be changed once the answer is out.
 pub fn Workshop.make_guess(edit self, figure: Figure, guess: Guess) {
+  claim if old @trial(figure).guess is none {
+    @trial(figure) == Trial { guess, height: 0 }
+      and @attempts == old @attempts + [Attempt { figure, rig: @setup.rig(figure), guess }]
+  } else {
+    identical(self, old self)
+  }
+
+  claim leaves_others_alone(old self, self, figure)
+
   if @trial(figure).guess is not none { return }
   @trials[Int(figure)].guess = guess
   @attempts.push(Attempt { figure, rig: @setup.rig(figure), guess })
@@ -89,10 +138,12 @@ pub fn Workshop.can_move(self, figure: Figure) -> Bool {
 
 pub fn Workshop.raise_to(edit self, figure: Figure, height: Height) {
   claim if old @can_move(figure) {
-    @trial(figure).height == height
+    @trial(figure) == Trial { guess: old @trial(figure).guess, height }
   } else {
     identical(self, old self)
   }
+
+  claim leaves_others_alone(old self, self, figure) and @attempts == old @attempts
 
   if @can_move(figure) { @trials[Int(figure)].height = height }
 }
