@@ -1,5 +1,5 @@
 import test_tabs { css, open_tab, wait }
-import ./helpers { build_largest_chain, guess, lifted, part, words_in }
+import ./helpers { build_largest_chain, guess, lifted, part, set_controls, words_in }
 
 with test_tabs
 
@@ -32,6 +32,18 @@ test "the ending keeps the score and each figure's shortest lift, until she star
   expect tab.texts(css(".score")) == ["You haven’t made a guess yet."]
   expect tab.count(css(".lifted")) == 0 and lifted(tab, :lever) == 0.0
   expect tab.value(part(:pulleys, "[name=strands]")) == "2"
+}
+
+test "a pull that's only a little shorter takes the record" {
+  tab = open_tab("/")
+  set_controls(tab, :gears, [("crank", 10)])
+  guess(tab, :gears, "It will rise")
+  expect tab.texts(css(".lifted")) == ["Gears 1.44 m × 250 N = 360 J Whole hand"]
+
+  // The ratio goes from 36/5 to 20/3, and both are nearest to 7.
+  set_controls(tab, :gears, [("second", 20), ("third", 12), ("drum", 40)])
+  guess(tab, :gears, "It will stay")
+  expect tab.texts(css(".lifted")) == ["Gears ≈1.333 m × 270 N = 360 J Whole hand"]
 }
 
 test "two pianos can be on their way up at once" {

@@ -42,6 +42,11 @@ pub fn drag_along(tab: BrowserTab, figure: Figure, places: [Point]) {
   tab.pointer_up()
 }
 
+// Sets the figure's sliders and menus, each by its name.
+pub fn set_controls(tab: BrowserTab, figure: Figure, values: [(Str, Int)]) {
+  for (name, value) in values { tab.type(part(figure, "[name={name}]"), "{value}") }
+}
+
 // This chain's ratio is 18/5 × 4 × 13, and friction adds 20%, 40% and 5% at its three stages.
 pub fn build_rough_chain(tab: BrowserTab) {
   tab.type(part(:chain, "[name=strands]"), "4")

@@ -148,10 +148,37 @@ pub fn Workshop.raise_to(edit self, figure: Figure, height: Height) {
   if @can_move(figure) { @trials[Int(figure)].height = height }
 }
 
-// A figure's best lift is the shortest pull that has worked, with the weakest grip that has.
+// Whether one rig has a weaker grip than the other, or the same grip and a shorter pull.
+fn beats(one: Rig, other: Rig) -> Bool {
+  if one.grip != other.grip { return one.grip.strength < other.grip.strength }
+  other.ratio().exceeds(one.ratio())
+}
+
+// A figure's best lift is the shortest pull that has worked, with the weakest grip that has. Of
+// those that tie, it's the earliest.
 pub fn Workshop.best_lift(self, figure: Figure) -> Rig? {
-  @attempts
-    .filter(attempt => attempt.figure == figure and attempt.rig.lifts())
-    .map(attempt => attempt.rig)
-    .min_by(rig => (rig.grip.strength, rig.ratio().rounded(1_000_000)))
+  claim if result is some(best) {
+    best.lifts() and any attempt in @attempts { attempt.figure == figure and attempt.rig == best }
+  }
+
+  claim every attempt in @attempts {
+    if attempt.figure == figure and attempt.rig.lifts() {
+      result is some(best) and is_as_good(best, attempt.rig)
+    }
+  }
+
+  var best: Rig? = none
+  for attempt in @attempts {
+    if attempt.figure != figure or not attempt.rig.lifts() { continue }
+    if best is some(record) and not beats(attempt.rig, record) { continue }
+    best = attempt.rig
+  }
+
+  best
+}
+
+// A pull's length is its rig's ratio times the height.
+spec fn is_as_good(one: Rig, other: Rig) -> Bool {
+  is_no_longer = one.ratio().top * other.ratio().bottom <= other.ratio().top * one.ratio().bottom
+  one.grip.strength < other.grip.strength or (one.grip == other.grip and is_no_longer)
 }

@@ -52,3 +52,14 @@ test "a lift with one finger beats a shorter one with the whole hand" {
   expect shop.best_lift(:chain) == Setup { pivot: 3, strands: 8 }.rig(:chain)
   expect shop.best_lift(:lever) is none
 }
+
+test "a pull that only ties the record doesn't take it" {
+  var shop = Workshop()
+  first = Setup { grip: :whole_hand }
+  for setup in [first, Setup { ..first, friction: Friction {} }] {
+    shop.refit(setup)
+    shop.make_guess(:chain, :rises)
+  }
+
+  expect shop.best_lift(:chain) == first.rig(:chain)
+}
