@@ -27,12 +27,25 @@ pub fn metres(distance: Fraction) -> Text { "{in_decimals(distance, 3)} m" }
 // A force that has been rounded once, so that the differences between printed forces are right.
 pub data Newtons { hundredths: Whole, is_exact: Bool = true }
 
+// Whether the printed force is above, on or below the limit just as the exact one is.
+pub spec fn is_on_same_side(printed: Newtons, exact: Fraction, limit: Int) -> Bool {
+  (printed.hundredths > 100 * limit) == (exact.top > limit * exact.bottom)
+    and (printed.hundredths < 100 * limit) == (exact.top < limit * exact.bottom)
+}
+
 // `beside` is the force that the reader will compare this one with.
 pub fn newtons(force: Fraction, beside: Positive) -> Newtons {
+  spec error = result.hundredths * force.bottom - 100 * force.top
+  claim -force.bottom < error < force.bottom
+  claim result.is_exact == (error == 0)
+  claim is_on_same_side(result, force, beside)
+
   Newtons { hundredths: force.rounded_beside(beside, 100), is_exact: fits(force, 100) }
 }
 
 pub fn Newtons.gap_to(self, other: Newtons) -> Newtons {
+  claim min(@hundredths, other.hundredths) + result.hundredths == max(@hundredths, other.hundredths)
+
   Newtons {
     hundredths: (@hundredths - other.hundredths).abs(),
     is_exact: @is_exact and other.is_exact,

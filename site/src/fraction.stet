@@ -49,6 +49,10 @@ pub fn Fraction.rounded_beside(self, limit: Positive, parts: Positive) -> Whole 
   claim (result < limit * parts) == (@top < limit * @bottom)
   claim -@bottom < result * @bottom - @top * parts < @bottom
 
+  // Except beside the limit, it's the nearest count.
+  claim (result - limit * parts).abs() == 1
+    or -@bottom < 2 * (result * @bottom - @top * parts) <= @bottom
+
   nearest = @rounded(parts)
   if nearest != limit * parts or @equals(whole(limit)) { return nearest }
   if @exceeds(whole(limit)) { nearest + 1 } else { nearest - 1 }
