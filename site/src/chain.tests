@@ -1,7 +1,8 @@
 import math { pi }
-import test_tabs { open_tab, wait }
+import test_tabs { css, open_tab, wait }
 import ./helpers {
-  build_rough_chain, guess, leave_friction_in, lifted, part, position, wheels_wrapped, words_in,
+  build_rough_chain, guess, leave_friction_in, lifted, part, position, set_controls, wheels_wrapped,
+  words_in,
 }
 
 with test_tabs
@@ -84,4 +85,39 @@ test "friction in any one stage is mentioned, even if it isn't why the piano sta
     "Your ratio is 72/5, and it has to be more than 180 even without friction. "
       + "Raise the ratio of any stage."
   )
+}
+
+test "a piano that only just rises is never printed as a tie" {
+  tab = open_tab("/")
+  tab.type(part(:chain, "[name=grip]"), "Whole hand, 300 N")
+  set_controls(tab, :chain, [
+    ("strands", 4), ("pivot", 20),
+    ("friction-gears", 13), ("friction-pulleys", 12), ("friction-lever", 17),
+  ])
+  guess(tab, :chain, "It will rise")
+  expect words_in(tab, :chain, ".question h3") == "It rises!"
+  expect words_in(tab, :chain, ".explanation")
+    == "Your 300 N reaches the piano as ≈1,800.01 N, which is ≈0.01 N more than its weight. "
+      + "Once it’s moving you ease off to ≈299.99 N, but you pull ≈2.618 m to lift it 0.2 m. "
+      + "How short a pull can still lift it?"
+  expect tab.texts(part(:chain, "td"))[..2] == ["Hand on crank", "≈299.99 N"]
+  expect tab.texts(css(".lifted")) == ["Chain ≈2.618 m × ≈299.99 N = 785.5 J Whole hand"]
+}
+
+test "a piano that only just stays is never printed as a tie" {
+  tab = open_tab("/")
+  tab.type(part(:chain, "[name=grip]"), "Whole hand, 300 N")
+
+  // 4,347 N over 1.16 × 1.91 × 1.09 is 1,799.997 N.
+  set_controls(tab, :chain, [
+    ("second", 23), ("strands", 7), ("pivot", 18),
+    ("friction-gears", 8), ("friction-pulleys", 13), ("friction-lever", 9),
+  ])
+  guess(tab, :chain, "It will rise")
+  expect words_in(tab, :chain, ".question h3") == "Friction holds it down."
+  expect words_in(tab, :chain, ".explanation")
+    == "Your 300 N reaches the piano as ≈1,799.99 N, which is ≈0.01 N short of its weight. "
+      + "Perfect machines would deliver 4,347 N, but friction takes ≈2,547.01 N of that. "
+      + "Turn the friction down, or raise a ratio."
+  expect tab.texts(part(:chain, "td"))[..2] == ["Hand on crank", "≈300.01 N"]
 }

@@ -1,6 +1,7 @@
 // The moral of the page, and how the student has done.
-import ./amounts { joules, metres, newtons }
+import ./amounts { joules, metres }
 import ./bench
+import ./verdict { steady_force }
 import ./work { full_height, pull_by_hand }
 import ./workshop { Figure }
 
@@ -43,9 +44,7 @@ view Record(figure: Figure) {
     if @best is some(rig) {
       pull = pull_by_hand(rig, full_height)
       <b class="of-hand">{metres(pull.distance)}</b>
-      <span>
-        "× {newtons(pull.force, rig.grip.strength).text()} = {joules(pull.work.rounded(10))}"
-      </span>
+      <span>"× {steady_force(rig).text()} = {joules(pull.work.rounded(10))}"</span>
       <small>{rig.grip.title}</small>
     } else {
       <small>"Not lifted yet"</small>

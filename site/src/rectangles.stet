@@ -1,9 +1,10 @@
 // Work as an area. Each rectangle is as wide as a force, and as tall as the distance that it acts
 // over.
-import ./amounts { joules, metres, newtons }
+import ./amounts { joules, metres }
 import ./bench
 import ./geometry { Point, point }
 import ./rig { piano_weight }
+import ./verdict { steady_force }
 import ./work { Pull, full_height, pull_by_hand, pull_on_piano }
 import ./workshop { Figure }
 
@@ -43,7 +44,7 @@ pub view Rectangles(figure: Figure) {
   live attempts = bench.shop.attempts.filter(attempt => attempt.figure == figure)
 
   // The force would give the answer away.
-  live force = if @has_guessed { newtons(@needed.force, @rig.grip.strength).text() } else { "? N" }
+  live force = if @has_guessed { steady_force(@rig).text() } else { "? N" }
 
   <figure class="rectangles">
     <figcaption>

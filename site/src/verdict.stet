@@ -1,5 +1,5 @@
 // The words that tell the student what happened to the piano, and why.
-import ./amounts { Newtons, joules, metres, newtons, ratio }
+import ./amounts { Newtons, is_on_same_side, joules, metres, newtons, ratio }
 import ./fraction { Fraction, whole }
 import ./machines { Machine }
 import ./rig { Outcome, Rig, piano_weight }
@@ -13,11 +13,35 @@ pub table headline(outcome: Outcome) -> Str {
   :lost_to_friction => "Friction holds it down."
 }
 
-fn at_piano(force: Fraction) -> Newtons { newtons(force, piano_weight) }
+fn at_piano(force: Fraction) -> Newtons {
+  claim is_on_same_side(result, force, piano_weight)
+
+  newtons(force, piano_weight)
+}
+
+// How far the force that reaches the piano is from its weight.
+fn margin(rig: Rig) -> Newtons {
+  // Only a tie is printed with no margin, and any other is right to a hundredth.
+  spec real = rig.force_at_piano()
+  spec error = result.hundredths * real.bottom - 100 * (real.top - piano_weight * real.bottom).abs()
+  claim (result.hundredths == 0) == (rig.outcome() == :balances)
+  claim -real.bottom < error < real.bottom
+
+  at_piano(rig.force_at_piano()).gap_to(at_piano(whole(piano_weight)))
+}
+
+// The force with which the hand would keep the piano moving.
+pub fn steady_force(rig: Rig) -> Newtons {
+  spec strength = 100 * rig.grip.strength
+  claim (result.hundredths < strength) == rig.lifts()
+  claim (result.hundredths == strength) == (rig.outcome() == :balances)
+
+  newtons(pull_by_hand(rig, full_height).force, rig.grip.strength)
+}
 
 pub fn comparison(rig: Rig) -> Text {
   reaching = at_piano(rig.force_at_piano())
-  gap = reaching.gap_to(at_piano(whole(piano_weight))).text()
+  gap = margin(rig).text()
   ending = match rig.outcome() {
     :rises => "{gap} more than its weight"
     :balances => "exactly its weight"
@@ -39,7 +63,7 @@ pub fn reason(rig: Rig) -> Text {
 
 fn price_in_distance(rig: Rig) -> Text {
   pull = pull_by_hand(rig, full_height)
-  steady = newtons(pull.force, rig.grip.strength).text()
+  steady = steady_force(rig).text()
   lifted = metres(pull_on_piano(full_height).distance)
   "Once it’s moving you ease off to {steady}, but you pull {metres(pull.distance)} to lift it {lifted}."
 }

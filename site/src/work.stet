@@ -73,6 +73,8 @@ pub fn pull_by_hand(rig: Rig, height: Height) -> Pull {
 
   // Working back from the piano agrees with working forward from the hand.
   claim rig.lifts() == (result.force.top < rig.grip.strength * result.force.bottom)
+  claim (rig.outcome() == :balances)
+    == (result.force.top == rig.grip.strength * result.force.bottom)
 
   // The hand's rectangle is never smaller than the piano's, so an easier pull is a longer one.
   claim result.force.top * result.distance.top * micrometres_per_metre
