@@ -13,6 +13,13 @@ pub table headline(outcome: Outcome) -> Str {
   :lost_to_friction => "Friction holds it down."
 }
 
+// Only a lift is announced as one, and no two outcomes share a headline.
+claim every outcome: Outcome { (headline(outcome) == "It rises!") == (outcome == :rises) }
+
+claim every one: Outcome {
+  every other: Outcome { one == other or headline(one) != headline(other) }
+}
+
 fn at_piano(force: Fraction) -> Newtons {
   claim is_on_same_side(result, force, piano_weight)
 
@@ -40,6 +47,11 @@ pub fn steady_force(rig: Rig) -> Newtons {
 }
 
 pub fn comparison(rig: Rig) -> Text {
+  spec surplus = rig.force_at_piano().top - piano_weight * rig.force_at_piano().bottom
+  claim if surplus > 0 { result.ends_with(" more than its weight.") }
+  claim if surplus == 0 { result.ends_with("exactly its weight.") }
+  claim if surplus < 0 { result.ends_with(" short of its weight.") }
+
   reaching = at_piano(rig.force_at_piano())
   gap = margin(rig).text()
   ending = match rig.outcome() {
@@ -94,7 +106,12 @@ pub table advice(figure: Figure, outcome: Outcome) -> Str {
 }
 
 pub fn blame(books: Ledger) -> Text {
-  worst = Machine.all.filter(machine => books.wastes_most(machine))
+  claim result.starts_with("With no friction") == (books.put_in == books.delivered)
+  claim if books.most_wasteful() is [machine] {
+    result.starts_with("The biggest loss is in the {machine.name}: ")
+  }
+
+  worst = books.most_wasteful()
   first =
     worst.first() else return "With no friction, every joule that you put in reaches the piano."
   amount = joules(books.lost_in(first))

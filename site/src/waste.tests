@@ -1,5 +1,7 @@
 import test_tabs { open_tab }
-import ./helpers { build_rough_chain, guess, numbers_in, part, words_in }
+import ./helpers {
+  build_rough_chain, guess, leave_friction_in, numbers_in, part, set_controls, words_in,
+}
 
 with test_tabs
 
@@ -34,6 +36,31 @@ test "stages that tie share the blame, and without friction there's none" {
 
   expect words_in(tab, :chain, ".blame").starts_with("With no friction")
   expect tab.count(part(:chain, ":is(.worst, .leak)")) == 0
+}
+
+test "a stage that's the only one to rub is named and marked" {
+  // The page opens with two meshes, two wheels and one pivot.
+  (rubbing, lost, put_in) =
+    each((Machine.gears, 72, 432), (Machine.pulleys, 72, 432), (Machine.lever, 36, 396))
+  tab = open_tab("/")
+  leave_friction_in(tab, rubbing)
+  expect words_in(tab, :chain, ".blame")
+    == "The biggest loss is in the {rubbing.name}: {lost} J. "
+      + "In all, {lost} J of the {put_in} J put in turns into heat."
+  expect words_in(tab, :chain, ".worst text")
+    == "{rubbing.title} | {lost} J of heat | most wasteful"
+}
+
+test "stages whose losses only tie once they're printed share the blame too" {
+  tab = open_tab("/")
+
+  // The pulleys lose 3.636 J, and the lever 3.6 J.
+  set_controls(tab, :chain, [
+    ("strands", 1), ("friction-gears", 0), ("friction-pulleys", 1), ("friction-lever", 1),
+  ])
+  expect words_in(tab, :chain, ".blame")
+    == "The biggest loss is a tie between the pulleys and the lever: 3.6 J each. "
+      + "In all, 7.2 J of the 367.2 J put in turns into heat."
 }
 
 test "the table follows the pull from hand to piano, and holds the forces back until the guess" {

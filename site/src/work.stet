@@ -149,6 +149,13 @@ pub fn Ledger.wastes_most(self, machine: Machine) -> Bool {
   @lost_in(machine) > 0 and @losses.max() == @lost_in(machine)
 }
 
+pub fn Ledger.most_wasteful(self) -> List<Machine> {
+  claim every machine: Machine { result.has(machine) == @wastes_most(machine) }
+  claim result.is_empty() == (@put_in == @delivered)
+
+  Machine.all.filter(machine => @wastes_most(machine))
+}
+
 // Rounding never hides friction: a full lift shows a loss in just the stages that rub.
 pub proof fn friction_always_shows(rig: Rig, machine: Machine) {
   claim (ledger(rig, full_height).lost_in(machine) > 0) == (rig.stage(machine).drag > 0)

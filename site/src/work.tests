@@ -1,5 +1,5 @@
-import ./machines { Gearbox }
-import ./rig { Friction }
+import ./machines { Gearbox, most_strands }
+import ./rig { Friction, most_friction }
 
 fn chain(friction: Friction) -> Rig { Rig { gearbox: Gearbox(), strands: 5, pivot: 3, friction } }
 
@@ -26,4 +26,24 @@ test "without friction, nothing is lost and no stage is blamed" {
 
 test "a piano that hasn't moved has taken no work" (friction: Friction) {
   expect ledger(chain(friction), 0).put_in == 0
+}
+
+// The losses depend only on the wheels and the friction, so this is every case.
+test "rounding never lets the stage that really wastes the most escape the blame" {
+  strands = each(1..=most_strands)
+  gears = each(0..=most_friction)
+  for pulleys in 0..=most_friction {
+    for lever in 0..=most_friction {
+      // These are in millionths of the work that's delivered.
+      exact = [
+        (100 + lever) * (100 + strands * pulleys) * 2 * gears,
+        (100 + lever) * strands * pulleys * 100,
+        lever * 100 * 100,
+      ]
+      books = ledger(Rig { ..chain(Friction { gears, pulleys, lever }), strands }, full_height)
+      for index, loss in exact {
+        if loss > 0 and loss == exact.max() { expect books.wastes_most(Machine.all[index]) }
+      }
+    }
+  }
 }
