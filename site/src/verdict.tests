@@ -1,5 +1,7 @@
 import ./machines { Gearbox, Notch, Place, Strands }
+import ./model { Telling, model_of }
 import ./rig { Friction, Grip }
+import ./workshop { Setup }
 
 const rough = Rig {
   grip: :one_finger,
@@ -36,7 +38,7 @@ test "friction is blamed only if the piano would rise without it" {
     == "Your ratio is 702/5, and it has to be more than 180 even without friction."
 }
 
-test "every rig can be explained" (
+test "every rig is explained as the model says" (
   grip: Grip,
   strands: Strands,
   pivot: Notch,
@@ -48,4 +50,43 @@ test "every rig can be explained" (
   rig = Rig { grip, gearbox, strands, pivot, friction }
   expect comparison(rig).contains("more than") == rig.lifts()
   expect reason(rig).contains("ease off") == rig.lifts()
+
+  setup = Setup { grip, gearbox, strands, pivot, friction }
+  for figure in Figure.all {
+    expect told(setup.rig(figure)) == model_of(setup, figure).telling()
+  }
+}
+
+fn told(rig: Rig) -> Telling {
+  Telling { headline: headline(rig.outcome()), comparison: comparison(rig), reason: reason(rig) }
+}
+
+test "friction can leave a tie, and isn't blamed where perfect machines would only tie" {
+  // 2,808 N over 1.3 × 1.2 is 1,800 N.
+  tied = Rig { ..rough, strands: 6, friction: Friction { pulleys: 5, lever: 20 } }
+  expect told(tied) == Telling {
+    headline: "It only balances.",
+    comparison: "Your 10 N reaches the piano as 1,800 N, which is exactly its weight.",
+    reason: "A tie leaves nothing over to start it moving.",
+  }
+
+  expect reason(Rig { strands: 6, friction: Friction { pulleys: 1 } })
+    == "Your ratio is 6, and it has to be more than 6 even without friction."
+}
+
+test advice {
+  :bare, :too_weak          => "You need a machine."
+  :lever, :rises            => "Move the pivot to guess again."
+  :lever, :balances         => "Slide the pivot closer to the piano."
+  :lever, :too_weak         => "Slide the pivot closer to the piano."
+  :pulleys, :rises          => "Rethread the rope to guess again."
+  :pulleys, :balances       => "Thread the rope around more wheels."
+  :pulleys, :too_weak       => "Thread the rope around more wheels."
+  :gears, :rises            => "Swap two gears to guess again."
+  :gears, :balances         => "Let smaller gears drive larger ones."
+  :gears, :too_weak         => "Let smaller gears drive larger ones."
+  :chain, :rises            => "How short a pull can still lift it?"
+  :chain, :balances         => "Raise the ratio of any stage."
+  :chain, :too_weak         => "Raise the ratio of any stage."
+  :chain, :lost_to_friction => "Turn the friction down, or raise a ratio."
 }

@@ -1,0 +1,157 @@
+// A plain model of what the page should say, written from README.md. It shares no arithmetic,
+// rounding or printing with the page's code, and has to stay that way.
+import ./rig { Grip }
+import ./workshop { Figure, Setup }
+
+// A stage's input goes `far` for each `near` that its output does, and friction makes its load
+// `burden` percent of what it would be.
+data Gearing { far: Int = 1, near: Int = 1, burden: Int = 100 }
+
+// The stages run from the hand to the piano.
+pub type Model { grip: Grip = :whole_hand, stages: List<Gearing> }
+
+pub fn model_of(setup: Setup, figure: Figure) -> Model {
+  teeth = setup.gearbox.gears
+  gears = Gearing { far: teeth[1] * teeth[3], near: teeth[0] * teeth[2] }
+  pulleys = Gearing { far: setup.strands }
+  lever = Gearing { far: 42 - setup.pivot, near: setup.pivot }
+  match figure {
+    :bare => Model { stages: [] }
+    :lever => Model { stages: [lever] }
+    :pulleys => Model { stages: [pulleys] }
+    :gears => Model { stages: [gears] }
+    :chain => Model {
+      grip: setup.grip,
+      stages: [
+        Gearing { ..gears, burden: 100 + 2 * setup.friction.gears },
+        Gearing { ..pulleys, burden: 100 + setup.strands * setup.friction.pulleys },
+        Gearing { ..lever, burden: 100 + setup.friction.lever },
+      ],
+    }
+  }
+}
+
+table strength_of(grip: Grip) -> Int {
+  :whole_hand  => 300
+  :two_fingers => 50
+  :one_finger  => 10
+}
+
+data Exact { top: Int, bottom: Int = 1 }
+
+fn Exact.nearest(self, parts: Int) -> Int {
+  below = @top * parts / @bottom
+  if 2 * (@top * parts % @bottom) < @bottom { below } else { below + 1 }
+}
+
+fn Exact.is_rounded(self, parts: Int) -> Bool { @top * parts % @bottom != 0 }
+
+fn Exact.hundredths_beside(self, limit: Int) -> Int {
+  if @top > limit * @bottom { return max(@nearest(100), 100 * limit + 1) }
+  if @top < limit * @bottom { return min(@nearest(100), 100 * limit - 1) }
+  100 * limit
+}
+
+fn Exact.in_metres(self) -> Text { "{number(@nearest(1000), @is_rounded(1000))} m" }
+
+fn Exact.in_newtons(self, limit: Int) -> Text {
+  force_text(@hundredths_beside(limit), @is_rounded(100))
+}
+
+fn Exact.as_ratio(self) -> Text {
+  var divisor = @bottom
+  while @top % divisor != 0 or @bottom % divisor != 0 { divisor -= 1 }
+  if divisor == @bottom { "{@top / divisor}" } else { "{@top / divisor}/{@bottom / divisor}" }
+}
+
+fn number(thousandths: Int, is_rounded: Bool) -> Text {
+  var decimals = ".{(thousandths % 1000).zero_pad(3)}"
+  while decimals.ends_with("0") or decimals == "." { decimals.truncate(decimals.size - 1) }
+  "{if is_rounded { "≈" } else { "" }}{(thousandths / 1000).with_commas()}{decimals}"
+}
+
+fn force_text(hundredths: Int, is_rounded: Bool) -> Text {
+  "{number(10 * hundredths, is_rounded)} N"
+}
+
+// Multiplies a number by one factor for each stage.
+fn scaled(start: Exact, stages: [Gearing], factor: fn(Gearing) -> (Int, Int)) -> Exact {
+  var product = start
+  for stage in stages {
+    (top, bottom) = factor(stage)
+    product = Exact { top: product.top * top, bottom: product.bottom * bottom }
+  }
+
+  product
+}
+
+fn force_into(stages: [Gearing]) -> Exact {
+  scaled(Exact { top: 1800 }, stages, stage => (stage.near * stage.burden, stage.far * 100))
+}
+
+fn distance_into(stages: [Gearing]) -> Exact {
+  scaled(Exact { top: 1, bottom: 5 }, stages, stage => (stage.far, stage.near))
+}
+
+fn Model.ratio_times(self, top: Int) -> Exact {
+  scaled(Exact { top }, @stages, stage => (stage.far, stage.near))
+}
+
+fn Model.reaching(self) -> Exact {
+  scaled(
+    Exact { top: strength_of(@grip) },
+    @stages,
+    stage => (stage.far * 100, stage.near * stage.burden),
+  )
+}
+
+pub fn Model.rises(self) -> Bool { @reaching().top > 1800 * @reaching().bottom }
+pub fn Model.rubs(self) -> Bool { @stages.any(stage => stage.burden > 100) }
+
+pub data Telling { headline: Text, comparison: Text, reason: Text }
+
+pub fn Model.telling(self) -> Telling {
+  strength = strength_of(@grip)
+  (real, ideal) = (@reaching(), @ratio_times(strength))
+  gap = force_text((real.hundredths_beside(1800) - 180_000).abs(), real.is_rounded(100))
+  opening = "Your {strength} N reaches the piano as {real.in_newtons(1800)}, which is"
+  if @rises() {
+    steady = force_into(@stages).in_newtons(strength)
+    pulled = distance_into(@stages).in_metres()
+    return Telling {
+      headline: "It rises!",
+      comparison: "{opening} {gap} more than its weight.",
+      reason: "Once it’s moving you ease off to {steady}, but you pull {pulled} to lift it 0.2 m.",
+    }
+  }
+
+  if real.top == 1800 * real.bottom {
+    return Telling {
+      headline: "It only balances.",
+      comparison: "{opening} exactly its weight.",
+      reason: "A tie leaves nothing over to start it moving.",
+    }
+  }
+
+  comparison = "{opening} {gap} short of its weight."
+  if ideal.top > 1800 * ideal.bottom {
+    taken = force_text(
+      ideal.hundredths_beside(1800) - real.hundredths_beside(1800),
+      ideal.is_rounded(100) or real.is_rounded(100),
+    )
+    return Telling {
+      headline: "Friction holds it down.",
+      comparison,
+      reason: "Perfect machines would deliver {ideal.in_newtons(1800)}, but friction takes {taken} of that.",
+    }
+  }
+
+  reason = if @stages.is_empty() {
+    "Nothing is multiplying your force."
+  } else {
+    "Your ratio is {@ratio_times(1).as_ratio()}, and it has to be more than {1800 / strength}"
+      + (if @rubs() { " even without friction." } else { "." })
+  }
+
+  Telling { headline: "It stays put.", comparison, reason }
+}
