@@ -155,3 +155,71 @@ pub fn Model.telling(self) -> Telling {
 
   Telling { headline: "It stays put.", comparison, reason }
 }
+
+fn work_text(tenths: Int) -> Text { "{number(100 * tenths, false)} J" }
+
+// The work that has gone into these stages, `percent` of the way through a lift.
+fn tenths_into(stages: [Gearing], percent: Int = 100) -> Int {
+  scaled(Exact { top: 360 * percent, bottom: 100 }, stages, stage => (stage.burden, 100))
+    .nearest(10)
+}
+
+fn Model.losses(self, percent: Int = 100) -> List<Int> {
+  List.filled_by(@stages.size, index => {
+    tenths_into(@stages[index..], percent: percent)
+      - tenths_into(@stages[index + 1..], percent: percent)
+  })
+}
+
+// The work put in, the work delivered and each loss.
+pub fn Model.account(self, percent: Int) -> List<Text> {
+  ends: List<Int> = [tenths_into(@stages, percent: percent), 36 * percent]
+  (ends + @losses(percent: percent)).map(tenths => work_text(tenths))
+}
+
+// The force, distance and work of the pull on a stage, in a full lift.
+pub fn Model.pull_on(self, stage: Int) -> (Text, Text, Text) {
+  rest = @stages[stage..]
+  (
+    force_into(rest).in_newtons(strength_of(@grip)),
+    distance_into(rest).in_metres(),
+    work_text(tenths_into(rest)),
+  )
+}
+
+pub fn Model.question(self) -> Text {
+  "You can pull with {strength_of(@grip)} N, and it weighs 1,800 N."
+}
+
+// This is only for the chain.
+pub fn Model.blame(self) -> Text {
+  if not @rubs() {
+    return "With no friction, every joule that you put in reaches the piano."
+  }
+
+  losses = @losses()
+  most = losses.max() else panic("a chain has three stages")
+  var names = List<Text>()
+  for index, name in ["the gears", "the pulleys", "the lever"] {
+    if losses[index] == most { names.push(name) }
+  }
+
+  finding = match names {
+    [name] => "in {name}: {work_text(most)}"
+    else => "a tie between {names.join(" and ")}: {work_text(most)} each"
+  }
+
+  put_in = tenths_into(@stages)
+  "The biggest loss is {finding}. "
+    + "In all, {work_text(put_in - 3600)} of the {work_text(put_in)} put in turns into heat."
+}
+
+// A better lift ranks lower. No two pulls differ by less than a nanometre.
+pub fn Model.rank(self) -> (Int, Int) {
+  (strength_of(@grip), distance_into(@stages).nearest(1_000_000_000))
+}
+
+pub fn Model.record(self) -> Text {
+  (force, distance, work) = @pull_on(0)
+  "{distance} × {force} = {work} {@grip.title}"
+}
