@@ -1,4 +1,4 @@
-import test_tabs { BrowserTab, open_tab, wait }
+import test_tabs { BrowserTab, open_blank_tab, open_tab, wait }
 import ./geometry { point }
 import ./helpers { drag_along, guess, lifted, numbers_in, part, position, words_in }
 
@@ -23,6 +23,7 @@ test "the slider takes over from a pull that's playing, and the account follows 
   wait(1s)
   expect lifted(tab, :lever) == 5.0
   expect words_in(tab, :lever, ".equation") == "90 J put in = 90 J delivered + 0 J lost to friction"
+  expect words_in(tab, :lever, ".floor-note") == "Lifted 0.05 m | Pulled 0.65 m"
 }
 
 test "the strips that the hand and the piano sweep out have the same area" {
@@ -64,4 +65,48 @@ test "dragging a hand that's too weak does no work" {
   drag_hand_down(tab, 100.0)
   expect lifted(tab, :lever) == 0.0
   expect words_in(tab, :lever, ".term b") == "0 J | 0 J | 0 J"
+  expect words_in(tab, :lever, ".idle")
+    == "However hard you pull, no work is done until something moves."
+}
+
+test "the slider follows the piano, which only celebrates at the top" {
+  tab = with_long_lever()
+  guess(tab, :lever, "It will rise")
+  wait(4s)
+  expect tab.value(part(:lever, "[name=pull]")) == "100" and tab.count(part(:lever, ".note")) == 4
+  tab.type(part(:lever, "[name=pull]"), "99")
+  expect tab.count(part(:lever, ".note")) == 0
+}
+
+test "the reminder to guess stays in its figure, until she guesses or starts over" {
+  tab = with_long_lever()
+  drag_hand_down(tab, 50.0)
+  expect words_in(tab, :pulleys, ".question h3") == "Will the piano rise?"
+
+  guess(tab, :lever, "It will rise")
+  drag_hand_down(tab, 50.0)
+  tab.type(part(:lever, "[name=pivot]"), "38")
+  expect words_in(tab, :lever, ".question h3") == "Will the piano rise?"
+
+  drag_hand_down(tab, 50.0)
+  expect words_in(tab, :lever, ".question h3") == "Guess first! Will the piano rise?"
+  tab.click("Start over")
+  expect words_in(tab, :lever, ".question h3") == "Will the piano rise?"
+}
+
+test "a finger drags the hand and not the page, and can then take the pivot" {
+  tab = open_blank_tab()
+  tab.add_touch_screen()
+  tab.visit("/")
+  tab.type(part(:lever, "[name=pivot]"), "39")
+  guess(tab, :lever, "It will rise")
+  tab.type(part(:lever, "[name=pull]"), "25")
+  (scene, hand) = (part(:lever, ".scene"), position(tab, :lever, ".hand"))
+  tab.finger_down(scene, hand.x, hand.y)
+  tab.finger_move(scene, hand.x, hand.y + 130.0)
+  tab.finger_up()
+  expect lifted(tab, :lever).is_near(15.0, 0.1)
+
+  drag_along(tab, :lever, [point(516.0, 100.0), point(496.0, 100.0)])
+  expect words_in(tab, :lever, ".arm") == "3.7 m | 0.5 m"
 }

@@ -57,6 +57,17 @@ test "two pianos can be on their way up at once" {
   expect lifted(tab, :lever) == 20.0 and lifted(tab, :pulleys) == 20.0
 }
 
+test "a piano keeps rising while another figure is held or changed" {
+  tab = open_tab("/")
+  set_controls(tab, :chain, [("pivot", 39), ("strands", 8)])
+  guess(tab, :lever, "It will rise")
+  guess(tab, :pulleys, "It will rise")
+  wait(1s)
+  set_controls(tab, :pulleys, [("pull", 10), ("strands", 7)])
+  wait(3s)
+  expect lifted(tab, :lever) == 20.0 and lifted(tab, :pulleys) == 0.0
+}
+
 test "the longest, roughest chain fits on a phone" {
   tab = open_tab("/")
   tab.resize(360, 740)

@@ -67,3 +67,10 @@ test "an interrupted touch lets go of the pivot" {
   drag_along(tab, :lever, [point(446.0, 190.0), point(456.0, 190.0)])
   expect words_in(tab, :lever, ".arm") == "3.3 m | 0.9 m"
 }
+
+test "a drag that starts beside or below the pivot leaves it alone" {
+  tab = open_tab("/")
+  drag_along(tab, :lever, [point(300.0, 100.0), point(360.0, 100.0)])
+  drag_along(tab, :lever, [point(406.0, 300.0), point(446.0, 300.0)])
+  expect words_in(tab, :lever, ".arm") == "2.8 m | 1.4 m"
+}

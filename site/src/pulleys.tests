@@ -1,5 +1,7 @@
 import test_tabs { open_tab, wait }
-import ./helpers { drag_along, guess, lifted, numbers_in, part, position, wheels_wrapped, words_in }
+import ./helpers {
+  drag_along, guess, lifted, numbers_in, part, point_to, position, wheels_wrapped, words_in,
+}
 
 with test_tabs
 
@@ -34,4 +36,11 @@ test "pressing a wheel makes it the last, but a drag that starts on the wall thr
   expect words_in(tab, :pulleys, ".strand") == "1"
   drag_along(tab, :pulleys, [point(600.0, 100.0), point(456.0, 47.0)])
   expect words_in(tab, :pulleys, ".strand") == "1"
+}
+
+test "a right click on a wheel threads nothing" {
+  tab = open_tab("/")
+  point_to(tab, :pulleys, point(216.0, 47.0))
+  tab.right_click(part(:pulleys, ".scene"))
+  expect words_in(tab, :pulleys, ".strand") == "1 | 2"
 }
