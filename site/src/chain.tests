@@ -121,3 +121,12 @@ test "a piano that only just stays is never printed as a tie" {
       + "Turn the friction down, or raise a ratio."
   expect tab.texts(part(:chain, "td"))[..2] == ["Hand on crank", "≈300.01 N"]
 }
+
+test "the hand and the sliders are labelled with what they're set to" {
+  tab = open_tab("/")
+  tab.type(part(:chain, "[name=grip]"), "Two fingers, 50 N")
+  expect words_in(tab, :chain, ".strength") == "50 N"
+    and words_in(tab, :lever, ".strength") == "300 N"
+  expect words_in(tab, :chain, ".frictions label")
+    == "8% friction per mesh | 5% friction per wheel | 4% friction per pivot"
+}

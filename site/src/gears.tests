@@ -1,7 +1,7 @@
 import math { pi }
 import test_tabs { BrowserTab, open_tab }
 import ./geometry { polar }
-import ./helpers { drag_along, guess, lifted, part, position, words_in }
+import ./helpers { drag_along, guess, lifted, numbers_in, part, position, words_in }
 
 with test_tabs
 
@@ -28,6 +28,8 @@ test "choosing a gear that's in use swaps the two, and the ratio stays an exact 
   expect tab.value(part(:gears, "[name=crank]")) == "36"
   expect words_in(tab, :gears, ".first-pair") == "36 | 30"
   expect words_in(tab, :gears, ".spare") == "10 | 12 | 20 | 40"
+  expect tab.name_of(part(:gears, ".scene"))
+    == "A winch, in which 36 teeth drive 30, and then 15 drive 23."
 }
 
 test "a spare that's dragged onto the crank lifts the piano, and the crank can be wound back" {
@@ -57,6 +59,9 @@ test "a gear can be picked by its tooth count" {
   tab = open_tab("/")
   tap_each(tab, [point(506.0, 216.0)])
   expect words_in(tab, :gears, ".picked") == "36"
+
+  // Each tooth is drawn with six corners, of two numbers each.
+  expect numbers_in(tab, :gears, ".picked .teeth", "d").size == 36 * 6 * 2
 }
 
 test "a gear is put back by tapping it again, tapping the wall, or dropping it on nothing" {

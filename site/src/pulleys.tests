@@ -26,6 +26,7 @@ test "the knot threads each wheel that it's led to, and is tied off when it's le
   ])
   expect words_in(tab, :pulleys, ".strand") == "1 | 2 | 3 | 4"
   expect wheels_wrapped(tab, :pulleys) == 4
+  expect tab.count(part(:pulleys, ".wheel:not(.unused)")) == 4
   expect numbers_in(tab, :pulleys, ".knot", "cx") == [356.0]
   expect numbers_in(tab, :pulleys, ".knot", "cy") == [17.0]
 }

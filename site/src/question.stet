@@ -68,6 +68,9 @@ fn with_units_attached(text: Str) -> Text {
   joined
 }
 
+expect with_units_attached("Now 3 N is 6 N, over 2 m or 1 m. Pull more.")
+  == " Now 3\u{a0}N is 6\u{a0}N, over 2\u{a0}m or 1\u{a0}m. Pull more."
+
 // A bar for the force that reaches the piano, which has to pass the mark for its weight.
 view Gauge(rig: Rig) {
   live ideal = rig.force_without_friction().to_float()

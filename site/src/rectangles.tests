@@ -1,4 +1,4 @@
-import test_tabs { BrowserTab, open_tab }
+import test_tabs { BrowserTab, css, open_tab }
 import ./helpers { guess, numbers_in, part, words_in }
 
 with test_tabs
@@ -19,6 +19,20 @@ test "a lever that makes things worse still fits on the chart" {
   tab.type(part(:lever, "[name=pivot]"), "14")
   expect size(tab, ".of-piano .whole") == [189.0, 24.0]
   expect size(tab, ".of-hand .whole") == [378.0, 12.0]
+
+  // The axes' marks are on the same scales as the rectangles.
+  expect tab.attribute(css("#lever .rectangles text", text: "1,800 N"), "x") == "{52 + 189}"
+  expect tab.attribute(css("#lever .rectangles text", text: "2 m"), "y") == "{352 - 240 + 4}"
+}
+
+test "every corner on the curve makes a rectangle as large as the piano's" {
+  tab = open_tab("/")
+  numbers = numbers_in(tab, :lever, ".curve", "d")
+  expect numbers.size == 2 * 49
+  for corner in numbers.chunks(2) {
+    // A corner is drawn to a hundredth, which can change its area by up to 2.
+    expect ((corner[0] - 52.0) * (352.0 - corner[1])).is_near(378.0 * 24.0, 2.1)
+  }
 }
 
 test "the force and the hand's limit are hidden until the guess" {
@@ -41,6 +55,7 @@ test "the rectangles fill as the work is done, and each attempt leaves a dot" {
   expect size(tab, ".of-piano .done") == [378.0, 6.0]
   expect size(tab, ".of-hand .done") == [29.08, 78.0]
   expect numbers_in(tab, :lever, ".tried:not(.rose)", "cy") == [352.0 - 48.0]
+  expect numbers_in(tab, :lever, ".tried:not(.rose)", "cx") == [52.0 + 189.0]
   expect numbers_in(tab, :lever, ".tried.rose", "cy") == [352.0 - 312.0]
   expect tab.count(part(:gears, ".tried")) == 0
 }

@@ -71,3 +71,8 @@ expect sample.rope(2, point(0.0, 90.0), none)
   == "M 40 5 L 40 100 A 10 10 0 0 1 20 100 L 20 20 A 10 10 0 0 0 0 20 L 0 90"
 
 expect sample.wheel_at(point(32.0, 95.0)) == 2 and sample.wheel_at(sample.knot(1)) is none
+
+test "of two wheels, the first turns twice as far and the other way, and a spare one is still" {
+  radians = [1, 2, 3].map(wheel => sample.degrees_turned(wheel, 2, 10.0).to_radians().round_to(6))
+  expect radians == [-2.0, 1.0, 0.0]
+}
