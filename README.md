@@ -19,26 +19,43 @@ The brief leaves these open, so they were decided here.
 - **The hand eases off.** Its full strength decides whether the piano rises. After that it pulls just hard enough to keep a steady speed, so no work goes into speeding the piano up. The machines weigh nothing.
 - **Friction adds a percentage to a stage's load** for each mesh, wheel or pivot, as in a rigger's rule of thumb. Four wheels at 5% add 20%. Only the chain has friction, or a choice of grip.
 - **A piano that doesn't move takes no work.** The rectangles' outlines, and the chain's diagram and table, show what a full lift would take. Dragging the hand back rewinds the pull and its account.
-- **Changing a machine** puts the piano down and asks for a new guess, in its own figure and in the chain.
-- **Rounding.** A force or a distance that's been rounded starts with "≈". Work is always to a tenth of a joule, and stages whose printed losses tie share the blame.
-- **The chain's record,** at the foot of the page, is the shortest pull with the weakest grip that has lifted the piano.
+- **Changing a machine** puts the piano down and asks for a new guess, in its own figure and in the chain. Swapping two spare gears counts as a change.
+- **Rounding.** A force or a distance that's been rounded starts with "≈". A force is never rounded onto the limit that it's compared with, so 1,799.997 N at the piano is "≈1,799.99 N". Work is always to a tenth of a joule, and stages whose printed losses tie share the blame.
+- **The chain's record,** at the foot of the page, is the shortest pull with the weakest grip that has lifted the piano. A pull that only ties a record doesn't take it.
 
 ## The rules that it keeps
 
 These are proved, for every setting of the machines:
 
-- **Gear ratios are exact.** The ratio is the product of the driven gears' whole tooth counts over that of the driving gears'. Reducing a fraction keeps its value and leaves no common factor. A swap never loses or duplicates a gear. (`machines.stet`, `fraction.stet`)
-- **Work put in equals work delivered plus the losses,** at every height, in the tenths of a joule that are printed. Each loss is within a tenth of a joule of its stage's friction, and is zero if there's none. At every stage, the exact work is the force times the distance. (`work.stet`)
-- **The piano is off the floor only if the force that reaches it exceeds its weight,** and only after a guess. When both are so, it can be raised. (`workshop.stet`, `rig.stet`)
-- **A shortfall gets the right cause.** It's called a tie just when the forces are equal, and otherwise put down to friction just when the same machines would lift without it. Rounding never moves a force onto or across the limit that it's rounded beside. (`rig.stet`, `fraction.stet`)
+- **Ratios are exact.** The gears' is the product of the driven gears' whole tooth counts over that of the driving gears'. The lever's is one arm over the other, the pulleys' is the number of strands, and the chain's is the product of the three. Reducing a fraction keeps its value and leaves no common factor. A swap moves just two gears, and never loses or duplicates one. (`machines.stet`, `rig.stet`, `fraction.stet`)
+- **Each figure uses its own machines,** and only the chain has friction or a choice of grip. Friction counts at two meshes, each wheel and one pivot. (`workshop.stet`, `rig.stet`)
+- **Work put in equals work delivered plus the losses,** at every height, in the tenths of a joule that are printed. Each loss is within a tenth of a joule of its stage's friction, and a full lift has one in just the stages that rub. At every stage, the exact work is the force times the distance, and the distance changes by that stage's ratio. (`work.stet`)
+- **The most wasteful stages are those with the largest printed loss.** If there's just one, the sentence names it. It says "With no friction" just when nothing is lost. (`work.stet`, `verdict.stet`)
+- **The piano is off the floor only if the force that reaches it exceeds its weight,** and only after a guess. When both are so, it can be raised. This claim works the force out from the settings, apart from the code. (`workshop.stet`, `rig.stet`)
+- **A shortfall gets the right cause.** It's called a tie just when the forces are equal, and otherwise put down to friction just when the same machines would lift without it. A rig counts as having friction just when some force goes missing. (`rig.stet`)
+- **Only a lift is headed "It rises!",** and no two outcomes share a headline. The explanation's first sentence rightly ends "more than", "exactly" or "short of" its weight. (`verdict.stet`)
+- **Rounding never makes or hides a tie.** The rounded force at the piano is on the same side of the weight as the exact one, and its margin is zero only for a tie. The rounded steady force is below the hand's strength just when the piano rises. A rounded force is within a hundredth of a newton, and counts as exact just when it is. (`verdict.stet`, `amounts.stet`)
 - **Nothing is free.** Friction never adds to the force, and the hand's force times distance is never less than the piano's. The piano rises just when the force that's needed is less than the hand's strength. (`rig.stet`, `work.stet`)
+- **A guess is recorded once, and marked rightly.** A change starts over just the figures whose rig it changes, and a guess or a pull touches no other figure. (`workshop.stet`)
+- **A record is a lift that was made in that figure,** and there is one once any has been. No other lift there had a weaker grip, or the same grip and a shorter pull. (`workshop.stet`)
 
-These are only tested, against answers that were worked out by hand:
+### Where the proofs stop
 
-- The lever's and the pulleys' ratios, how many contacts each stage has, and which machines each figure uses.
-- The sentences, how numbers are printed, and the score and records.
-- That the page shows those amounts, and draws the machines, the rectangles and the diagram from them.
-- Dragging and tapping, interrupted gestures, the animation, and fitting on a phone.
+- They cover the rules' functions. Nothing is proved about the views or `bench.stet`, which pass those functions their values and show their answers.
+- Of the sentences, only the words that are quoted above, and the name of the most wasteful stage, are proved. Putting each amount in its place, and writing its digits and its "≈", is only tested.
+- A claim about a function is about the calls that return. Deciding the outcome, and working out the hand's pull and the account, are also proved never to overflow or panic. Elsewhere, as in `Fraction.rounded` when it rounds a force or a distance, an overflow or a value out of range is checked at run time.
+- They take Stet's standard library as right, and assume that memory and time don't run out. No claim assumes that the code it calls returns. `stet prove -v` lists what's assumed.
+- The claims about guesses and heights read them through `Workshop.trial`, as the code does.
+
+### What's only tested
+
+- **Against a plain model** (`model.tests`), which shares no arithmetic with the page: each grip's strength, and the headline, comparison and reason for generated rigs. Three long random sessions also read the answers, accounts, blame, table, score and records from the page after every step (`session.tests`).
+- **For every setting of the wheels and the friction:** that the stage whose exact loss is largest is among those blamed.
+- **By reading printed numbers back:** their digits, and a distance's rounding and "≈".
+- **Against answers that were worked out by hand:**
+  - Ties and near ties, of forces, of losses and of records, and the advice.
+  - That the page draws the machines, the rectangles and the diagram from the right amounts.
+  - Dragging and tapping, interrupted gestures, the animation, and fitting on a phone.
 
 ## The code
 
