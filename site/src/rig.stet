@@ -87,6 +87,7 @@ pub fn Rig.force_at_piano(self) -> Fraction {
   claim result.bottom
     == @ratio().bottom * (100 + @stage(:gears).drag) * (100 + @stage(:pulleys).drag)
       * (100 + @stage(:lever).drag)
+  claim never panics
 
   from_gears = @stage(:gears).pass_on(whole(@grip.strength))
   from_pulleys = @stage(:pulleys).pass_on(from_gears)
@@ -105,6 +106,11 @@ pub fn Rig.has_friction(self) -> Bool {
   spec ideal = @force_without_friction()
   claim result == (real.top * ideal.bottom < ideal.top * real.bottom)
 
+  // The two forces differ only by the stages' burdens. Without these steps, the search is slow.
+  spec burden =
+    (100 + @stage(:gears).drag) * (100 + @stage(:pulleys).drag) * (100 + @stage(:lever).drag)
+  prove ideal.top > 0 and real.top == ideal.top * 1_000_000 and real.bottom == ideal.bottom * burden
+  prove (real.top * ideal.bottom < ideal.top * real.bottom) == (burden > 1_000_000)
   Machine.all.any(machine => @stage(machine).drag > 0)
 }
 

@@ -58,6 +58,7 @@ pub fn pulls(rig: Rig, height: Height) -> [Pull; 4] {
 
   // The amounts of work are small enough to round without an overflow.
   claim every pull in result { pull.work.top < 1 << 52 and pull.work.bottom < 1 << 52 }
+  claim never panics
 
   on_piano = pull_on_piano(height)
   on_lever = input_for(rig.stage(:lever), on_piano)
