@@ -51,15 +51,21 @@ test "a stage that's the only one to rub is named and marked" {
     == "{rubbing.title} | {lost} J of heat | most wasteful"
 }
 
-test "stages whose losses only tie once they're printed share the blame too" {
+test "losses that only match once they're rounded aren't called a tie" {
   tab = open_tab("/")
+
+  // The lever loses 43.2 J, and the gears 43.1424 J.
+  set_controls(tab, :chain, [
+    ("strands", 7), ("friction-gears", 5), ("friction-pulleys", 1), ("friction-lever", 12),
+  ])
+  expect words_in(tab, :chain, ".worst text") == "Lever | 43.2 J of heat | most wasteful"
 
   // The pulleys lose 3.636 J, and the lever 3.6 J.
   set_controls(tab, :chain, [
     ("strands", 1), ("friction-gears", 0), ("friction-pulleys", 1), ("friction-lever", 1),
   ])
   expect words_in(tab, :chain, ".blame")
-    == "The biggest loss is a tie between the pulleys and the lever: 3.6 J each. "
+    == "The biggest loss is in the pulleys: 3.6 J. Rounding makes another look as big. "
       + "In all, 7.2 J of the 367.2 J put in turns into heat."
 }
 
