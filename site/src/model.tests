@@ -191,6 +191,11 @@ pub fn Model.question(self) -> Text {
   "You can pull with {strength_of(@grip)} N, and it weighs 1,800 N."
 }
 
+// A full lift's work is a whole number of microjoules, so this doesn't round.
+fn microjoules_into(stages: [Gearing]) -> Int {
+  scaled(Exact { top: 360 }, stages, stage => (stage.burden, 100)).nearest(1_000_000)
+}
+
 // This is only for the chain.
 pub fn Model.blame(self) -> Text {
   if not @rubs() {
@@ -198,15 +203,23 @@ pub fn Model.blame(self) -> Text {
   }
 
   losses = @losses()
+  exact = List.filled_by(3, index => {
+    microjoules_into(@stages[index..]) - microjoules_into(@stages[index + 1..])
+  })
+
   most = losses.max() else panic("a chain has three stages")
   var names = List<Text>()
   for index, name in ["the gears", "the pulleys", "the lever"] {
-    if losses[index] == most { names.push(name) }
+    if exact[index] == exact.max() { names.push(name) }
   }
 
-  finding = match names {
+  var finding = match names {
     [name] => "in {name}: {work_text(most)}"
     else => "a tie between {names.join(" and ")}: {work_text(most)} each"
+  }
+
+  if losses.count(loss => loss == most) > names.size {
+    finding.add(". Rounding makes another look as big")
   }
 
   put_in = tenths_into(@stages)

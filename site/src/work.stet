@@ -161,3 +161,19 @@ pub fn Ledger.most_wasteful(self) -> List<Machine> {
 pub proof fn friction_always_shows(rig: Rig, machine: Machine) {
   claim (ledger(rig, full_height).lost_in(machine) > 0) == (rig.stage(machine).drag > 0)
 }
+
+// The exact work that goes into a stage in a full lift, less what comes out, as a top and a bottom.
+spec fn exact_loss(rig: Rig, machine: Machine) -> (Int, Int) {
+  input = pulls(rig, full_height)[Int(machine)].work
+  output = pulls(rig, full_height)[Int(machine) + 1].work
+  (input.top * output.bottom - output.top * input.bottom, input.bottom * output.bottom)
+}
+
+pub proof fn the_worst_stage_is_blamed(rig: Rig, machine: Machine) {
+  spec loss = exact_loss(rig, machine)
+  claim ledger(rig, full_height).wastes_most(machine)
+    == (loss.0 > 0 and every other: Machine {
+      rival = exact_loss(rig, other)
+      rival.0 * loss.1 <= loss.0 * rival.1
+    })
+}

@@ -29,7 +29,7 @@ test "a piano that hasn't moved has taken no work" (friction: Friction) {
 }
 
 // The losses depend only on the wheels and the friction, so this is every case.
-test "rounding never lets the stage that really wastes the most escape the blame" {
+test "just the stages that really waste the most are blamed, and no other prints a larger loss" {
   strands = each(1..=most_strands)
   gears = each(0..=most_friction)
   for pulleys in 0..=most_friction {
@@ -42,7 +42,9 @@ test "rounding never lets the stage that really wastes the most escape the blame
       ]
       books = ledger(Rig { ..chain(Friction { gears, pulleys, lever }), strands }, full_height)
       for index, loss in exact {
-        if loss > 0 and loss == exact.max() { expect books.wastes_most(Machine.all[index]) }
+        is_worst = loss > 0 and loss == exact.max()
+        expect books.wastes_most(Machine.all[index]) == is_worst
+        if is_worst { expect books.losses[index] == books.losses.max() }
       }
     }
   }
