@@ -20,7 +20,7 @@ The brief leaves these open, so they were decided here.
 - **Friction adds a percentage to a stage's load** for each mesh, wheel or pivot, as in a rigger's rule of thumb. Four wheels at 5% add 20%. Only the chain has friction, or a choice of grip.
 - **A piano that doesn't move takes no work.** The rectangles' outlines, and the chain's diagram and table, show what a full lift would take. Dragging the hand back rewinds the pull and its account.
 - **Changing a machine** puts the piano down and asks for a new guess, in its own figure and in the chain. Swapping two spare gears counts as a change.
-- **Rounding.** A force or a distance that's been rounded starts with "≈". A force is never rounded onto the limit that it's compared with, so 1,799.997 N at the piano is "≈1,799.99 N". Work is always to a tenth of a joule, and stages whose printed losses tie share the blame.
+- **Rounding.** A force or a distance that's been rounded starts with "≈". A force is never rounded onto the limit that it's compared with, so 1,799.997 N at the piano is "≈1,799.99 N". Work is always to a tenth of a joule. The blame goes by the exact losses, and the page says so if rounding makes another look as big.
 - **The chain's record,** at the foot of the page, is the shortest pull with the weakest grip that has lifted the piano. A pull that only ties a record doesn't take it.
 
 ## The rules that it keeps
@@ -30,7 +30,7 @@ These are proved, for every setting of the machines:
 - **Ratios are exact.** The gears' is the product of the driven gears' whole tooth counts over that of the driving gears'. The lever's is one arm over the other, the pulleys' is the number of strands, and the chain's is the product of the three. Reducing a fraction keeps its value and leaves no common factor. A swap moves just two gears, and never loses or duplicates one. (`machines.stet`, `rig.stet`, `fraction.stet`)
 - **Each figure uses its own machines,** and only the chain has friction or a choice of grip. Friction counts at two meshes, each wheel and one pivot. (`workshop.stet`, `rig.stet`)
 - **Work put in equals work delivered plus the losses,** at every height, in the tenths of a joule that are printed. Each loss is within a tenth of a joule of its stage's friction, and a full lift has one in just the stages that rub. At every stage, the exact work is the force times the distance, and the distance changes by that stage's ratio. (`work.stet`)
-- **The most wasteful stages are those with the largest printed loss.** If there's just one, the sentence names it. It says "With no friction" just when nothing is lost. (`work.stet`, `verdict.stet`)
+- **The most wasteful stages are those with the largest exact loss.** If there's just one, the sentence names it. It says "With no friction" just when nothing is lost. (`work.stet`, `verdict.stet`)
 - **The piano is off the floor only if the force that reaches it exceeds its weight,** and only after a guess. When both are so, it can be raised. This claim works the force out from the settings, apart from the code. (`workshop.stet`, `rig.stet`)
 - **A shortfall gets the right cause.** It's called a tie just when the forces are equal, and otherwise put down to friction just when the same machines would lift without it. A rig counts as having friction just when some force goes missing. (`rig.stet`)
 - **Only a lift is headed "It rises!",** and no two outcomes share a headline. The explanation's first sentence rightly ends "more than", "exactly" or "short of" its weight. (`verdict.stet`)
@@ -50,7 +50,7 @@ These are proved, for every setting of the machines:
 ### What's only tested
 
 - **Against a plain model** (`model.tests`), which shares no arithmetic with the page: each grip's strength, and the headline, comparison and reason for generated rigs. Three long random sessions also read the answers, accounts, blame, table, score and records from the page after every step (`session.tests`).
-- **For every setting of the wheels and the friction:** that the stage whose exact loss is largest is among those blamed.
+- **For every setting of the wheels and the friction:** that no stage's printed loss is larger than that of one that's blamed.
 - **By reading printed numbers back:** their digits, and a distance's rounding and "≈".
 - **Against answers that were worked out by hand:**
   - Ties and near ties, of forces, of losses and of records, and the advice.

@@ -3,7 +3,7 @@ import ./amounts { Newtons, is_on_same_side, joules, metres, newtons, ratio }
 import ./fraction { Fraction, whole }
 import ./machines { Machine }
 import ./rig { Outcome, Rig, piano_weight }
-import ./work { Ledger, full_height, pull_by_hand, pull_on_piano }
+import ./work { full_height, ledger, most_wasteful, pull_by_hand, pull_on_piano }
 import ./workshop { Figure }
 
 pub table headline(outcome: Outcome) -> Str {
@@ -105,13 +105,15 @@ pub table advice(figure: Figure, outcome: Outcome) -> Str {
   :chain   | _                 => "Raise the ratio of any stage."
 }
 
-pub fn blame(books: Ledger) -> Text {
-  claim result.starts_with("With no friction") == (books.put_in == books.delivered)
-  claim if books.most_wasteful() is [machine] {
+pub fn blame(rig: Rig) -> Text {
+  spec printed = ledger(rig, full_height)
+  claim result.starts_with("With no friction") == (printed.put_in == printed.delivered)
+  claim if most_wasteful(rig) is [machine] {
     result.starts_with("The biggest loss is in the {machine.name}: ")
   }
 
-  worst = books.most_wasteful()
+  books = ledger(rig, full_height)
+  worst = most_wasteful(rig)
   first =
     worst.first() else return "With no friction, every joule that you put in reaches the piano."
   amount = joules(books.lost_in(first))
@@ -122,5 +124,7 @@ pub fn blame(books: Ledger) -> Text {
     "The biggest loss is a tie between {culprits}: {amount} each."
   }
 
-  "{finding} In all, {joules(books.losses.sum())} of the {joules(books.put_in)} put in turns into heat."
+  looks_tied = books.losses.count(loss => loss == books.lost_in(first)) > worst.size
+  caveat = if looks_tied { " Rounding makes another look as big." } else { "" }
+  "{finding}{caveat} In all, {joules(books.losses.sum())} of the {joules(books.put_in)} put in turns into heat."
 }

@@ -7,7 +7,7 @@ import ./fraction { Whole }
 import ./machines { Machine }
 import ./rig { Rig }
 import ./verdict
-import ./work { Ledger, full_height, ledger, pulls }
+import ./work { Ledger, full_height, ledger, pulls, wastes_most }
 
 pub view Waste() {
   live rig = bench.setup.rig(:chain)
@@ -16,8 +16,8 @@ pub view Waste() {
   <div class="waste">
     <div>
       <h3>"Where the work of a full lift goes"</h3>
-      <p class="blame">{verdict.blame(@books)}</p>
-      <Flow books={@books}/>
+      <p class="blame">{verdict.blame(@rig)}</p>
+      <Flow rig={@rig} books={@books}/>
     </div>
     <div>
       <h3>"From hand to piano"</h3>
@@ -40,7 +40,7 @@ fn depth(books: Ledger, tenths: Whole) -> F64 {
 }
 
 // The work flows from left to right, in a band whose depth is the work that's left.
-view Flow(books: Ledger) {
+view Flow(rig: Rig, books: Ledger) {
   live far_end = end_width + 3.0 * stage_width
 
   <svg
@@ -49,7 +49,9 @@ view Flow(books: Ledger) {
     aria-label="The work put in, flowing to the piano, with each stage’s loss branching off."
   >
     <End class="of-hand" x={0.0} title="Put in" tenths={books.put_in} books={books}/>
-    for machine in Machine.all { <StageBand machine={machine} books={books}/> }
+    for machine in Machine.all {
+      <StageBand machine={machine} books={books} is_worst={wastes_most(rig, machine)}/>
+    }
     <End class="of-piano" x={@far_end} title="Delivered" tenths={books.delivered} books={books}/>
   </svg>
 }
@@ -64,7 +66,7 @@ view End(x: F64, title: Str, tenths: Whole, books: Ledger, ...g) {
   </g>
 }
 
-view StageBand(machine: Machine, books: Ledger) {
+view StageBand(machine: Machine, books: Ledger, is_worst: Bool) {
   live lost = depth(books, books.lost_in(machine))
   live kept = depth(books, books.reaching(machine) - books.lost_in(machine))
   live middle = stage_width / 2.0
@@ -72,7 +74,7 @@ view StageBand(machine: Machine, books: Ledger) {
 
   <g
     class="stage-{machine.name}"
-    class.worst={books.wastes_most(machine)}
+    class.worst={is_worst}
     transform="translate({end_width + F64(Int(machine)) * stage_width} 0)"
   >
     <text x={@middle} y={flow_top - 9.0}>{machine.title}</text>
@@ -90,7 +92,7 @@ view StageBand(machine: Machine, books: Ledger) {
     <text class="of-heat" x={@middle} y={outlet_y + 36.0}>
       "{joules(books.lost_in(machine))} of heat"
     </text>
-    if books.wastes_most(machine) {
+    if is_worst {
       <text x={@middle} y={outlet_y + 56.0}>"most wasteful"</text>
     }
   </g>

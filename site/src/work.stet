@@ -142,24 +142,18 @@ pub fn Ledger.reaching(self, machine: Machine) -> Whole {
   @put_in - @losses[..Int(machine)].sum()
 }
 
-// Stages that tie all count as the worst, and none does if nothing is lost.
-pub fn Ledger.wastes_most(self, machine: Machine) -> Bool {
-  claim result
-    == (@lost_in(machine) > 0 and every other: Machine { @lost_in(other) <= @lost_in(machine) })
+// A stage's loss, in millionths of the work that's delivered. Unlike a Ledger's, it isn't rounded.
+fn share_lost(rig: Rig, machine: Machine) -> Int {
+  spec loss = exact_loss(rig, machine)
+  claim loss.1 > 0 and 1_000_000 * loss.0 == 360 * result * loss.1
 
-  @lost_in(machine) > 0 and @losses.max() == @lost_in(machine)
-}
-
-pub fn Ledger.most_wasteful(self) -> List<Machine> {
-  claim every machine: Machine { result.has(machine) == @wastes_most(machine) }
-  claim result.is_empty() == (@put_in == @delivered)
-
-  Machine.all.filter(machine => @wastes_most(machine))
-}
-
-// Rounding never hides friction: a full lift shows a loss in just the stages that rub.
-pub proof fn friction_always_shows(rig: Rig, machine: Machine) {
-  claim (ledger(rig, full_height).lost_in(machine) > 0) == (rig.stage(machine).drag > 0)
+  (gears, pulleys, lever) =
+    (rig.stage(:gears).drag, rig.stage(:pulleys).drag, rig.stage(:lever).drag)
+  match machine {
+    :gears => gears * (100 + pulleys) * (100 + lever)
+    :pulleys => 100 * pulleys * (100 + lever)
+    :lever => 100 * 100 * lever
+  }
 }
 
 // The exact work that goes into a stage in a full lift, less what comes out, as a top and a bottom.
@@ -169,11 +163,43 @@ spec fn exact_loss(rig: Rig, machine: Machine) -> (Int, Int) {
   (input.top * output.bottom - output.top * input.bottom, input.bottom * output.bottom)
 }
 
-pub proof fn the_worst_stage_is_blamed(rig: Rig, machine: Machine) {
+// Two losses compare as their shares do.
+proof fn shares_rank_losses(loss: (Int, Int), share: Int, rival: (Int, Int), rivals_share: Int) {
+  require loss.1 > 0 and 1_000_000 * loss.0 == 360 * share * loss.1
+  require rival.1 > 0 and 1_000_000 * rival.0 == 360 * rivals_share * rival.1
+  claim (loss.0 > 0) == (share > 0)
+  claim (rival.0 * loss.1 <= loss.0 * rival.1) == (rivals_share <= share)
+}
+
+// Stages that tie all count as the worst, and none does if nothing is lost.
+pub fn wastes_most(rig: Rig, machine: Machine) -> Bool {
   spec loss = exact_loss(rig, machine)
-  claim ledger(rig, full_height).wastes_most(machine)
-    == (loss.0 > 0 and every other: Machine {
-      rival = exact_loss(rig, other)
-      rival.0 * loss.1 <= loss.0 * rival.1
-    })
+  spec is_largest = every other: Machine {
+    rival = exact_loss(rig, other)
+    rival.0 * loss.1 <= loss.0 * rival.1
+  }
+
+  claim result == (loss.0 > 0 and is_largest)
+
+  share = share_lost(rig, machine)
+  proof shares_rank_losses(loss, share, exact_loss(rig, :gears), share_lost(rig, :gears))
+  proof shares_rank_losses(loss, share, exact_loss(rig, :pulleys), share_lost(rig, :pulleys))
+  proof shares_rank_losses(loss, share, exact_loss(rig, :lever), share_lost(rig, :lever))
+  share > 0 and Machine.all.all(other => share_lost(rig, other) <= share)
+}
+
+pub fn most_wasteful(rig: Rig) -> List<Machine> {
+  spec books = ledger(rig, full_height)
+  claim every machine: Machine { result.has(machine) == wastes_most(rig, machine) }
+  claim result.is_empty() == (books.put_in == books.delivered)
+
+  // No stage is listed twice, and so said to tie with itself.
+  claim every later in 1..result.size { Int(result[later - 1]) < Int(result[later]) }
+
+  Machine.all.filter(machine => wastes_most(rig, machine))
+}
+
+// Rounding never hides friction: a full lift shows a loss in just the stages that rub.
+pub proof fn friction_always_shows(rig: Rig, machine: Machine) {
+  claim (ledger(rig, full_height).lost_in(machine) > 0) == (rig.stage(machine).drag > 0)
 }

@@ -12,16 +12,17 @@ test "four strands take a quarter of the force, over four times the distance" {
 
 test "each stage's friction is a share of all the work that it passes on" {
   // 360 J and 4% is 374.4 J. Another 25% makes 468 J, and another 20% makes 561.6 J.
-  books = ledger(chain(Friction { gears: 10, pulleys: 5, lever: 4 }), full_height)
+  rig = chain(Friction { gears: 10, pulleys: 5, lever: 4 })
+  books = ledger(rig, full_height)
   expect books == Ledger { put_in: 5616, delivered: 3600, losses: [936, 936, 144] }
   expect Machine.all.map(machine => books.reaching(machine)) == [5616, 4680, 3744]
-  expect Machine.all.filter(machine => books.wastes_most(machine)) == [:gears, :pulleys]
+  expect Machine.all.filter(machine => wastes_most(rig, machine)) == [:gears, :pulleys]
 }
 
 test "without friction, nothing is lost and no stage is blamed" {
   books = ledger(chain(Friction {}), full_height)
   expect books == Ledger { put_in: 3600, delivered: 3600, losses: [0, 0, 0] }
-  expect not Machine.all.any(machine => books.wastes_most(machine))
+  expect not Machine.all.any(machine => wastes_most(chain(Friction {}), machine))
 }
 
 test "a piano that hasn't moved has taken no work" (friction: Friction) {
@@ -40,10 +41,11 @@ test "just the stages that really waste the most are blamed, and no other prints
         (100 + lever) * strands * pulleys * 100,
         lever * 100 * 100,
       ]
-      books = ledger(Rig { ..chain(Friction { gears, pulleys, lever }), strands }, full_height)
+      rig = Rig { ..chain(Friction { gears, pulleys, lever }), strands }
+      books = ledger(rig, full_height)
       for index, loss in exact {
         is_worst = loss > 0 and loss == exact.max()
-        expect books.wastes_most(Machine.all[index]) == is_worst
+        expect wastes_most(rig, Machine.all[index]) == is_worst
         if is_worst { expect books.losses[index] == books.losses.max() }
       }
     }
