@@ -59,3 +59,12 @@ test "the rectangles fill as the work is done, and each attempt leaves a dot" {
   expect numbers_in(tab, :lever, ".tried.rose", "cy") == [352.0 - 312.0]
   expect tab.count(part(:gears, ".tried")) == 0
 }
+
+test "a try that was harder than the piano's weight still shows once the pivot has moved on" {
+  tab = open_tab("/")
+  tab.type(part(:lever, "[name=pivot]"), "14")
+  guess(tab, :lever, "It will stay")
+  tab.type(part(:lever, "[name=pivot]"), "39")
+  chart = tab.bounding_box(part(:lever, ".rectangles svg"))
+  expect tab.bounding_box(part(:lever, ".tried")).overlaps(chart)
+}
