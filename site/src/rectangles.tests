@@ -1,5 +1,7 @@
+import random
 import test_tabs { BrowserTab, css, open_tab }
-import ./helpers { guess, numbers_in, part, words_in }
+import ./helpers { guess, numbers_in, part, set_controls, words_in }
+import ./machines { Mount, gear_set }
 
 with test_tabs
 
@@ -67,4 +69,36 @@ test "a try that was harder than the piano's weight still shows once the pivot h
   tab.type(part(:lever, "[name=pivot]"), "39")
   chart = tab.bounding_box(part(:lever, ".rectangles svg"))
   expect tab.bounding_box(part(:lever, ".tried")).overlaps(chart)
+}
+
+fn expect_all_on_chart(tab: BrowserTab, figure: Figure) {
+  chart = tab.bounding_box(part(figure, ".rectangles svg"))
+  for box in tab.bounding_boxes(part(figure, ".rectangles :is(rect, circle, path, text)")) {
+    expect chart.x <= box.x and box.x + box.width <= chart.x + chart.width
+    expect chart.y <= box.y and box.y + box.height <= chart.y + chart.height
+  }
+}
+
+test "whatever she tries, each try has a mark, and nothing is drawn outside the chart" {
+  set_time_limit(120s)
+  figure = each(Figure.lever, Figure.pulleys, Figure.gears)
+  var dice = random.new(1), tries = 0
+  tab = open_tab("/")
+  tab.set_reduced_motion(true)
+  for _ in 0..16 {
+    setting: (Str, Int) = match figure {
+      :lever => ("pivot", 14 + dice.below(26))
+      :pulleys => ("strands", 1 + dice.below(8))
+      else => (Mount.all[dice.below(4)].name, gear_set[dice.below(8)])
+    }
+
+    set_controls(tab, figure, [setting])
+    if tab.is_visible(part(figure, ".guesses")) {
+      guess(tab, figure, "It will stay")
+      tries += 1
+    }
+
+    expect tab.count(part(figure, ".tried")) == tries
+    expect_all_on_chart(tab, figure)
+  }
 }
