@@ -19,6 +19,7 @@ The brief leaves these open, so they were decided here.
 - **The hand eases off.** Its full strength decides whether the piano rises. After that it pulls just hard enough to keep a steady speed, so no work goes into speeding the piano up. The machines weigh nothing.
 - **Friction adds a percentage to a stage's load** for each mesh, wheel or pivot, as in a rigger's rule of thumb. Four wheels at 5% add 20%. Only the chain has friction, or a choice of grip.
 - **A piano that doesn't move takes no work.** The rectangles' outlines, and the chain's diagram and table, show what a full lift would take. Dragging the hand back rewinds the pull and its account.
+- **Each try leaves a dot** on its figure's chart, or an arrow if its force is past the end of the axis.
 - **Changing a machine** puts the piano down and asks for a new guess, in its own figure and in the chain. Swapping two spare gears counts as a change.
 - **Rounding.** A force or a distance that's been rounded starts with "≈". A force is never rounded onto the limit that it's compared with, so 1,799.997 N at the piano is "≈1,799.99 N". Work is always to a tenth of a joule. The blame goes by the exact losses, and the page says so if rounding makes another look as big.
 - **The chain's record,** at the foot of the page, is the shortest pull with the weakest grip that has lifted the piano. A pull that only ties a record doesn't take it.
@@ -51,6 +52,7 @@ These are proved, for every setting of the machines:
 
 - **Against a plain model** (`model.tests`), which shares no arithmetic with the page: each grip's strength, and the headline, comparison and reason for generated rigs. Three long random sessions also read the answers, accounts, blame, table, score and records from the page after every step (`session.tests`).
 - **For every setting of the wheels and the friction:** that no stage's printed loss is larger than that of one that's blamed.
+- **Over random tries:** that each has a mark on its chart, and nothing is drawn outside it.
 - **By reading printed numbers back:** their digits, and a distance's rounding and "≈".
 - **Against answers that were worked out by hand:**
   - Ties and near ties, of forces, of losses and of records, and the advice.

@@ -3,7 +3,7 @@
 import ./amounts { joules, metres }
 import ./bench
 import ./geometry { Point, point }
-import ./rig { piano_weight }
+import ./rig { Rig, piano_weight }
 import ./verdict { steady_force }
 import ./work { Pull, full_height, pull_by_hand, pull_on_piano }
 import ./workshop { Figure }
@@ -56,7 +56,7 @@ pub view Rectangles(figure: Figure) {
         "Force × distance is "
         <i>"work"</i>
         ", in joules (J). Both rectangles have the same area, so a narrower one has to be taller."
-        if not @attempts.is_empty() { " The dots are your tries." }
+        if not @attempts.is_empty() { " The marks are your tries." }
       </small>
     </figcaption>
     <svg
@@ -77,12 +77,21 @@ pub view Rectangles(figure: Figure) {
       />
       <Axes plot={@plot}/>
       if @has_guessed { <Limit plot={@plot} strength={@rig.grip.strength}/> }
-      for index, attempt in @attempts key index {
-        at = @plot.corner(pull_by_hand(attempt.rig, full_height))
-        <circle class="tried" class.rose={attempt.rig.lifts()} cx={at.x} cy={at.y} r="4.5"/>
-      }
+      for index, attempt in @attempts key index { <Try plot={@plot} rig={attempt.rig}/> }
     </svg>
   </figure>
+}
+
+// A try that's past the end of the axis gets an arrow. Stretching the axis to reach it would leave
+// every later rectangle too narrow to see.
+view Try(plot: Plot, rig: Rig) {
+  live at = plot.corner(pull_by_hand(rig, full_height))
+
+  if @at.x <= origin.x + plot_width {
+    <circle class="tried" class.rose={rig.lifts()} cx={@at.x} cy={@at.y} r="4.5"/>
+  } else {
+    <path class="tried" d="M {point(origin.x + plot_width + 28.0, @at.y).svg()} l -10 -5 v 10 Z"/>
+  }
 }
 
 fn product(force: Str, pull: Pull) -> Text {

@@ -69,6 +69,10 @@ test "a try that was harder than the piano's weight still shows once the pivot h
   tab.type(part(:lever, "[name=pivot]"), "39")
   chart = tab.bounding_box(part(:lever, ".rectangles svg"))
   expect tab.bounding_box(part(:lever, ".tried")).overlaps(chart)
+  expect tab.count(part(:lever, "path.tried")) == 1
+
+  tab.type(part(:lever, "[name=pivot]"), "14")
+  expect numbers_in(tab, :lever, ".tried", "cx") == [52.0 + 378.0]
 }
 
 fn expect_all_on_chart(tab: BrowserTab, figure: Figure) {
