@@ -83,3 +83,15 @@ test "an interrupted drag swaps nothing, even with a second finger down" {
   expect formula_of(tab) == untouched
   expect tab.count(part(:gears, ":is(.picked, .carried)")) == 0
 }
+
+test "swapping two spares leaves the piano up, and asks for no new guess" {
+  tab = open_tab("/")
+  tab.type(part(:gears, "[name=crank]"), "10")
+  guess(tab, :chain, "It will stay")
+  guess(tab, :gears, "It will rise")
+  tab.type(part(:gears, "[name=pull]"), "100")
+  drag_along(tab, :gears, [point(280.0, 324.0), point(380.0, 324.0)])
+  expect words_in(tab, :gears, ".spare") == "20 | 12 | 40 | 23"
+  expect lifted(tab, :gears) == 20.0
+  expect words_in(tab, :chain, ".question h3") == "It stays put."
+}
