@@ -92,11 +92,27 @@ pub fn Workshop.new() -> Workshop { Workshop {} }
 
 pub fn Workshop.trial(self, figure: Figure) -> Trial { @trials[Int(figure)] }
 
+// Whether all that bears on a figure's lift is the same. The first four gears are those that turn.
+spec fn works_alike(one: Setup, other: Setup, figure: Figure) -> Bool {
+  same_gears = every place in 0..4 { one.gearbox.gears[place] == other.gearbox.gears[place] }
+  match figure {
+    :bare => true
+    :lever => one.pivot == other.pivot
+    :pulleys => one.strands == other.strands
+    :gears => same_gears
+    :chain => same_gears
+      and one.pivot == other.pivot
+      and one.strands == other.strands
+      and one.friction == other.friction
+      and one.grip == other.grip
+  }
+}
+
 // Each figure whose rig changes puts its piano down and asks for a new guess.
 pub fn Workshop.refit(edit self, setup: Setup) {
   claim @setup == setup and @attempts == old @attempts
   claim every figure: Figure {
-    is_same_rig = setup.rig(figure) == (old @setup).rig(figure)
+    is_same_rig = works_alike(setup, old @setup, figure)
     @trial(figure) == if is_same_rig { (old self).trial(figure) } else { Trial {} }
   }
 
