@@ -20,7 +20,7 @@ The brief leaves these open, so they were decided here.
 - **Friction adds a percentage to a stage's load** for each mesh, wheel or pivot, as in a rigger's rule of thumb. Four wheels at 5% add 20%. Only the chain has friction, or a choice of grip.
 - **A piano that doesn't move takes no work.** The rectangles' outlines, and the chain's diagram and table, show what a full lift would take. Dragging the hand back rewinds the pull and its account.
 - **Each try leaves a dot** on its figure's chart, or an arrow if its force is past the end of the axis.
-- **Changing a machine** puts the piano down and asks for a new guess, in its own figure and in the chain. Swapping two spare gears counts as a change.
+- **Changing a machine** puts the piano down and asks for a new guess, in its own figure and in the chain. Swapping two spare gears changes no machine.
 - **Rounding.** A force or a distance that's been rounded starts with "≈". A force is never rounded onto the limit that it's compared with, so 1,799.997 N at the piano is "≈1,799.99 N". Work is always to a tenth of a joule. The blame goes by the exact losses, and the page says so if rounding makes another look as big.
 - **The chain's record,** at the foot of the page, is the shortest pull with the weakest grip that has lifted the piano. A pull that only ties a record doesn't take it.
 
@@ -37,7 +37,7 @@ These are proved, for every setting of the machines:
 - **Only a lift is headed "It rises!",** and no two outcomes share a headline. The explanation's first sentence rightly ends "more than", "exactly" or "short of" its weight. (`verdict.stet`)
 - **Rounding never makes or hides a tie.** The rounded force at the piano is on the same side of the weight as the exact one, and its margin is zero only for a tie. The rounded steady force is below the hand's strength just when the piano rises. A rounded force is within a hundredth of a newton, and counts as exact just when it is. (`verdict.stet`, `amounts.stet`)
 - **Nothing is free.** Friction never adds to the force, and the hand's force times distance is never less than the piano's. The piano rises just when the force that's needed is less than the hand's strength. (`rig.stet`, `work.stet`)
-- **A guess is recorded once, and marked rightly.** A change starts over just the figures whose rig it changes, and a guess or a pull touches no other figure. (`workshop.stet`)
+- **A guess is recorded once, and marked rightly.** A change starts over just the figures whose pivot, rope, mounted gears, friction or grip it changes, and a guess or a pull touches no other figure. (`workshop.stet`)
 - **A record is a lift that was made in that figure,** and there is one once any has been. No other lift there had a weaker grip, or the same grip and a shorter pull. (`workshop.stet`)
 
 ### Where the proofs stop

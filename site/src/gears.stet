@@ -185,7 +185,7 @@ pub view Control() {
 pub view Sum() {
   live gearbox = bench.setup.gearbox
 
-  <Formula ratio={@gearbox.ratio()}>
+  <Formula ratio={@gearbox.train().ratio()}>
     <Stacked top="{@gearbox.teeth(:second)}" bottom="{@gearbox.teeth(:crank)}"/>
     <span>"×"</span>
     <Stacked top="{@gearbox.teeth(:drum)}" bottom="{@gearbox.teeth(:third)}"/>

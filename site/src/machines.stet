@@ -63,15 +63,27 @@ pub fn Gearbox.swapped(self, one: Place, other: Place) -> Gearbox {
   Gearbox { gears }
 }
 
-// How many times the middle axle turns for one turn of the drum.
-pub fn Gearbox.middle_turns(self) -> Fraction {
-  Fraction { top: @teeth(:drum), bottom: @teeth(:third) }
+// The gears that turn, without the spares.
+pub data Train { crank: Teeth, second: Teeth, third: Teeth, drum: Teeth }
+
+pub fn Gearbox.train(self) -> Train {
+  claim result == Train { crank: @gears[0], second: @gears[1], third: @gears[2], drum: @gears[3] }
+
+  Train {
+    crank: @teeth(:crank),
+    second: @teeth(:second),
+    third: @teeth(:third),
+    drum: @teeth(:drum),
+  }
 }
+
+// How many times the middle axle turns for one turn of the drum.
+pub fn Train.middle_turns(self) -> Fraction { Fraction { top: @drum, bottom: @third } }
 
 // How many times the crank turns for one turn of the drum. The crank's arm is as long as the drum's
 // radius, so this is also what the force is multiplied by.
-pub fn Gearbox.ratio(self) -> Fraction {
-  claim result.top == @gears[1] * @gears[3] and result.bottom == @gears[0] * @gears[2]
+pub fn Train.ratio(self) -> Fraction {
+  claim result.top == @second * @drum and result.bottom == @crank * @third
 
-  Fraction { top: @teeth(:second), bottom: @teeth(:crank) }.times(@middle_turns())
+  Fraction { top: @second, bottom: @crank }.times(@middle_turns())
 }

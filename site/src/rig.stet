@@ -1,7 +1,7 @@
 // A rig is a hand, the piano, and whichever machines stand between them. This file decides whether
 // the piano rises.
 import ./fraction { Fraction, whole }
-import ./machines { Gearbox, Machine, Notch, Strands, lever_ratio }
+import ./machines { Machine, Notch, Strands, Train, lever_ratio }
 
 // Forces are in newtons.
 pub const piano_weight = 1800
@@ -29,7 +29,7 @@ pub fn Friction.of(self, machine: Machine) -> edit Percent {
 // The hand turns the gears, which haul on the pulleys, which pull the lever down.
 pub data Rig {
   grip: Grip = :whole_hand,
-  gearbox: Gearbox? = none,
+  train: Train? = none,
   strands: Strands? = none,
   pivot: Notch? = none,
   friction: Friction = Friction {},
@@ -42,8 +42,8 @@ pub data Stage { ratio: Fraction = whole(1), drag: Size = 0 } where ratio.top >=
 pub fn Rig.stage(self, machine: Machine) -> Stage {
   // There are two meshes, a wheel for each strand, and one pivot.
   claim match machine {
-    :gears if @gearbox is some(gearbox) =>
-      identical(result.ratio, gearbox.ratio()) and result.drag == 2 * @friction.gears
+    :gears if @train is some(train) =>
+      identical(result.ratio, train.ratio()) and result.drag == 2 * @friction.gears
     :pulleys if @strands is some(strands) =>
       identical(result.ratio, whole(strands)) and result.drag == strands * @friction.pulleys
     :lever if @pivot is some(pivot) =>
@@ -52,10 +52,7 @@ pub fn Rig.stage(self, machine: Machine) -> Stage {
   }
 
   match machine {
-    :gears if @gearbox is some(gearbox) => Stage {
-      ratio: gearbox.ratio(),
-      drag: 2 * @friction.gears,
-    }
+    :gears if @train is some(train) => Stage { ratio: train.ratio(), drag: 2 * @friction.gears }
     :pulleys if @strands is some(strands) => Stage {
       ratio: whole(strands),
       drag: strands * @friction.pulleys,

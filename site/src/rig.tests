@@ -1,3 +1,5 @@
+import ./machines { Gearbox }
+
 test "a bare hand is too weak" {
   expect Rig {}.force_at_piano().equals(whole(300))
   expect Rig {}.outcome() == :too_weak
@@ -15,7 +17,7 @@ test "a force that only equals the weight doesn't lift it" {
 
 test "ratios multiply along a chain, and friction counts at every contact" {
   friction = Friction { gears: 10, pulleys: 5, lever: 4 }
-  rig = Rig { grip: :one_finger, gearbox: Gearbox(), strands: 5, pivot: 3, friction }
+  rig = Rig { grip: :one_finger, train: Gearbox().train(), strands: 5, pivot: 3, friction }
 
   // The ratio is 18/5 × 5 × 13, and friction divides the force by 1.2 × 1.25 × 1.04.
   expect rig.ratio().equals(whole(234))

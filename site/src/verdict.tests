@@ -5,7 +5,7 @@ import ./workshop { Setup }
 
 const rough = Rig {
   grip: :one_finger,
-  gearbox: Gearbox(),
+  train: Gearbox().train(),
   strands: 5,
   pivot: 3,
   friction: Friction { gears: 10, pulleys: 5, lever: 4 },
@@ -47,7 +47,7 @@ test "every rig is explained as the model says" (
 ) {
   var gearbox = Gearbox()
   for swap in swaps { gearbox = gearbox.swapped(swap.0, swap.1) }
-  rig = Rig { grip, gearbox, strands, pivot, friction }
+  rig = Rig { grip, train: gearbox.train(), strands, pivot, friction }
   expect comparison(rig).contains("more than") == rig.lifts()
   expect reason(rig).contains("ease off") == rig.lifts()
 

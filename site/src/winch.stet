@@ -30,8 +30,8 @@ pub fn Winch.axle(self, mount: Mount) -> Point {
 pub fn Winch.turned(self, mount: Mount) -> F64 {
   by_drum = -@wound / drum_radius
   match mount {
-    :crank => by_drum * @gearbox.ratio().to_float()
-    :second | :third => -by_drum * @gearbox.middle_turns().to_float()
+    :crank => by_drum * @gearbox.train().ratio().to_float()
+    :second | :third => -by_drum * @gearbox.train().middle_turns().to_float()
     :drum => by_drum
   }
 }

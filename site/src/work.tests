@@ -1,7 +1,9 @@
 import ./machines { Gearbox, most_strands }
 import ./rig { Friction, most_friction }
 
-fn chain(friction: Friction) -> Rig { Rig { gearbox: Gearbox(), strands: 5, pivot: 3, friction } }
+fn chain(friction: Friction) -> Rig {
+  Rig { train: Gearbox().train(), strands: 5, pivot: 3, friction }
+}
 
 test "four strands take a quarter of the force, over four times the distance" {
   pull = pull_by_hand(Rig { strands: 4 }, full_height)

@@ -42,7 +42,7 @@ spec fn is_strong_enough(setup: Setup, figure: Figure) -> Bool {
 pub fn Setup.rig(self, figure: Figure) -> Rig {
   claim result.pivot == if figure is :lever | :chain { some(@pivot) } else { none }
   claim result.strands == if figure is :pulleys | :chain { some(@strands) } else { none }
-  claim result.gearbox == if figure is :gears | :chain { some(@gearbox) } else { none }
+  claim result.train == if figure is :gears | :chain { some(@gearbox.train()) } else { none }
   claim result.friction
     == if figure == :chain { @friction } else { Friction { gears: 0, pulleys: 0, lever: 0 } }
   claim result.grip == if figure == :chain { @grip } else { :whole_hand }
@@ -52,10 +52,10 @@ pub fn Setup.rig(self, figure: Figure) -> Rig {
     :bare => Rig {}
     :lever => Rig { pivot: @pivot }
     :pulleys => Rig { strands: @strands }
-    :gears => Rig { gearbox: @gearbox }
+    :gears => Rig { train: @gearbox.train() }
     :chain => Rig {
       grip: @grip,
-      gearbox: @gearbox,
+      train: @gearbox.train(),
       strands: @strands,
       pivot: @pivot,
       friction: @friction,
