@@ -19,7 +19,12 @@ pub fn Fraction.times(self, other: Fraction) -> Fraction {
 }
 
 pub fn Fraction.equals(self, other: Fraction) -> Bool { @top * other.bottom == other.top * @bottom }
-pub fn Fraction.exceeds(self, other: Fraction) -> Bool { @top * other.bottom > other.top * @bottom }
+
+// Two amounts of work can be too large to cross-multiply in an Int.
+pub fn Fraction.exceeds(self, other: Fraction) -> Bool {
+  i128(@top) * other.bottom > i128(other.top) * @bottom
+}
+
 pub fn Fraction.to_float(self) -> F64 { F64(@top) / F64(@bottom) }
 
 // This is Euclid's algorithm, which builds the reduced fraction on its way back up.

@@ -142,50 +142,32 @@ pub fn Ledger.reaching(self, machine: Machine) -> Whole {
   @put_in - @losses[..Int(machine)].sum()
 }
 
-// A stage's loss, in millionths of the work that's delivered. Unlike a Ledger's, it isn't rounded.
-fn share_lost(rig: Rig, machine: Machine) -> Int {
-  spec loss = exact_loss(rig, machine)
-  claim loss.1 > 0 and 1_000_000 * loss.0 == 360 * result * loss.1
+// The joules that a stage loses in a full lift. Unlike a Ledger's losses, this isn't rounded.
+fn exact_loss(rig: Rig, machine: Machine) -> Fraction {
+  // It's the work that goes into the stage, less the work that comes out.
+  spec input = pulls(rig, full_height)[Int(machine)].work
+  spec output = pulls(rig, full_height)[Int(machine) + 1].work
+  claim result.top * input.bottom * output.bottom
+    == (input.top * output.bottom - output.top * input.bottom) * result.bottom
+  claim (result.top > 0) == (rig.stage(machine).drag > 0)
+  claim never panics
 
-  (gears, pulleys, lever) =
-    (rig.stage(:gears).drag, rig.stage(:pulleys).drag, rig.stage(:lever).drag)
-  match machine {
-    :gears => gears * (100 + pulleys) * (100 + lever)
-    :pulleys => 100 * pulleys * (100 + lever)
-    :lever => 100 * 100 * lever
-  }
+  passed_on = pulls(rig, full_height)[Int(machine) + 1].work
+  passed_on.times(Fraction { top: rig.stage(machine).drag, bottom: 100 })
 }
 
-// The exact work that goes into a stage in a full lift, less what comes out, as a top and a bottom.
-spec fn exact_loss(rig: Rig, machine: Machine) -> (Int, Int) {
-  input = pulls(rig, full_height)[Int(machine)].work
-  output = pulls(rig, full_height)[Int(machine) + 1].work
-  (input.top * output.bottom - output.top * input.bottom, input.bottom * output.bottom)
-}
-
-// Two losses compare as their shares do.
-proof fn shares_rank_losses(loss: (Int, Int), share: Int, rival: (Int, Int), rivals_share: Int) {
-  require loss.1 > 0 and 1_000_000 * loss.0 == 360 * share * loss.1
-  require rival.1 > 0 and 1_000_000 * rival.0 == 360 * rivals_share * rival.1
-  claim (loss.0 > 0) == (share > 0)
-  claim (rival.0 * loss.1 <= loss.0 * rival.1) == (rivals_share <= share)
+spec fn is_at_least(one: Fraction, other: Fraction) -> Bool {
+  one.top * other.bottom >= other.top * one.bottom
 }
 
 // Stages that tie all count as the worst, and none does if nothing is lost.
 pub fn wastes_most(rig: Rig, machine: Machine) -> Bool {
-  spec loss = exact_loss(rig, machine)
-  spec is_largest = every other: Machine {
-    rival = exact_loss(rig, other)
-    rival.0 * loss.1 <= loss.0 * rival.1
-  }
+  spec own = exact_loss(rig, machine)
+  claim result
+    == (own.top > 0 and every other: Machine { is_at_least(own, exact_loss(rig, other)) })
 
-  claim result == (loss.0 > 0 and is_largest)
-
-  share = share_lost(rig, machine)
-  proof shares_rank_losses(loss, share, exact_loss(rig, :gears), share_lost(rig, :gears))
-  proof shares_rank_losses(loss, share, exact_loss(rig, :pulleys), share_lost(rig, :pulleys))
-  proof shares_rank_losses(loss, share, exact_loss(rig, :lever), share_lost(rig, :lever))
-  share > 0 and Machine.all.all(other => share_lost(rig, other) <= share)
+  loss = exact_loss(rig, machine)
+  loss.top > 0 and not Machine.all.any(other => exact_loss(rig, other).exceeds(loss))
 }
 
 pub fn most_wasteful(rig: Rig) -> List<Machine> {
@@ -196,7 +178,19 @@ pub fn most_wasteful(rig: Rig) -> List<Machine> {
   // No stage is listed twice, and so said to tie with itself.
   claim every later in 1..result.size { Int(result[later - 1]) < Int(result[later]) }
 
+  proof friction_always_shows(rig, :gears)
+  proof friction_always_shows(rig, :pulleys)
+  proof friction_always_shows(rig, :lever)
+  proof one_is_largest(exact_loss(rig, :gears), exact_loss(rig, :pulleys), exact_loss(rig, :lever))
   Machine.all.filter(machine => wastes_most(rig, machine))
+}
+
+proof fn one_is_largest(a: Fraction, b: Fraction, c: Fraction) {
+  claim if a.top > 0 or b.top > 0 or c.top > 0 {
+    (a.top > 0 and is_at_least(a, b) and is_at_least(a, c))
+      or (b.top > 0 and is_at_least(b, a) and is_at_least(b, c))
+      or (c.top > 0 and is_at_least(c, a) and is_at_least(c, b))
+  }
 }
 
 // Rounding never hides friction: a full lift shows a loss in just the stages that rub.
