@@ -95,3 +95,18 @@ test "swapping two spares leaves the piano up, and asks for no new guess" {
   expect lifted(tab, :gears) == 20.0
   expect words_in(tab, :chain, ".question h3") == "It stays put."
 }
+
+test "a gear that was picked before starting over isn't swapped by the next tap" {
+  tab = open_tab("/")
+  tap_each(tab, [spare_of_10])
+  tab.click("Start over")
+  tap_each(tab, [crank_gear])
+  expect formula_of(tab) == untouched
+}
+
+test "mounting the picked gear from a menu doesn't pick the one that it replaces" {
+  tab = open_tab("/")
+  tap_each(tab, [spare_of_10])
+  tab.type(part(:gears, "[name=crank]"), "10")
+  expect words_in(tab, :gears, ".picked") == ""
+}
