@@ -1,5 +1,8 @@
 import test_tabs { css, open_tab, wait }
-import ./helpers { build_largest_chain, guess, lifted, part, set_controls, words_in }
+import ./helpers {
+  build_largest_chain, drag_along, guess, lifted, part, position, set_controls, words_in,
+}
+import ./workshop { Figure }
 
 with test_tabs
 
@@ -32,6 +35,24 @@ test "the ending keeps the score and each figure's shortest lift, until she star
   expect tab.texts(css(".score")) == ["You haven’t made a guess yet."]
   expect tab.count(css(".lifted")) == 0 and lifted(tab, :lever) == 0.0
   expect tab.value(part(:pulleys, "[name=strands]")) == "2"
+}
+
+test "starting over leaves no trace of anything that was tapped, set or guessed" {
+  set_time_limit(120s)
+  tab = open_tab("/")
+  as_opened = (tab.screen(), tab.count(css("main *")))
+
+  // These are all that can be taken hold of: the hands, the pivot, a wheel and a gear.
+  var handles = Figure.all.map(figure => (figure, position(tab, figure, ".hand")))
+  handles.extend([
+    (:lever, point(406.0, 190.0)), (:pulleys, point(336.0, 209.0)), (:gears, point(80.0, 324.0)),
+  ])
+  for (figure, at) in handles {
+    guess(tab, :chain, "It will rise")
+    drag_along(tab, figure, [at, at + point(10.0, 0.0)])
+    tab.click("Start over")
+    expect (tab.screen(), tab.count(css("main *"))) == as_opened
+  }
 }
 
 test "a pull that's only a little shorter takes the record" {

@@ -110,3 +110,15 @@ test "mounting the picked gear from a menu doesn't pick the one that it replaces
   tab.type(part(:gears, "[name=crank]"), "10")
   expect words_in(tab, :gears, ".picked") == ""
 }
+
+test "whichever gear is picked, no menu passes the pick to another" {
+  (at, teeth) = each((crank_gear, 20), (second_gear, 30), (third_gear, 15), (spare_of_10, 10))
+  tab = open_tab("/")
+  for mount in Mount.all {
+    tap_each(tab, [at])
+    expect words_in(tab, :gears, ".picked") == "{teeth}"
+    tab.type(part(:chain, "[name={mount.name}]"), "10")
+    expect tab.texts(part(:gears, ".picked")).all(picked => picked == "{teeth}")
+    tab.click("Start over")
+  }
+}
