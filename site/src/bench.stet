@@ -1,4 +1,5 @@
 // The page's state: the workshop, and the pulls that are playing out in it.
+import ./machines { Place }
 import ./workshop { Figure, Guess, Setup, Workshop }
 import ./work { Height, full_height, micrometres_per_metre, pull_by_hand }
 
@@ -11,13 +12,20 @@ var hauling: List<Figure> = []
 // The student tried to drag this figure's hand before she had guessed.
 pub var pulled_too_soon: Figure? = none
 
+// She has tapped the gear that's here, and the next one that she taps trades places with it.
+pub var picked_gear: Place? = none
+
 pub fn start_over() {
   @shop = Workshop()
   @hauling = []
   @pulled_too_soon = none
+  @picked_gear = none
 }
 
+pub fn pick_gear(place: Place?) { @picked_gear = place }
+
 pub fn refit(setup: Setup) {
+  if setup.gearbox != @setup.gearbox { @picked_gear = none }
   @shop.refit(setup)
   @hauling = @hauling.filter(figure => @shop.can_move(figure))
 }

@@ -111,7 +111,6 @@ fn swap(one: Place, other: Place) {
 
 // Two gears are swapped by dragging one onto the other, or by tapping each in turn.
 pub view Picture() {
-  var picked: Place? = none
   var held: Place? = none
   var carried_to: Point? = none
 
@@ -128,7 +127,8 @@ pub view Picture() {
 
   fn put_down(at: Point?) {
     was_carried = @carried_to.take() is not none
-    earlier = @picked.take()
+    earlier = bench.picked_gear
+    bench.pick_gear(none)
     place = @held.take() else return
     target = place_at(@winch, at else return) else return
     if was_carried {
@@ -136,7 +136,7 @@ pub view Picture() {
     } else if earlier is some(other) {
       swap(place, other)
     } else {
-      @picked = place
+      bench.pick_gear(place)
     }
   }
 
@@ -153,10 +153,10 @@ pub view Picture() {
   >
     <rect class="rack" x="24" y={floor_y - 152.0} width="412" height="142" rx="10"/>
     <text class="rack-title" x="38" y={floor_y - 133.0}>
-      if @picked is none { "Spare gears" } else { "Now pick the gear to swap it with" }
+      if bench.picked_gear is none { "Spare gears" } else { "Now pick the gear to swap it with" }
     </text>
     <g class="swappable">
-      <Gears winch={@winch} fixed_y={14.0} has_spares={true} picked={@held else @picked}/>
+      <Gears winch={@winch} fixed_y={14.0} has_spares={true} picked={@held else bench.picked_gear}/>
     </g>
     <Rope path="M {@ring.svg()} V {@winch.drum.y}"/>
     if @carried_to is some(center) and @held is some(place) {
