@@ -45,3 +45,9 @@ test "a right click on a wheel threads nothing" {
   tab.right_click(part(:pulleys, ".scene"))
   expect words_in(tab, :pulleys, ".strand") == "1 | 2"
 }
+
+test "a shaky tap on the knot threads nothing" {
+  tab = open_tab("/")
+  drag_along(tab, :pulleys, [point(280.0, 21.0), point(281.0, 21.0)])
+  expect words_in(tab, :pulleys, ".strand") == "1 | 2"
+}
