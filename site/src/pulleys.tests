@@ -1,4 +1,6 @@
+import math { tau }
 import test_tabs { open_tab, wait }
+import ./geometry { polar }
 import ./helpers {
   drag_along, guess, lifted, numbers_in, part, point_to, position, wheels_wrapped, words_in,
 }
@@ -50,4 +52,14 @@ test "a shaky tap on the knot threads nothing" {
   tab = open_tab("/")
   drag_along(tab, :pulleys, [point(280.0, 21.0), point(281.0, 21.0)])
   expect words_in(tab, :pulleys, ".strand") == "1 | 2"
+}
+
+test "however the rope is threaded, the pointer can go all around the knot without changing it" {
+  strands = each(1..=most_strands)
+  tab = open_tab("/")
+  tab.type(part(:pulleys, "[name=strands]"), "{strands}")
+  center = ["cx", "cy"].flat_map(name => numbers_in(tab, :pulleys, ".knot", name))
+  rim = List.filled_by(9, step => point(center[0], center[1]) + polar(10.0, F64(step) * tau / 8.0))
+  drag_along(tab, :pulleys, rim)
+  expect wheels_wrapped(tab, :pulleys) == strands
 }
