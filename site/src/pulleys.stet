@@ -51,16 +51,19 @@ pub view Picture() {
   live tackle = Tackle { fixed: point(left, 47.0), moving: point(left, @ring.y - 35.0), radius }
   live hand = point(left, 128.0 + F64(@strands) * @lifted)
 
+  fn is_on_knot(at: Point) -> Bool { (at - @tackle.knot(@strands)).length() <= 18.0 }
+
   fn take_rope(at: Point) {
-    is_on_knot = (at - @tackle.knot(@strands)).length() <= 18.0
-    if is_on_knot or @tackle.wheel_at(at) is not none { @loose_end = at }
-    if not is_on_knot { lead_rope(at) }
+    if is_on_knot(at) or @tackle.wheel_at(at) is not none { @loose_end = at }
+    lead_rope(at)
   }
 
   fn lead_rope(at: Point) {
     if @loose_end is none { return }
     @loose_end = at
-    if @tackle.wheel_at(at) is some(wheel) { thread(wheel) }
+
+    // The next wheel's reach overlaps the place where the rope is tied.
+    if not is_on_knot(at) and @tackle.wheel_at(at) is some(wheel) { thread(wheel) }
   }
 
   <Scene
