@@ -67,6 +67,20 @@ test "a pull that's only a little shorter takes the record" {
   expect tab.texts(css(".lifted")) == ["Gears ≈1.333 m × 270 N = 360 J Whole hand"]
 }
 
+test "a chain's record that isn't her shortest pull says why" {
+  tab = open_tab("/")
+  tab.type(part(:chain, "[name=grip]"), "Whole hand, 300 N")
+  guess(tab, :chain, "It will rise")
+  expect tab.texts(css(".lifted b")) == ["2.88 m"]
+
+  tab.type(part(:chain, "[name=grip]"), "One finger, 10 N")
+  build_largest_chain(tab)
+  guess(tab, :chain, "It will rise")
+  expect tab.texts(css(".lifted :is(b, small)")) == ["249.6 m", "One finger"]
+  expect tab.texts(css("#ending h3"))
+    == ["Your shortest pulls, with the weakest grip that lifted it"]
+}
+
 test "two pianos can be on their way up at once" {
   tab = open_tab("/")
   tab.type(part(:lever, "[name=pivot]"), "39")
