@@ -14,7 +14,7 @@ pub view Ending() {
     <p class="lead">
       "Lifting this piano takes 360 joules, however you do it. A machine only lets you pay in smaller coins, and friction charges a fee on top."
     </p>
-    <h3>"Your shortest pulls that lifted it"</h3>
+    <h3>"Your shortest pulls, with the weakest grip that lifted it"</h3>
     <ul>
       for figure in Figure.all {
         if figure != :bare { <Record figure={figure}/> }
