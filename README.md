@@ -32,8 +32,8 @@ These are proved, for every setting of the machines:
 - **Each figure uses its own machines,** and only the chain has friction or a choice of grip. Friction counts at two meshes, each wheel and one pivot. (`workshop.stet`, `rig.stet`)
 - **Work put in equals work delivered plus the losses,** at every height, in the tenths of a joule that are printed. Each loss is within a tenth of a joule of its stage's friction, and a full lift has one in just the stages that rub. At every stage, the exact work is the force times the distance, and the distance changes by that stage's ratio. (`work.stet`)
 - **The most wasteful stages are those with the largest exact loss.** If there's just one, the sentence names it. It says "With no friction" just when nothing is lost. (`work.stet`, `verdict.stet`)
-- **The piano is off the floor only if the force that reaches it exceeds its weight,** and only after a guess. When both are so, it can be raised. This claim works the force out from the settings, apart from the code. (`workshop.stet`, `rig.stet`)
-- **A shortfall gets the right cause.** It's called a tie just when the forces are equal, and otherwise put down to friction just when the same machines would lift without it. A rig counts as having friction just when some force goes missing. (`rig.stet`)
+- **The piano is off the floor only if the force that reaches it exceeds its weight,** and only after a guess. When both are so, it can be raised. This claim works the force out from the settings, and shares only the grips' strengths with the code. (`workshop.stet`, `rig.stet`)
+- **A shortfall gets the right cause.** The reason begins "A tie" just when the forces are equal, and otherwise "Perfect machines would deliver" just when the same machines would lift without friction. A rig counts as having friction just when some force goes missing. (`rig.stet`, `verdict.stet`)
 - **Only a lift is headed "It rises!",** and no two outcomes share a headline. The explanation's first sentence rightly ends "more than", "exactly" or "short of" its weight. (`verdict.stet`)
 - **Rounding never makes or hides a tie.** The rounded force at the piano is on the same side of the weight as the exact one, and its margin is zero only for a tie. The rounded steady force is below the hand's strength just when the piano rises. A rounded force is within a hundredth of a newton, and counts as exact just when it is. (`verdict.stet`, `amounts.stet`)
 - **Nothing is free.** Friction never adds to the force, and the hand's force times distance is never less than the piano's. The piano rises just when the force that's needed is less than the hand's strength. (`rig.stet`, `work.stet`)

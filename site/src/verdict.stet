@@ -64,6 +64,13 @@ pub fn comparison(rig: Rig) -> Text {
 }
 
 pub fn reason(rig: Rig) -> Text {
+  claim match rig.outcome() {
+    :rises => result.starts_with("Once it’s moving")
+    :balances => result.starts_with("A tie")
+    :too_weak => result.starts_with("Your ratio") or result.starts_with("Nothing is multiplying")
+    :lost_to_friction => result.starts_with("Perfect machines would deliver")
+  }
+
   match rig.outcome() {
     :rises => price_in_distance(rig)
     :balances => "A tie leaves nothing over to start it moving."

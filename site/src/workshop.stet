@@ -21,7 +21,7 @@ pub data Setup {
 }
 
 // Whether the force that reaches a figure's piano exceeds its weight. This goes straight from the
-// settings and README.md's numbers, and calls none of the code that it judges.
+// settings and README.md's numbers, and shares only the grips' strengths with the code.
 spec fn is_strong_enough(setup: Setup, figure: Figure) -> Bool {
   teeth = setup.gearbox.gears
   (driven, driving) = (teeth[1] * teeth[3], teeth[0] * teeth[2])
@@ -88,9 +88,20 @@ pub type Workshop {
     }
   }
 
-pub fn Workshop.new() -> Workshop { Workshop {} }
+pub fn Workshop.new() -> Workshop {
+  claim result.attempts.is_empty() and every figure: Figure { result.trial(figure).guess is none }
 
-pub fn Workshop.trial(self, figure: Figure) -> Trial { @trials[Int(figure)] }
+  Workshop {}
+}
+
+pub fn Workshop.trial(self, figure: Figure) -> Trial {
+  // The views draw this height, so it has to keep the workshop's rule too.
+  claim if result.height > 0 {
+    result.guess is not none and is_strong_enough(@setup, figure)
+  }
+
+  @trials[Int(figure)]
+}
 
 // Whether all that bears on a figure's lift is the same. The first four gears are those that turn.
 spec fn works_alike(one: Setup, other: Setup, figure: Figure) -> Bool {
