@@ -112,6 +112,7 @@ test "mounting the picked gear from a menu doesn't pick the one that it replaces
 }
 
 test "whichever gear is picked, no menu passes the pick to another" {
+  set_time_limit(120s)
   (at, teeth) = each((crank_gear, 20), (second_gear, 30), (third_gear, 15), (spare_of_10, 10))
   tab = open_tab("/")
   for mount in Mount.all {

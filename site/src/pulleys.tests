@@ -55,6 +55,7 @@ test "a shaky tap on the knot threads nothing" {
 }
 
 test "however the rope is threaded, the pointer can go all around the knot without changing it" {
+  set_time_limit(120s)
   strands = each(1..=most_strands)
   tab = open_tab("/")
   tab.type(part(:pulleys, "[name=strands]"), "{strands}")

@@ -81,3 +81,16 @@ test "the table follows the pull from hand to piano, and holds the forces back u
     "Lever on piano, 1,800 N, 0.2 m, 360 J",
   ]
 }
+
+test "the weakest, roughest chain has the largest numbers, and none of them overflows" {
+  tab = open_tab("/")
+  set_controls(tab, :chain, [
+    ("crank", 40), ("second", 10), ("third", 36), ("drum", 12), ("strands", 8), ("pivot", 14),
+    ("friction-gears", 20), ("friction-pulleys", 20), ("friction-lever", 20),
+  ])
+  guess(tab, :chain, "It will stay")
+
+  // The ratio is 1/3, so it takes 5,400 N times 1.4 × 2.6 × 1.2.
+  expect tab.texts(part(:chain, "td"))[1..4] == ["23,587.2 N", "≈0.067 m", "1,572.5 J"]
+  expect words_in(tab, :chain, ".blame").starts_with("The biggest loss is in the pulleys: 691.2 J.")
+}
