@@ -11,6 +11,17 @@ Slide a lever's pivot, thread a rope around pulleys, or swap gears, and then gue
 
 It's written in Stet, whose pages are experimental, and it has only been tried in Chromium. It has no server and saves nothing, so a reload starts over.
 
+## Questions for the owner
+
+The brief doesn't settle these. Each says what the page does now, and then the alternative.
+
+1. **Should her work be kept?** A reload, or one press of "Start over", loses her machines, score and records without asking. The page could save them in the browser, and ask before clearing them.
+2. **Should a loss be able to tick down during a lift?** Each loss is the difference of two rounded amounts, so that the account adds up. With one wheel and friction of 0%, 1% and 1%, the pulleys have lost 0.1 J at 1% of the pull, and 0 J at 2%. Rounding each loss and adding them up would stop that, but the work put in could then be 0.2 J from force times distance.
+3. **Should rounded work have a "≈"?** It has none, so a record can read "249.6 m × 6.3 N = 1,572.5 J" where a calculator gives 1,572.48. With it, most amounts in the chain's account would have one.
+4. **Should a record wait for the piano to reach the top?** It's set at the guess, and stands if she changes the machine during the pull. Waiting would take up to 14 seconds in the chain.
+5. **Should the chain show its waste when the piano stays down?** It describes a full lift, as in "275 J of the 635 J put in turns into heat", beneath an account of 0 J put in. It could say "would", or wait for a lift.
+6. **Should a passing gesture change a machine?** The arrow keys in a closed gear menu swap each gear that they pass, which can change another mount; opening the menu first avoids that. A swipe that starts on a wheel threads it, and doesn't scroll. Both could wait for a definite choice.
+
 ## How the page models things
 
 The brief leaves these open, so they were decided here.
@@ -38,11 +49,11 @@ These are proved, for every setting of the machines:
 - **Rounding never makes or hides a tie.** The rounded force at the piano is on the same side of the weight as the exact one, and its margin is zero only for a tie. The rounded steady force is below the hand's strength just when the piano rises. A rounded force is within a hundredth of a newton, and counts as exact just when it is. (`verdict.stet`, `amounts.stet`)
 - **Nothing is free.** Friction never adds to the force, and the hand's force times distance is never less than the piano's. The piano rises just when the force that's needed is less than the hand's strength. (`rig.stet`, `work.stet`)
 - **A guess is recorded once, and marked rightly.** A change starts over just the figures whose pivot, rope, mounted gears, friction or grip it changes, and a guess or a pull touches no other figure. (`workshop.stet`)
-- **A record is a lift that was made in that figure,** and there is one once any has been. No other lift there had a weaker grip, or the same grip and a shorter pull. (`workshop.stet`)
+- **A record is a rig that she guessed about in that figure, and that can lift the piano.** There is one once she has tried any such rig, whether or not its pull finished. No other had a weaker grip, or the same grip and a shorter pull. (`workshop.stet`)
 
 ### Where the proofs stop
 
-- They cover the rules' functions. Nothing is proved about the views or `bench.stet`, which pass those functions their values and show their answers.
+- They cover the rules' functions, and take the grips' strengths and the 20 cm from the code. Nothing is proved about the views or `bench.stet`, which pass those functions their values and show their answers.
 - Of the sentences, only the words that are quoted above, and the name of the most wasteful stage, are proved. Putting each amount in its place, and writing its digits and its "≈", is only tested.
 - A claim about a function is about the calls that return. Deciding the outcome, and working out the hand's pull and the account, are also proved never to overflow or panic. Elsewhere, as in `Fraction.rounded` when it rounds a force or a distance, an overflow or a value out of range is checked at run time.
 - They take Stet's standard library as right, and assume that memory and time don't run out. No claim assumes that the code it calls returns. `stet prove -v` lists what's assumed.
