@@ -9,18 +9,7 @@ Slide a lever's pivot, thread a rope around pulleys, or swap gears, and then gue
     stet prove          # proves the claims
     stet release        # writes the site to site/dist
 
-It's written in Stet, whose pages are experimental, and it has only been tried in Chromium. It has no server and saves nothing, so a reload starts over.
-
-## Questions for the owner
-
-The brief doesn't settle these. Each says what the page does now, and then the alternative.
-
-1. **Should her work be kept?** A reload, or one press of "Start over", loses her machines, score and records without asking. The page could save them in the browser, and ask before clearing them.
-2. **Should a loss be able to tick down during a lift?** Each loss is the difference of two rounded amounts, so that the account adds up. With one wheel and friction of 0%, 1% and 1%, the pulleys have lost 0.1 J at 1% of the pull, and 0 J at 2%. Rounding each loss and adding them up would stop that, but the work put in could then be 0.2 J from force times distance.
-3. **Should rounded work have a "≈"?** It has none, so a record can read "249.6 m × 6.3 N = 1,572.5 J" where a calculator gives 1,572.48. With it, most amounts in the chain's account would have one.
-4. **Should a record wait for the piano to reach the top?** It's set at the guess, and stands if she changes the machine during the pull. Waiting would take up to 14 seconds in the chain.
-5. **Should the chain show its waste when the piano stays down?** It describes a full lift, as in "275 J of the 635 J put in turns into heat", beneath an account of 0 J put in. It could say "would", or wait for a lift.
-6. **Should a passing gesture change a machine?** The arrow keys in a closed gear menu swap each gear that they pass, which can change another mount; opening the menu first avoids that. A swipe that starts on a wheel threads it, and doesn't scroll. Both could wait for a definite choice.
+It's written in Stet, whose pages are experimental, and it has only been tried in Chromium. It has no server.
 
 ## How the page models things
 
@@ -34,6 +23,10 @@ The brief leaves these open, so they were decided here.
 - **Changing a machine** puts the piano down and asks for a new guess, in its own figure and in the chain. Swapping two spare gears changes no machine.
 - **Rounding.** A force or a distance that's been rounded starts with "≈". A force is never rounded onto the limit that it's compared with, so 1,799.997 N at the piano is "≈1,799.99 N". Work is always to a tenth of a joule. The blame goes by the exact losses, and the page says so if rounding makes another look as big.
 - **The chain's record,** at the foot of the page, is the shortest pull with the weakest grip that has lifted the piano. A pull that only ties a record doesn't take it.
+- **A record is set at the guess,** and stands if she changes the machine during the pull.
+- **A printed loss may tick down by 0.1 J during a lift,** since the sum matters more. Each loss is the difference of two rounded amounts, so that the account adds up.
+- **Each step through a gear menu is a swap.** So the arrow keys in a closed menu swap each gear that they pass, which can change another mount.
+- **A reload starts over.** The page saves nothing.
 
 ## The rules that it keeps
 
