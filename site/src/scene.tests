@@ -1,0 +1,35 @@
+import test_tabs { open_tab, wait }
+import ./helpers { guess, set_controls, words_in }
+
+with test_tabs
+
+test "the cuff shows the steady force while the piano is up, and the grip's strength when it's down" {
+  tab = open_tab("/")
+  set_controls(tab, :lever, [("pivot", 39)])
+  expect words_in(tab, :lever, ".hand text") == "300 N"
+  guess(tab, :lever, "It will rise")
+  wait(4s)
+  expect words_in(tab, :lever, ".hand text") == "≈138.46 N"
+
+  set_controls(tab, :lever, [("pull", 50)])
+  expect words_in(tab, :lever, ".hand text") == "≈138.46 N"
+  expect words_in(tab, :lever, ".floor-note") == "Lifted 0.1 m | Pulled 1.3 m"
+  expect words_in(tab, :lever, ".term.of-hand") == "180 J put in"
+
+  set_controls(tab, :lever, [("pull", 0)])
+  expect words_in(tab, :lever, ".hand text") == "300 N"
+}
+
+test "a hand that only balances the piano doesn't ease off" {
+  tab = open_tab("/")
+  set_controls(tab, :pulleys, [("strands", 6)])
+  guess(tab, :pulleys, "It will rise")
+  wait(1s)
+  expect words_in(tab, :pulleys, ".question h3") == "It only balances."
+  expect words_in(tab, :pulleys, ".hand text") == "300 N"
+
+  set_controls(tab, :pulleys, [("strands", 8)])
+  guess(tab, :pulleys, "It will rise")
+  wait(1s)
+  expect words_in(tab, :pulleys, ".hand text") == "225 N"
+}
