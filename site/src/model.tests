@@ -187,6 +187,10 @@ pub fn Model.pull_on(self, stage: Int) -> (Text, Text, Text) {
   )
 }
 
+pub fn Model.cuff(self, percent: Int) -> Text {
+  if percent == 0 { "{strength_of(@grip)} N" } else { @pull_on(0).0 }
+}
+
 pub fn Model.question(self) -> Text {
   "You can pull with {strength_of(@grip)} N, and it weighs 1,800 N."
 }

@@ -106,6 +106,7 @@ fn Session.check_lift(self, tab: BrowserTab, figure: Figure) {
   has_guessed = @answers.has(figure)
   percent = @answers.get(figure)?.percent else 0
   expect lifted(tab, figure).is_near(F64(percent) / 5.0, 1e-9)
+  expect words_in(tab, figure, ".hand text") == model.cuff(percent)
   expect tab.is_visible(part(figure, ".playback")) == (has_guessed and model.rises())
   expect (tab.count(part(figure, ".straining")) == 1) == (has_guessed and not model.rises())
   if figure != :bare {
