@@ -16,7 +16,7 @@ It's written in Stet, whose pages are experimental, and it has only been tried i
 The brief leaves these open, so they were decided here.
 
 - **A tie doesn't lift.** A force that exactly equals the weight only balances it.
-- **The hand eases off.** Its full strength decides whether the piano rises. After that it pulls just hard enough to keep a steady speed, so no work goes into speeding the piano up. The machines weigh nothing.
+- **The hand eases off.** Its full strength decides whether the piano rises. After that it pulls just hard enough to keep a steady speed, so no work goes into speeding the piano up. The machines weigh nothing. The cuff shows the grip's strength while the piano is on the floor, and the steady force while it's off it.
 - **Friction adds a percentage to a stage's load** for each mesh, wheel or pivot, as in a rigger's rule of thumb. Four wheels at 5% add 20%. Only the chain has friction, or a choice of grip.
 - **A piano that doesn't move takes no work.** The rectangles' outlines, and the chain's diagram and table, show what a full lift would take. Dragging the hand back rewinds the pull and its account.
 - **Each try leaves a dot** on its figure's chart, or an arrow if its force is past the end of the axis.
@@ -40,6 +40,7 @@ These are proved, for every setting of the machines:
 - **A shortfall gets the right cause.** The reason begins "A tie" just when the forces are equal, and otherwise "Perfect machines would deliver" just when the same machines would lift without friction. A rig counts as having friction just when some force goes missing. (`rig.stet`, `verdict.stet`)
 - **Only a lift is headed "It rises!",** and no two outcomes share a headline. The explanation's first sentence rightly ends "more than", "exactly" or "short of" its weight. (`verdict.stet`)
 - **Rounding never makes or hides a tie.** The rounded force at the piano is on the same side of the weight as the exact one, and its margin is zero only for a tie. The rounded steady force is below the hand's strength just when the piano rises. A rounded force is within a hundredth of a newton, and counts as exact just when it is. (`verdict.stet`, `amounts.stet`)
+- **The cuff's force fits the work.** Off the floor, it's within a hundredth of a newton of the exact force which, times the distance pulled, makes the work put in. On the floor, it's the grip's strength. (`verdict.stet`)
 - **Nothing is free.** Friction never adds to the force, and the hand's force times distance is never less than the piano's. The piano rises just when the force that's needed is less than the hand's strength. (`rig.stet`, `work.stet`)
 - **A guess is recorded once, and marked rightly.** A change starts over just the figures whose pivot, rope, mounted gears, friction or grip it changes, and a guess or a pull touches no other figure. (`workshop.stet`)
 - **A record is a rig that she guessed about in that figure, and that can lift the piano.** There is one once she has tried any such rig, whether or not its pull finished. No other had a weaker grip, or the same grip and a shorter pull. (`workshop.stet`)
@@ -54,7 +55,7 @@ These are proved, for every setting of the machines:
 
 ### What's only tested
 
-- **Against a plain model** (`model.tests`), which shares no arithmetic with the page: each grip's strength, and the headline, comparison and reason for generated rigs. Three long random sessions also read the answers, accounts, blame, table, score and records from the page after every step (`session.tests`).
+- **Against a plain model** (`model.tests`), which shares no arithmetic with the page: each grip's strength, and the headline, comparison and reason for generated rigs. Three long random sessions also read the answers, cuffs, accounts, blame, table, score and records from the page after every step (`session.tests`).
 - **For every setting of the wheels and the friction:** that no stage's printed loss is larger than that of one that's blamed.
 - **Over random tries:** that each has a mark on its chart, and nothing is drawn outside it.
 - **By reading printed numbers back:** their digits, and a distance's rounding and "≈".

@@ -37,7 +37,7 @@ pub view Sheet() {
   </div>
 }
 
-const lever_end_x = 1010.0
+const lever_end_x = 1040.0
 const wheel_radius = 8.0
 
 // The tackle stands on the floor, and hauls the lever's end down toward it.
@@ -58,7 +58,7 @@ view Picture() {
   live closed_by = @lifted * lever_ratio(@setup.pivot).to_float()
   live winch = Winch {
     gearbox: @setup.gearbox,
-    drum: point(424.0, 224.0),
+    drum: point(454.0, 224.0),
     wound: @closed_by * F64(@setup.strands),
   }
 
@@ -71,7 +71,7 @@ view Picture() {
     hand={@winch.handle()}
     ring={@pose.ring}
     track={@winch.track()}
-    width={1110.0}
+    width={1140.0}
   >
     <gears.Gears winch={@winch} fixed_y={floor_y}/>
     <lever.Lever pose={@pose}/>

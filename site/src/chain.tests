@@ -48,7 +48,7 @@ test "halfway up, the crank has been wound as far as the three ratios say" {
   expect lifted(tab, :chain) == 10.0 and wheels_wrapped(tab, :chain) == 4
 
   // The hand has gone 1,872 cm around a circle of radius 40.
-  expected = point(201.8, 224.0) + polar(40.0, pi - 46.8)
+  expected = point(231.8, 224.0) + polar(40.0, pi - 46.8)
   expect (position(tab, :chain, ".hand") - expected).length() < 0.01
 }
 

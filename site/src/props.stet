@@ -63,7 +63,7 @@ pub view Notes(ring: Point) {
 }
 
 // The hand reaches in from the left, and its fingers close around `at`.
-pub view Hand(at: Point, grip: Grip, is_straining: Bool, ...g) {
+pub view Hand(at: Point, grip: Grip, force: Str, is_straining: Bool, ...g) {
   <g class="hand" transform="translate({at.svg()})" ...>
     <g class.straining={is_straining}>
       <path class="skin" d="M -44 -9 H -32 Q -26 -17 -10 -16 V 17 Q -26 19 -32 11 H -44 Z"/>
@@ -79,8 +79,7 @@ pub view Hand(at: Point, grip: Grip, is_straining: Bool, ...g) {
         />
       }
       <path class="skin" d="M -29 -11 Q -22 -24 -4 -23 a 4 4 0 0 1 0 8 Q -14 -15 -18 -8"/>
-      <rect class="sleeve" x="-96" y="-13" width="56" height="28" rx="6"/>
-      <text class="strength" x="-68" y="6.5">"{grip.strength} N"</text>
+      <Cuff force={force}/>
       if is_straining {
         <path
           class="strain-marks"
@@ -89,4 +88,20 @@ pub view Hand(at: Point, grip: Grip, is_straining: Bool, ...g) {
       }
     </g>
   </g>
+}
+
+// A force that's longer than "300 N" gets a longer sleeve, and is fitted to it whatever the font.
+view Cuff(force: Str) {
+  live extra = 7.0 * F64(max(force.char_count() - 5, 0))
+
+  <rect class="sleeve" x={-96.0 - @extra} y="-13" width={56.0 + @extra} height="28" rx="6"/>
+  <text
+    class="strength"
+    x={-68.0 - @extra / 2.0}
+    y="6.5"
+    textLength={if @extra > 0.0 { some(47.0 + @extra) } else { none }}
+    lengthAdjust="spacingAndGlyphs"
+  >
+    {force}
+  </text>
 }

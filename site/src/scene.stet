@@ -5,6 +5,7 @@ import ./geometry { Point, floor_y, point, room_height, room_width }
 import ./props { Hand, Notes, Piano, Room }
 import ./rig { piano_weight }
 import ./track { Track }
+import ./verdict { hand_force }
 import ./work { Pull, full_height, pull_by_hand, pull_on_piano }
 import ./workshop { Figure }
 
@@ -104,6 +105,7 @@ pub view Scene(
     <Hand
       at={hand}
       grip={@rig.grip}
+      force={hand_force(@rig, @trial.height).text()}
       is_straining={@is_straining}
       on.pointerdown={press_hand(event)}
     />

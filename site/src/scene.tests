@@ -1,5 +1,5 @@
 import test_tabs { open_tab, wait }
-import ./helpers { guess, set_controls, words_in }
+import ./helpers { guess, part, set_controls, words_in }
 
 with test_tabs
 
@@ -32,4 +32,20 @@ test "a hand that only balances the piano doesn't ease off" {
   guess(tab, :pulleys, "It will rise")
   wait(1s)
   expect words_in(tab, :pulleys, ".hand text") == "225 N"
+}
+
+test "the longest forces fit on the sleeve, and in the picture, where the hand is furthest left" {
+  tab = open_tab("/")
+  tab.type(part(:chain, "[name=grip]"), "Whole hand, 300 N")
+  set_controls(tab, :chain, [
+    ("crank", 23), ("second", 40), ("third", 30), ("strands", 1), ("pivot", 37),
+  ])
+  for (figure, percent) in [(Figure.lever, 50), (Figure.chain, 1)] {
+    guess(tab, figure, "It will rise")
+    set_controls(tab, figure, [("pull", percent)])
+    expect words_in(tab, figure, ".hand text").char_count() == "≈299.99 N".char_count()
+    boxes = [".scene", ".sleeve", ".hand text"].map(name => tab.bounding_box(part(figure, name)))
+    expect boxes[0].x <= boxes[1].x <= boxes[2].x
+    expect boxes[2].x + boxes[2].width <= boxes[1].x + boxes[1].width
+  }
 }

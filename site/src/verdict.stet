@@ -3,7 +3,7 @@ import ./amounts { Newtons, is_on_same_side, joules, metres, newtons, ratio }
 import ./fraction { Fraction, whole }
 import ./machines { Machine }
 import ./rig { Outcome, Rig, piano_weight }
-import ./work { full_height, ledger, most_wasteful, pull_by_hand, pull_on_piano }
+import ./work { Height, full_height, ledger, most_wasteful, pull_by_hand, pull_on_piano }
 import ./workshop { Figure }
 
 pub table headline(outcome: Outcome) -> Str {
@@ -44,6 +44,21 @@ pub fn steady_force(rig: Rig) -> Newtons {
   claim (result.hundredths == strength) == (rig.outcome() == :balances)
 
   newtons(pull_by_hand(rig, full_height).force, rig.grip.strength)
+}
+
+// The hand uses all its strength until the piano leaves the floor, and then eases off.
+pub fn hand_force(rig: Rig, height: Height) -> Newtons {
+  claim if height == 0 {
+    result.hundredths == 100 * rig.grip.strength and result.is_exact
+  }
+
+  // Off the floor, it's within a hundredth of the force that does the account's work.
+  spec exact = pull_by_hand(rig, height).force
+  spec error = result.hundredths * exact.bottom - 100 * exact.top
+  claim if height > 0 { -exact.bottom < error < exact.bottom }
+
+  if height == 0 { return Newtons { hundredths: 100 * rig.grip.strength } }
+  newtons(pull_by_hand(rig, height).force, rig.grip.strength)
 }
 
 pub fn comparison(rig: Rig) -> Text {
