@@ -1,4 +1,4 @@
-import test_tabs { open_tab }
+import test_tabs { open_tab, wait }
 import ./helpers {
   build_rough_chain, guess, leave_friction_in, numbers_in, part, set_controls, words_in,
 }
@@ -93,4 +93,26 @@ test "the weakest, roughest chain has the largest numbers, and none of them over
   // The ratio is 1/3, so it takes 5,400 N times 1.4 × 2.6 × 1.2.
   expect tab.texts(part(:chain, "td"))[1..4] == ["23,587.2 N", "≈0.067 m", "1,572.5 J"]
   expect words_in(tab, :chain, ".blame").starts_with("The biggest loss is in the pulleys: 691.2 J.")
+}
+
+test "heat that hasn't been made is told as what a full lift would lose" {
+  would_lose = "Where the work of a full lift would go | "
+    + "In a full lift, the pulleys would lose the most: 151.2 J. "
+    + "In all, 275 J of the 635 J put in would turn into heat."
+  telling = ".waste > :first-child :is(h3, .blame)"
+  tab = open_tab("/")
+  build_rough_chain(tab)
+  expect words_in(tab, :chain, telling) == would_lose
+  guess(tab, :chain, "It will rise")
+  expect words_in(tab, :chain, telling) == would_lose
+
+  // Two fingers can lift it, which the words mustn't give away.
+  tab.type(part(:chain, "[name=grip]"), "Two fingers, 50 N")
+  expect words_in(tab, :chain, telling) == would_lose
+  guess(tab, :chain, "It will rise")
+  wait(1s)
+  expect words_in(tab, :chain, ".hand text") == "≈16.96 N"
+  expect words_in(tab, :chain, telling)
+    == "Where the work of a full lift goes | The biggest loss is in the pulleys: 151.2 J. "
+      + "In all, 275 J of the 635 J put in turns into heat."
 }
