@@ -201,9 +201,11 @@ fn microjoules_into(stages: [Gearing]) -> Int {
 }
 
 // This is only for the chain.
-pub fn Model.blame(self) -> Text {
+pub fn Model.blame(self, has_guessed: Bool) -> Text {
+  is_real = has_guessed and @rises()
   if not @rubs() {
-    return "With no friction, every joule that you put in reaches the piano."
+    if is_real { return "With no friction, every joule that you put in reaches the piano." }
+    return "With no friction, every joule of a full lift would reach the piano."
   }
 
   losses = @losses()
@@ -217,9 +219,12 @@ pub fn Model.blame(self) -> Text {
     if exact[index] == exact.max() { names.push(name) }
   }
 
-  var finding = match names {
-    [name] => "in {name}: {work_text(most)}"
-    else => "a tie between {names.join(" and ")}: {work_text(most)} each"
+  (culprits, amount) = (names.join(" and "), work_text(most))
+  var finding = match (is_real, names.size) {
+    (true, 1) => "The biggest loss is in {culprits}: {amount}"
+    (true, _) => "The biggest loss is a tie between {culprits}: {amount} each"
+    (false, 1) => "In a full lift, {culprits} would lose the most: {amount}"
+    (false, _) => "In a full lift, {culprits} would tie for the biggest loss: {amount} each"
   }
 
   if losses.count(loss => loss == most) > names.size {
@@ -227,8 +232,8 @@ pub fn Model.blame(self) -> Text {
   }
 
   put_in = tenths_into(@stages)
-  "The biggest loss is {finding}. "
-    + "In all, {work_text(put_in - 3600)} of the {work_text(put_in)} put in turns into heat."
+  "{finding}. In all, {work_text(put_in - 3600)} of the {work_text(put_in)} put in "
+    + (if is_real { "turns into heat." } else { "would turn into heat." })
 }
 
 // A better lift ranks lower. No two pulls differ by less than a nanometre.

@@ -122,7 +122,7 @@ fn Session.check_lift(self, tab: BrowserTab, figure: Figure) {
 
 fn Session.check_waste(self, tab: BrowserTab) {
   model = model_of(@setup, :chain)
-  expect words_in(tab, :chain, ".blame") == model.blame()
+  expect words_in(tab, :chain, ".blame") == model.blame(@answers.has(:chain))
   cells = tab.texts(part(:chain, "td"))
   for stage in 0..4 {
     (force, distance, work) = model.pull_on(stage)
