@@ -18,7 +18,7 @@ The brief leaves these open, so they were decided here.
 - **A tie doesn't lift.** A force that exactly equals the weight only balances it.
 - **The hand eases off.** Its full strength decides whether the piano rises. After that it pulls just hard enough to keep a steady speed, so no work goes into speeding the piano up. The machines weigh nothing. The cuff shows the grip's strength while the piano is on the floor, and the steady force while it's off it.
 - **Friction adds a percentage to a stage's load** for each mesh, wheel or pivot, as in a rigger's rule of thumb. Four wheels at 5% add 20%. Only the chain has friction, or a choice of grip.
-- **A piano that doesn't move takes no work.** The rectangles' outlines, and the chain's diagram and table, show what a full lift would take. Dragging the hand back rewinds the pull and its account.
+- **A piano that doesn't move takes no work.** The rectangles' outlines, and the chain's diagram and table, show what a full lift would take. Until a guess lifts the piano, the chain says what a full lift would lose, in the same words whether or not it will rise. Dragging the hand back rewinds the pull and its account.
 - **Each try leaves a dot** on its figure's chart, or an arrow if its force is past the end of the axis.
 - **Changing a machine** puts the piano down and asks for a new guess, in its own figure and in the chain. Swapping two spare gears changes no machine.
 - **Rounding.** A force or a distance that's been rounded starts with "≈". A force is never rounded onto the limit that it's compared with, so 1,799.997 N at the piano is "≈1,799.99 N". Work is always to a tenth of a joule. The blame goes by the exact losses, and the page says so if rounding makes another look as big.
@@ -35,7 +35,7 @@ These are proved, for every setting of the machines:
 - **Ratios are exact.** The gears' is the product of the driven gears' whole tooth counts over that of the driving gears'. The lever's is one arm over the other, the pulleys' is the number of strands, and the chain's is the product of the three. Reducing a fraction keeps its value and leaves no common factor. A swap moves just two gears, and never loses or duplicates one. (`machines.stet`, `rig.stet`, `fraction.stet`)
 - **Each figure uses its own machines,** and only the chain has friction or a choice of grip. Friction counts at two meshes, each wheel and one pivot. (`workshop.stet`, `rig.stet`)
 - **Work put in equals work delivered plus the losses,** at every height, in the tenths of a joule that are printed. Each loss is within a tenth of a joule of its stage's friction, and a full lift has one in just the stages that rub. At every stage, the exact work is the force times the distance, and the distance changes by that stage's ratio. (`work.stet`)
-- **The most wasteful stages are those with the largest exact loss.** If there's just one, the sentence names it. It says "With no friction" just when nothing is lost. (`work.stet`, `verdict.stet`)
+- **The most wasteful stages are those with the largest exact loss.** If there's just one, the sentence names it. It says "With no friction" just when nothing is lost. Unless it's told that the piano is being lifted, it ends "would turn into heat" or "would reach the piano". (`work.stet`, `verdict.stet`)
 - **The piano is off the floor only if the force that reaches it exceeds its weight,** and only after a guess. When both are so, it can be raised. This claim works the force out from the settings, and shares only the grips' strengths with the code. (`workshop.stet`, `rig.stet`)
 - **A shortfall gets the right cause.** The reason begins "A tie" just when the forces are equal, and otherwise "Perfect machines would deliver" just when the same machines would lift without friction. A rig counts as having friction just when some force goes missing. (`rig.stet`, `verdict.stet`)
 - **Only a lift is headed "It rises!",** and no two outcomes share a headline. The explanation's first sentence rightly ends "more than", "exactly" or "short of" its weight. (`verdict.stet`)

@@ -127,26 +127,44 @@ pub table advice(figure: Figure, outcome: Outcome) -> Str {
   :chain   | _                 => "Raise the ratio of any stage."
 }
 
-pub fn blame(rig: Rig) -> Text {
+// `is_lifting` says that she has guessed, and that the piano rises. Otherwise no heat is made, so
+// this tells what a full lift would lose, in the same words whether or not the rig can make one.
+pub fn blame(rig: Rig, is_lifting: Bool) -> Text {
   spec printed = ledger(rig, full_height)
   claim result.starts_with("With no friction") == (printed.put_in == printed.delivered)
-  claim if most_wasteful(rig) is [machine] {
+  claim if is_lifting and most_wasteful(rig) is [machine] {
     result.starts_with("The biggest loss is in the {machine.name}: ")
+  }
+
+  claim if not is_lifting and most_wasteful(rig) is [machine] {
+    result.starts_with("In a full lift, the {machine.name} would lose the most: ")
+  }
+
+  claim if not is_lifting {
+    result.ends_with(" would turn into heat.") or result.ends_with(" would reach the piano.")
   }
 
   books = ledger(rig, full_height)
   worst = most_wasteful(rig)
-  first =
-    worst.first() else return "With no friction, every joule that you put in reaches the piano."
+  first = worst.first() else {
+    if is_lifting {
+      return "With no friction, every joule that you put in reaches the piano."
+    }
+
+    return "With no friction, every joule of a full lift would reach the piano."
+  }
+
   amount = joules(books.lost_in(first))
   culprits = worst.map(machine => "the {machine.name}").join(" and ")
-  finding = if worst.size == 1 {
-    "The biggest loss is in {culprits}: {amount}."
-  } else {
-    "The biggest loss is a tie between {culprits}: {amount} each."
+  finding = match (is_lifting, worst.size) {
+    (true, 1) => "The biggest loss is in {culprits}: {amount}."
+    (true, _) => "The biggest loss is a tie between {culprits}: {amount} each."
+    (false, 1) => "In a full lift, {culprits} would lose the most: {amount}."
+    (false, _) => "In a full lift, {culprits} would tie for the biggest loss: {amount} each."
   }
 
   looks_tied = books.losses.count(loss => loss == books.lost_in(first)) > worst.size
   caveat = if looks_tied { " Rounding makes another look as big." } else { "" }
-  "{finding}{caveat} In all, {joules(books.losses.sum())} of the {joules(books.put_in)} put in turns into heat."
+  fate = if is_lifting { "turns into heat" } else { "would turn into heat" }
+  "{finding}{caveat} In all, {joules(books.losses.sum())} of the {joules(books.put_in)} put in {fate}."
 }

@@ -55,6 +55,9 @@ test "every rig is explained as the model says" (
   for figure in Figure.all {
     expect told(setup.rig(figure)) == model_of(setup, figure).telling()
   }
+
+  expect blame(rig, false) == model_of(setup, :chain).blame(false)
+  expect blame(rig, rig.lifts()) == model_of(setup, :chain).blame(true)
 }
 
 fn told(rig: Rig) -> Telling {
@@ -72,6 +75,15 @@ test "friction can leave a tie, and isn't blamed where perfect machines would on
 
   expect reason(Rig { strands: 6, friction: Friction { pulleys: 1 } })
     == "Your ratio is 6, and it has to be more than 6 even without friction."
+}
+
+test "once the piano rises, a tie of losses, or having none, is told as a fact" {
+  rig = Rig { ..rough, grip: :whole_hand }
+  expect blame(rig, true)
+    == "The biggest loss is a tie between the gears and the pulleys: 93.6 J each. "
+      + "In all, 201.6 J of the 561.6 J put in turns into heat."
+  expect blame(Rig { ..rig, friction: Friction {} }, true)
+    == "With no friction, every joule that you put in reaches the piano."
 }
 
 test advice {

@@ -12,11 +12,12 @@ import ./work { Ledger, full_height, ledger, pulls, wastes_most }
 pub view Waste() {
   live rig = bench.setup.rig(:chain)
   live books = ledger(@rig, full_height)
+  live is_lifting = bench.shop.can_move(:chain)
 
   <div class="waste">
     <div>
-      <h3>"Where the work of a full lift goes"</h3>
-      <p class="blame">{verdict.blame(@rig)}</p>
+      <h3>"Where the work of a full lift {if @is_lifting { "goes" } else { "would go" }}"</h3>
+      <p class="blame">{verdict.blame(@rig, @is_lifting)}</p>
       <Flow rig={@rig} books={@books}/>
     </div>
     <div>

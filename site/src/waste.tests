@@ -13,7 +13,8 @@ test "the diagram shows each stage's loss to scale, and marks the largest" {
     "Lever", "18 J of heat", "Delivered", "360 J",
   ]
   expect words_in(tab, :chain, ".blame")
-    == "The biggest loss is in the pulleys: 151.2 J. In all, 275 J of the 635 J put in turns into heat."
+    == "In a full lift, the pulleys would lose the most: 151.2 J. "
+      + "In all, 275 J of the 635 J put in would turn into heat."
 
   // The whole 635 J is 130 units deep.
   expect numbers_in(tab, :chain, ".worst .stream", "stroke-width") == [30.95]
@@ -26,8 +27,9 @@ test "stages that tie share the blame, and without friction there's none" {
   build_rough_chain(tab)
   tab.type(part(:chain, "[name=strands]"), "5")
   tab.type(part(:chain, "[name=friction-pulleys]"), "5")
-  expect words_in(tab, :chain, ".blame")
-    .starts_with("The biggest loss is a tie between the gears and the pulleys: 94.5 J each.")
+  expect words_in(tab, :chain, ".blame").starts_with(
+    "In a full lift, the gears and the pulleys would tie for the biggest loss: 94.5 J each."
+  )
   expect tab.count(part(:chain, ".worst")) == 2
 
   for machine in Machine.all {
@@ -45,8 +47,8 @@ test "a stage that's the only one to rub is named and marked" {
   tab = open_tab("/")
   leave_friction_in(tab, rubbing)
   expect words_in(tab, :chain, ".blame")
-    == "The biggest loss is in the {rubbing.name}: {lost} J. "
-      + "In all, {lost} J of the {put_in} J put in turns into heat."
+    == "In a full lift, the {rubbing.name} would lose the most: {lost} J. "
+      + "In all, {lost} J of the {put_in} J put in would turn into heat."
   expect words_in(tab, :chain, ".worst text")
     == "{rubbing.title} | {lost} J of heat | most wasteful"
 }
@@ -65,8 +67,8 @@ test "losses that only match once they're rounded aren't called a tie" {
     ("strands", 1), ("friction-gears", 0), ("friction-pulleys", 1), ("friction-lever", 1),
   ])
   expect words_in(tab, :chain, ".blame")
-    == "The biggest loss is in the pulleys: 3.6 J. Rounding makes another look as big. "
-      + "In all, 7.2 J of the 367.2 J put in turns into heat."
+    == "In a full lift, the pulleys would lose the most: 3.6 J. Rounding makes another look as big. "
+      + "In all, 7.2 J of the 367.2 J put in would turn into heat."
 }
 
 test "the table follows the pull from hand to piano, and holds the forces back until the guess" {
@@ -92,7 +94,8 @@ test "the weakest, roughest chain has the largest numbers, and none of them over
 
   // The ratio is 1/3, so it takes 5,400 N times 1.4 × 2.6 × 1.2.
   expect tab.texts(part(:chain, "td"))[1..4] == ["23,587.2 N", "≈0.067 m", "1,572.5 J"]
-  expect words_in(tab, :chain, ".blame").starts_with("The biggest loss is in the pulleys: 691.2 J.")
+  expect words_in(tab, :chain, ".blame")
+    .starts_with("In a full lift, the pulleys would lose the most: 691.2 J.")
 }
 
 test "heat that hasn't been made is told as what a full lift would lose" {
