@@ -121,3 +121,27 @@ test "nothing that's clicked or typed breaks the page" {
   tab = open_tab("/")
   tab.run_random_steps(150)
 }
+
+test "the shortest pulls have enough digits to multiply out" {
+  tab = open_tab("/")
+  set_controls(tab, :gears, [("crank", 40), ("second", 10), ("third", 36), ("drum", 12)])
+  guess(tab, :gears, "It will stay")
+  expect words_in(tab, :gears, "figcaption .of-hand")
+    == "The pull that it takes 21,600 N × ≈0.01667 m = 360 J"
+
+  set_controls(tab, :chain, [("strands", 1), ("pivot", 14)])
+  guess(tab, :chain, "It will stay")
+  expect tab.texts(part(:chain, "td"))[..8] == [
+    "Hand on crank", "≈54,722.3 N", "≈0.008333 m", "≈456 J",
+    "Gears on pulleys", "3,931.2 N", "0.1 m", "≈393.1 J",
+  ]
+}
+
+test "rounded work is marked in a record, but not in the account" {
+  tab = open_tab("/")
+  build_largest_chain(tab)
+  guess(tab, :chain, "It will rise")
+  set_controls(tab, :chain, [("pull", 100)])
+  expect tab.texts(css(".lifted")) == ["Chain 249.6 m × 6.3 N = ≈1,572.5 J One finger"]
+  expect words_in(tab, :chain, ".term b") == "1,572.5 J | 360 J | 449.3 J | 691.2 J | 72 J"
+}
