@@ -52,7 +52,13 @@ fn Exact.hundredths_beside(self, limit: Int) -> Int {
   100 * limit
 }
 
-fn Exact.in_metres(self) -> Text { "{number(@nearest(1000), @is_rounded(1000))} m" }
+// Under a metre, four digits follow the zeros that come after the point.
+fn Exact.in_metres(self) -> Text {
+  var zeros = 0
+  while @top * 10.pow(zeros + 1) / @bottom == 0 { zeros += 1 }
+  places = if @top < @bottom { zeros + 4 } else { 3 }
+  "{number(@nearest(10.pow(places)), places, @is_rounded(10.pow(places)))} m"
+}
 
 fn Exact.in_newtons(self, limit: Int) -> Text {
   force_text(@hundredths_beside(limit), @is_rounded(100))
@@ -64,14 +70,14 @@ fn Exact.as_ratio(self) -> Text {
   if divisor == @bottom { "{@top / divisor}" } else { "{@top / divisor}/{@bottom / divisor}" }
 }
 
-fn number(thousandths: Int, is_rounded: Bool) -> Text {
-  var decimals = ".{(thousandths % 1000).zero_pad(3)}"
+fn number(count: Int, places: Size, is_rounded: Bool) -> Text {
+  var decimals = ".{(count % 10.pow(places)).zero_pad(places)}"
   while decimals.ends_with("0") or decimals == "." { decimals.truncate(decimals.size - 1) }
-  "{if is_rounded { "≈" } else { "" }}{(thousandths / 1000).with_commas()}{decimals}"
+  "{if is_rounded { "≈" } else { "" }}{(count / 10.pow(places)).with_commas()}{decimals}"
 }
 
 fn force_text(hundredths: Int, is_rounded: Bool) -> Text {
-  "{number(10 * hundredths, is_rounded)} N"
+  "{number(hundredths, 2, is_rounded)} N"
 }
 
 // Multiplies a number by one factor for each stage.
@@ -156,7 +162,7 @@ pub fn Model.telling(self) -> Telling {
   Telling { headline: "It stays put.", comparison, reason }
 }
 
-fn work_text(tenths: Int) -> Text { "{number(100 * tenths, false)} J" }
+fn work_text(tenths: Int) -> Text { "{number(tenths, 1, false)} J" }
 
 // The work that has gone into these stages, `percent` of the way through a lift.
 fn tenths_into(stages: [Gearing], percent: Int = 100) -> Int {
@@ -183,7 +189,7 @@ pub fn Model.pull_on(self, stage: Int) -> (Text, Text, Text) {
   (
     force_into(rest).in_newtons(strength_of(@grip)),
     distance_into(rest).in_metres(),
-    work_text(tenths_into(rest)),
+    "{number(tenths_into(rest), 1, microjoules_into(rest) % 100_000 != 0)} J",
   )
 }
 

@@ -2,6 +2,8 @@ import test_tabs { open_tab, wait }
 import ./helpers {
   build_rough_chain, guess, leave_friction_in, numbers_in, part, set_controls, words_in,
 }
+import ./machines { Notch, Strands, Train }
+import ./rig { Friction, Grip }
 
 with test_tabs
 
@@ -118,4 +120,31 @@ test "heat that hasn't been made is told as what a full lift would lose" {
   expect words_in(tab, :chain, telling)
     == "Where the work of a full lift goes | The biggest loss is in the pulleys: 151.2 J. "
       + "In all, 275 J of the 635 J put in turns into heat."
+}
+
+fn on_calculator(amount: Str) -> F64 {
+  amount.cut(' ').0.replace("≈", "").replace(",", "").to_float() else panic("{amount}")
+}
+
+fn expect_rows_multiply_out(rig: Rig) {
+  for row in handovers(rig, true) {
+    work = on_calculator(row.work)
+    expect (on_calculator(row.force) * on_calculator(row.distance)).is_near(work, work / 200.0)
+  }
+}
+
+test "any chain's printed forces and distances multiply to within half a percent of their work" (
+  grip: Grip,
+  train: Train,
+  strands: Strands,
+  pivot: Notch,
+  friction: Friction,
+) {
+  expect_rows_multiply_out(Rig { grip, train, strands, pivot, friction })
+}
+
+test "the smallest force of all multiplies out too" {
+  rig = Rig { train: Train { crank: 10, second: 40, third: 12, drum: 36 }, strands: 8, pivot: 3 }
+  expect handovers(rig, true)[0].force == "≈1.44 N"
+  expect_rows_multiply_out(rig)
 }
