@@ -21,7 +21,7 @@ The brief leaves these open, so they were decided here.
 - **A piano that doesn't move takes no work.** The rectangles' outlines, and the chain's diagram and table, show what a full lift would take. Until a guess lifts the piano, the chain says what a full lift would lose, in the same words whether or not it will rise. Dragging the hand back rewinds the pull and its account.
 - **Each try leaves a dot** on its figure's chart, or an arrow if its force is past the end of the axis.
 - **Changing a machine** puts the piano down and asks for a new guess, in its own figure and in the chain. Swapping two spare gears changes no machine.
-- **Rounding.** A force or a distance that's been rounded starts with "≈". A force is never rounded onto the limit that it's compared with, so 1,799.997 N at the piano is "≈1,799.99 N". Work is always to a tenth of a joule. The blame goes by the exact losses, and the page says so if rounding makes another look as big.
+- **Rounding.** A force or a distance that's been rounded starts with "≈". A distance under 1 m has four significant digits, and a longer one is to the millimetre, with no zeros at the end. A force is never rounded onto the limit that it's compared with, so 1,799.997 N at the piano is "≈1,799.99 N". Work is always to a tenth of a joule. Beside its force and distance, it starts with "≈" just when it was rounded, but the account, the diagram and the sentences about losses have plain tenths. The blame goes by the exact losses, and the page says so if rounding makes another look as big.
 - **The chain's record,** at the foot of the page, is the shortest pull with the weakest grip that has lifted the piano. A pull that only ties a record doesn't take it.
 - **A record is set at the guess,** and stands if she changes the machine during the pull.
 - **A printed loss may tick down by 0.1 J during a lift,** since the sum matters more. Each loss is the difference of two rounded amounts, so that the account adds up.
@@ -58,7 +58,7 @@ These are proved, for every setting of the machines:
 - **Against a plain model** (`model.tests`), which shares no arithmetic with the page: each grip's strength, and the headline, comparison and reason for generated rigs. Three long random sessions also read the answers, cuffs, accounts, blame, table, score and records from the page after every step (`session.tests`).
 - **For every setting of the wheels and the friction:** that no stage's printed loss is larger than that of one that's blamed.
 - **Over random tries:** that each has a mark on its chart, and nothing is drawn outside it.
-- **By reading printed numbers back:** their digits, and a distance's rounding and "≈".
+- **By reading printed numbers back:** their digits, a distance's rounding and "≈", and that the rows of generated chains' tables multiply out.
 - **Against answers that were worked out by hand:**
   - Ties and near ties, of forces, of losses and of records, and the advice.
   - That the page draws the machines, the rectangles and the diagram from the right amounts.
@@ -71,7 +71,7 @@ It's all in site/src.
 | Job | Files |
 |-|-|
 | Rules | `fraction`, `machines`, `rig`, `work`, `workshop` |
-| Words | `amounts`, `verdict` |
+| Words | `amounts`, `product`, `verdict` |
 | Geometry | `geometry`, `tackle`, `winch`, `track` |
 | State | `bench` |
 | Pictures | `scene`, `props`, `lever`, `pulleys`, `gears`, `chain`, `rectangles`, `waste` |

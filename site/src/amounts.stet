@@ -15,14 +15,37 @@ fn rounding_sign(is_exact: Bool) -> Str {
   if is_exact { "" } else { "≈" }
 }
 
+// The account's amounts add up as they're printed, so they have no "≈".
 pub fn joules(tenths: Whole) -> Text { "{decimal(tenths, 1)} J" }
 
-pub fn in_decimals(exact: Fraction, places: Size) -> Text {
-  parts = 10.pow(places)
-  "{rounding_sign(fits(exact, parts))}{decimal(exact.rounded(parts), places)}"
+// A count of tenths, hundredths or smaller parts. `parts` of them make one, and is a power of ten.
+pub data Decimals { count: Whole, parts: Positive, is_exact: Bool }
+
+pub fn in_decimals(exact: Fraction, parts: Positive) -> Decimals {
+  spec error = result.count * exact.bottom - exact.top * parts
+  claim result.parts == parts and -exact.bottom < 2 * error <= exact.bottom
+  claim result.is_exact == (error == 0)
+
+  Decimals { count: exact.rounded(parts), parts, is_exact: fits(exact, parts) }
 }
 
-pub fn metres(distance: Fraction) -> Text { "{in_decimals(distance, 3)} m" }
+pub fn Decimals.text(self) -> Text {
+  places = "{@parts}".size - 1
+  "{rounding_sign(@is_exact)}{decimal(@count, places)}"
+}
+
+// Rounds to the millimetre, or under a metre to four significant digits.
+pub fn in_metres(distance: Fraction) -> Decimals {
+  spec scaled = distance.top * result.parts
+  claim -distance.bottom < 2 * (result.count * distance.bottom - scaled) <= distance.bottom
+  claim result.parts >= 1000 and (distance.top == 0 or scaled >= 1000 * distance.bottom)
+
+  var parts: Positive = 1000
+  while 0 < distance.top * parts < 1000 * distance.bottom { parts *= 10 }
+  in_decimals(distance, parts)
+}
+
+pub fn metres(distance: Fraction) -> Text { "{in_metres(distance).text()} m" }
 
 // A force that has been rounded once, so that the differences between printed forces are right.
 pub data Newtons { hundredths: Whole, is_exact: Bool = true }
@@ -61,7 +84,7 @@ pub fn ratio(exact: Fraction) -> Text {
 
 expect joules(0) == "0 J" and joules(3600) == "360 J" and joules(15_725) == "1,572.5 J"
 expect metres(Fraction { top: 21, bottom: 20 }) == "1.05 m"
-expect metres(Fraction { top: 2, bottom: 3 }) == "≈0.667 m"
+expect metres(Fraction { top: 2, bottom: 3 }) == "≈0.6667 m"
 expect newtons(Fraction { top: 9000, bottom: 37 }, 300).text() == "≈243.24 N"
 expect ratio(Fraction { top: 38, bottom: 4 }) == "19/2"
 expect ratio(Fraction { top: 36, bottom: 6 }) == "6"

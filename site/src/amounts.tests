@@ -1,28 +1,37 @@
-// Reads a number such as "1,234.5" as a count of thousandths.
-fn thousandths_in(number: Str) -> Int? {
+// Reads a number such as "1,234.5" as a count of millionths.
+fn millionths_in(number: Str) -> Int? {
   (units, decimals) = number.cut('.')
-  "{units.replace(",", "")}{(decimals else "").pad_end(3, fill: '0')}".to_int()
+  "{units.replace(",", "")}{(decimals else "").pad_end(6, fill: '0')}".to_int()
 }
 
 test "a printed number reads back the same, and has no spare zeros" (count: u32) {
   for places in 0..=3 {
     printed = decimal(count, places)
-    expect thousandths_in(printed) == Int(count) * 10.pow(3 - places)
+    expect millionths_in(printed) == Int(count) * 10.pow(6 - places)
     expect not printed.ends_with(".") and not (printed.has('.') and printed.ends_with("0"))
   }
 }
 
-test "a distance is to the nearest millimetre, and is marked just when that changed it" {
+test "a distance is to the millimetre or to four digits, and is marked just when that changed it" {
   for top in 0..=60 {
     for bottom in 1..=60 {
       printed = metres(Fraction { top, bottom })
-      millimetres =
-        thousandths_in(printed.replace("≈", "").replace(" m", "")) else panic("{printed}")
-      error = millimetres * bottom - 1000 * top
-      expect -bottom < 2 * error <= bottom
+      micrometres =
+        millionths_in(printed.replace("≈", "").replace(" m", "")) else panic("{printed}")
+      step = if top >= bottom { 1000 } else if 10 * top >= bottom { 100 } else { 10 }
+      error = micrometres * bottom - 1_000_000 * top
+      expect micrometres % step == 0 and -step * bottom < 2 * error <= step * bottom
       expect printed.starts_with("≈") == (error != 0)
     }
   }
+}
+
+test "a distance may round up to a power of ten, or be far less than a millimetre" {
+  expect metres(Fraction { top: 99_996, bottom: 100_000 }) == "≈1 m"
+  expect metres(Fraction { top: 99_994, bottom: 100_000 }) == "≈0.9999 m"
+  expect metres(Fraction { top: 99_996, bottom: 1_000_000 }) == "≈0.1 m"
+  expect metres(Fraction { top: 1, bottom: 1_000_000 }) == "0.000001 m"
+  expect metres(Fraction { top: 20, bottom: 3_000_000 }) == "≈0.000006667 m"
 }
 
 test "a gap is marked as rounded if either of its forces was" {

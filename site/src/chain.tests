@@ -101,7 +101,7 @@ test "a piano that only just rises is never printed as a tie" {
       + "Once it’s moving you ease off to ≈299.99 N, but you pull ≈2.618 m to lift it 0.2 m. "
       + "How short a pull can still lift it?"
   expect tab.texts(part(:chain, "td"))[..2] == ["Hand on crank", "≈299.99 N"]
-  expect tab.texts(css(".lifted")) == ["Chain ≈2.618 m × ≈299.99 N = 785.5 J Whole hand"]
+  expect tab.texts(css(".lifted")) == ["Chain ≈2.618 m × ≈299.99 N = ≈785.5 J Whole hand"]
 }
 
 test "a piano that only just stays is never printed as a tie" {

@@ -1,8 +1,6 @@
 // The moral of the page, and how the student has done.
-import ./amounts { joules, metres }
 import ./bench
-import ./verdict { steady_force }
-import ./work { full_height, pull_by_hand }
+import ./product { Product, by_hand }
 import ./workshop { Figure }
 
 pub view Ending() {
@@ -42,9 +40,9 @@ view Record(figure: Figure) {
   <li class.lifted={@best is not none}>
     <a href="#{figure.name}">{figure.title}</a>
     if @best is some(rig) {
-      pull = pull_by_hand(rig, full_height)
-      <b class="of-hand">{metres(pull.distance)}</b>
-      <span>"× {steady_force(rig).text()} = {joules(pull.work.rounded(10))}"</span>
+      pull = Product(rig, by_hand)
+      <b class="of-hand">{pull.distance()}</b>
+      <span>"× {pull.force()} = {pull.work()}"</span>
       <small>{rig.grip.title}</small>
     } else {
       <small>"Not lifted yet"</small>

@@ -8,7 +8,9 @@ pub view Formula(ratio: Fraction, children: view()) {
     children()
     <span>"="</span>
     <strong><Reduced value={ratio}/></strong>
-    if ratio.top % ratio.bottom != 0 { <small>"or {amounts.in_decimals(ratio, 2)}"</small> }
+    if ratio.top % ratio.bottom != 0 {
+      <small>"or {amounts.in_decimals(ratio, 100).text()}"</small>
+    }
   </p>
 }
 

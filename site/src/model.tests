@@ -76,9 +76,7 @@ fn number(count: Int, places: Size, is_rounded: Bool) -> Text {
   "{if is_rounded { "≈" } else { "" }}{(count / 10.pow(places)).with_commas()}{decimals}"
 }
 
-fn force_text(hundredths: Int, is_rounded: Bool) -> Text {
-  "{number(hundredths, 2, is_rounded)} N"
-}
+fn force_text(hundredths: Int, is_rounded: Bool) -> Text { "{number(hundredths, 2, is_rounded)} N" }
 
 // Multiplies a number by one factor for each stage.
 fn scaled(start: Exact, stages: [Gearing], factor: fn(Gearing) -> (Int, Int)) -> Exact {
@@ -210,7 +208,10 @@ fn microjoules_into(stages: [Gearing]) -> Int {
 pub fn Model.blame(self, has_guessed: Bool) -> Text {
   is_real = has_guessed and @rises()
   if not @rubs() {
-    if is_real { return "With no friction, every joule that you put in reaches the piano." }
+    if is_real {
+      return "With no friction, every joule that you put in reaches the piano."
+    }
+
     return "With no friction, every joule of a full lift would reach the piano."
   }
 

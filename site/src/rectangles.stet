@@ -1,10 +1,9 @@
 // Work as an area. Each rectangle is as wide as a force, and as tall as the distance that it acts
 // over.
-import ./amounts { joules, metres }
 import ./bench
 import ./geometry { Point, point }
+import ./product { Product, by_hand, on_piano }
 import ./rig { Rig, piano_weight }
-import ./verdict { steady_force }
 import ./work { Pull, full_height, pull_by_hand, pull_on_piano }
 import ./workshop { Figure }
 
@@ -44,13 +43,13 @@ pub view Rectangles(figure: Figure) {
   live attempts = bench.shop.attempts.filter(attempt => attempt.figure == figure)
 
   // The force would give the answer away.
-  live force = if @has_guessed { steady_force(@rig).text() } else { "? N" }
+  live pull_sum = written_out(Product(@rig, by_hand), shows_force: @has_guessed)
 
   <figure class="rectangles">
     <figcaption>
-      <p class="of-hand"><small>"The pull that it takes"</small>{product(@force, @needed)}</p>
+      <p class="of-hand"><small>"The pull that it takes"</small>{@pull_sum}</p>
       <p class="of-piano">
-        <small>"The lift"</small>{product("{piano_weight.with_commas()} N", @lift)}
+        <small>"The lift"</small>{written_out(Product(@rig, on_piano))}
       </p>
       <small>
         "Force × distance is "
@@ -94,8 +93,8 @@ view Try(plot: Plot, rig: Rig) {
   }
 }
 
-fn product(force: Str, pull: Pull) -> Text {
-  "{force} × {metres(pull.distance)} = {joules(pull.work.rounded(10))}"
+fn written_out(product: Product, shows_force: Bool = true) -> Text {
+  "{if shows_force { product.force() } else { "? N" }} × {product.distance()} = {product.work()}"
 }
 
 // A rectangle for a whole pull, which fills up as the work is done.

@@ -1,13 +1,14 @@
 // Where the work of the chain's whole lift goes, and which stage wastes the most of it.
 import fields
 import extra/data_table
-import ./amounts { joules, metres, newtons }
+import ./amounts { joules }
 import ./bench
 import ./fraction { Whole }
 import ./machines { Machine }
+import ./product { Product }
 import ./rig { Rig }
 import ./verdict
-import ./work { Ledger, full_height, ledger, pulls, wastes_most }
+import ./work { Ledger, full_height, ledger, wastes_most }
 
 pub view Waste() {
   live rig = bench.setup.rig(:chain)
@@ -107,12 +108,13 @@ const handover_names = ["Hand on crank", "Gears on pulleys", "Pulleys on lever",
 // The forces would give the answer away, so they wait for the guess.
 fn handovers(rig: Rig, has_guessed: Bool) -> List<Handover> {
   var rows = List<Handover>()
-  for index, pull in pulls(rig, full_height) {
+  for link, between in handover_names {
+    pull = Product(rig, link)
     rows.push(Handover {
-      between: handover_names[index],
-      force: if has_guessed { newtons(pull.force, rig.grip.strength).text() } else { "? N" },
-      distance: metres(pull.distance),
-      work: joules(pull.work.rounded(10)),
+      between,
+      force: if has_guessed { pull.force() } else { "? N" },
+      distance: pull.distance(),
+      work: pull.work(),
     })
   }
 

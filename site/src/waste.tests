@@ -76,10 +76,10 @@ test "losses that only match once they're rounded aren't called a tie" {
 test "the table follows the pull from hand to piano, and holds the forces back until the guess" {
   tab = open_tab("/")
   build_rough_chain(tab)
-  expect tab.texts(part(:chain, "td"))[..4] == ["Hand on crank", "? N", "37.44 m", "635 J"]
+  expect tab.texts(part(:chain, "td"))[..4] == ["Hand on crank", "? N", "37.44 m", "≈635 J"]
   guess(tab, :chain, "It will stay")
   expect tab.texts(part(:chain, "td")).chunks(4).map(row => row.join(", ")) == [
-    "Hand on crank, ≈16.96 N, 37.44 m, 635 J",
+    "Hand on crank, ≈16.96 N, 37.44 m, ≈635 J",
     "Gears on pulleys, ≈50.88 N, 10.4 m, 529.2 J",
     "Pulleys on lever, ≈145.38 N, 2.6 m, 378 J",
     "Lever on piano, 1,800 N, 0.2 m, 360 J",
@@ -95,7 +95,7 @@ test "the weakest, roughest chain has the largest numbers, and none of them over
   guess(tab, :chain, "It will stay")
 
   // The ratio is 1/3, so it takes 5,400 N times 1.4 × 2.6 × 1.2.
-  expect tab.texts(part(:chain, "td"))[1..4] == ["23,587.2 N", "≈0.067 m", "1,572.5 J"]
+  expect tab.texts(part(:chain, "td"))[1..4] == ["23,587.2 N", "≈0.06667 m", "≈1,572.5 J"]
   expect words_in(tab, :chain, ".blame")
     .starts_with("In a full lift, the pulleys would lose the most: 691.2 J.")
 }
