@@ -30,8 +30,7 @@ pub fn in_decimals(exact: Fraction, parts: Positive) -> Decimals {
 }
 
 pub fn Decimals.text(self) -> Text {
-  places = "{@parts}".size - 1
-  "{rounding_sign(@is_exact)}{decimal(@count, places)}"
+  "{rounding_sign(@is_exact)}{decimal(@count, @parts.ilog10())}"
 }
 
 // Rounds to the millimetre, or under a metre to four significant digits.
@@ -62,6 +61,7 @@ pub fn newtons(force: Fraction, beside: Positive) -> Newtons {
   claim -force.bottom < error < force.bottom
   claim result.is_exact == (error == 0)
   claim is_on_same_side(result, force, beside)
+  claim (result.hundredths - 100 * beside).abs() == 1 or -force.bottom < 2 * error <= force.bottom
 
   Newtons { hundredths: force.rounded_beside(beside, 100), is_exact: fits(force, 100) }
 }

@@ -1,7 +1,7 @@
 // A full lift's force, distance and work, rounded to be printed side by side.
 import ./amounts { Decimals, Newtons, in_decimals, in_metres, newtons }
 import ./rig { Rig }
-import ./work { full_height, pulls }
+import ./work { Pull, full_height, pulls }
 
 pub type Product { newtons: Newtons, metres: Decimals, joules: Decimals }
 
@@ -11,14 +11,101 @@ pub const by_hand = 0
 pub const on_piano = 3
 
 pub fn Product.new(rig: Rig, link: Link) -> Product {
+  // The rounded force and distance multiply to within half a percent of the rounded work.
+  claim multiplies_out(result)
+
+  // The work is to the nearest tenth, and counts as exact just when it is.
+  spec exact = pulls(rig, full_height)[link].work
+  spec error = result.joules.count * exact.bottom - 10 * exact.top
+  claim -exact.bottom < 2 * error <= exact.bottom and result.joules.is_exact == (error == 0)
+
   pull = pulls(rig, full_height)[link]
-  Product {
+  product = Product {
     newtons: newtons(pull.force, rig.grip.strength),
     metres: in_metres(pull.distance),
     joules: in_decimals(pull.work, 10),
   }
+
+  proof rounding_is_slight(pull, product)
+  product
 }
 
 pub fn Product.force(self) -> Text { @newtons.text() }
 pub fn Product.distance(self) -> Text { "{@metres.text()} m" }
 pub fn Product.work(self) -> Text { "{@joules.text()} J" }
+
+// Whether `near` differs from `target` by at most one part in `parts`.
+spec fn is_within(near: Int, target: Int, parts: Int) -> Bool {
+  -target <= parts * (near - target) <= target
+}
+
+// Forces are counted in hundredths, and work in tenths.
+spec fn multiplies_out(product: Product) -> Bool {
+  product.joules.parts == 10
+    and is_within(
+      product.newtons.hundredths * product.metres.count,
+      10 * product.joules.count * product.metres.parts,
+      200,
+    )
+}
+
+// A full lift takes at least 360 J, and no ratio brings its force below 1.08 N. The other conditions
+// say how each number was rounded.
+proof fn rounding_is_slight(pull: Pull, product: Product) {
+  spec force = product.newtons.hundredths * pull.force.bottom
+  spec distance = product.metres.count * pull.distance.bottom
+  spec parts = product.metres.parts
+
+  require pull.work.top >= 360 * pull.work.bottom
+  require 100 * pull.force.top >= 108 * pull.force.bottom
+  require product.newtons.hundredths >= 999
+    or -pull.force.bottom < 2 * (force - 100 * pull.force.top) <= pull.force.bottom
+  require -pull.force.bottom < force - 100 * pull.force.top < pull.force.bottom
+  require -pull.distance.bottom < 2 * (distance - pull.distance.top * parts) <= pull.distance.bottom
+  require parts >= 1000
+    and (pull.distance.top == 0 or pull.distance.top * parts >= 1000 * pull.distance.bottom)
+  require product.joules.parts == 10
+    and is_within(product.joules.count * pull.work.bottom, 10 * pull.work.top, 7200)
+
+  claim multiplies_out(product)
+
+  prove pull.force.top * pull.distance.top >= 360 * pull.force.bottom * pull.distance.bottom
+  prove pull.distance.top > 0
+  if pull.force.top < 2 * pull.force.bottom {
+    prove pull.distance.top >= 180 * pull.distance.bottom
+    prove pull.distance.top * parts >= 180_000 * pull.distance.bottom
+  }
+
+  errors_combine(force, 100 * pull.force.top, distance, pull.distance.top * parts)
+  printed = product.newtons.hundredths * product.metres.count
+  rescale(
+    printed,
+    pull.force.bottom * pull.distance.bottom,
+    100 * pull.force.top * pull.distance.top * parts,
+    pull.work.bottom,
+    100 * pull.work.top * parts,
+  )
+  both_near_the_work(printed, product.joules.count, parts, pull.work.top, pull.work.bottom)
+}
+
+// Rounding a force under 2 N uses up most of the half percent, but its distance is then over 180 m,
+// where a millimetre hardly counts.
+proof fn errors_combine(force: Int, exact_force: Int, distance: Int, exact_distance: Int) {
+  require (is_within(force, exact_force, 216) and is_within(distance, exact_distance, 100_000))
+    or (is_within(force, exact_force, 400) and is_within(distance, exact_distance, 2000))
+  claim is_within(force * distance, exact_force * exact_distance, 210)
+}
+
+// A number that's near a fraction is as near to an equal one.
+proof fn rescale(near: Int, bottom: Int, top: Int, new_bottom: Int, new_top: Int) {
+  require bottom > 0 and new_bottom > 0 and top * new_bottom == new_top * bottom
+  require is_within(near * bottom, top, 210)
+  claim is_within(near * new_bottom, new_top, 210)
+}
+
+proof fn both_near_the_work(printed: Int, tenths: Int, parts: Int, top: Int, bottom: Int) {
+  require parts > 0 and bottom > 0
+  require is_within(printed * bottom, 100 * top * parts, 210)
+    and is_within(tenths * bottom, 10 * top, 7200)
+  claim is_within(printed, 10 * tenths * parts, 200)
+}
