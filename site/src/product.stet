@@ -49,8 +49,8 @@ spec fn multiplies_out(product: Product) -> Bool {
     )
 }
 
-// A full lift takes at least 360 J, and no ratio brings its force below 1.08 N. The other conditions
-// say how each number was rounded.
+// A full lift takes at least 360 J, and no ratio brings its force below 1.08 N. The other
+// conditions say how each number was rounded.
 proof fn rounding_is_slight(pull: Pull, product: Product) {
   spec force = product.newtons.hundredths * pull.force.bottom
   spec distance = product.metres.count * pull.distance.bottom
@@ -70,12 +70,9 @@ proof fn rounding_is_slight(pull: Pull, product: Product) {
   claim multiplies_out(product)
 
   prove pull.force.top * pull.distance.top >= 360 * pull.force.bottom * pull.distance.bottom
-  prove pull.distance.top > 0
-  if pull.force.top < 2 * pull.force.bottom {
-    prove pull.distance.top >= 180 * pull.distance.bottom
-    prove pull.distance.top * parts >= 180_000 * pull.distance.bottom
-  }
 
+  // The rounded product is within one part in 210 of the exact work, and the rounded work is
+  // closer.
   errors_combine(force, 100 * pull.force.top, distance, pull.distance.top * parts)
   printed = product.newtons.hundredths * product.metres.count
   rescale(
