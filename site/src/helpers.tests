@@ -1,8 +1,16 @@
 // Steps and questions that the page tests share. Each is about one figure.
-import test_tabs { BrowserTab, css }
+import test_tabs { BrowserTab, css, open_blank_tab }
 import ./geometry { Point, point, resting_ring_y }
 import ./machines { Machine }
 import ./workshop { Figure }
+
+pub fn open_on_phone() -> BrowserTab {
+  tab = open_blank_tab()
+  tab.add_touch_screen()
+  tab.resize(375, 740)
+  tab.visit("/")
+  tab
+}
 
 pub fn part(figure: Figure, selector: Str) -> Text { css("#{figure.name} {selector}") }
 

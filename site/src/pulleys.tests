@@ -2,7 +2,8 @@ import math { tau }
 import test_tabs { open_tab, wait }
 import ./geometry { polar }
 import ./helpers {
-  drag_along, guess, lifted, numbers_in, part, point_to, position, wheels_wrapped, words_in,
+  drag_along, guess, lifted, numbers_in, open_on_phone, part, point_to, position, wheels_wrapped,
+  words_in,
 }
 
 with test_tabs
@@ -63,4 +64,27 @@ test "however the rope is threaded, the pointer can go all around the knot witho
   rim = List.filled_by(9, step => point(center[0], center[1]) + polar(10.0, F64(step) * tau / 8.0))
   drag_along(tab, :pulleys, rim)
   expect wheels_wrapped(tab, :pulleys) == strands
+}
+
+test "a swipe from a wheel scrolls the page and keeps her lift, and a shaky tap threads it" {
+  tab = open_on_phone()
+  scene = part(:pulleys, ".scene")
+  tab.type(part(:pulleys, "[name=strands]"), "7")
+  guess(tab, :pulleys, "It will rise")
+  tab.type(part(:pulleys, "[name=pull]"), "100")
+
+  // On this screen, 184 of the room's units are 100 pixels.
+  tab.finger_down(scene, 296.0, 47.0)
+  top = tab.bounding_box(scene).y
+  tab.finger_move(scene, 296.0, 47.0 - 184.0)
+  tab.finger_up()
+  expect wheels_wrapped(tab, :pulleys) == 7 and lifted(tab, :pulleys) == 20.0
+  expect words_in(tab, :pulleys, ".question h3") == "It rises!"
+  expect tab.bounding_box(scene).y < top - 50.0
+
+  tab.finger_down(scene, 296.0, 47.0)
+  tab.finger_move(scene, 296.0, 51.0)
+  tab.finger_up()
+  expect wheels_wrapped(tab, :pulleys) == 3
+  expect words_in(tab, :pulleys, ".question h3") == "Will the piano rise?"
 }
