@@ -88,3 +88,41 @@ test "a swipe from a wheel scrolls the page and keeps her lift, and a shaky tap 
   expect wheels_wrapped(tab, :pulleys) == 3
   expect words_in(tab, :pulleys, ".question h3") == "Will the piano rise?"
 }
+
+test "a finger threads any wheel by a tap, and never by a swipe or an interrupted touch" {
+  set_time_limit(120s)
+  tab = open_on_phone()
+  scene = part(:pulleys, ".scene")
+  for wheel in 1..=most_strands {
+    axle = position(tab, :pulleys, ".wheel:nth-of-type({wheel})")
+    before = tab.screen()
+    for turn in 0..4 {
+      end = axle + polar(80.0, F64(turn) * tau / 4.0 + F64(wheel - 1) * tau / 32.0)
+      tab.finger_down(scene, axle.x, axle.y)
+      tab.finger_move(scene, end.x, end.y)
+      tab.finger_up()
+      expect tab.screen() == before
+    }
+
+    tab.finger_down(scene, axle.x, axle.y)
+    tab.cancel_touch()
+    expect tab.screen() == before
+
+    shaken = axle + polar(2.0 * F64(wheel - 1), F64(wheel))
+    tab.finger_down(scene, axle.x, axle.y)
+    tab.finger_move(scene, shaken.x, shaken.y)
+    tab.finger_up()
+    expect wheels_wrapped(tab, :pulleys) == wheel
+  }
+}
+
+test "a finger on the knot leads the rope, and doesn't scroll the page" {
+  tab = open_on_phone()
+  scene = part(:pulleys, ".scene")
+  tab.finger_down(scene, 276.0, 17.0)
+  top = tab.bounding_box(scene).y
+  tab.finger_move(scene, 336.0, 209.0)
+  expect wheels_wrapped(tab, :pulleys) == 4
+  tab.finger_up()
+  expect wheels_wrapped(tab, :pulleys) == 4 and tab.bounding_box(scene).y == top
+}
