@@ -21,6 +21,7 @@ The brief leaves these open, so they were decided here.
 - **A piano that doesn't move takes no work.** The rectangles' outlines, and the chain's diagram and table, show what a full lift would take. Until a guess lifts the piano, the chain says what a full lift would lose, in the same words whether or not it will rise. Dragging the hand back rewinds the pull and its account.
 - **Each try leaves a dot** on its figure's chart, or an arrow if its force is past the end of the axis.
 - **Changing a machine** puts the piano down and asks for a new guess, in its own figure and in the chain. Swapping two spare gears changes no machine.
+- **A finger or a pen threads a wheel by a tap,** once it's lifted. A swipe from a wheel scrolls the page and changes nothing. The knot, the pivot, the gears and the hand are for dragging, so a swipe from those doesn't scroll. A mouse threads a wheel as it's pressed.
 - **Rounding.** A force or a distance that's been rounded starts with "≈". A distance under 1 m has four significant digits, and a longer one is to the millimetre, with no zeros at the end. A force is never rounded onto the limit that it's compared with, so 1,799.997 N at the piano is "≈1,799.99 N". Work is always to a tenth of a joule. Beside its force and distance, it starts with "≈" just when it was rounded, but the account, the diagram and the sentences about losses have plain tenths. The blame goes by the exact losses, and the page says so if rounding makes another look as big.
 - **The chain's record,** at the foot of the page, is the shortest pull with the weakest grip that has lifted the piano. A pull that only ties a record doesn't take it.
 - **A record is set at the guess,** and stands if she changes the machine during the pull.
@@ -63,7 +64,7 @@ These are proved, for every setting of the machines:
 - **Against answers that were worked out by hand:**
   - Ties and near ties, of forces, of losses and of records, and the advice.
   - That the page draws the machines, the rectangles and the diagram from the right amounts.
-  - Dragging and tapping, interrupted gestures, the animation, and fitting on a phone.
+  - Dragging, tapping and swiping, interrupted gestures, the animation, and fitting on a phone.
 
 ## The code
 

@@ -147,7 +147,7 @@ pub view Picture() {
     ring={@ring}
     track={@winch.track()}
     is_holding={@held is not none}
-    on.press={@held = place_at(@winch, value)}
+    on.press={@held = place_at(@winch, value.at)}
     on.drag={carry(value)}
     on.release={put_down(value)}
   >

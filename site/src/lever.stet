@@ -80,7 +80,7 @@ pub view Picture() {
     hand={@now.pulled_end + point(0.0, 42.0)}
     ring={@now.ring}
     is_holding={@held_at is not none}
-    on.press={take_hold(value)}
+    on.press={take_hold(value.at)}
     on.drag={slide_to(value)}
     on.release={@held_at = none}
   >

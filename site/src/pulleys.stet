@@ -5,7 +5,7 @@ import ./fraction { whole }
 import ./geometry { Point, centimetres, point, resting_ring_y }
 import ./machines { Strands, most_strands }
 import ./props { Rope }
-import ./scene { Scene }
+import ./scene { Press, Scene }
 import ./tackle { Tackle }
 import ./workshop { Setup }
 
@@ -42,8 +42,15 @@ fn thread(strands: Strands) { bench.refit(Setup { ..bench.setup, strands }) }
 const left = 196.0
 const radius = 20.0
 
+// A finger that's on a wheel may be about to scroll, so it threads nothing until it's lifted.
+data Tap { wheel: Strands, at: Point }
+
+// A tap may stray this far, which is about 13 pixels on a phone.
+const tap_slack = 24.0
+
 pub view Picture() {
   var loose_end: Point? = none
+  var tap: Tap? = none
 
   live strands = bench.setup.strands
   live lifted = centimetres(bench.shop.trial(:pulleys).height)
@@ -53,9 +60,27 @@ pub view Picture() {
 
   fn is_on_knot(at: Point) -> Bool { (at - @tackle.knot(@strands)).length() <= 18.0 }
 
-  fn take_rope(at: Point) {
-    if is_on_knot(at) or @tackle.wheel_at(at) is not none { @loose_end = at }
+  fn take_rope(press: Press) {
+    if not is_on_knot(press.at) {
+      wheel = @tackle.wheel_at(press.at) else return
+      if press.can_scroll {
+        @tap = Tap { wheel, at: press.at }
+        return
+      }
+    }
+
+    @loose_end = press.at
+    lead_rope(press.at)
+  }
+
+  fn follow(at: Point) {
+    if @tap is some(tap) and (at - tap.at).length() > tap_slack { @tap = none }
     lead_rope(at)
+  }
+
+  fn let_go(at: Point?) {
+    @loose_end = none
+    if @tap.take() is some(tap) and at is not none { thread(tap.wheel) }
   }
 
   fn lead_rope(at: Point) {
@@ -73,8 +98,8 @@ pub view Picture() {
     ring={@ring}
     is_holding={@loose_end is not none}
     on.press={take_rope(value)}
-    on.drag={lead_rope(value)}
-    on.release={@loose_end = none}
+    on.drag={follow(value)}
+    on.release={let_go(value)}
   >
     <g class="threadable"><Blocks tackle={@tackle} strands={@strands} closed_by={@lifted}/></g>
     <Rope path={@tackle.rope(@strands, @hand + point(0.0, 34.0), @loose_end)}/>

@@ -9,6 +9,9 @@ import ./verdict { hand_force }
 import ./work { Pull, full_height, pull_by_hand, pull_on_piano }
 import ./workshop { Figure }
 
+// A finger or a pen can scroll the page by moving, and a mouse can't.
+pub data Press { at: Point, can_scroll: Bool }
+
 // `top` crops the room, for a closer view. The handlers follow one pointer, in the room's units.
 // `on.release` is given none if the gesture was interrupted. `is_holding` says that the pointer has
 // hold of a part of the machine, and otherwise a finger scrolls the page.
@@ -22,7 +25,7 @@ pub view Scene(
   top: F64 = 0.0,
   is_holding: Bool = false,
   children: view(),
-  on.press: Point,
+  on.press: Press,
   on.drag: Point,
   on.release: Point?,
 ) {
@@ -46,7 +49,7 @@ pub view Scene(
     if is_ignored(event) { return }
     @pointer = event.id
     @pointer_at = locate(event)
-    if not @has_hand { on.press(@pointer_at) }
+    if not @has_hand { on.press(Press { at: @pointer_at, can_scroll: event.touch or event.pen }) }
   }
 
   fn press_hand(event: PointerEvent) {
