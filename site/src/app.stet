@@ -1,4 +1,6 @@
 // The page, from top to bottom.
+import widgets/dialog
+import ./bench
 import ./chain
 import ./ending { Ending }
 import ./gears
@@ -8,6 +10,11 @@ import ./lever
 import ./pulleys
 import ./question { Question }
 import ./scene { Scene }
+
+// Once she has made a guess, nothing on the page starts over unless she agrees.
+claim before bench.start_over() {
+  bench.has_guessed returned false or dialog.confirm returned true
+}
 
 view Page() {
   <main>

@@ -15,6 +15,8 @@ pub var pulled_too_soon: Figure? = none
 // She has tapped the gear that's here, and the next one that she taps trades places with it.
 pub var picked_gear: Place? = none
 
+pub fn has_guessed() -> Bool { not @shop.attempts.is_empty() }
+
 pub fn start_over() {
   @shop = Workshop()
   @hauling = []
