@@ -27,6 +27,7 @@ The brief leaves these open, so they were decided here.
 - **A record is set at the guess,** and stands if she changes the machine during the pull.
 - **A printed loss may tick down by 0.1 J during a lift,** since the sum matters more. Each loss is the difference of two rounded amounts, so that the account adds up.
 - **Each step through a gear menu is a swap.** So the arrow keys in a closed menu swap each gear that they pass, which can change another mount.
+- **"Start over" asks first once she has made any guess,** even if its machine has changed since. The focus starts on declining, and Escape declines too.
 - **A reload starts over.** The page saves nothing.
 
 ## The rules that it keeps
@@ -46,10 +47,11 @@ These are proved, for every setting of the machines:
 - **Nothing is free.** Friction never adds to the force, and the hand's force times distance is never less than the piano's. The piano rises just when the force that's needed is less than the hand's strength. (`rig.stet`, `work.stet`)
 - **A guess is recorded once, and marked rightly.** A change starts over just the figures whose pivot, rope, mounted gears, friction or grip it changes, and a guess or a pull touches no other figure. (`workshop.stet`)
 - **A record is a rig that she guessed about in that figure, and that can lift the piano.** There is one once she has tried any such rig, whether or not its pull finished. No other had a weaker grip, or the same grip and a shorter pull. (`workshop.stet`)
+- **Nothing calls `bench.start_over`** unless `bench.has_guessed` said no, or she agreed. That `has_guessed` is right is only tested. (`app.stet`)
 
 ### Where the proofs stop
 
-- They cover the rules' functions, and take the grips' strengths and the 20 cm from the code. Nothing is proved about the views or `bench.stet`, which pass those functions their values and show their answers.
+- They cover the rules' functions, and take the grips' strengths and the 20 cm from the code. Apart from when the page starts over, which trusts Stet's experimental model of a page, nothing is proved about the views or `bench.stet`, which pass those functions their values and show their answers.
 - Of the sentences, only the words that are quoted above, and the name of the most wasteful stage, are proved. Putting each amount in its place, and writing its digits and its "≈", is only tested.
 - A claim about a function is about the calls that return. Deciding the outcome, and working out the hand's pull and the account, are also proved never to overflow or panic. Elsewhere, as in `Fraction.rounded` when it rounds a force or a distance, an overflow or a value out of range is checked at run time.
 - They take Stet's standard library as right, and assume that memory and time don't run out. No claim assumes that the code it calls returns. `stet prove -v` lists what's assumed.

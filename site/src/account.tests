@@ -91,6 +91,7 @@ test "the reminder to guess stays in its figure, until she guesses or starts ove
   drag_hand_down(tab, 50.0)
   expect words_in(tab, :lever, ".question h3") == "Guess first! Will the piano rise?"
   tab.click("Start over")
+  tab.click("Yes, start over")
   expect words_in(tab, :lever, ".question h3") == "Will the piano rise?"
 }
 

@@ -24,6 +24,7 @@ view Page() {
     <GearLesson/>
     <ChainLesson/>
     <Ending/>
+    <dialog.ConfirmDialog/>
   </main>
 }
 

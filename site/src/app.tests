@@ -31,6 +31,7 @@ test "the ending keeps the score and each figure's shortest lift, until she star
   tab.type(part(:lever, "[name=pivot]"), "39")
   guess(tab, :lever, "It will rise")
   tab.click("Start over")
+  tab.click("Yes, start over")
   wait(1s)
   expect tab.texts(css(".score")) == ["You haven’t made a guess yet."]
   expect tab.count(css(".lifted")) == 0 and lifted(tab, :lever) == 0.0
@@ -51,6 +52,7 @@ test "starting over leaves no trace of anything that was tapped, set or guessed"
     guess(tab, :chain, "It will rise")
     drag_along(tab, figure, [at, at + point(10.0, 0.0)])
     tab.click("Start over")
+    tab.click("Yes, start over")
     expect (tab.screen(), tab.count(css("main *"))) == as_opened
   }
 }

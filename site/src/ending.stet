@@ -1,4 +1,5 @@
 // The moral of the page, and how the student has done.
+import widgets/dialog
 import ./bench
 import ./product { Product, by_hand }
 import ./workshop { Figure }
@@ -29,7 +30,20 @@ pub view Ending() {
   </section>
 }
 
-fn start_over() {
+action start_over() {
+  skip if running
+
+  if bench.has_guessed() {
+    agrees = await dialog.confirm(
+      "Start over?",
+      detail: "This resets your machines, and clears your score and your records.",
+      accept: "Yes, start over",
+      decline: "No, keep my work",
+      is_destructive: true,
+    )
+    if not agrees { return }
+  }
+
   bench.start_over()
   Window.focus("title")
 }

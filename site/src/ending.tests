@@ -1,4 +1,4 @@
-import test_tabs { css, open_tab, role, wait }
+import test_tabs { css, open_tab, wait }
 import ./helpers { guess, set_controls }
 
 with test_tabs
@@ -27,4 +27,23 @@ test "after a lift, starting over asks first, and declining changes nothing" {
   tab.click("Start over")
   tab.click("Yes, start over")
   expect tab.screen() == as_opened
+}
+
+test "a guess whose machine has since changed still counts, and the keyboard can answer" {
+  tab = open_tab("/")
+  as_opened = tab.screen()
+  guess(tab, :lever, "It will stay")
+  set_controls(tab, :lever, [("pivot", 39)])
+  as_changed = tab.screen()
+
+  // A second press of Enter declines, so that holding the key down loses nothing.
+  for key in ["escape", "enter"] {
+    tab.press_in("Start over", "enter")
+    expect tab.is_focused("No, keep my work")
+    tab.press(key)
+    expect tab.screen() == as_changed and tab.is_focused("Start over")
+  }
+
+  for key in ["enter", "tab", "enter"] { tab.press(key) }
+  expect tab.screen() == as_opened and tab.is_focused(css("#title"))
 }

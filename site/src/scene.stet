@@ -49,7 +49,9 @@ pub view Scene(
     if is_ignored(event) { return }
     @pointer = event.id
     @pointer_at = locate(event)
-    if not @has_hand { on.press(Press { at: @pointer_at, can_scroll: event.touch or event.pen }) }
+    if not @has_hand {
+      on.press(Press { at: @pointer_at, can_scroll: event.touch or event.pen })
+    }
   }
 
   fn press_hand(event: PointerEvent) {

@@ -59,6 +59,7 @@ fn Session.play(edit self, tab: BrowserTab, step: Step) {
     :pull(figure, expects_rise, percent) => @pull(tab, figure, expects_rise, percent)
     :start_over => {
       tab.click("Start over")
+      if not @marks.is_empty() { tab.click("Yes, start over") }
       self = Session {}
     }
   }
