@@ -1,8 +1,8 @@
 import math { pi }
-import test_tabs { css, open_tab, wait }
+import test_tabs { BrowserTab, css, open_tab, wait }
 import ./helpers {
-  build_rough_chain, guess, leave_friction_in, lifted, part, position, set_controls, wheels_wrapped,
-  words_in,
+  build_largest_chain, build_rough_chain, guess, leave_friction_in, lifted, open_on_phone, part,
+  position, set_controls, wheels_wrapped, words_in,
 }
 
 with test_tabs
@@ -129,4 +129,33 @@ test "the hand and the sliders are labelled with what they're set to" {
     and words_in(tab, :lever, ".strength") == "300 N"
   expect words_in(tab, :chain, ".frictions label")
     == "8% friction per mesh | 5% friction per wheel | 4% friction per pivot"
+}
+
+test "the sliders show the number of wheels, and both of the lever's arms" {
+  tab = open_tab("/")
+  build_rough_chain(tab)
+  expect words_in(tab, :chain, ".stages label:has(input)")
+    == "Wheels threaded: 4 | Pivot: 3.9 m on your side, 0.3 m on the piano’s"
+}
+
+// The numbers in the chain's picture or beside it that are in type of at least 11 pixels. A line of
+// type is at most 1.4 times as high as its size.
+fn readable_in_picture(tab: BrowserTab) -> List<Text> {
+  labels = part(:chain, ".picture :is(text, b)")
+  boxes = tab.bounding_boxes(labels)
+  var readable = List<Text>()
+  for index, text in tab.texts(labels) {
+    if boxes[index].height >= 11.0 * 1.4 { readable.push(text) }
+  }
+
+  readable
+}
+
+test "on a phone, the forces and distances of the longest pull can be read" {
+  tab = open_on_phone()
+  build_largest_chain(tab)
+  guess(tab, :chain, "It will rise")
+  set_controls(tab, :chain, [("pull", 100)])
+  expect readable_in_picture(tab) == ["6.3 N", "1,800 N", "249.6 m", "0.2 m"]
+  expect not tab.overflows_horizontally(css("html"))
 }
