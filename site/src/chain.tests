@@ -1,8 +1,8 @@
 import math { pi }
 import test_tabs { BrowserTab, css, open_tab, wait }
 import ./helpers {
-  build_largest_chain, build_rough_chain, guess, leave_friction_in, lifted, open_on_phone, part,
-  position, set_controls, wheels_wrapped, words_in,
+  build_largest_chain, build_rough_chain, guess, leave_friction_in, lifted, numbers_in,
+  open_on_phone, part, position, set_controls, wheels_wrapped, words_in,
 }
 
 with test_tabs
@@ -158,4 +158,39 @@ test "on a phone, the forces and distances of the longest pull can be read" {
   set_controls(tab, :chain, [("pull", 100)])
   expect readable_in_picture(tab) == ["6.3 N", "1,800 N", "249.6 m", "0.2 m"]
   expect not tab.overflows_horizontally(css("html"))
+}
+
+test "each position of each of the chain's sliders has its own label" {
+  tab = open_tab("/")
+  names = ["strands", "pivot", "friction-gears", "friction-pulleys", "friction-lever"]
+  expect tab.count(part(:chain, "[type=range]")) == names.size
+  for name in names {
+    ends = ["min", "max"].map(end => numbers_in(tab, :chain, "[name={name}]", end)[0])
+    var labels = Set<Text>()
+    for value in ends[0].to_int_clamped()..=ends[1].to_int_clamped() {
+      set_controls(tab, :chain, [(name, value)])
+      label = words_in(tab, :chain, "label:has([name={name}])")
+      expect not labels.has(label)
+      labels.add(label)
+    }
+  }
+}
+
+test "on any phone, the picture's numbers can be read all through a lift" {
+  set_time_limit(120s)
+  tab = open_on_phone()
+  tab.resize(each(320, 375, 740), 740)
+  build_rough_chain(tab)
+  tab.type(part(:chain, "[name=grip]"), "Two fingers, 50 N")
+  expect readable_in_picture(tab) == ["50 N", "1,800 N", "0 m", "0 m"]
+  guess(tab, :chain, "It will rise")
+  for (percent, numbers) in [
+    (100, ["≈16.96 N", "1,800 N", "37.44 m", "0.2 m"]),
+    (1, ["≈16.96 N", "1,800 N", "0.3744 m", "0.002 m"]),
+    (0, ["50 N", "1,800 N", "0 m", "0 m"]),
+  ] {
+    set_controls(tab, :chain, [("pull", percent)])
+    expect readable_in_picture(tab).join(" | ") == numbers.join(" | ")
+    expect not tab.overflows_horizontally(css("html"))
+  }
 }
