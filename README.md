@@ -19,6 +19,7 @@ The brief leaves these open, so they were decided here.
 - **The hand eases off.** Its full strength decides whether the piano rises. After that it pulls just hard enough to keep a steady speed, so no work goes into speeding the piano up. The machines weigh nothing. The cuff shows the grip's strength while the piano is on the floor, and the steady force while it's off it.
 - **Friction adds a percentage to a stage's load** for each mesh, wheel or pivot, as in a rigger's rule of thumb. Four wheels at 5% add 20%. Only the chain has friction, or a choice of grip.
 - **A piano that doesn't move takes no work.** The rectangles' outlines, and the chain's diagram and table, show what a full lift would take. Until a guess lifts the piano, the chain says what a full lift would lose, in the same words whether or not it will rise. Dragging the hand back rewinds the pull and its account.
+- **On a narrow screen,** the chain's forces and distances are written beneath its picture, where they can be read.
 - **Each try leaves a dot** on its figure's chart, or an arrow if its force is past the end of the axis.
 - **Changing a machine** puts the piano down and asks for a new guess, in its own figure and in the chain. Swapping two spare gears changes no machine.
 - **A finger or a pen threads a wheel by a tap,** once it's lifted. A swipe from a wheel scrolls the page and changes nothing. The knot, the pivot, the gears and the hand are for dragging, so a swipe from those doesn't scroll. A mouse threads a wheel as it's pressed.
@@ -66,7 +67,7 @@ These are proved, for every setting of the machines:
 - **Against answers that were worked out by hand:**
   - Ties and near ties, of forces, of losses and of records, and the advice.
   - That the page draws the machines, the rectangles and the diagram from the right amounts.
-  - Dragging, tapping and swiping, interrupted gestures, the animation, and fitting on a phone.
+  - Dragging, tapping and swiping, interrupted gestures, the animation, and fitting and being readable on a phone.
 
 ## The code
 

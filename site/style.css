@@ -40,6 +40,7 @@ h1 { margin: 0; outline: none; font: 700 clamp(2.6rem, 6vw, 4.4rem) / 1 var(--fo
 .wood { fill: var(--wood); stroke: #7f5623; stroke-width: 1.3 }
 .notches { stroke: #7f5623; stroke-width: 5; stroke-dasharray: 1 9 }
 .caption { fill: var(--foreground); font-size: 15px; font-weight: 600; text-anchor: middle }
+.ranged-right { text-anchor: end }
 .trail { fill: none; stroke: currentColor; opacity: 0.55; pointer-events: none }
 .trail.of-piano { opacity: 0.3 }
 .bar { stroke: var(--iron); stroke-linecap: square }

@@ -1,5 +1,6 @@
 // The last figure, in which the three machines work one after another, with friction.
 import ./account { Account }
+import ./amounts { metres }
 import ./bench
 import ./formula { Formula, Reduced }
 import ./gears
@@ -9,11 +10,13 @@ import ./machines { Machine, lever_ratio, most_strands }
 import ./props { Rope }
 import ./pulleys
 import ./question { Question }
-import ./rig { Grip, Percent, most_friction }
+import ./rig { Grip, Percent, most_friction, piano_weight }
 import ./scene { Scene }
 import ./tackle { Tackle }
+import ./verdict { hand_force }
 import ./waste { Waste }
 import ./winch { Winch, drum_radius }
+import ./work { pull_by_hand, pull_on_piano }
 import ./workshop { Setup }
 
 pub view Sheet() {
@@ -21,10 +24,14 @@ pub view Sheet() {
     <div class="stages">
       <fieldset><legend>"You"</legend><GripControl/></fieldset>
       <fieldset><legend>"turn the gears,"</legend><gears.Control/></fieldset>
-      <fieldset><legend>"which haul the pulleys,"</legend><pulleys.Control/></fieldset>
-      <fieldset><legend>"which pull the lever."</legend><lever.Control/></fieldset>
+      <fieldset>
+        <legend>"which haul the pulleys,"</legend><pulleys.Control shows_value={true}/>
+      </fieldset>
+      <fieldset>
+        <legend>"which pull the lever."</legend><lever.Control shows_value={true}/>
+      </fieldset>
     </div>
-    <div class="picture"><Picture/></div>
+    <div class="picture"><Picture/><Readings/></div>
     <div class="controls">
       <Sum/>
       <div class="frictions">
@@ -79,6 +86,19 @@ view Picture() {
     <pulleys.Blocks tackle={@tackle} strands={@setup.strands} closed_by={@closed_by}/>
     <Rope path={@tackle.rope(@setup.strands, @lead, none)}/>
   </Scene>
+}
+
+// On a narrow screen the picture's numbers are too small to read, so they're repeated beneath it.
+view Readings() {
+  live rig = bench.setup.rig(:chain)
+  live height = bench.shop.trial(:chain).height
+
+  <p class="readings">
+    <span class="of-hand">"Hand " <b>{hand_force(@rig, @height).text()}</b></span>
+    <span class="of-piano">"Piano " <b>"{piano_weight.with_commas()} N"</b></span>
+    <span class="of-hand">"Pulled " <b>{metres(pull_by_hand(@rig, @height).distance)}</b></span>
+    <span class="of-piano">"Lifted " <b>{metres(pull_on_piano(@height).distance)}</b></span>
+  </p>
 }
 
 view Sum() {

@@ -109,11 +109,17 @@ view ArmLabel(at: Point, notches: Whole) {
 }
 
 // The slider is the length of the hand's arm, so that it moves the same way as the pivot.
-pub view Control() {
+pub view Control(shows_value: Bool = false) {
   live long_arm = beam_notches - bench.setup.pivot
 
   <label>
-    "Pivot"
+    <span>
+      "Pivot"
+      if shows_value {
+        ": " <b>{arm(@long_arm)}</b> " on your side, "
+        <b>{arm(bench.setup.pivot)}</b> " on the piano’s"
+      }
+    </span>
     <input
       type="range"
       name="pivot"

@@ -122,9 +122,11 @@ view StrandNumber(number: Int, at: Point) {
   <text class="caption strand" x={at.x} y={at.y + 5.0}>"{number}"</text>
 }
 
-pub view Control() {
+pub view Control(shows_value: Bool = false) {
   <label>
-    "Wheels threaded"
+    <span>
+      "Wheels threaded" if shows_value { ": " <b>"{bench.setup.strands}"</b> }
+    </span>
     <input
       type="range"
       name="strands"

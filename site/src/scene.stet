@@ -95,7 +95,7 @@ pub view Scene(
     if @trial.height > 0 {
       lift = pull_on_piano(@trial.height)
       <Trail class="of-piano" pull={lift} track={:down} end={point(ring.x, floor_y)}/>
-      <text class="caption floor-note" x={ring.x} y={floor_y + 19.0}>
+      <text class="caption floor-note ranged-right" x={ring.x + 60.0} y={floor_y + 19.0}>
         "Lifted {metres(lift.distance)}"
       </text>
 

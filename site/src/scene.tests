@@ -1,5 +1,5 @@
 import test_tabs { open_tab, wait }
-import ./helpers { guess, part, set_controls, words_in }
+import ./helpers { drag_along, guess, open_on_phone, part, position, set_controls, words_in }
 
 with test_tabs
 
@@ -47,5 +47,19 @@ test "the longest forces fit on the sleeve, and in the picture, where the hand i
     boxes = [".scene", ".sleeve", ".hand text"].map(name => tab.bounding_box(part(figure, name)))
     expect boxes[0].x <= boxes[1].x <= boxes[2].x
     expect boxes[2].x + boxes[2].width <= boxes[1].x + boxes[1].width
+  }
+}
+
+test "on a phone, the many digits of a lift that has just begun stay in the picture" {
+  tab = open_on_phone()
+  set_controls(tab, :lever, [("pivot", 39)])
+  guess(tab, :lever, "It will rise")
+  set_controls(tab, :lever, [("pull", 1)])
+  hand = position(tab, :lever, ".hand")
+  drag_along(tab, :lever, [hand, hand + point(0.0, 30.0)])
+  expect words_in(tab, :lever, ".floor-note").starts_with("Lifted ≈0.02")
+  scene = tab.bounding_box(part(:lever, ".scene"))
+  for note in tab.bounding_boxes(part(:lever, ".floor-note")) {
+    expect scene.x <= note.x and note.x + note.width <= scene.x + scene.width
   }
 }
