@@ -60,7 +60,7 @@ These are proved, for every setting of the machines:
 
 ### What's only tested
 
-- **Against a plain model** (`model.tests`), which shares no arithmetic with the page: each grip's strength, and the headline, comparison and reason for generated rigs. Three long random sessions also read the answers, cuffs, accounts, blame, table, score and records from the page after every step (`session.tests`).
+- **Against a plain model** (`model.tests`), which shares no arithmetic with the page: each grip's strength, and the headline, comparison, reason and blame for generated rigs. Three long random sessions also read the answers, cuffs, accounts, blame, table, score and records from the page after every step (`session.tests`).
 - **For every setting of the wheels and the friction:** that no stage's printed loss is larger than that of one that's blamed.
 - **Over random tries:** that each has a mark on its chart, and nothing is drawn outside it.
 - **By reading printed numbers back:** their digits, a distance's rounding and "≈", and that the rows of generated chains' tables multiply out.
@@ -82,4 +82,4 @@ It's all in site/src.
 | Pictures | `scene`, `props`, `lever`, `pulleys`, `gears`, `chain`, `rectangles`, `waste` |
 | The rest of the page | `app`, `lesson`, `question`, `formula`, `account`, `ending` |
 
-Of Stet's parts, it uses the look, icons and extra/data_table. It leaves extra/sortable, which moves a row within a list, since gears trade places inside a drawing. It leaves tabs, since the figures are meant to be read in order down the page, and tooltips, since the hints are written on the page.
+Of Stet's parts, it uses the look, icons, dialog and extra/data_table. It leaves extra/sortable, which moves a row within a list, since gears trade places inside a drawing. It leaves tabs, since the figures are meant to be read in order down the page, and tooltips, since the hints are written on the page.

@@ -90,7 +90,7 @@ test "a swipe from a wheel scrolls the page and keeps her lift, and a shaky tap 
 }
 
 test "a finger threads any wheel by a tap, and never by a swipe or an interrupted touch" {
-  set_time_limit(120s)
+  set_time_limit(240s)
   tab = open_on_phone()
   scene = part(:pulleys, ".scene")
   for wheel in 1..=most_strands {

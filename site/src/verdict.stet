@@ -38,7 +38,7 @@ fn margin(rig: Rig) -> Newtons {
 }
 
 // The force with which the hand would keep the piano moving.
-pub fn steady_force(rig: Rig) -> Newtons {
+fn steady_force(rig: Rig) -> Newtons {
   spec strength = 100 * rig.grip.strength
   claim (result.hundredths < strength) == rig.lifts()
   claim (result.hundredths == strength) == (rig.outcome() == :balances)

@@ -60,6 +60,16 @@ test "every rig is explained as the model says" (
   expect blame(rig, rig.lifts()) == model_of(setup, :chain).blame(true)
 }
 
+test "at any height off the floor, the cuff has the steady force, and the distance can be printed" (
+  rig: Rig,
+  drawn: Height,
+) {
+  for height in [1, max(drawn, 1), full_height] {
+    expect hand_force(rig, height) == steady_force(rig)
+    expect metres(pull_by_hand(rig, height).distance) != "≈0 m"
+  }
+}
+
 fn told(rig: Rig) -> Telling {
   Telling { headline: headline(rig.outcome()), comparison: comparison(rig), reason: reason(rig) }
 }
