@@ -20,7 +20,9 @@ pub fn Product.new(rig: Rig, link: Link) -> Product {
   claim -exact.bottom < 2 * error <= exact.bottom and result.joules.is_exact == (error == 0)
 
   // The hand's force is printed below its strength just when the piano rises.
-  claim if link == by_hand { (result.newtons.hundredths < 100 * rig.grip.strength) == rig.lifts() }
+  claim if link == by_hand {
+    (result.newtons.hundredths < 100 * rig.grip.strength) == rig.lifts()
+  }
 
   pull = pulls(rig, full_height)[link]
   product = Product {
