@@ -2,7 +2,7 @@
 
 A web page for a student who's meeting simple machines. There's a piano of 1,800 N, a hand that can pull with 300 N, and 20 cm to lift it.
 
-Slide a lever's pivot, thread a rope around pulleys, or swap gears, and then guess whether the piano will rise. The hand pulls, the page explains what happened, and two rectangles of force times distance show what the trade was. The last figure chains the same three machines together, adds friction, and shows which stage wastes the most. Everything that can be dragged has a slider or a menu too.
+Slide a lever's pivot, thread a rope around pulleys, or swap gears, and then guess whether the piano will rise. The hand pulls, the page explains what happened, and two rectangles of force times distance show what the trade was. The last figure chains the same three machines together, adds friction, and shows which stage wastes the most. It also has five jobs, in which a pull can be too long. Everything that can be dragged has a slider or a menu too.
 
     stet run --watch    # serves the page, and prints its address
     stet test           # runs the tests, some of which need Chromium
@@ -24,12 +24,33 @@ The brief leaves these open, so they were decided here.
 - **Changing a machine** puts the piano down and asks for a new guess, in its own figure and in the chain. Swapping two spare gears changes no machine.
 - **A finger or a pen threads a wheel by a tap,** once it's lifted. A swipe from a wheel scrolls the page and changes nothing. The knot, the pivot, the gears and the hand are for dragging, so a swipe from those doesn't scroll. A mouse threads a wheel as it's pressed.
 - **Rounding.** A force or a distance that's been rounded starts with "≈". A distance under 1 m has four significant digits, and a longer one is to the millimetre, with no zeros at the end. A force is never rounded onto the limit that it's compared with, so 1,799.997 N at the piano is "≈1,799.99 N". Work is always to a tenth of a joule. Beside its force and distance, it starts with "≈" just when it was rounded, but the account, the diagram and the sentences about losses have plain tenths. The blame goes by the exact losses, and the page says so if rounding makes another look as big.
-- **The chain's record,** at the foot of the page, is the shortest pull with the weakest grip that has lifted the piano. A pull that only ties a record doesn't take it.
+- **The chain's record,** at the foot of the page, is the shortest pull with the weakest grip that has lifted the piano. A pull that only ties a record doesn't take it, and nor does one in a job.
 - **A record is set at the guess,** and stands if she changes the machine during the pull.
 - **A printed loss may tick down by 0.1 J during a lift,** since the sum matters more. Each loss is the difference of two rounded amounts, so that the account adds up.
 - **Each step through a gear menu is a swap.** So the arrow keys in a closed menu swap each gear that they pass, which can change another mount.
-- **"Start over" asks first once she has made any guess,** even if its machine has changed since. The focus starts on declining, and Escape declines too.
+- **"Start over" asks first once she has made any guess,** even if its machine has changed since, or has called a job impossible. The focus starts on declining, and Escape declines too.
 - **A reload starts over.** The page saves nothing.
+
+## The jobs
+
+The chain opens in free play, and has five jobs beside it.
+
+| Job | Piano | Height | Grip | Longest pull | Friction per mesh, wheel, pivot |
+|-|-|-|-|-|-|
+| Onto the trolley | 2,400 N | 0.15 m | Whole hand | 1.8 m | None |
+| The concert grand | 4,800 N | 0.1 m | Two fingers | 16 m | 5%, 5%, 5% |
+| Rusty wheels | 1,800 N | 0.2 m | Two fingers | 11 m | 2%, 20%, 2% |
+| Up the step | 3,000 N | 0.2 m | Two fingers | 11.5 m | None |
+| Showing off | 2,000 N | 0.12 m | One finger | 40 m | 8%, 5%, 4% |
+
+- **A job uses her machines as they stand.** Its grip and friction are locked, and hers come back in free play. Switching puts the chain's piano down and asks for a new guess, and touches no other figure. A "full lift" is to the job's height.
+- **It stays, gets there or stops short.** It gets there if it rises and a full lift needs the longest pull or less. The job is then done, as of the guess, even a wrong one. If it needs more, it rises until she has pulled exactly the longest pull, which is the slider's end. The account has the work really done, and a full lift's losses keep their "would". Until she guesses, the table hides distances as well as forces.
+- **In a job, a height or the hand's distance is never rounded onto its limit,** in the text, the picture or the table.
+- **After a failure, the advice is to raise or lower the ratio.** But if a full lift takes at least her strength times the longest pull, no ratio alone will do, and it suggests fewer wheels if they rub.
+- **The box** is as wide as her strength and as tall as the longest pull. After the guess, the hand's rectangle for a full lift is drawn over it. The chart is twice the box each way, and a rectangle that runs off it is cut off, and marked so. The heat is a striped strip down the rectangle's right side, or along its top if that side is cut off.
+- **Efficiency** is a full lift's exact work delivered over its exact work put in, to a tenth of a percent, with "≈" if it's rounded. It follows any guess in the chain, in free play too.
+- **"No machine can do this"** can be pressed once in each job that isn't done, and then the answer takes the button's place. It counts in her score, and leaves the piano and her other guess alone.
+- **The foot of the page** lists each job as open, as rightly called impossible, or as done, with the best efficiency that did it.
 
 ## The rules that it keeps
 
