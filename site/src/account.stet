@@ -4,17 +4,18 @@ import ./amounts { joules }
 import ./bench
 import ./fraction { Whole }
 import ./machines { Machine }
-import ./work { full_height, ledger }
+import ./travel { whole_pull }
+import ./work { ledger }
 import ./workshop { Figure }
 
 pub view Account(figure: Figure) {
-  live height = bench.shop.trial(figure).height
-  live books = ledger(bench.setup.rig(figure), @height)
+  live progress = bench.shop.trial(figure).progress
+  live books = ledger(bench.setup.rig(figure), bench.shop.height(figure))
   live can_move = bench.shop.can_move(figure)
 
   <div class="account">
     if @can_move {
-      <Playback figure={figure} percent={@height * 100 / full_height}/>
+      <Playback figure={figure} percent={@progress * 100 / whole_pull}/>
     } else {
       <p class="idle">"However hard you pull, no work is done until something moves."</p>
     }
@@ -53,7 +54,7 @@ view Playback(figure: Figure, percent: Int) {
         min="0"
         max="100"
         value={percent}
-        on.input={bench.hold_at(figure, value * full_height / 100)}
+        on.input={bench.hold_at(figure, value * whole_pull / 100)}
       />
     </label>
   </div>

@@ -1,7 +1,8 @@
 // The page's state: the workshop, and the pulls that are playing out in it.
 import ./machines { Place }
+import ./travel { Progress, height_at, whole_pull }
 import ./workshop { Figure, Guess, Setup, Workshop }
-import ./work { Height, full_height, micrometres_per_metre, pull_by_hand }
+import ./work { pull_by_hand }
 
 pub var shop = Workshop()
 pub live setup = @shop.setup
@@ -41,17 +42,17 @@ pub fn guess_and_pull(figure: Figure, guess: Guess) {
 pub fn pull_from_start(figure: Figure) {
   if not @shop.can_move(figure) { return }
   if Window.matches_media("(prefers-reduced-motion: reduce)") {
-    @shop.raise_to(figure, full_height)
+    @shop.pull_to(figure, whole_pull)
     return
   }
 
-  @shop.raise_to(figure, 0)
+  @shop.pull_to(figure, 0)
   if not @hauling.has(figure) { @hauling.push(figure) }
 }
 
-pub fn hold_at(figure: Figure, height: Height) {
+pub fn hold_at(figure: Figure, progress: Progress) {
   take_hand(figure)
-  @shop.raise_to(figure, height)
+  @shop.pull_to(figure, progress)
 }
 
 pub fn take_hand(figure: Figure) {
@@ -59,9 +60,7 @@ pub fn take_hand(figure: Figure) {
   if @shop.trial(figure).guess is none { @pulled_too_soon = figure }
 }
 
-pub fn move_hand(figure: Figure, metres: F64) {
-  raise_by(figure, metres * F64(micrometres_per_metre) / @setup.rig(figure).ratio().to_float())
-}
+pub fn move_hand(figure: Figure, metres: F64) { pull_by(figure, metres / metres_to_pull(figure)) }
 
 task haul {
   run while not @hauling.is_empty()
@@ -73,21 +72,22 @@ task haul {
     // A hidden tab gets no frames, so a long gap counts as a short one.
     seconds = min(now - last_frame, 100.0) / 1000.0
     last_frame = now
-    for figure in @hauling {
-      raise_by(figure, F64(full_height) * seconds / seconds_to_lift(figure))
-    }
+    for figure in @hauling { pull_by(figure, seconds / seconds_to_lift(figure)) }
 
-    @hauling = @hauling.filter(figure => @shop.trial(figure).height < full_height)
+    @hauling = @hauling.filter(figure => @shop.trial(figure).progress < whole_pull)
   }
 }
 
 // A longer pull takes longer, but not in proportion, or the chain would take minutes.
-fn seconds_to_lift(figure: Figure) -> F64 {
-  metres = pull_by_hand(@setup.rig(figure), full_height).distance.to_float()
-  min(1.5 + metres.sqrt(), 14.0)
+fn seconds_to_lift(figure: Figure) -> F64 { min(1.5 + metres_to_pull(figure).sqrt(), 14.0) }
+
+fn metres_to_pull(figure: Figure) -> F64 {
+  rig = @setup.rig(figure)
+  pull_by_hand(rig, height_at(rig, whole_pull)).distance.to_float()
 }
 
-fn raise_by(figure: Figure, micrometres: F64) {
-  height = F64(@shop.trial(figure).height) + micrometres
-  @shop.raise_to(figure, height.round().to_int_clamped(0, full_height))
+// Moves the hand on by a share of its whole pull.
+fn pull_by(figure: Figure, share: F64) {
+  progress = F64(@shop.trial(figure).progress) + share * F64(whole_pull)
+  @shop.pull_to(figure, progress.round().to_int_clamped(0, whole_pull))
 }

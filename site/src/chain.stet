@@ -59,7 +59,7 @@ fn tackle_under(pose: lever.Pose, rest: lever.Pose) -> Tackle {
 
 view Picture() {
   live setup = bench.setup
-  live lifted = centimetres(bench.shop.trial(:chain).height)
+  live lifted = centimetres(bench.shop.height(:chain))
   live pose = lever.pose(@setup.pivot, @lifted, lever_end_x)
   live tackle = tackle_under(@pose, lever.pose(@setup.pivot, 0.0, lever_end_x))
   live closed_by = @lifted * lever_ratio(@setup.pivot).to_float()
@@ -91,7 +91,7 @@ view Picture() {
 // On a narrow screen the picture's numbers are too small to read, so they're repeated beneath it.
 view Readings() {
   live rig = bench.setup.rig(:chain)
-  live height = bench.shop.trial(:chain).height
+  live height = bench.shop.height(:chain)
 
   <p class="readings">
     <span class="of-hand">"Hand " <b>{hand_force(@rig, @height).text()}</b></span>

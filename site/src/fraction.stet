@@ -44,7 +44,7 @@ pub fn Fraction.in_lowest_terms(self) -> Fraction {
 pub fn Fraction.rounded(self, parts: Positive) -> Whole {
   claim -@bottom < 2 * (result * @bottom - @top * parts) <= @bottom
 
-  (2 * @top * parts + @bottom) / (2 * @bottom)
+  Int((2 * i128(@top) * parts + @bottom) / (2 * i128(@bottom)))
 }
 
 // Rounds to a count of parts that's on the same side of `limit` as the fraction is. Plain rounding

@@ -114,7 +114,7 @@ pub view Picture() {
   var held: Place? = none
   var carried_to: Point? = none
 
-  live lifted = centimetres(bench.shop.trial(:gears).height)
+  live lifted = centimetres(bench.shop.height(:gears))
   live winch = Winch { gearbox: bench.setup.gearbox, drum: point(506.0, 124.0), wound: @lifted }
   live ring = point(@winch.drum.x + drum_radius, resting_ring_y - @lifted)
   live counts = bench.setup.gearbox.gears

@@ -1,5 +1,5 @@
 // The scenes are drawn to scale, with one unit to a centimetre, and y pointing down.
-import ./work { Height, micrometres_per_metre }
+import ./travel { Height }
 
 pub data Point { x: F64, y: F64 }
 pub Point is vector
@@ -25,4 +25,4 @@ pub const floor_y = 390.0
 // This is where the ring of the piano's sling is while the piano stands on the floor.
 pub const resting_ring_y = 244.0
 
-pub fn centimetres(height: Height) -> F64 { F64(height) * 100.0 / F64(micrometres_per_metre) }
+pub fn centimetres(height: Height) -> F64 { F64(height.top) * 100.0 / F64(height.bottom) }

@@ -4,8 +4,8 @@ import ./bench
 import ./fraction { Fraction, Whole }
 import ./geometry { Point, centimetres, point, resting_ring_y }
 import ./machines { Notch, beam_notches, farthest_notch, lever_ratio, nearest_notch }
+import ./rig { usual_lift }
 import ./scene { Scene }
-import ./work { full_height }
 import ./workshop { Setup }
 import ./formula { Formula, Stacked }
 
@@ -15,11 +15,14 @@ const pivot_y = 176.0
 
 pub data Pose { pivot: Point, pulled_end: Point, loaded_end: Point, ring: Point, degrees: F64 }
 
-// The beam is level halfway through the lift, and `end_x` is where the piano's end is then.
+// The beam is level halfway through the usual lift, when the piano is this many centimetres up.
+const level_at = F64(usual_lift) / 10.0 / 2.0
+
+// `end_x` is where the piano's end is when the beam is level.
 pub fn pose(notch: Notch, lifted: F64, end_x: F64) -> Pose {
   short_arm = F64(notch) * notch_spacing
   pivot = point(end_x - short_arm, pivot_y)
-  tilt = ((centimetres(full_height) / 2.0 - lifted) / short_arm).asin()
+  tilt = ((level_at - lifted) / short_arm).asin()
   along = point(tilt.cos(), tilt.sin())
   loaded_end = pivot + along * short_arm
   Pose {
@@ -61,7 +64,7 @@ pub view Picture() {
   var held_at: F64? = none
 
   live notch = bench.setup.pivot
-  live now = pose(@notch, centimetres(bench.shop.trial(:lever).height), figure_end_x)
+  live now = pose(@notch, centimetres(bench.shop.height(:lever)), figure_end_x)
 
   fn take_hold(at: Point) {
     offset = at - @now.pivot

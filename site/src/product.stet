@@ -1,7 +1,8 @@
 // A full lift's force, distance and work, rounded to be printed side by side.
 import ./amounts { Decimals, Newtons, in_decimals, in_metres, newtons }
 import ./rig { Rig }
-import ./work { Pull, full_height, pulls }
+import ./travel { full_height }
+import ./work { Pull, pulls }
 
 pub type Product { newtons: Newtons, metres: Decimals, joules: Decimals }
 
@@ -15,7 +16,7 @@ pub fn Product.new(rig: Rig, link: Link) -> Product {
   claim multiplies_out(result)
 
   // The work is to the nearest tenth, and counts as exact just when it is.
-  spec exact = pulls(rig, full_height)[link].work
+  spec exact = pulls(rig, full_height(rig))[link].work
   spec error = result.joules.count * exact.bottom - 10 * exact.top
   claim -exact.bottom < 2 * error <= exact.bottom and result.joules.is_exact == (error == 0)
 
@@ -24,7 +25,7 @@ pub fn Product.new(rig: Rig, link: Link) -> Product {
     (result.newtons.hundredths < 100 * rig.grip.strength) == rig.lifts()
   }
 
-  pull = pulls(rig, full_height)[link]
+  pull = pulls(rig, full_height(rig))[link]
   product = Product {
     newtons: newtons(pull.force, rig.grip.strength),
     metres: in_metres(pull.distance),

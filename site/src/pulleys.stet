@@ -53,7 +53,7 @@ pub view Picture() {
   var tap: Tap? = none
 
   live strands = bench.setup.strands
-  live lifted = centimetres(bench.shop.trial(:pulleys).height)
+  live lifted = centimetres(bench.shop.height(:pulleys))
   live ring = point(left + F64(most_strands + 1) * radius, resting_ring_y - @lifted)
   live tackle = Tackle { fixed: point(left, 47.0), moving: point(left, @ring.y - 35.0), radius }
   live hand = point(left, 128.0 + F64(@strands) * @lifted)

@@ -4,7 +4,8 @@ import ./bench
 import ./geometry { Point, point }
 import ./product { Product, by_hand, on_piano }
 import ./rig { Rig, piano_weight }
-import ./work { Pull, full_height, pull_by_hand, pull_on_piano }
+import ./travel { full_height }
+import ./work { Pull, pull_by_hand, pull_on_piano }
 import ./workshop { Figure }
 
 const origin = point(52.0, 352.0)
@@ -35,10 +36,10 @@ fn Plot.curve(self, work: F64) -> Text {
 
 pub view Rectangles(figure: Figure) {
   live rig = bench.setup.rig(figure)
-  live height = bench.shop.trial(figure).height
+  live height = bench.shop.height(figure)
   live has_guessed = bench.shop.trial(figure).guess is not none
-  live needed = pull_by_hand(@rig, full_height)
-  live lift = pull_on_piano(full_height)
+  live needed = pull_by_hand(@rig, full_height(@rig))
+  live lift = pull_on_piano(full_height(@rig))
   live plot = Plot { most_newtons: max(@needed.force.to_float(), F64(piano_weight)) }
   live attempts = bench.shop.attempts.filter(attempt => attempt.figure == figure)
 
@@ -84,7 +85,7 @@ pub view Rectangles(figure: Figure) {
 // A try that's past the end of the axis gets an arrow. Stretching the axis to reach it would leave
 // every later rectangle too narrow to see.
 view Try(plot: Plot, rig: Rig) {
-  live at = plot.corner(pull_by_hand(rig, full_height))
+  live at = plot.corner(pull_by_hand(rig, full_height(rig)))
 
   if @at.x <= origin.x + plot_width {
     <circle class="tried" class.rose={rig.lifts()} cx={@at.x} cy={@at.y} r="4.5"/>

@@ -1,10 +1,12 @@
 // A rig is a hand, the piano, and whichever machines stand between them. This file decides whether
 // the piano rises.
-import ./fraction { Fraction, whole }
+import ./fraction { Fraction, Positive, whole }
 import ./machines { Machine, Notch, Strands, Train, lever_ratio }
 
-// Forces are in newtons.
+// Forces are in newtons, and lengths in millimetres.
 pub const piano_weight = 1800
+pub const usual_lift = 200
+pub const millimetres_per_metre = 1000
 
 pub table Grip | title: Str    | strength: Int | fingers: Int {
   whole_hand   | "Whole hand"  | 300           | 4
@@ -34,6 +36,9 @@ pub data Rig {
   pivot: Notch? = none,
   friction: Friction = Friction {},
 }
+
+// How high a full lift takes the piano.
+pub fn Rig.lift(self) -> Positive { usual_lift }
 
 // `drag` is the percentage that all of the stage's contacts together add to its load.
 pub data Stage { ratio: Fraction = whole(1), drag: Size = 0 } where ratio.top >= 1

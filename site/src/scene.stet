@@ -5,8 +5,9 @@ import ./geometry { Point, floor_y, point, room_height, room_width }
 import ./props { Hand, Notes, Piano, Room }
 import ./rig { piano_weight }
 import ./track { Track }
+import ./travel { full_height }
 import ./verdict { hand_force }
-import ./work { Pull, full_height, pull_by_hand, pull_on_piano }
+import ./work { Pull, pull_by_hand, pull_on_piano }
 import ./workshop { Figure }
 
 // A finger or a pen can scroll the page by moving, and a mouse can't.
@@ -34,8 +35,8 @@ pub view Scene(
   var has_hand = false
 
   live rig = bench.setup.rig(figure)
-  live trial = bench.shop.trial(figure)
-  live is_straining = @trial.guess is not none and not @rig.lifts()
+  live height = bench.shop.height(figure)
+  live is_straining = bench.shop.trial(figure).guess is not none and not @rig.lifts()
 
   fn locate(event: PointerEvent) -> Point {
     point(event.x, event.y) * (width / max(event.width, 1.0)) + point(0.0, top)
@@ -92,25 +93,25 @@ pub view Scene(
   >
     <Room width={width}/>
     children()
-    if @trial.height > 0 {
-      lift = pull_on_piano(@trial.height)
+    if @height.top > 0 {
+      lift = pull_on_piano(@height)
       <Trail class="of-piano" pull={lift} track={:down} end={point(ring.x, floor_y)}/>
       <text class="caption floor-note ranged-right" x={ring.x + 60.0} y={floor_y + 19.0}>
         "Lifted {metres(lift.distance)}"
       </text>
 
-      pull = pull_by_hand(@rig, @trial.height)
+      pull = pull_by_hand(@rig, @height)
       <Trail class="of-hand" pull={pull} track={track} end={hand}/>
       <text class="caption floor-note" x="126" y={floor_y + 19.0}>
         "Pulled {metres(pull.distance)}"
       </text>
     }
     <Piano ring={ring}/>
-    if @trial.height == full_height { <Notes ring={ring}/> }
+    if @height.equals(full_height(@rig)) { <Notes ring={ring}/> }
     <Hand
       at={hand}
       grip={@rig.grip}
-      force={hand_force(@rig, @trial.height).text()}
+      force={hand_force(@rig, @height).text()}
       is_straining={@is_straining}
       on.pointerdown={press_hand(event)}
     />

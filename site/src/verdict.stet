@@ -3,7 +3,8 @@ import ./amounts { Newtons, is_on_same_side, joules, metres, newtons, ratio }
 import ./fraction { Fraction, whole }
 import ./machines { Machine }
 import ./rig { Outcome, Rig, piano_weight }
-import ./work { Height, full_height, ledger, most_wasteful, pull_by_hand, pull_on_piano }
+import ./travel { Height, full_height }
+import ./work { ledger, most_wasteful, pull_by_hand }
 import ./workshop { Figure }
 
 pub table headline(outcome: Outcome) -> Str {
@@ -43,21 +44,21 @@ fn steady_force(rig: Rig) -> Newtons {
   claim (result.hundredths < strength) == rig.lifts()
   claim (result.hundredths == strength) == (rig.outcome() == :balances)
 
-  newtons(pull_by_hand(rig, full_height).force, rig.grip.strength)
+  newtons(pull_by_hand(rig, full_height(rig)).force, rig.grip.strength)
 }
 
 // The hand uses all its strength until the piano leaves the floor, and then eases off.
 pub fn hand_force(rig: Rig, height: Height) -> Newtons {
-  claim if height == 0 {
+  claim if height.top == 0 {
     result.hundredths == 100 * rig.grip.strength and result.is_exact
   }
 
   // Off the floor, it's within a hundredth of the force that does the account's work.
   spec exact = pull_by_hand(rig, height).force
   spec error = result.hundredths * exact.bottom - 100 * exact.top
-  claim if height > 0 { -exact.bottom < error < exact.bottom }
+  claim if height.top > 0 { -exact.bottom < error < exact.bottom }
 
-  if height == 0 { return Newtons { hundredths: 100 * rig.grip.strength } }
+  if height.top == 0 { return Newtons { hundredths: 100 * rig.grip.strength } }
   newtons(pull_by_hand(rig, height).force, rig.grip.strength)
 }
 
@@ -96,9 +97,9 @@ pub fn reason(rig: Rig) -> Text {
 }
 
 fn price_in_distance(rig: Rig) -> Text {
-  pull = pull_by_hand(rig, full_height)
+  pull = pull_by_hand(rig, full_height(rig))
   steady = steady_force(rig).text()
-  lifted = metres(pull_on_piano(full_height).distance)
+  lifted = metres(full_height(rig))
   "Once it’s moving you ease off to {steady}, but you pull {metres(pull.distance)} to lift it {lifted}."
 }
 
@@ -130,7 +131,7 @@ pub table advice(figure: Figure, outcome: Outcome) -> Str {
 // `is_lifting` says that she has guessed, and that the piano rises. Otherwise no heat is made, so
 // this tells what a full lift would lose, in the same words whether or not the rig can make one.
 pub fn blame(rig: Rig, is_lifting: Bool) -> Text {
-  spec printed = ledger(rig, full_height)
+  spec printed = ledger(rig, full_height(rig))
   claim result.starts_with("With no friction") == (printed.put_in == printed.delivered)
   claim if is_lifting and most_wasteful(rig) is [machine] {
     result.starts_with("The biggest loss is in the {machine.name}: ")
@@ -144,7 +145,7 @@ pub fn blame(rig: Rig, is_lifting: Bool) -> Text {
     result.ends_with(" would turn into heat.") or result.ends_with(" would reach the piano.")
   }
 
-  books = ledger(rig, full_height)
+  books = ledger(rig, full_height(rig))
   worst = most_wasteful(rig)
   first = worst.first() else {
     if is_lifting {

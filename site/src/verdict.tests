@@ -1,6 +1,7 @@
 import ./machines { Gearbox, Notch, Place, Strands }
 import ./model { Telling, model_of }
 import ./rig { Friction, Grip }
+import ./travel { Progress, height_at, whole_pull }
 import ./workshop { Setup }
 
 const rough = Rig {
@@ -62,9 +63,10 @@ test "every rig is explained as the model says" (
 
 test "at any height off the floor, the cuff has the steady force, and the distance can be printed" (
   rig: Rig,
-  drawn: Height,
+  drawn: Progress,
 ) {
-  for height in [1, max(drawn, 1), full_height] {
+  for progress in [1, max(drawn, 1), whole_pull] {
+    height = height_at(rig, progress)
     expect hand_force(rig, height) == steady_force(rig)
     expect metres(pull_by_hand(rig, height).distance) != "≈0 m"
   }

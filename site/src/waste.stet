@@ -7,12 +7,13 @@ import ./fraction { Whole }
 import ./machines { Machine }
 import ./product { Product }
 import ./rig { Rig }
+import ./travel { full_height }
 import ./verdict
-import ./work { Ledger, full_height, ledger, wastes_most }
+import ./work { Ledger, ledger, wastes_most }
 
 pub view Waste() {
   live rig = bench.setup.rig(:chain)
-  live books = ledger(@rig, full_height)
+  live books = ledger(@rig, full_height(@rig))
   live is_lifting = bench.shop.can_move(:chain)
 
   <div class="waste">

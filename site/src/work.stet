@@ -3,11 +3,7 @@
 import ./fraction { Fraction, Whole, whole }
 import ./machines { Machine }
 import ./rig { Rig, Stage, piano_weight }
-
-// Heights are in micrometres, since a whole turn of a crank can be less than 2 mm at the piano.
-pub const micrometres_per_metre = 1_000_000
-pub const full_height = 200_000
-pub type Height = Int where 0 <= it <= full_height
+import ./travel { Height, full_height }
 
 // What one part of a rig does to the next, in newtons, metres and joules. The work is kept beside
 // its factors because multiplying them out could overflow.
@@ -20,11 +16,10 @@ pub type Pull {
 
 pub fn pull_on_piano(height: Height) -> Pull {
   claim result.force.top == piano_weight * result.force.bottom
-  claim result.distance.top * micrometres_per_metre == height * result.distance.bottom
+  claim identical(result.distance, height)
 
   force = whole(piano_weight)
-  distance = Fraction { top: height, bottom: micrometres_per_metre }
-  Pull { force, distance, work: force.times(distance) }
+  Pull { force, distance: height, work: force.times(height) }
 }
 
 // Whether the stage turns one pull into the other. The input goes further by the stage's ratio, and
@@ -57,7 +52,7 @@ pub fn pulls(rig: Rig, height: Height) -> [Pull; 4] {
   claim identical(result[3], pull_on_piano(height))
 
   // The amounts of work are small enough to round without an overflow.
-  claim every pull in result { pull.work.top < 1 << 52 and pull.work.bottom < 1 << 52 }
+  claim every pull in result { pull.work.top <= 10_000 * pull.work.bottom }
   claim never panics
 
   on_piano = pull_on_piano(height)
@@ -69,8 +64,8 @@ pub fn pulls(rig: Rig, height: Height) -> [Pull; 4] {
 
 pub fn pull_by_hand(rig: Rig, height: Height) -> Pull {
   claim identical(result, pulls(rig, height)[0])
-  claim result.distance.top * micrometres_per_metre * rig.ratio().bottom
-    == height * rig.ratio().top * result.distance.bottom
+  claim result.distance.top * height.bottom * rig.ratio().bottom
+    == height.top * rig.ratio().top * result.distance.bottom
 
   // Working back from the piano agrees with working forward from the hand.
   claim rig.lifts() == (result.force.top < rig.grip.strength * result.force.bottom)
@@ -78,8 +73,8 @@ pub fn pull_by_hand(rig: Rig, height: Height) -> Pull {
     == (result.force.top == rig.grip.strength * result.force.bottom)
 
   // The hand's rectangle is never smaller than the piano's, so an easier pull is a longer one.
-  claim result.force.top * result.distance.top * micrometres_per_metre
-    >= piano_weight * height * result.force.bottom * result.distance.bottom
+  claim result.force.top * result.distance.top * height.bottom
+    >= piano_weight * height.top * result.force.bottom * result.distance.bottom
   claim never panics
 
   pulls(rig, height)[0]
@@ -111,7 +106,7 @@ spec fn is_heat_of(loss: Int, stage: Stage, output: Pull) -> Bool {
 pub fn ledger(rig: Rig, height: Height) -> Ledger {
   spec exact = pulls(rig, height)
   claim is_nearest_tenth(result.put_in, exact[0].work.top, exact[0].work.bottom)
-  claim is_nearest_tenth(result.delivered, piano_weight * height, micrometres_per_metre)
+  claim is_nearest_tenth(result.delivered, piano_weight * height.top, height.bottom)
   claim is_heat_of(result.losses[0], rig.stage(:gears), exact[1])
   claim is_heat_of(result.losses[1], rig.stage(:pulleys), exact[2])
   claim is_heat_of(result.losses[2], rig.stage(:lever), exact[3])
@@ -145,14 +140,14 @@ pub fn Ledger.reaching(self, machine: Machine) -> Whole {
 // The joules that a stage loses in a full lift. Unlike a Ledger's losses, this isn't rounded.
 fn exact_loss(rig: Rig, machine: Machine) -> Fraction {
   // It's the work that goes into the stage, less the work that comes out.
-  spec input = pulls(rig, full_height)[Int(machine)].work
-  spec output = pulls(rig, full_height)[Int(machine) + 1].work
+  spec input = pulls(rig, full_height(rig))[Int(machine)].work
+  spec output = pulls(rig, full_height(rig))[Int(machine) + 1].work
   claim result.top * input.bottom * output.bottom
     == (input.top * output.bottom - output.top * input.bottom) * result.bottom
   claim (result.top > 0) == (rig.stage(machine).drag > 0)
   claim never panics
 
-  passed_on = pulls(rig, full_height)[Int(machine) + 1].work
+  passed_on = pulls(rig, full_height(rig))[Int(machine) + 1].work
   passed_on.times(Fraction { top: rig.stage(machine).drag, bottom: 100 })
 }
 
@@ -171,7 +166,7 @@ pub fn wastes_most(rig: Rig, machine: Machine) -> Bool {
 }
 
 pub fn most_wasteful(rig: Rig) -> List<Machine> {
-  spec books = ledger(rig, full_height)
+  spec books = ledger(rig, full_height(rig))
   claim every machine: Machine { result.has(machine) == wastes_most(rig, machine) }
   claim result.is_empty() == (books.put_in == books.delivered)
 
@@ -195,5 +190,5 @@ proof fn one_is_largest(a: Fraction, b: Fraction, c: Fraction) {
 
 // Rounding never hides friction: a full lift shows a loss in just the stages that rub.
 pub proof fn friction_always_shows(rig: Rig, machine: Machine) {
-  claim (ledger(rig, full_height).lost_in(machine) > 0) == (rig.stage(machine).drag > 0)
+  claim (ledger(rig, full_height(rig)).lost_in(machine) > 0) == (rig.stage(machine).drag > 0)
 }

@@ -1,7 +1,7 @@
 // All that the student has set up, guessed and lifted.
 import ./machines { Gearbox, Notch, Strands }
 import ./rig { Friction, Grip, Rig, piano_weight }
-import ./work { Height }
+import ./travel { Height, Progress, height_at }
 
 pub table Figure | title: Str {
   bare           | "Bare hand"
@@ -74,7 +74,7 @@ pub fn Attempt.was_right(self) -> Bool {
 }
 
 // How far one figure has got with the rig that it has now.
-pub data Trial { guess: Guess? = none, height: Height = 0 }
+pub data Trial { guess: Guess? = none, progress: Progress = 0 }
 
 pub type Workshop {
   pub readonly setup: Setup = Setup {},
@@ -83,7 +83,7 @@ pub type Workshop {
 }
   // A piano is off the floor only after a guess, and only if the rig that holds it now can lift it.
   claim every figure: Figure {
-    if @trials[Int(figure)].height > 0 {
+    if @trials[Int(figure)].progress > 0 {
       @trials[Int(figure)].guess is not none and is_strong_enough(@setup, figure)
     }
   }
@@ -95,12 +95,20 @@ pub fn Workshop.new() -> Workshop {
 }
 
 pub fn Workshop.trial(self, figure: Figure) -> Trial {
-  // The views draw this height, so it has to keep the workshop's rule too.
-  claim if result.height > 0 {
+  claim if result.progress > 0 {
     result.guess is not none and is_strong_enough(@setup, figure)
   }
 
   @trials[Int(figure)]
+}
+
+pub fn Workshop.height(self, figure: Figure) -> Height {
+  // The views draw this height, so it has to keep the workshop's rule too.
+  claim if result.top > 0 {
+    @trial(figure).guess is not none and is_strong_enough(@setup, figure)
+  }
+
+  height_at(@setup.rig(figure), @trial(figure).progress)
 }
 
 // Whether all that bears on a figure's lift is the same. The first four gears are those that turn.
@@ -143,7 +151,7 @@ spec fn leaves_others_alone(before: Workshop, after: Workshop, figure: Figure) -
 // A guess can't be changed once the answer is out.
 pub fn Workshop.make_guess(edit self, figure: Figure, guess: Guess) {
   claim if old @trial(figure).guess is none {
-    @trial(figure) == Trial { guess, height: 0 }
+    @trial(figure) == Trial { guess, progress: 0 }
       and @attempts == old @attempts + [Attempt { figure, rig: @setup.rig(figure), guess }]
   } else {
     identical(self, old self)
@@ -163,16 +171,16 @@ pub fn Workshop.can_move(self, figure: Figure) -> Bool {
   @trial(figure).guess is not none and @setup.rig(figure).lifts()
 }
 
-pub fn Workshop.raise_to(edit self, figure: Figure, height: Height) {
+pub fn Workshop.pull_to(edit self, figure: Figure, progress: Progress) {
   claim if old @can_move(figure) {
-    @trial(figure) == Trial { guess: old @trial(figure).guess, height }
+    @trial(figure) == Trial { guess: old @trial(figure).guess, progress }
   } else {
     identical(self, old self)
   }
 
   claim leaves_others_alone(old self, self, figure) and @attempts == old @attempts
 
-  if @can_move(figure) { @trials[Int(figure)].height = height }
+  if @can_move(figure) { @trials[Int(figure)].progress = progress }
 }
 
 // Whether one rig has a weaker grip than the other, or the same grip and a shorter pull.

@@ -1,11 +1,11 @@
-import ./work { full_height }
+import ./travel { whole_pull }
 
 fn with_two_pianos_up() -> Workshop {
   var shop = Workshop()
   shop.refit(Setup { pivot: 4, strands: 8 })
   for figure in [Figure.lever, Figure.pulleys] {
     shop.make_guess(figure, :rises)
-    shop.raise_to(figure, full_height)
+    shop.pull_to(figure, whole_pull)
   }
 
   shop
@@ -14,10 +14,10 @@ fn with_two_pianos_up() -> Workshop {
 test "nothing moves before a guess, or with a rig that's too weak" {
   var shop = Workshop()
   shop.refit(Setup { pivot: 4 })
-  shop.raise_to(:lever, 100)
+  shop.pull_to(:lever, 100)
   shop.make_guess(:pulleys, :rises)
-  shop.raise_to(:pulleys, 100)
-  expect shop.trial(:lever).height == 0 and shop.trial(:pulleys).height == 0
+  shop.pull_to(:pulleys, 100)
+  expect shop.trial(:lever).progress == 0 and shop.trial(:pulleys).progress == 0
 }
 
 test "changing a machine starts its figure and the chain over, and leaves the others" {
@@ -25,13 +25,13 @@ test "changing a machine starts its figure and the chain over, and leaves the ot
   shop.make_guess(:chain, :stays)
   shop.refit(Setup { ..shop.setup, pivot: 5 })
   expect shop.trial(:lever) == Trial {} and shop.trial(:chain) == Trial {}
-  expect shop.trial(:pulleys) == Trial { guess: :rises, height: full_height }
+  expect shop.trial(:pulleys) == Trial { guess: :rises, progress: whole_pull }
 }
 
 test "friction and grip belong to the chain alone" {
   var shop = with_two_pianos_up()
   shop.refit(Setup { ..shop.setup, grip: :two_fingers, friction: Friction { lever: 20 } })
-  expect shop.trial(:lever).height == full_height
+  expect shop.trial(:lever).progress == whole_pull
 }
 
 test "only the first guess counts" {
