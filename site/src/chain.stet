@@ -10,13 +10,13 @@ import ./machines { Machine, lever_ratio, most_strands }
 import ./props { Rope }
 import ./pulleys
 import ./question { Question }
-import ./rig { Grip, Percent, most_friction, piano_weight }
+import ./rig { Grip, Percent, most_friction }
 import ./scene { Scene }
 import ./tackle { Tackle }
 import ./verdict { hand_force }
 import ./waste { Waste }
 import ./winch { Winch, drum_radius }
-import ./work { pull_by_hand, pull_on_piano }
+import ./work { pull_by_hand }
 import ./workshop { Setup }
 
 pub view Sheet() {
@@ -95,9 +95,9 @@ view Readings() {
 
   <p class="readings">
     <span class="of-hand">"Hand " <b>{hand_force(@rig, @height).text()}</b></span>
-    <span class="of-piano">"Piano " <b>"{piano_weight.with_commas()} N"</b></span>
+    <span class="of-piano">"Piano " <b>"{@rig.weight().with_commas()} N"</b></span>
     <span class="of-hand">"Pulled " <b>{metres(pull_by_hand(@rig, @height).distance)}</b></span>
-    <span class="of-piano">"Lifted " <b>{metres(pull_on_piano(@height).distance)}</b></span>
+    <span class="of-piano">"Lifted " <b>{metres(@height)}</b></span>
   </p>
 }
 

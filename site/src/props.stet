@@ -1,6 +1,6 @@
 // The things that every scene has: the room, the piano and the hand.
 import ./geometry { Point, floor_y, resting_ring_y, room_height }
-import ./rig { Grip, piano_weight }
+import ./rig { Grip }
 
 pub view Room(width: F64) {
   <rect class="wall" width={width} height={room_height}/>
@@ -17,7 +17,7 @@ pub view Rope(path: Str) {
 }
 
 // `ring` is the top of the sling that the piano hangs in.
-pub view Piano(ring: Point) {
+pub view Piano(ring: Point, weight: Int) {
   live lifted = resting_ring_y - ring.y
 
   <ellipse class="shadow" cx={ring.x} cy={floor_y + 2.0} rx={76.0 - @lifted * 0.6} ry="4"/>
@@ -27,7 +27,7 @@ pub view Piano(ring: Point) {
     <rect class="case" x="-64" y="36" width="128" height="104" rx="3"/>
     <rect class="edge" x="-68" y="32" width="136" height="7" rx="2"/>
     <rect class="panel" x="-54" y="46" width="108" height="32" rx="4"/>
-    <text class="weight" y="69">"{piano_weight.with_commas()} N"</text>
+    <text class="weight" y="69">"{weight.with_commas()} N"</text>
     <rect class="panel" x="-46" y="108" width="92" height="22" rx="3"/>
     <path class="edge" d="M -67 100 h 11 l -2 40 h -7 Z M 56 100 h 11 l -2 40 h -7 Z"/>
     <Keyboard/>

@@ -1,7 +1,7 @@
 // Asks whether the piano will rise, and then gives the answer.
 import icons { Icon }
 import ./bench
-import ./rig { Rig, piano_weight }
+import ./rig { Rig }
 import ./verdict
 import ./workshop { Attempt, Figure }
 
@@ -17,7 +17,7 @@ pub view Question(figure: Figure) {
         "Will the piano rise?"
       </h3>
       <p>
-        "You can pull with {@rig.grip.strength} N, and it weighs {piano_weight.with_commas()} N."
+        "You can pull with {@rig.grip.strength} N, and it weighs {@rig.weight().with_commas()} N."
       </p>
       <div class="guesses">
         <button on.click={bench.guess_and_pull(figure, :rises)}>
@@ -74,7 +74,7 @@ expect with_units_attached("Now 3 N is 6 N, over 2 m or 1 m. Pull more.")
 // A bar for the force that reaches the piano, which has to pass the mark for its weight.
 view Gauge(rig: Rig) {
   live ideal = rig.force_without_friction().to_float()
-  live percent_per_newton = 100.0 / max(@ideal, F64(piano_weight) * 1.25)
+  live percent_per_newton = 100.0 / max(@ideal, F64(rig.weight()) * 1.25)
 
   <div class="gauge" aria-hidden="true">
     <div class="ideal" style.width="{(@ideal * @percent_per_newton).round_to(2)}%"></div>
@@ -82,7 +82,7 @@ view Gauge(rig: Rig) {
       class="reaching"
       style.width="{(rig.force_at_piano().to_float() * @percent_per_newton).round_to(2)}%"
     ></div>
-    <div class="weight-mark" style.left="{(F64(piano_weight) * @percent_per_newton).round_to(2)}%">
+    <div class="weight-mark" style.left="{(F64(rig.weight()) * @percent_per_newton).round_to(2)}%">
       "weight"
     </div>
   </div>

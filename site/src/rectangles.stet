@@ -3,7 +3,7 @@
 import ./bench
 import ./geometry { Point, point }
 import ./product { Product, by_hand, on_piano }
-import ./rig { Rig, piano_weight }
+import ./rig { Rig, usual_weight }
 import ./travel { full_height }
 import ./work { Pull, pull_by_hand, pull_on_piano }
 import ./workshop { Figure }
@@ -39,8 +39,8 @@ pub view Rectangles(figure: Figure) {
   live height = bench.shop.height(figure)
   live has_guessed = bench.shop.trial(figure).guess is not none
   live needed = pull_by_hand(@rig, full_height(@rig))
-  live lift = pull_on_piano(full_height(@rig))
-  live plot = Plot { most_newtons: max(@needed.force.to_float(), F64(piano_weight)) }
+  live lift = pull_on_piano(@rig, full_height(@rig))
+  live plot = Plot { most_newtons: max(@needed.force.to_float(), F64(usual_weight)) }
   live attempts = bench.shop.attempts.filter(attempt => attempt.figure == figure)
 
   // The force would give the answer away.
@@ -68,7 +68,7 @@ pub view Rectangles(figure: Figure) {
       <Area
         class="of-piano"
         whole={@plot.corner(@lift)}
-        done={@plot.corner(pull_on_piano(@height))}
+        done={@plot.corner(pull_on_piano(@rig, @height))}
       />
       <Area
         class="of-hand"
@@ -126,11 +126,11 @@ view Axes(plot: Plot) {
     <text x={at.x - 9.0} y={at.y + 4.0} text-anchor="end">"{distance} m"</text>
   }
 
-  weight = plot.at(F64(piano_weight), 0.0)
+  weight = plot.at(F64(usual_weight), 0.0)
 
   <path class="axis" d="M {weight.svg()} v 5"/>
   <text x={weight.x} y={weight.y + 19.0} text-anchor="middle">
-    "{piano_weight.with_commas()} N"
+    "{usual_weight.with_commas()} N"
   </text>
 }
 

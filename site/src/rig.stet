@@ -1,12 +1,14 @@
 // A rig is a hand, the piano, and whichever machines stand between them. This file decides whether
-// the piano rises.
+// the piano rises, and whether it stops short.
 import ./fraction { Fraction, Positive, whole }
+import ./job { Job }
 import ./machines { Machine, Notch, Strands, Train, lever_ratio }
 
 // Forces are in newtons, and lengths in millimetres.
-pub const piano_weight = 1800
+pub const usual_weight = 1800
 pub const usual_lift = 200
-pub const millimetres_per_metre = 1000
+
+pub fn from_millimetres(length: Positive) -> Fraction { Fraction { top: length, bottom: 1000 } }
 
 pub table Grip | title: Str    | strength: Int | fingers: Int {
   whole_hand   | "Whole hand"  | 300           | 4
@@ -35,10 +37,13 @@ pub data Rig {
   strands: Strands? = none,
   pivot: Notch? = none,
   friction: Friction = Friction {},
+  job: Job? = none,
 }
 
+pub fn Rig.weight(self) -> Positive { @job?.weight else usual_weight }
+
 // How high a full lift takes the piano.
-pub fn Rig.lift(self) -> Positive { usual_lift }
+pub fn Rig.lift(self) -> Positive { @job?.lift else usual_lift }
 
 // `drag` is the percentage that all of the stage's contacts together add to its load.
 pub data Stage { ratio: Fraction = whole(1), drag: Size = 0 } where ratio.top >= 1
@@ -122,24 +127,32 @@ pub type Outcome = rises | balances | too_weak | lost_to_friction
 pub fn Rig.outcome(self) -> Outcome {
   spec real = @force_at_piano()
   spec ideal = @force_without_friction()
-  spec surplus = real.top - piano_weight * real.bottom
+  spec surplus = real.top - @weight() * real.bottom
   claim (result == :rises) == (surplus > 0)
   claim (result == :balances) == (surplus == 0)
-  claim (result == :lost_to_friction) == (surplus < 0 and ideal.top > piano_weight * ideal.bottom)
+  claim (result == :lost_to_friction) == (surplus < 0 and ideal.top > @weight() * ideal.bottom)
   claim never panics
 
-  (force, weight) = (@force_at_piano(), whole(piano_weight))
+  (force, weight) = (@force_at_piano(), whole(@weight()))
   if force.exceeds(weight) { return :rises }
   if force.equals(weight) { return :balances }
   if @force_without_friction().exceeds(weight) { :lost_to_friction } else { :too_weak }
 }
 
 pub fn Rig.lifts(self) -> Bool {
-  claim result == (@force_at_piano().top > piano_weight * @force_at_piano().bottom)
+  claim result == (@force_at_piano().top > @weight() * @force_at_piano().bottom)
   claim never panics
 
   @outcome() == :rises
 }
+
+// Whether the piano rises, but a full lift needs more than the job's longest pull.
+pub fn Rig.stops_short(self) -> Bool {
+  job = @job else return false
+  @lifts() and whole(job.lift).times(@ratio()).exceeds(whole(job.longest_pull))
+}
+
+pub fn Rig.makes_full_lift(self) -> Bool { @lifts() and not @stops_short() }
 
 // Friction never helps, and no rig lifts the piano unless the hand goes over six times as far.
 pub proof fn nothing_is_free(rig: Rig) {

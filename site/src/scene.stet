@@ -3,7 +3,6 @@ import ./amounts { metres }
 import ./bench
 import ./geometry { Point, floor_y, point, room_height, room_width }
 import ./props { Hand, Notes, Piano, Room }
-import ./rig { piano_weight }
 import ./track { Track }
 import ./travel { full_height }
 import ./verdict { hand_force }
@@ -94,19 +93,19 @@ pub view Scene(
     <Room width={width}/>
     children()
     if @height.top > 0 {
-      lift = pull_on_piano(@height)
-      <Trail class="of-piano" pull={lift} track={:down} end={point(ring.x, floor_y)}/>
+      lift = pull_on_piano(@rig, @height)
+      <Trail class="of-piano" pull={lift} weight={@rig.weight()} track={:down} end={point(ring.x, floor_y)}/>
       <text class="caption floor-note ranged-right" x={ring.x + 60.0} y={floor_y + 19.0}>
         "Lifted {metres(lift.distance)}"
       </text>
 
       pull = pull_by_hand(@rig, @height)
-      <Trail class="of-hand" pull={pull} track={track} end={hand}/>
+      <Trail class="of-hand" pull={pull} weight={@rig.weight()} track={track} end={hand}/>
       <text class="caption floor-note" x="126" y={floor_y + 19.0}>
         "Pulled {metres(pull.distance)}"
       </text>
     }
-    <Piano ring={ring}/>
+    <Piano ring={ring} weight={@rig.weight()}/>
     if @height.equals(full_height(@rig)) { <Notes ring={ring}/> }
     <Hand
       at={hand}
@@ -118,15 +117,15 @@ pub view Scene(
   </svg>
 }
 
-// At this scale, the strip under the piano is as wide as the piano.
-const width_per_newton = 130.0 / F64(piano_weight)
-
 // The strip that a pull has swept out. It's as wide as the force, so its area is the work.
-view Trail(pull: Pull, track: Track, end: Point, ...path) {
+view Trail(pull: Pull, weight: Int, track: Track, end: Point, ...path) {
+  // At this scale, the strip under the piano is as wide as the piano.
+  live width_per_newton = 130.0 / F64(weight)
+
   <path
     class="trail"
     d={track.trail(end, pull.distance.to_float() * 100.0)}
-    stroke-width={(pull.force.to_float() * width_per_newton).round_to(2)}
+    stroke-width={(pull.force.to_float() * @width_per_newton).round_to(2)}
     ...
   />
 }

@@ -2,7 +2,7 @@
 import ./amounts { Newtons, is_on_same_side, joules, metres, newtons, ratio }
 import ./fraction { Fraction, whole }
 import ./machines { Machine }
-import ./rig { Outcome, Rig, piano_weight }
+import ./rig { Outcome, Rig }
 import ./travel { Height, full_height }
 import ./work { ledger, most_wasteful, pull_by_hand }
 import ./workshop { Figure }
@@ -21,21 +21,21 @@ claim every one: Outcome {
   every other: Outcome { one == other or headline(one) != headline(other) }
 }
 
-fn at_piano(force: Fraction) -> Newtons {
-  claim is_on_same_side(result, force, piano_weight)
+fn at_piano(rig: Rig, force: Fraction) -> Newtons {
+  claim is_on_same_side(result, force, rig.weight())
 
-  newtons(force, piano_weight)
+  newtons(force, rig.weight())
 }
 
 // How far the force that reaches the piano is from its weight.
 fn margin(rig: Rig) -> Newtons {
   // Only a tie is printed with no margin, and any other is right to a hundredth.
   spec real = rig.force_at_piano()
-  spec error = result.hundredths * real.bottom - 100 * (real.top - piano_weight * real.bottom).abs()
+  spec error = result.hundredths * real.bottom - 100 * (real.top - rig.weight() * real.bottom).abs()
   claim (result.hundredths == 0) == (rig.outcome() == :balances)
   claim -real.bottom < error < real.bottom
 
-  at_piano(rig.force_at_piano()).gap_to(at_piano(whole(piano_weight)))
+  at_piano(rig, rig.force_at_piano()).gap_to(at_piano(rig, whole(rig.weight())))
 }
 
 // The force with which the hand would keep the piano moving.
@@ -63,12 +63,12 @@ pub fn hand_force(rig: Rig, height: Height) -> Newtons {
 }
 
 pub fn comparison(rig: Rig) -> Text {
-  spec surplus = rig.force_at_piano().top - piano_weight * rig.force_at_piano().bottom
+  spec surplus = rig.force_at_piano().top - rig.weight() * rig.force_at_piano().bottom
   claim if surplus > 0 { result.ends_with(" more than its weight.") }
   claim if surplus == 0 { result.ends_with("exactly its weight.") }
   claim if surplus < 0 { result.ends_with(" short of its weight.") }
 
-  reaching = at_piano(rig.force_at_piano())
+  reaching = at_piano(rig, rig.force_at_piano())
   gap = margin(rig).text()
   ending = match rig.outcome() {
     :rises => "{gap} more than its weight"
@@ -104,14 +104,14 @@ fn price_in_distance(rig: Rig) -> Text {
 }
 
 fn ratio_needed(rig: Rig) -> Text {
-  needed = ratio(Fraction { top: piano_weight, bottom: rig.grip.strength })
+  needed = ratio(Fraction { top: rig.weight(), bottom: rig.grip.strength })
   "Your ratio is {ratio(rig.ratio())}, and it has to be more than {needed}"
     + (if rig.has_friction() { " even without friction." } else { "." })
 }
 
 fn toll_of_friction(rig: Rig) -> Text {
-  ideal = at_piano(rig.force_without_friction())
-  taken = ideal.gap_to(at_piano(rig.force_at_piano()))
+  ideal = at_piano(rig, rig.force_without_friction())
+  taken = ideal.gap_to(at_piano(rig, rig.force_at_piano()))
   "Perfect machines would deliver {ideal.text()}, but friction takes {taken.text()} of that."
 }
 

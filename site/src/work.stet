@@ -2,7 +2,7 @@
 // going at a steady speed, so these are worked out backward from the piano.
 import ./fraction { Fraction, Whole, whole }
 import ./machines { Machine }
-import ./rig { Rig, Stage, piano_weight }
+import ./rig { Rig, Stage }
 import ./travel { Height, full_height }
 
 // What one part of a rig does to the next, in newtons, metres and joules. The work is kept beside
@@ -14,11 +14,11 @@ pub type Pull {
 }
   claim @work.top * @force.bottom * @distance.bottom == @force.top * @distance.top * @work.bottom
 
-pub fn pull_on_piano(height: Height) -> Pull {
-  claim result.force.top == piano_weight * result.force.bottom
+pub fn pull_on_piano(rig: Rig, height: Height) -> Pull {
+  claim result.force.top == rig.weight() * result.force.bottom
   claim identical(result.distance, height)
 
-  force = whole(piano_weight)
+  force = whole(rig.weight())
   Pull { force, distance: height, work: force.times(height) }
 }
 
@@ -49,13 +49,13 @@ pub fn pulls(rig: Rig, height: Height) -> [Pull; 4] {
   claim passes_through(rig.stage(:gears), result[0], result[1])
   claim passes_through(rig.stage(:pulleys), result[1], result[2])
   claim passes_through(rig.stage(:lever), result[2], result[3])
-  claim identical(result[3], pull_on_piano(height))
+  claim identical(result[3], pull_on_piano(rig, height))
 
   // The amounts of work are small enough to round without an overflow.
   claim every pull in result { pull.work.top <= 10_000 * pull.work.bottom }
   claim never panics
 
-  on_piano = pull_on_piano(height)
+  on_piano = pull_on_piano(rig, height)
   on_lever = input_for(rig.stage(:lever), on_piano)
   on_pulleys = input_for(rig.stage(:pulleys), on_lever)
   on_gears = input_for(rig.stage(:gears), on_pulleys)
@@ -74,7 +74,7 @@ pub fn pull_by_hand(rig: Rig, height: Height) -> Pull {
 
   // The hand's rectangle is never smaller than the piano's, so an easier pull is a longer one.
   claim result.force.top * result.distance.top * height.bottom
-    >= piano_weight * height.top * result.force.bottom * result.distance.bottom
+    >= rig.weight() * height.top * result.force.bottom * result.distance.bottom
   claim never panics
 
   pulls(rig, height)[0]
@@ -106,7 +106,7 @@ spec fn is_heat_of(loss: Int, stage: Stage, output: Pull) -> Bool {
 pub fn ledger(rig: Rig, height: Height) -> Ledger {
   spec exact = pulls(rig, height)
   claim is_nearest_tenth(result.put_in, exact[0].work.top, exact[0].work.bottom)
-  claim is_nearest_tenth(result.delivered, piano_weight * height.top, height.bottom)
+  claim is_nearest_tenth(result.delivered, rig.weight() * height.top, height.bottom)
   claim is_heat_of(result.losses[0], rig.stage(:gears), exact[1])
   claim is_heat_of(result.losses[1], rig.stage(:pulleys), exact[2])
   claim is_heat_of(result.losses[2], rig.stage(:lever), exact[3])

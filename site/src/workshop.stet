@@ -1,6 +1,7 @@
 // All that the student has set up, guessed and lifted.
+import ./job { Job }
 import ./machines { Gearbox, Notch, Strands }
-import ./rig { Friction, Grip, Rig, piano_weight }
+import ./rig { Friction, Grip, Rig }
 import ./travel { Height, Progress, height_at }
 
 pub table Figure | title: Str {
@@ -11,13 +12,39 @@ pub table Figure | title: Str {
   chain          | "Chain"
 }
 
-// There's one of each machine, which its own figure shares with the chain.
+// There's one of each machine, which its own figure shares with the chain. Her friction and grip
+// are kept through a job, which has its own. With no job, the chain is in free play.
 pub data Setup {
   pivot: Notch = 14,
   strands: Strands = 2,
   gearbox: Gearbox = Gearbox(),
   friction: Friction = Friction { gears: 8, pulleys: 5, lever: 4 },
   grip: Grip = :one_finger,
+  job: Job? = none,
+}
+
+// README.md's table of jobs, written out again for the claims. Lengths are in centimetres.
+spec data Terms { weight: Int, height: Int, grip: Grip, longest: Int, friction: (Int, Int, Int) }
+
+spec fn terms_of(job: Job) -> Terms {
+  (weight, height, grip, longest, friction) = match job {
+    :trolley => (2400, 15, Grip.whole_hand, 180, (0, 0, 0))
+    :grand => (4800, 10, Grip.two_fingers, 1600, (5, 5, 5))
+    :rusty => (1800, 20, Grip.two_fingers, 1100, (2, 20, 2))
+    :step => (3000, 20, Grip.two_fingers, 1150, (0, 0, 0))
+    :show => (2000, 12, Grip.one_finger, 4000, (8, 5, 4))
+  }
+
+  Terms { weight, height, grip, longest, friction }
+}
+
+// The chain's weight, grip and friction.
+spec fn conditions(setup: Setup) -> (Int, Grip, (Int, Int, Int)) {
+  if setup.job is some(job) {
+    return (terms_of(job).weight, terms_of(job).grip, terms_of(job).friction)
+  }
+
+  (1800, setup.grip, (setup.friction.gears, setup.friction.pulleys, setup.friction.lever))
 }
 
 // Whether the force that reaches a figure's piano exceeds its weight. This goes straight from the
@@ -26,27 +53,37 @@ spec fn is_strong_enough(setup: Setup, figure: Figure) -> Bool {
   teeth = setup.gearbox.gears
   (driven, driving) = (teeth[1] * teeth[3], teeth[0] * teeth[2])
   (hands_arm, pianos_arm) = (42 - setup.pivot, setup.pivot)
-  friction = setup.friction
+  (weight, grip, (per_mesh, per_wheel, per_pivot)) = conditions(setup)
   match figure {
     :bare => false
     :lever => 300 * hands_arm > 1800 * pianos_arm
     :pulleys => 300 * setup.strands > 1800
     :gears => 300 * driven > 1800 * driving
-    :chain => setup.grip.strength * driven * setup.strands * hands_arm * 100 * 100 * 100
-      > 1800 * driving * pianos_arm * (100 + 2 * friction.gears)
-        * (100 + setup.strands * friction.pulleys) * (100 + friction.lever)
+    :chain => grip.strength * driven * setup.strands * hands_arm * 100 * 100 * 100
+      > weight * driving * pianos_arm * (100 + 2 * per_mesh) * (100 + setup.strands * per_wheel)
+        * (100 + per_pivot)
   }
 }
 
-// Only the chain has friction, or a choice of grip.
+// Whether the chain needs no more than the job's longest pull to reach its height.
+spec fn is_short_enough(setup: Setup, job: Job) -> Bool {
+  teeth = setup.gearbox.gears
+  terms_of(job).height * teeth[1] * teeth[3] * setup.strands * (42 - setup.pivot)
+    <= terms_of(job).longest * teeth[0] * teeth[2] * setup.pivot
+}
+
+// Only the chain has friction, a choice of grip, or a job.
 pub fn Setup.rig(self, figure: Figure) -> Rig {
   claim result.pivot == if figure is :lever | :chain { some(@pivot) } else { none }
   claim result.strands == if figure is :pulleys | :chain { some(@strands) } else { none }
   claim result.train == if figure is :gears | :chain { some(@gearbox.train()) } else { none }
-  claim result.friction
-    == if figure == :chain { @friction } else { Friction { gears: 0, pulleys: 0, lever: 0 } }
-  claim result.grip == if figure == :chain { @grip } else { :whole_hand }
+  claim result.job == if figure == :chain { @job } else { none }
+  spec friction = (result.friction.gears, result.friction.pulleys, result.friction.lever)
+  claim (result.weight(), result.grip, friction)
+    == if figure == :chain { conditions(self) } else { (1800, Grip.whole_hand, (0, 0, 0)) }
   claim result.lifts() == is_strong_enough(self, figure)
+  claim result.stops_short()
+    == (result.lifts() and result.job is some(job) and not is_short_enough(self, job))
 
   match figure {
     :bare => Rig {}
@@ -54,23 +91,30 @@ pub fn Setup.rig(self, figure: Figure) -> Rig {
     :pulleys => Rig { strands: @strands }
     :gears => Rig { train: @gearbox.train() }
     :chain => Rig {
-      grip: @grip,
+      grip: @job?.grip else @grip,
       train: @gearbox.train(),
       strands: @strands,
       pivot: @pivot,
-      friction: @friction,
+      friction: @job?.friction() else @friction,
+      job: @job,
     }
   }
 }
 
-pub type Guess = rises | stays
+// In a job, `rises` is the guess that it gets all the way there.
+pub type Guess = rises | stops_short | stays
 
 pub data Attempt { figure: Figure, rig: Rig, guess: Guess }
 
 pub fn Attempt.was_right(self) -> Bool {
-  claim result == (@guess == if @rig.lifts() { Guess.rises } else { Guess.stays })
+  spec if_lifted = if @rig.stops_short() { Guess.stops_short } else { Guess.rises }
+  claim result == (@guess == if @rig.lifts() { if_lifted } else { Guess.stays })
 
-  (@guess == :rises) == @rig.lifts()
+  match @guess {
+    :rises => @rig.makes_full_lift()
+    :stops_short => @rig.stops_short()
+    :stays => not @rig.lifts()
+  }
 }
 
 // How far one figure has got with the rig that it has now.
@@ -122,8 +166,8 @@ spec fn works_alike(one: Setup, other: Setup, figure: Figure) -> Bool {
     :chain => same_gears
       and one.pivot == other.pivot
       and one.strands == other.strands
-      and one.friction == other.friction
-      and one.grip == other.grip
+      and one.job == other.job
+      and (one.job is not none or (one.friction == other.friction and one.grip == other.grip))
   }
 }
 
@@ -166,7 +210,8 @@ pub fn Workshop.make_guess(edit self, figure: Figure, guess: Guess) {
 
 pub fn Workshop.can_move(self, figure: Figure) -> Bool {
   spec force = @setup.rig(figure).force_at_piano()
-  claim result == (@trial(figure).guess is not none and force.top > piano_weight * force.bottom)
+  claim result
+    == (@trial(figure).guess is not none and force.top > @setup.rig(figure).weight() * force.bottom)
 
   @trial(figure).guess is not none and @setup.rig(figure).lifts()
 }
@@ -190,21 +235,26 @@ fn beats(one: Rig, other: Rig) -> Bool {
 }
 
 // A figure's best lift is the shortest pull that has worked, with the weakest grip that has. Of
-// those that tie, it's the earliest.
+// those that tie, it's the earliest. A lift in a job doesn't count.
 pub fn Workshop.best_lift(self, figure: Figure) -> Rig? {
   claim if result is some(best) {
-    best.lifts() and any attempt in @attempts { attempt.figure == figure and attempt.rig == best }
+    best.lifts()
+      and best.job is none
+      and any attempt in @attempts { attempt.figure == figure and attempt.rig == best }
   }
 
   claim every attempt in @attempts {
-    if attempt.figure == figure and attempt.rig.lifts() {
+    if attempt.figure == figure and attempt.rig.job is none and attempt.rig.lifts() {
       result is some(best) and is_as_good(best, attempt.rig)
     }
   }
 
   var best: Rig? = none
   for attempt in @attempts {
-    if attempt.figure != figure or not attempt.rig.lifts() { continue }
+    if attempt.figure != figure or attempt.rig.job is not none or not attempt.rig.lifts() {
+      continue
+    }
+
     if best is some(record) and not beats(attempt.rig, record) { continue }
     best = attempt.rig
   }

@@ -63,3 +63,30 @@ test "a pull that only ties the record doesn't take it" {
 
   expect shop.best_lift(:chain) == first.rig(:chain)
 }
+
+test "switching jobs starts the chain over and no other figure, and keeps her grip and friction" {
+  var shop = with_two_pianos_up()
+  hers = shop.setup.rig(:chain)
+  for job in [some(Job.trolley), some(Job.step), none] {
+    shop.make_guess(:chain, :rises)
+    shop.pull_to(:chain, whole_pull)
+    shop.refit(Setup { ..shop.setup, job })
+    expect shop.trial(:chain) == Trial {} and shop.trial(:lever).progress == whole_pull
+  }
+
+  expect shop.setup.rig(:chain) == hers
+}
+
+test "just one of a job's three guesses is right, and none sets the chain's record" {
+  (setup, answer) = each(
+    (Setup { job: :rusty }, Guess.stays),
+    (Setup { job: :rusty, pivot: 3 }, Guess.stops_short),
+    (Setup { job: :rusty, pivot: 3, strands: 1 }, Guess.rises),
+  )
+  guess = each(Guess.all)
+  var shop = Workshop()
+  shop.refit(setup)
+  shop.make_guess(:chain, guess)
+  expect shop.attempts[0].was_right() == (guess == answer)
+  expect shop.best_lift(:chain) is none
+}
