@@ -1,5 +1,5 @@
 // How numbers are printed. A force or a distance that had to be rounded starts with "≈".
-import ./fraction { Fraction, Positive, Whole }
+import ./fraction { Fraction, Positive, Whole, whole }
 
 // Prints a count of tenths, hundredths or thousandths, without zeros at the end.
 fn decimal(count: Whole, places: Size) -> Text {
@@ -45,6 +45,26 @@ pub fn in_metres(distance: Fraction) -> Decimals {
 }
 
 pub fn metres(distance: Fraction) -> Text { "{in_metres(distance).text()} m" }
+
+// Rounds in the same way, but never onto a limit, which is in millimetres.
+pub fn in_metres_beside(distance: Fraction, limit: Positive?) -> Decimals {
+  spec scaled = distance.top * result.parts
+  claim -distance.bottom < result.count * distance.bottom - scaled < distance.bottom
+  claim result.parts >= 1000 and (distance.top == 0 or scaled >= 1000 * distance.bottom)
+  claim if limit is some(length) { is_as_long_beside(result, distance, length) }
+
+  nearest = in_metres(distance)
+  millimetres = limit else return nearest
+  count = distance.times(whole(1000)).rounded_beside(millimetres, nearest.parts / 1000)
+  Decimals { ..nearest, count }
+}
+
+// Whether the printed distance is over, on or under the limit just as the exact one is.
+pub spec fn is_as_long_beside(printed: Decimals, exact: Fraction, millimetres: Int) -> Bool {
+  printed_excess = 1000 * printed.count - millimetres * printed.parts
+  exact_excess = 1000 * exact.top - millimetres * exact.bottom
+  (printed_excess > 0) == (exact_excess > 0) and (printed_excess < 0) == (exact_excess < 0)
+}
 
 // A force that has been rounded once, so that the differences between printed forces are right.
 pub data Newtons { hundredths: Whole, is_exact: Bool = true }

@@ -1,6 +1,6 @@
 // The chain's jobs, in which the hand can only go so far.
-import ./fraction { Positive }
-import ./rig { Friction, Grip }
+import ./fraction { Fraction, Positive, whole }
+import ./rig { Friction, Grip, from_millimetres }
 
 // The weight is in newtons, and the lift and the longest pull are in millimetres.
 pub table Job | title: Str | weight: Positive | lift: Positive | grip: Grip | longest_pull: Positive {
@@ -19,3 +19,6 @@ pub fn Job.friction(self) -> Friction {
     :show => Friction { gears: 8, pulleys: 5, lever: 4 }
   }
 }
+
+// The joules in the job's box, which is her strength times the longest pull.
+pub fn Job.box(self) -> Fraction { whole(@grip.strength).times(from_millimetres(@longest_pull)) }

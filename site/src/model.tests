@@ -1,16 +1,40 @@
 // A plain model of what the page should say, written from README.md. It shares no arithmetic,
 // rounding or printing with the page's code, and has to stay that way.
-import ./rig { Grip }
+import ./job { Job }
+import ./rig { Friction, Grip }
 import ./workshop { Figure, Setup }
 
 // A stage's input goes `far` for each `near` that its output does, and friction makes its load
 // `burden` percent of what it would be.
 data Gearing { far: Int = 1, near: Int = 1, burden: Int = 100 }
 
+// The height and the longest pull are in centimetres.
+data Terms {
+  weight: Int = 1800,
+  height: Int = 20,
+  grip: Grip = :whole_hand,
+  longest: Int? = none,
+  friction: Friction = Friction {},
+}
+
+fn terms_in(setup: Setup) -> Terms {
+  job = setup.job else return Terms { grip: setup.grip, friction: setup.friction }
+  (weight, height, grip, longest, gears, pulleys, lever) = match job {
+    :trolley => (2400, 15, Grip.whole_hand, 180, 0, 0, 0)
+    :grand => (4800, 10, Grip.two_fingers, 1600, 5, 5, 5)
+    :rusty => (1800, 20, Grip.two_fingers, 1100, 2, 20, 2)
+    :step => (3000, 20, Grip.two_fingers, 1150, 0, 0, 0)
+    :show => (2000, 12, Grip.one_finger, 4000, 8, 5, 4)
+  }
+
+  Terms { weight, height, grip, longest, friction: Friction { gears, pulleys, lever } }
+}
+
 // The stages run from the hand to the piano.
-pub type Model { grip: Grip = :whole_hand, stages: List<Gearing> }
+pub type Model { terms: Terms = Terms {}, stages: List<Gearing> }
 
 pub fn model_of(setup: Setup, figure: Figure) -> Model {
+  terms = terms_in(setup)
   teeth = setup.gearbox.gears
   gears = Gearing { far: teeth[1] * teeth[3], near: teeth[0] * teeth[2] }
   pulleys = Gearing { far: setup.strands }
@@ -21,11 +45,11 @@ pub fn model_of(setup: Setup, figure: Figure) -> Model {
     :pulleys => Model { stages: [pulleys] }
     :gears => Model { stages: [gears] }
     :chain => Model {
-      grip: setup.grip,
+      terms,
       stages: [
-        Gearing { ..gears, burden: 100 + 2 * setup.friction.gears },
-        Gearing { ..pulleys, burden: 100 + setup.strands * setup.friction.pulleys },
-        Gearing { ..lever, burden: 100 + setup.friction.lever },
+        Gearing { ..gears, burden: 100 + 2 * terms.friction.gears },
+        Gearing { ..pulleys, burden: 100 + setup.strands * terms.friction.pulleys },
+        Gearing { ..lever, burden: 100 + terms.friction.lever },
       ],
     }
   }
@@ -52,12 +76,19 @@ fn Exact.hundredths_beside(self, limit: Int) -> Int {
   100 * limit
 }
 
-// Under a metre, four digits follow the zeros that come after the point.
-fn Exact.in_metres(self) -> Text {
+// Under a metre, four digits follow the zeros that come after the point. `limit` is in centimetres.
+fn Exact.in_metres(self, limit: Int? = none) -> Text {
+  if @top == 0 { return "0 m" }
   var zeros = 0
   while @top * 10.pow(zeros + 1) / @bottom == 0 { zeros += 1 }
   places = if @top < @bottom { zeros + 4 } else { 3 }
-  "{number(@nearest(10.pow(places)), places, @is_rounded(10.pow(places)))} m"
+  var count = @nearest(10.pow(places))
+  if limit is some(length) and 100 * count == length * 10.pow(places) {
+    if 100 * @top > length * @bottom { count += 1 }
+    if 100 * @top < length * @bottom { count -= 1 }
+  }
+
+  "{number(count, places, @is_rounded(10.pow(places)))} m"
 }
 
 fn Exact.in_newtons(self, limit: Int) -> Text {
@@ -89,13 +120,15 @@ fn scaled(start: Exact, stages: [Gearing], factor: fn(Gearing) -> (Int, Int)) ->
   product
 }
 
-fn force_into(stages: [Gearing]) -> Exact {
-  scaled(Exact { top: 1800 }, stages, stage => (stage.near * stage.burden, stage.far * 100))
+fn Model.force_into(self, stages: [Gearing]) -> Exact {
+  scaled(Exact { top: @terms.weight }, stages, stage => (stage.near * stage.burden, stage.far * 100))
 }
 
-fn distance_into(stages: [Gearing]) -> Exact {
-  scaled(Exact { top: 1, bottom: 5 }, stages, stage => (stage.far, stage.near))
+fn Model.distance_into(self, stages: [Gearing]) -> Exact {
+  scaled(@full_height(), stages, stage => (stage.far, stage.near))
 }
+
+fn Model.full_height(self) -> Exact { Exact { top: @terms.height, bottom: 100 } }
 
 fn Model.ratio_times(self, top: Int) -> Exact {
   scaled(Exact { top }, @stages, stage => (stage.far, stage.near))
@@ -103,33 +136,70 @@ fn Model.ratio_times(self, top: Int) -> Exact {
 
 fn Model.reaching(self) -> Exact {
   scaled(
-    Exact { top: strength_of(@grip) },
+    Exact { top: strength_of(@terms.grip) },
     @stages,
     stage => (stage.far * 100, stage.near * stage.burden),
   )
 }
 
-pub fn Model.rises(self) -> Bool { @reaching().top > 1800 * @reaching().bottom }
+pub fn Model.rises(self) -> Bool { @reaching().top > @terms.weight * @reaching().bottom }
 pub fn Model.rubs(self) -> Bool { @stages.any(stage => stage.burden > 100) }
+
+// How much of a full lift the longest pull allows.
+fn Model.share(self) -> Exact {
+  needed = @distance_into(@stages)
+  if @terms.longest is some(longest) and 100 * needed.top > longest * needed.bottom {
+    return Exact { top: longest * needed.bottom, bottom: 100 * needed.top }
+  }
+
+  Exact { top: 1 }
+}
+
+pub fn Model.stops_short(self) -> Bool { @rises() and @share().top < @share().bottom }
+
+// How far the hand and the piano have gone, `percent` of the way through the pull.
+pub fn Model.distances(self, percent: Int) -> (Text, Text) {
+  whole = if @terms.longest is some(longest) and @stops_short() {
+    Exact { top: longest, bottom: 100 }
+  } else {
+    @distance_into(@stages)
+  }
+
+  pulled = Exact { top: whole.top * percent, bottom: whole.bottom * 100 }
+  lifted = scaled(pulled, @stages, stage => (stage.near, stage.far))
+  goal = @terms.longest.map(_ => @terms.height)
+  (pulled.in_metres(limit: @terms.longest), lifted.in_metres(limit: goal))
+}
 
 pub data Telling { headline: Text, comparison: Text, reason: Text }
 
 pub fn Model.telling(self) -> Telling {
-  strength = strength_of(@grip)
+  strength = strength_of(@terms.grip)
   (real, ideal) = (@reaching(), @ratio_times(strength))
-  gap = force_text((real.hundredths_beside(1800) - 180_000).abs(), real.is_rounded(100))
-  opening = "Your {strength} N reaches the piano as {real.in_newtons(1800)}, which is"
-  if @rises() {
-    steady = force_into(@stages).in_newtons(strength)
-    pulled = distance_into(@stages).in_metres()
+  gap = force_text((real.hundredths_beside(@terms.weight) - 100 * @terms.weight).abs(), real.is_rounded(100))
+  opening = "Your {strength} N reaches the piano as {real.in_newtons(@terms.weight)}, which is"
+  pulled = @distance_into(@stages).in_metres(limit: @terms.longest)
+  goal = @full_height().in_metres()
+  if @stops_short() {
+    (longest, reached) = @distances(100)
     return Telling {
-      headline: "It rises!",
+      headline: "It stops short.",
       comparison: "{opening} {gap} more than its weight.",
-      reason: "Once it’s moving you ease off to {steady}, but you pull {pulled} to lift it 0.2 m.",
+      reason: "Your pull runs out after {longest}, and it hangs at {reached}. "
+        + "A full lift of {goal} needs a pull of {pulled}.",
     }
   }
 
-  if real.top == 1800 * real.bottom {
+  if @rises() {
+    steady = @force_into(@stages).in_newtons(strength)
+    return Telling {
+      headline: if @terms.longest is none { "It rises!" } else { "It gets there!" },
+      comparison: "{opening} {gap} more than its weight.",
+      reason: "Once it’s moving you ease off to {steady}, but you pull {pulled} to lift it {goal}.",
+    }
+  }
+
+  if real.top == @terms.weight * real.bottom {
     return Telling {
       headline: "It only balances.",
       comparison: "{opening} exactly its weight.",
@@ -138,22 +208,22 @@ pub fn Model.telling(self) -> Telling {
   }
 
   comparison = "{opening} {gap} short of its weight."
-  if ideal.top > 1800 * ideal.bottom {
+  if ideal.top > @terms.weight * ideal.bottom {
     taken = force_text(
-      ideal.hundredths_beside(1800) - real.hundredths_beside(1800),
+      ideal.hundredths_beside(@terms.weight) - real.hundredths_beside(@terms.weight),
       ideal.is_rounded(100) or real.is_rounded(100),
     )
     return Telling {
       headline: "Friction holds it down.",
       comparison,
-      reason: "Perfect machines would deliver {ideal.in_newtons(1800)}, but friction takes {taken} of that.",
+      reason: "Perfect machines would deliver {ideal.in_newtons(@terms.weight)}, but friction takes {taken} of that.",
     }
   }
 
   reason = if @stages.is_empty() {
     "Nothing is multiplying your force."
   } else {
-    "Your ratio is {@ratio_times(1).as_ratio()}, and it has to be more than {1800 / strength}"
+    "Your ratio is {@ratio_times(1).as_ratio()}, and it has to be more than {@terms.weight / strength}"
       + (if @rubs() { " even without friction." } else { "." })
   }
 
@@ -162,51 +232,66 @@ pub fn Model.telling(self) -> Telling {
 
 fn work_text(tenths: Int) -> Text { "{number(tenths, 1, false)} J" }
 
-// The work that has gone into these stages, `percent` of the way through a lift.
-fn tenths_into(stages: [Gearing], percent: Int = 100) -> Int {
-  scaled(Exact { top: 360 * percent, bottom: 100 }, stages, stage => (stage.burden, 100))
-    .nearest(10)
+fn Model.joules(self) -> Int { @terms.weight * @terms.height / 100 }
+
+// The work that has gone into these stages, after this share of a full lift.
+fn Model.tenths_into(self, stages: [Gearing], share: Exact = Exact { top: 1 }) -> Int {
+  microjoules = Int(i128(@microjoules_into(stages)) * share.top / share.bottom)
+  (microjoules + 50_000) / 100_000
 }
 
-fn Model.losses(self, percent: Int = 100) -> List<Int> {
+fn Model.losses(self, share: Exact = Exact { top: 1 }) -> List<Int> {
   List.filled_by(@stages.size, index => {
-    tenths_into(@stages[index..], percent: percent)
-      - tenths_into(@stages[index + 1..], percent: percent)
+    @tenths_into(@stages[index..], share: share) - @tenths_into(@stages[index + 1..], share: share)
   })
 }
 
-// The work put in, the work delivered and each loss.
+// The work put in, the work delivered and each loss, `percent` of the way through the pull.
 pub fn Model.account(self, percent: Int) -> List<Text> {
-  ends: List<Int> = [tenths_into(@stages, percent: percent), 36 * percent]
-  (ends + @losses(percent: percent)).map(tenths => work_text(tenths))
+  share = Exact { top: @share().top * percent, bottom: @share().bottom * 100 }
+  ends: List<Int> = [@tenths_into(@stages, share: share), @tenths_into([], share: share)]
+  (ends + @losses(share: share)).map(tenths => work_text(tenths))
+}
+
+// This is only for a job.
+pub fn Model.advice(self) -> Text {
+  if @rises() and not @stops_short() { return "The job is done." }
+  box = strength_of(@terms.grip) * (@terms.longest else panic("this isn't a job")) / 100
+  if @microjoules_into(@stages) < box * 1_000_000 {
+    return "{if @rises() { "Lower" } else { "Raise" }} the ratio of any stage."
+  }
+
+  "No ratio alone will do: a full lift would take {work_text(@tenths_into(@stages))}, "
+    + "and your strength times the longest pull is only {box} J."
+    + (if @terms.friction.pulleys > 0 { " Each wheel rubs, so try fewer wheels." } else { "" })
 }
 
 // The force, distance and work of the pull on a stage, in a full lift.
 pub fn Model.pull_on(self, stage: Int) -> (Text, Text, Text) {
   rest = @stages[stage..]
   (
-    force_into(rest).in_newtons(strength_of(@grip)),
-    distance_into(rest).in_metres(),
-    "{number(tenths_into(rest), 1, microjoules_into(rest) % 100_000 != 0)} J",
+    @force_into(rest).in_newtons(strength_of(@terms.grip)),
+    @distance_into(rest).in_metres(limit: @terms.longest),
+    "{number(@tenths_into(rest), 1, @microjoules_into(rest) % 100_000 != 0)} J",
   )
 }
 
 pub fn Model.cuff(self, percent: Int) -> Text {
-  if percent == 0 { "{strength_of(@grip)} N" } else { @pull_on(0).0 }
+  if percent == 0 { "{strength_of(@terms.grip)} N" } else { @pull_on(0).0 }
 }
 
 pub fn Model.question(self) -> Text {
-  "You can pull with {strength_of(@grip)} N, and it weighs 1,800 N."
+  "You can pull with {strength_of(@terms.grip)} N, and it weighs {@terms.weight.with_commas()} N."
 }
 
 // A full lift's work is a whole number of microjoules, so this doesn't round.
-fn microjoules_into(stages: [Gearing]) -> Int {
-  scaled(Exact { top: 360 }, stages, stage => (stage.burden, 100)).nearest(1_000_000)
+fn Model.microjoules_into(self, stages: [Gearing]) -> Int {
+  scaled(Exact { top: @joules() }, stages, stage => (stage.burden, 100)).nearest(1_000_000)
 }
 
 // This is only for the chain.
 pub fn Model.blame(self, has_guessed: Bool) -> Text {
-  is_real = has_guessed and @rises()
+  is_real = has_guessed and @rises() and not @stops_short()
   if not @rubs() {
     if is_real {
       return "With no friction, every joule that you put in reaches the piano."
@@ -217,7 +302,7 @@ pub fn Model.blame(self, has_guessed: Bool) -> Text {
 
   losses = @losses()
   exact = List.filled_by(3, index => {
-    microjoules_into(@stages[index..]) - microjoules_into(@stages[index + 1..])
+    @microjoules_into(@stages[index..]) - @microjoules_into(@stages[index + 1..])
   })
 
   most = losses.max() else panic("a chain has three stages")
@@ -238,17 +323,17 @@ pub fn Model.blame(self, has_guessed: Bool) -> Text {
     finding.add(". Rounding makes another look as big")
   }
 
-  put_in = tenths_into(@stages)
-  "{finding}. In all, {work_text(put_in - 3600)} of the {work_text(put_in)} put in "
+  put_in = @tenths_into(@stages)
+  "{finding}. In all, {work_text(put_in - 10 * @joules())} of the {work_text(put_in)} put in "
     + (if is_real { "turns into heat." } else { "would turn into heat." })
 }
 
 // A better lift ranks lower. No two pulls differ by less than a nanometre.
 pub fn Model.rank(self) -> (Int, Int) {
-  (strength_of(@grip), distance_into(@stages).nearest(1_000_000_000))
+  (strength_of(@terms.grip), @distance_into(@stages).nearest(1_000_000_000))
 }
 
 pub fn Model.record(self) -> Text {
   (force, distance, work) = @pull_on(0)
-  "{distance} × {force} = {work} {@grip.title}"
+  "{distance} × {force} = {work} {@terms.grip.title}"
 }

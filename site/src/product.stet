@@ -1,5 +1,5 @@
 // A full lift's force, distance and work, rounded to be printed side by side.
-import ./amounts { Decimals, Newtons, in_decimals, in_metres, newtons }
+import ./amounts { Decimals, Newtons, in_decimals, in_metres_beside, newtons }
 import ./rig { Rig }
 import ./travel { full_height }
 import ./work { Pull, pulls }
@@ -28,7 +28,7 @@ pub fn Product.new(rig: Rig, link: Link) -> Product {
   pull = pulls(rig, full_height(rig))[link]
   product = Product {
     newtons: newtons(pull.force, rig.grip.strength),
-    metres: in_metres(pull.distance),
+    metres: in_metres_beside(pull.distance, rig.job?.longest_pull),
     joules: in_decimals(pull.work, 10),
   }
 

@@ -121,20 +121,27 @@ pub fn Rig.has_friction(self) -> Bool {
   Machine.all.any(machine => @stage(machine).drag > 0)
 }
 
-// With `lost_to_friction`, the same machines would have lifted the piano if nothing rubbed.
-pub type Outcome = rises | balances | too_weak | lost_to_friction
+// In a job, a piano that rises either gets there or stops short. With `lost_to_friction`, the same
+// machines would have lifted the piano if nothing rubbed.
+pub type Outcome = rises | gets_there | stops_short | balances | too_weak | lost_to_friction
 
 pub fn Rig.outcome(self) -> Outcome {
   spec real = @force_at_piano()
   spec ideal = @force_without_friction()
   spec surplus = real.top - @weight() * real.bottom
-  claim (result == :rises) == (surplus > 0)
+  claim (result == :rises) == (surplus > 0 and @job is none)
+  claim (result == :gets_there) == (surplus > 0 and @job is not none and not @stops_short())
+  claim (result == :stops_short) == @stops_short()
   claim (result == :balances) == (surplus == 0)
   claim (result == :lost_to_friction) == (surplus < 0 and ideal.top > @weight() * ideal.bottom)
   claim never panics
 
   (force, weight) = (@force_at_piano(), whole(@weight()))
-  if force.exceeds(weight) { return :rises }
+  if @stops_short() { return :stops_short }
+  if @lifts() {
+    return if @job is none { :rises } else { :gets_there }
+  }
+
   if force.equals(weight) { return :balances }
   if @force_without_friction().exceeds(weight) { :lost_to_friction } else { :too_weak }
 }
@@ -143,7 +150,7 @@ pub fn Rig.lifts(self) -> Bool {
   claim result == (@force_at_piano().top > @weight() * @force_at_piano().bottom)
   claim never panics
 
-  @outcome() == :rises
+  @force_at_piano().exceeds(whole(@weight()))
 }
 
 // Whether the piano rises, but a full lift needs more than the job's longest pull.

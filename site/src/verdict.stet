@@ -1,14 +1,17 @@
 // The words that tell the student what happened to the piano, and why.
-import ./amounts { Newtons, is_on_same_side, joules, metres, newtons, ratio }
+import ./amounts { Newtons, in_metres_beside, is_on_same_side, joules, metres, newtons, ratio }
 import ./fraction { Fraction, whole }
+import ./job { Job }
 import ./machines { Machine }
 import ./rig { Outcome, Rig }
-import ./travel { Height, full_height }
+import ./travel { Height, full_height, height_at, whole_pull }
 import ./work { ledger, most_wasteful, pull_by_hand }
 import ./workshop { Figure }
 
 pub table headline(outcome: Outcome) -> Str {
   :rises            => "It rises!"
+  :gets_there       => "It gets there!"
+  :stops_short      => "It stops short."
   :balances         => "It only balances."
   :too_weak         => "It stays put."
   :lost_to_friction => "Friction holds it down."
@@ -62,6 +65,15 @@ pub fn hand_force(rig: Rig, height: Height) -> Newtons {
   newtons(pull_by_hand(rig, height).force, rig.grip.strength)
 }
 
+// In a job, neither of these distances is rounded onto its limit.
+pub fn distance_lifted(rig: Rig, height: Height) -> Text {
+  "{in_metres_beside(height, rig.job?.lift).text()} m"
+}
+
+pub fn distance_pulled(rig: Rig, height: Height) -> Text {
+  "{in_metres_beside(pull_by_hand(rig, height).distance, rig.job?.longest_pull).text()} m"
+}
+
 pub fn comparison(rig: Rig) -> Text {
   spec surplus = rig.force_at_piano().top - rig.weight() * rig.force_at_piano().bottom
   claim if surplus > 0 { result.ends_with(" more than its weight.") }
@@ -71,7 +83,7 @@ pub fn comparison(rig: Rig) -> Text {
   reaching = at_piano(rig, rig.force_at_piano())
   gap = margin(rig).text()
   ending = match rig.outcome() {
-    :rises => "{gap} more than its weight"
+    :rises | :gets_there | :stops_short => "{gap} more than its weight"
     :balances => "exactly its weight"
     :too_weak | :lost_to_friction => "{gap} short of its weight"
   }
@@ -81,14 +93,16 @@ pub fn comparison(rig: Rig) -> Text {
 
 pub fn reason(rig: Rig) -> Text {
   claim match rig.outcome() {
-    :rises => result.starts_with("Once it’s moving")
+    :rises | :gets_there => result.starts_with("Once it’s moving")
+    :stops_short => result.starts_with("Your pull runs out")
     :balances => result.starts_with("A tie")
     :too_weak => result.starts_with("Your ratio") or result.starts_with("Nothing is multiplying")
     :lost_to_friction => result.starts_with("Perfect machines would deliver")
   }
 
   match rig.outcome() {
-    :rises => price_in_distance(rig)
+    :rises | :gets_there => price_in_distance(rig)
+    :stops_short => end_of_the_pull(rig)
     :balances => "A tie leaves nothing over to start it moving."
     :too_weak if rig == Rig {} => "Nothing is multiplying your force."
     :too_weak => ratio_needed(rig)
@@ -97,10 +111,16 @@ pub fn reason(rig: Rig) -> Text {
 }
 
 fn price_in_distance(rig: Rig) -> Text {
-  pull = pull_by_hand(rig, full_height(rig))
+  pulled = distance_pulled(rig, full_height(rig))
   steady = steady_force(rig).text()
   lifted = metres(full_height(rig))
-  "Once it’s moving you ease off to {steady}, but you pull {metres(pull.distance)} to lift it {lifted}."
+  "Once it’s moving you ease off to {steady}, but you pull {pulled} to lift it {lifted}."
+}
+
+fn end_of_the_pull(rig: Rig) -> Text {
+  (reached, goal) = (height_at(rig, whole_pull), full_height(rig))
+  "Your pull runs out after {distance_pulled(rig, reached)}, and it hangs at {distance_lifted(rig, reached)}. "
+    + "A full lift of {metres(goal)} needs a pull of {distance_pulled(rig, goal)}."
 }
 
 fn ratio_needed(rig: Rig) -> Text {
@@ -128,8 +148,22 @@ pub table advice(figure: Figure, outcome: Outcome) -> Str {
   :chain   | _                 => "Raise the ratio of any stage."
 }
 
-// `is_lifting` says that she has guessed, and that the piano rises. Otherwise no heat is made, so
-// this tells what a full lift would lose, in the same words whether or not the rig can make one.
+// A job's friction is locked, so the only way to less of it is fewer wheels.
+pub fn job_advice(rig: Rig, job: Job) -> Text {
+  if rig.makes_full_lift() { return "The job is done." }
+  work = pull_by_hand(rig, full_height(rig)).work
+  if job.box().exceeds(work) {
+    if rig.lifts() { return "Lower the ratio of any stage." }
+    return "Raise the ratio of any stage."
+  }
+
+  (needed, most) = (joules(work.rounded(10)), joules(job.box().rounded(10)))
+  wheels = if rig.stage(:pulleys).drag > 0 { " Each wheel rubs, so try fewer wheels." } else { "" }
+  "No ratio alone will do: a full lift would take {needed}, and your strength times the longest pull is only {most}.{wheels}"
+}
+
+// `is_lifting` says that she has guessed, and that the piano rises all the way. Otherwise this
+// tells what a full lift would lose, in the same words whether or not the rig can make one.
 pub fn blame(rig: Rig, is_lifting: Bool) -> Text {
   spec printed = ledger(rig, full_height(rig))
   claim result.starts_with("With no friction") == (printed.put_in == printed.delivered)

@@ -46,19 +46,23 @@ test "every rig is explained as the model says" (
   friction: Friction,
   swaps: List<(Place, Place)>,
 ) {
+  job = each([none] + Job.all.map(one => some(one)))
   var gearbox = Gearbox()
   for swap in swaps { gearbox = gearbox.swapped(swap.0, swap.1) }
-  rig = Rig { grip, train: gearbox.train(), strands, pivot, friction }
+  setup = Setup { grip, gearbox, strands, pivot, friction, job }
+  rig = setup.rig(:chain)
   expect comparison(rig).contains("more than") == rig.lifts()
-  expect reason(rig).contains("ease off") == rig.lifts()
+  expect reason(rig).contains("ease off") == rig.makes_full_lift()
 
-  setup = Setup { grip, gearbox, strands, pivot, friction }
   for figure in Figure.all {
     expect told(setup.rig(figure)) == model_of(setup, figure).telling()
   }
 
   expect blame(rig, false) == model_of(setup, :chain).blame(false)
-  expect blame(rig, rig.lifts()) == model_of(setup, :chain).blame(true)
+  expect blame(rig, rig.makes_full_lift()) == model_of(setup, :chain).blame(true)
+  if job is some(chosen) {
+    expect job_advice(rig, chosen) == model_of(setup, :chain).advice()
+  }
 }
 
 test "at any height off the floor, the cuff has the steady force, and the distance can be printed" (
