@@ -5,6 +5,7 @@ import ./chain
 import ./ending { Ending }
 import ./gears
 import ./geometry { point, resting_ring_y }
+import ./jobs
 import ./lesson { Heading, Lesson }
 import ./lever
 import ./pulleys
@@ -97,8 +98,8 @@ view ChainLesson() {
     <Heading figure={:chain} title="All together">
       "Chain your machines and their ratios multiply. " <b>"Can one finger lift the piano?"</b>
       " This time the parts rub: each mesh, wheel and pivot adds a percentage to its stage’s load, and the extra work turns into "
-      <b class="of-heat">"heat"</b> "."
+      <b class="of-heat">"heat"</b> ". Then take on the five jobs, where a pull can be too long."
     </Heading>
-    <chain.Sheet/>
+    <jobs.Chooser><chain.Sheet/></jobs.Chooser>
   </section>
 }

@@ -5,6 +5,7 @@ import ./bench
 import ./formula { Formula, Reduced }
 import ./gears
 import ./geometry { centimetres, floor_y, point, polar, tangent_angle }
+import ./jobs
 import ./lever
 import ./machines { Machine, lever_ratio, most_strands }
 import ./props { Rope }
@@ -13,14 +14,15 @@ import ./question { Question }
 import ./rig { Grip, Percent, most_friction }
 import ./scene { Scene }
 import ./tackle { Tackle }
-import ./verdict { hand_force }
+import ./travel { Height, full_height }
+import ./verdict { distance_lifted, distance_pulled, hand_force }
 import ./waste { Waste }
 import ./winch { Winch, drum_radius }
-import ./work { pull_by_hand }
 import ./workshop { Setup }
 
 pub view Sheet() {
   <div class="sheet chained">
+    if bench.setup.job is some(job) { <jobs.Terms job={job}/> }
     <div class="stages">
       <fieldset><legend>"You"</legend><GripControl/></fieldset>
       <fieldset><legend>"turn the gears,"</legend><gears.Control/></fieldset>
@@ -80,12 +82,21 @@ view Picture() {
     track={@winch.track()}
     width={1140.0}
   >
+    if @setup.job is not none { <Goal height={full_height(@setup.rig(:chain))}/> }
     <gears.Gears winch={@winch} fixed_y={floor_y}/>
     <lever.Lever pose={@pose}/>
     <path class="ironwork" d="M {@pose.pulled_end.svg()} v 16"/>
     <pulleys.Blocks tackle={@tackle} strands={@setup.strands} closed_by={@closed_by}/>
     <Rope path={@tackle.rope(@setup.strands, @lead, none)}/>
   </Scene>
+}
+
+// The height that the piano's feet have to reach.
+view Goal(height: Height) {
+  <g class="goal of-piano" transform="translate({lever_end_x} {floor_y - centimetres(height)})">
+    <path d="M -190 0 H 96"/>
+    <text x="-84" y="-8">{metres(height)}</text>
+  </g>
 }
 
 // On a narrow screen the picture's numbers are too small to read, so they're repeated beneath it.
@@ -96,8 +107,8 @@ view Readings() {
   <p class="readings">
     <span class="of-hand">"Hand " <b>{hand_force(@rig, @height).text()}</b></span>
     <span class="of-piano">"Piano " <b>"{@rig.weight().with_commas()} N"</b></span>
-    <span class="of-hand">"Pulled " <b>{metres(pull_by_hand(@rig, @height).distance)}</b></span>
-    <span class="of-piano">"Lifted " <b>{metres(@height)}</b></span>
+    <span class="of-hand">"Pulled " <b>{distance_pulled(@rig, @height)}</b></span>
+    <span class="of-piano">"Lifted " <b>{distance_lifted(@rig, @height)}</b></span>
   </p>
 }
 
@@ -117,7 +128,8 @@ view GripControl() {
     "Pull with"
     <select
       name="grip"
-      value={bench.setup.grip}
+      disabled={bench.setup.job is not none}
+      value={bench.setup.rig(:chain).grip}
       on.change={bench.refit(Setup { ..bench.setup, grip: value })}
     >
       for grip in Grip.all {
@@ -134,7 +146,7 @@ fn set_friction(machine: Machine, percent: Percent) {
 }
 
 view FrictionControl(machine: Machine) {
-  live percent = bench.setup.friction.of(machine)
+  live percent = bench.setup.rig(:chain).friction.of(machine)
 
   <label>
     <span><b class="of-heat">"{@percent}% friction"</b> " per {machine.contact}"</span>
@@ -143,6 +155,7 @@ view FrictionControl(machine: Machine) {
       name="friction-{machine.name}"
       min="0"
       max={most_friction}
+      disabled={bench.setup.job is not none}
       value={@percent}
       on.input={set_friction(machine, value)}
     />

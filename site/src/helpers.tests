@@ -1,7 +1,7 @@
 // Steps and questions that the page tests share. Each is about one figure.
-import test_tabs { BrowserTab, css, open_blank_tab }
+import test_tabs { BrowserTab, css, open_blank_tab, role }
 import ./geometry { Point, point, resting_ring_y }
-import ./machines { Machine }
+import ./machines { Machine, Mount }
 import ./workshop { Figure }
 
 pub fn open_on_phone() -> BrowserTab {
@@ -53,6 +53,20 @@ pub fn drag_along(tab: BrowserTab, figure: Figure, places: [Point]) {
 // Sets the figure's sliders and menus, each by its name.
 pub fn set_controls(tab: BrowserTab, figure: Figure, values: [(Str, Int)]) {
   for (name, value) in values { tab.type(part(figure, "[name={name}]"), "{value}") }
+}
+
+pub fn choose(tab: BrowserTab, title: Str) { tab.click(role(:tab, title)) }
+
+// `long_arm` is the decimetres of the lever that are on her side.
+pub fn build_chain(tab: BrowserTab, gears: [Int; 4], wheels: Int, long_arm: Int) {
+  for mount in Mount.all { set_controls(tab, :chain, [(mount.name, gears[Int(mount)])]) }
+  set_controls(tab, :chain, [("strands", wheels), ("pivot", long_arm)])
+}
+
+// Guesses in the chain, and takes the pull straight to its end.
+pub fn guess_and_finish(tab: BrowserTab, words: Str) {
+  guess(tab, :chain, words)
+  set_controls(tab, :chain, [("pull", 100)])
 }
 
 // This chain's ratio is 18/5 × 4 × 13, and friction adds 20%, 40% and 5% at its three stages.

@@ -4,6 +4,7 @@ h3 { margin: 0; font: 700 1.4rem / 1.25 var(--font-heading) }
 p { margin: 0.35rem 0 0 }
 
 .guesses { display: grid; grid-template-columns: 1fr 1fr; gap: 0.75rem; margin-top: 0.9rem }
+.guesses.three { grid-template-columns: 1fr; gap: 0.5rem }
 .guesses button {
   height: 3rem;
   border: 0;

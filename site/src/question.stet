@@ -1,7 +1,8 @@
 // Asks whether the piano will rise, and then gives the answer.
 import icons { Icon }
+import ./amounts { metres }
 import ./bench
-import ./rig { Rig }
+import ./rig { Rig, from_millimetres }
 import ./verdict
 import ./workshop { Attempt, Figure }
 
@@ -14,15 +15,25 @@ pub view Question(figure: Figure) {
     if @guess is none {
       <h3>
         if bench.pulled_too_soon == figure { <span class="of-hand">"Guess first! "</span> }
-        "Will the piano rise?"
+        if @rig.job is none { "Will the piano rise?" } else { "Will the piano get there?" }
       </h3>
       <p>
         "You can pull with {@rig.grip.strength} N, and it weighs {@rig.weight().with_commas()} N."
+        if @rig.job is some(job) {
+          (goal, longest) = (from_millimetres(job.lift), from_millimetres(job.longest_pull))
+          {with_units_attached("It has to rise {metres(goal)} in a pull of at most {metres(longest)}.")}
+        }
       </p>
-      <div class="guesses">
+      <div class="guesses" class.three={@rig.job is not none}>
         <button on.click={bench.guess_and_pull(figure, :rises)}>
-          <Icon name={icons.arrow_up_from_line}/>"It will rise"
+          <Icon name={icons.arrow_up_from_line}/>
+          if @rig.job is none { "It will rise" } else { "It will get there" }
         </button>
+        if @rig.job is not none {
+          <button on.click={bench.guess_and_pull(figure, :stops_short)}>
+            <Icon name={icons.pause}/>"It will stop short"
+          </button>
+        }
         <button on.click={bench.guess_and_pull(figure, :stays)}>
           <Icon name={icons.anchor}/>"It will stay"
         </button>
@@ -36,6 +47,11 @@ pub view Question(figure: Figure) {
 
 view Answer(attempt: Attempt) {
   live outcome = attempt.rig.outcome()
+  live advice: Text = if attempt.rig.job is some(job) {
+    verdict.job_advice(attempt.rig, job)
+  } else {
+    verdict.advice(attempt.figure, @outcome)
+  }
 
   <header>
     <h3>{verdict.headline(@outcome)}</h3>
@@ -53,7 +69,7 @@ view Answer(attempt: Attempt) {
   }
   <p class="explanation">
     {with_units_attached("{verdict.comparison(attempt.rig)} {verdict.reason(attempt.rig)}")} " "
-    <strong>{verdict.advice(attempt.figure, @outcome)}</strong>
+    <strong>{with_units_attached(@advice)}</strong>
   </p>
 }
 
@@ -61,7 +77,7 @@ view Answer(attempt: Attempt) {
 fn with_units_attached(text: Str) -> Text {
   var joined = ""
   for word in text.words() {
-    is_unit = word.first_bytes(2) is "N" | "N," | "m" | "m."
+    is_unit = word.first_bytes(2) is "N" | "N," | "m" | "m." | "m," | "J." | "J,"
     joined.add(if is_unit { "\u{a0}{word}" } else { " {word}" })
   }
 

@@ -1,11 +1,10 @@
 // The frame of a figure's picture: the room, with a machine between the hand and the piano.
-import ./amounts { metres }
 import ./bench
 import ./geometry { Point, floor_y, point, room_height, room_width }
 import ./props { Hand, Notes, Piano, Room }
 import ./track { Track }
 import ./travel { full_height }
-import ./verdict { hand_force }
+import ./verdict { distance_lifted, distance_pulled, hand_force }
 import ./work { Pull, pull_by_hand, pull_on_piano }
 import ./workshop { Figure }
 
@@ -96,13 +95,13 @@ pub view Scene(
       lift = pull_on_piano(@rig, @height)
       <Trail class="of-piano" pull={lift} weight={@rig.weight()} track={:down} end={point(ring.x, floor_y)}/>
       <text class="caption floor-note ranged-right" x={ring.x + 60.0} y={floor_y + 19.0}>
-        "Lifted {metres(lift.distance)}"
+        "Lifted {distance_lifted(@rig, @height)}"
       </text>
 
       pull = pull_by_hand(@rig, @height)
       <Trail class="of-hand" pull={pull} weight={@rig.weight()} track={track} end={hand}/>
       <text class="caption floor-note" x="126" y={floor_y + 19.0}>
-        "Pulled {metres(pull.distance)}"
+        "Pulled {distance_pulled(@rig, @height)}"
       </text>
     }
     <Piano ring={ring} weight={@rig.weight()}/>

@@ -14,7 +14,7 @@ import ./work { Ledger, ledger, wastes_most }
 pub view Waste() {
   live rig = bench.setup.rig(:chain)
   live books = ledger(@rig, full_height(@rig))
-  live is_lifting = bench.shop.can_move(:chain)
+  live is_lifting = bench.shop.can_move(:chain) and @rig.makes_full_lift()
 
   <div class="waste">
     <div>
@@ -106,7 +106,7 @@ Handover is fields.Fields
 
 const handover_names = ["Hand on crank", "Gears on pulleys", "Pulleys on lever", "Lever on piano"]
 
-// The forces would give the answer away, so they wait for the guess.
+// The forces would give the answer away, so they wait for the guess. So do a job's distances.
 fn handovers(rig: Rig, has_guessed: Bool) -> List<Handover> {
   var rows = List<Handover>()
   for link, between in handover_names {
@@ -114,7 +114,7 @@ fn handovers(rig: Rig, has_guessed: Bool) -> List<Handover> {
     rows.push(Handover {
       between,
       force: if has_guessed { pull.force() } else { "? N" },
-      distance: pull.distance(),
+      distance: if has_guessed or rig.job is none { pull.distance() } else { "? m" },
       work: pull.work(),
     })
   }
