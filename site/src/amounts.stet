@@ -97,6 +97,8 @@ pub fn Newtons.gap_to(self, other: Newtons) -> Newtons {
 
 pub fn Newtons.text(self) -> Text { "{rounding_sign(@is_exact)}{decimal(@hundredths, 2)} N" }
 
+pub fn percentage(share: Fraction) -> Text { "{in_decimals(share.times(whole(100)), 10).text()}%" }
+
 pub fn ratio(exact: Fraction) -> Text {
   reduced = exact.in_lowest_terms()
   if reduced.bottom == 1 { "{reduced.top}" } else { "{reduced.top}/{reduced.bottom}" }
@@ -106,5 +108,7 @@ expect joules(0) == "0 J" and joules(3600) == "360 J" and joules(15_725) == "1,5
 expect metres(Fraction { top: 21, bottom: 20 }) == "1.05 m"
 expect metres(Fraction { top: 2, bottom: 3 }) == "≈0.6667 m"
 expect newtons(Fraction { top: 9000, bottom: 37 }, 300).text() == "≈243.24 N"
+expect percentage(Fraction { top: 5, bottom: 8 }) == "62.5%"
+expect percentage(Fraction { top: 2, bottom: 3 }) == "≈66.7%"
 expect ratio(Fraction { top: 38, bottom: 4 }) == "19/2"
 expect ratio(Fraction { top: 36, bottom: 6 }) == "6"

@@ -1,8 +1,8 @@
 import test_tabs { BrowserTab, css, open_tab, role, wait }
 import ./geometry { floor_y, point, polar }
 import ./helpers {
-  build_chain, choose, drag_along, guess, guess_and_finish, lifted, part, position, set_controls,
-  words_in,
+  build_chain, build_rough_chain, choose, drag_along, guess, guess_and_finish, lifted, part,
+  position, set_controls, words_in,
 }
 
 with test_tabs
@@ -188,4 +188,27 @@ test "switching stops a pull that's playing, and choosing the same job again doe
   expect lifted(tab, :chain) == 0.0 and answer(tab) == "Will the piano get there?"
   tab.press_in("It will stop short", "enter")
   expect tab.is_focused(part(:chain, ".question"))
+}
+
+test "a guess in the chain names its efficiency, in a job or in free play" {
+  tab = open_job("Onto the trolley")
+  expect tab.count(css(".efficiency")) == 0
+  guess(tab, :lever, "It will stay")
+  guess(tab, :chain, "It will stop short")
+  expect tab.texts(css(".efficiency")) == [
+    "This chain’s efficiency is 100%. "
+      + "That’s the share of the work put in that a full lift would deliver: 360 J of 360 J.",
+  ]
+
+  choose(tab, "Rusty wheels")
+  set_controls(tab, :chain, [("pivot", 39), ("strands", 1)])
+  guess(tab, :chain, "It will get there")
+  expect words_in(tab, :chain, ".efficiency")
+    == "This chain’s efficiency is ≈78.6%. "
+      + "That’s the share of the work put in that a full lift delivers: 360 J of ≈458.3 J."
+
+  choose(tab, "Free play")
+  build_rough_chain(tab)
+  guess(tab, :chain, "It will stay")
+  expect words_in(tab, :chain, ".efficiency b") == "≈56.7%"
 }

@@ -1,9 +1,11 @@
 // Asks whether the piano will rise, and then gives the answer.
 import icons { Icon }
-import ./amounts { metres }
+import ./amounts { metres, percentage }
 import ./bench
+import ./product { Product, by_hand, on_piano }
 import ./rig { Rig, from_millimetres }
 import ./verdict
+import ./work { efficiency }
 import ./workshop { Attempt, Figure }
 
 pub view Question(figure: Figure) {
@@ -71,13 +73,24 @@ view Answer(attempt: Attempt) {
     {with_units_attached("{verdict.comparison(attempt.rig)} {verdict.reason(attempt.rig)}")} " "
     <strong>{with_units_attached(@advice)}</strong>
   </p>
+  if attempt.figure == :chain { <Efficiency rig={attempt.rig}/> }
+}
+
+view Efficiency(rig: Rig) {
+  live verb = if rig.makes_full_lift() { "delivers" } else { "would deliver" }
+  live share = "{Product(rig, on_piano).work()} of {Product(rig, by_hand).work()}."
+
+  <p class="efficiency">
+    "This chain’s " <i>"efficiency"</i> " is " <b>{percentage(efficiency(rig))}</b>
+    ". That’s the share of the work put in that a full lift {@verb}:{with_units_attached(@share)}"
+  </p>
 }
 
 // This stops a line from breaking between a number and its unit.
 fn with_units_attached(text: Str) -> Text {
   var joined = ""
   for word in text.words() {
-    is_unit = word.first_bytes(2) is "N" | "N," | "m" | "m." | "m," | "J." | "J,"
+    is_unit = word.first_bytes(2) is "N" | "N," | "m" | "m." | "m," | "J" | "J." | "J,"
     joined.add(if is_unit { "\u{a0}{word}" } else { " {word}" })
   }
 

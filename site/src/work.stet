@@ -80,6 +80,17 @@ pub fn pull_by_hand(rig: Rig, height: Height) -> Pull {
   pulls(rig, height)[0]
 }
 
+pub fn efficiency(rig: Rig) -> Fraction {
+  // It's a full lift's exact work delivered, over its exact work put in.
+  spec put_in = pulls(rig, full_height(rig))[0].work
+  spec delivered = pulls(rig, full_height(rig))[3].work
+  claim put_in.top > 0
+    and result.top * put_in.top * delivered.bottom == delivered.top * put_in.bottom * result.bottom
+
+  burdens = Machine.all.map(machine => 100 + rig.stage(machine).drag)
+  Fraction { top: 100 * 100 * 100, bottom: burdens[0] * burdens[1] * burdens[2] }
+}
+
 // The amounts of work that the page prints, in tenths of a joule. The losses are in Machine's
 // order.
 pub type Ledger {
