@@ -2,6 +2,7 @@
 import ./account { Account }
 import ./amounts { metres }
 import ./bench
+import ./box
 import ./formula { Formula, Reduced }
 import ./gears
 import ./geometry { centimetres, floor_y, point, polar, tangent_angle }
@@ -42,6 +43,7 @@ pub view Sheet() {
     </div>
     <div class="asking"><Question figure={:chain}/></div>
     <Account figure={:chain}/>
+    if bench.setup.job is some(job) { <box.Chart job={job}/> }
     <Waste/>
   </div>
 }
