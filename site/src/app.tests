@@ -80,7 +80,7 @@ test "a chain's record that isn't her shortest pull says why" {
   guess(tab, :chain, "It will rise")
   expect tab.texts(css(".lifted :is(b, small)")) == ["249.6 m", "One finger"]
   expect tab.texts(css("#ending h3"))
-    == ["Your shortest pulls, with the weakest grip that lifted it"]
+    == ["Your shortest pulls, with the weakest grip that lifted it", "Your jobs"]
 }
 
 test "two pianos can be on their way up at once" {

@@ -1,7 +1,10 @@
 // The moral of the page, and how the student has done.
 import widgets/dialog
+import ./amounts { percentage }
 import ./bench
+import ./job { Job }
 import ./product { Product, by_hand }
+import ./work { efficiency }
 import ./workshop { Figure }
 
 pub view Ending() {
@@ -18,6 +21,10 @@ pub view Ending() {
       for figure in Figure.all {
         if figure != :bare { <Record figure={figure}/> }
       }
+    </ul>
+    <h3>"Your jobs"</h3>
+    <ul class="jobs">
+      for job in Job.all { <Standing job={job}/> }
     </ul>
     <p class="score">
       if @attempts.is_empty() {
@@ -60,6 +67,20 @@ view Record(figure: Figure) {
       <small>{rig.grip.title}</small>
     } else {
       <small>"Not lifted yet"</small>
+    }
+  </li>
+}
+
+view Standing(job: Job) {
+  live best = bench.shop.best_chain(job)
+
+  <li class.settled={@best is not none}>
+    <strong>{job.title}</strong>
+    if @best is some(rig) {
+      <span>"Done, with an efficiency of"</span>
+      <b class="of-piano">{percentage(efficiency(rig))}</b>
+    } else {
+      <small>"Open"</small>
     }
   </li>
 }

@@ -1,5 +1,5 @@
 import test_tabs { css, open_tab, wait }
-import ./helpers { guess, set_controls }
+import ./helpers { build_chain, choose, guess, set_controls }
 
 with test_tabs
 
@@ -46,4 +46,31 @@ test "a guess whose machine has since changed still counts, and the keyboard can
 
   for key in ["enter", "tab", "enter"] { tab.press(key) }
   expect tab.screen() == as_opened and tab.is_focused(css("#title"))
+}
+
+test "a job stays open when it stops short, and is done as of a wrong guess that gets there" {
+  tab = open_tab("/")
+  choose(tab, "Onto the trolley")
+  guess(tab, :chain, "It will stop short")
+  wait(4s)
+  expect tab.texts(css(".jobs li"))[0] == "Onto the trolley Open"
+
+  build_chain(tab, [20, 30, 15, 40], 3, 21)
+  expect tab.texts(css(".jobs li"))[0] == "Onto the trolley Open"
+  guess(tab, :chain, "It will stop short")
+  expect tab.texts(css(".settled")) == ["Onto the trolley Done, with an efficiency of 100%"]
+}
+
+test "a job keeps its best efficiency, and sets no record for the chain" {
+  tab = open_tab("/")
+  choose(tab, "The concert grand")
+  for (wheels, long_arm, pull, share) in [(3, 39, "14.04", "≈75.3%"), (4, 38, "13.68", "≈72.2%")] {
+    set_controls(tab, :chain, [("strands", wheels), ("pivot", long_arm)])
+    guess(tab, :chain, "It will get there")
+    expect tab.texts(css(".explanation"))[0].contains("you pull {pull} m to lift it 0.1 m.")
+    expect tab.texts(css(".efficiency b")) == [share]
+  }
+
+  expect tab.texts(css(".settled")) == ["The concert grand Done, with an efficiency of ≈75.3%"]
+  expect tab.texts(css("#ending li"))[3] == "Chain Not lifted yet"
 }

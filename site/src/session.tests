@@ -2,6 +2,7 @@
 import random
 import test_tabs { BrowserTab, css, open_tab }
 import ./helpers { guess, lifted, part, set_controls, words_in }
+import ./job { Job }
 import ./machines { Mount, Notch, Place, Strands }
 import ./model { Model, model_of }
 import ./rig { Friction, Grip }
@@ -141,7 +142,7 @@ fn Session.check_ending(self, tab: BrowserTab) {
     "{figure.title} {best else "Not lifted yet"}"
   })
 
-  expect tab.texts(css("#ending li")) == records
+  expect tab.texts(css("#ending li")) == records + Job.all.map(job => "{job.title} Open")
 
   right = @marks.count(was_right => was_right)
   score: Text = match @marks.size {

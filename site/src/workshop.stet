@@ -3,6 +3,7 @@ import ./job { Job }
 import ./machines { Gearbox, Notch, Strands }
 import ./rig { Friction, Grip, Rig }
 import ./travel { Height, Progress, height_at }
+import ./work { efficiency }
 
 pub table Figure | title: Str {
   bare           | "Bare hand"
@@ -266,4 +267,30 @@ pub fn Workshop.best_lift(self, figure: Figure) -> Rig? {
 spec fn is_as_good(one: Rig, other: Rig) -> Bool {
   is_no_longer = one.ratio().top * other.ratio().bottom <= other.ratio().top * one.ratio().bottom
   one.grip.strength < other.grip.strength or (one.grip == other.grip and is_no_longer)
+}
+
+// The most efficient chain that has done the job, or none if it isn't done.
+pub fn Workshop.best_chain(self, job: Job) -> Rig? {
+  claim if result is some(best) {
+    best.job == job and best.makes_full_lift() and any attempt in @attempts { attempt.rig == best }
+  }
+
+  claim every attempt in @attempts {
+    if attempt.rig.job == job and attempt.rig.makes_full_lift() {
+      result is some(best) and is_as_efficient(best, attempt.rig)
+    }
+  }
+
+  var best: Rig? = none
+  for attempt in @attempts {
+    if attempt.rig.job != job or not attempt.rig.makes_full_lift() { continue }
+    if best is some(record) and not efficiency(attempt.rig).exceeds(efficiency(record)) { continue }
+    best = attempt.rig
+  }
+
+  best
+}
+
+spec fn is_as_efficient(one: Rig, other: Rig) -> Bool {
+  efficiency(one).top * efficiency(other).bottom >= efficiency(other).top * efficiency(one).bottom
 }
