@@ -16,7 +16,7 @@ pub var pulled_too_soon: Figure? = none
 // She has tapped the gear that's here, and the next one that she taps trades places with it.
 pub var picked_gear: Place? = none
 
-pub fn has_guessed() -> Bool { not @shop.attempts.is_empty() }
+pub fn has_guessed() -> Bool { @shop.score().guesses > 0 }
 
 pub fn start_over() {
   @shop = Workshop()
@@ -38,6 +38,8 @@ pub fn guess_and_pull(figure: Figure, guess: Guess) {
   @pulled_too_soon = none
   pull_from_start(figure)
 }
+
+pub fn call_impossible() { @shop.call_impossible() }
 
 pub fn pull_from_start(figure: Figure) {
   if not @shop.can_move(figure) { return }

@@ -1,4 +1,4 @@
-.chained { grid-template: "terms terms" "stages stages" "picture picture" "controls asking" "account account" "box box" "waste waste" / 4fr 3fr }
+.chained { grid-template: "terms terms" "stages stages" "picture picture" "controls asking" "account account" "box box" "doubt doubt" "waste waste" / 4fr 3fr }
 .stages { grid-area: stages; display: grid; grid-template-columns: minmax(11.5rem, 5fr) 10fr 5fr 5fr; gap: 0.75rem 1.75rem; padding: 0.9rem 1.5rem }
 .stages fieldset { display: grid; min-width: 0; margin: 0; padding: 0; border: 0 }
 .stages fieldset > :global(*) { align-self: end; min-width: 0 }
@@ -13,7 +13,7 @@
 .goal text { fill: currentColor; font-size: 19px; font-weight: 700; text-anchor: end }
 
 @media (max-width: 56rem) {
-  .chained { grid-template: "terms" "stages" "picture" "controls" "asking" "account" "box" "waste" / 1fr }
+  .chained { grid-template: "terms" "stages" "picture" "controls" "asking" "account" "box" "doubt" "waste" / 1fr }
   .stages { grid-template-columns: 1fr 1fr; column-gap: 0.5rem; padding-inline: 0.75rem }
   .stages fieldset:nth-child(-n + 2) { grid-column: span 2 }
   .stages legend { font-size: 0.95rem }

@@ -43,7 +43,7 @@ pub view Sheet() {
     </div>
     <div class="asking"><Question figure={:chain}/></div>
     <Account figure={:chain}/>
-    if bench.setup.job is some(job) { <box.Chart job={job}/> }
+    if bench.setup.job is some(job) { <box.Chart job={job}/> <jobs.Doubt job={job}/> }
     <Waste/>
   </div>
 }

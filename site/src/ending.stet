@@ -8,8 +8,7 @@ import ./work { efficiency }
 import ./workshop { Figure }
 
 pub view Ending() {
-  live attempts = bench.shop.attempts
-  live right = @attempts.count(attempt => attempt.was_right())
+  live score = bench.shop.score()
 
   <section id="ending">
     <h2>"No machine saves you any work"</h2>
@@ -27,10 +26,10 @@ pub view Ending() {
       for job in Job.all { <Standing job={job}/> }
     </ul>
     <p class="score">
-      if @attempts.is_empty() {
+      if @score.guesses == 0 {
         "You haven’t made a guess yet."
       } else {
-        "You’ve guessed right {@right} of {@attempts.size.with_noun("time", "times")}."
+        "You’ve guessed right {@score.right} of {@score.guesses.with_noun("time", "times")}."
       }
     </p>
     <button on.click={start_over()}>"Start over"</button>
@@ -43,7 +42,7 @@ action start_over() {
   if bench.has_guessed() {
     agrees = await dialog.confirm(
       "Start over?",
-      detail: "This resets your machines, and clears your score and your records.",
+      detail: "This resets your machines, and clears your score, your records and your jobs.",
       accept: "Yes, start over",
       decline: "No, keep my work",
       is_destructive: true,
@@ -73,12 +72,15 @@ view Record(figure: Figure) {
 
 view Standing(job: Job) {
   live best = bench.shop.best_chain(job)
+  live is_ruled_out = bench.shop.called_impossible.has(job) and job.is_impossible()
 
-  <li class.settled={@best is not none}>
+  <li class.settled={@best is not none or @is_ruled_out}>
     <strong>{job.title}</strong>
     if @best is some(rig) {
       <span>"Done, with an efficiency of"</span>
       <b class="of-piano">{percentage(efficiency(rig))}</b>
+    } else if @is_ruled_out {
+      <span>"Rightly called impossible"</span>
     } else {
       <small>"Open"</small>
     }

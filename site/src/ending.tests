@@ -74,3 +74,15 @@ test "a job keeps its best efficiency, and sets no record for the chain" {
   expect tab.texts(css(".settled")) == ["The concert grand Done, with an efficiency of ≈75.3%"]
   expect tab.texts(css("#ending li"))[3] == "Chain Not lifted yet"
 }
+
+test "after only calling a job impossible, starting over asks, and goes back to free play" {
+  tab = open_tab("/")
+  as_opened = tab.screen()
+  choose(tab, "Rusty wheels")
+  tab.click("No machine can do this")
+  tab.click("Start over")
+  tab.click("Yes, start over")
+  expect tab.screen() == as_opened
+  choose(tab, "Rusty wheels")
+  expect tab.is_visible("No machine can do this")
+}

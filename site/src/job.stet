@@ -22,3 +22,11 @@ pub fn Job.friction(self) -> Friction {
 
 // The joules in the job's box, which is her strength times the longest pull.
 pub fn Job.box(self) -> Fraction { whole(@grip.strength).times(from_millimetres(@longest_pull)) }
+
+// The joules that the piano takes in a full lift.
+pub fn Job.work(self) -> Fraction { whole(@weight).times(from_millimetres(@lift)) }
+
+// A box that only equals the work isn't enough, since a tie doesn't lift.
+pub fn Job.is_impossible(self) -> Bool { not @box().exceeds(@work()) }
+
+expect Job.all.filter(job => job.is_impossible()) == [:step]

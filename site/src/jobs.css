@@ -37,8 +37,25 @@
 dt { color: var(--muted-foreground); font-size: 0.85rem }
 dd { margin: 0; font: 700 1.3rem / 1.25 var(--font-heading); font-variant-numeric: lining-nums }
 
+.doubt {
+  grid-area: doubt;
+  display: grid;
+  grid-template-columns: 4fr 3fr;
+  gap: 0.5rem 0;
+  align-items: center;
+  padding-block: 0.75rem;
+  border-top: 1px solid var(--trim);
+  outline: none;
+}
+.doubt > * { padding-inline: 1.5rem }
+.doubt h3 { margin: 0; font: 700 1.15rem / 1.3 var(--font-heading) }
+.doubt p { margin: 0 }
+.doubt button { width: 100%; height: 3rem; font-size: 1rem; font-weight: 600 }
+
 @media (max-width: 56rem) {
   .chooser :global([role="tablist"]) { grid-template-columns: 1fr 1fr }
   .terms { display: grid; grid-template-columns: 1fr 1fr; padding-inline: 0.75rem }
   .terms > :last-child { grid-column: span 2 }
+  .doubt { grid-template-columns: 1fr }
+  .doubt > * { padding-inline: 0.75rem }
 }

@@ -1,10 +1,12 @@
-// Choosing one of the chain's jobs, and what it asks of her.
+// Choosing one of the chain's jobs, what it asks of her, and calling it impossible.
 import widgets/tabs
 import ./amounts { metres }
 import ./bench
 import ./job { Job }
 import ./machines { Machine }
+import ./question { Mark, with_units_attached }
 import ./rig { Friction, from_millimetres }
+import ./verdict
 import ./workshop { Setup }
 
 const choices: List<Job?> = [none] + Job.all.map(job => some(job))
@@ -41,4 +43,28 @@ pub view Terms(job: Job) {
 fn listed(friction: Friction) -> Text {
   if friction == (Friction {}) { return "None" }
   Machine.all.map(machine => "{friction.of(machine)}%").join(", ")
+}
+
+pub view Doubt(job: Job) {
+  live has_called = bench.shop.called_impossible.has(job)
+
+  // The tabindex keeps the focus here when the button that had it goes away.
+  <div class="doubt" tabindex="-1">
+    <h3>"One job can’t be done. Is it this one?"</h3>
+    <div>
+      if not @has_called {
+        if bench.shop.best_chain(job) is none {
+          <button on.click={bench.call_impossible()}>"No machine can do this"</button>
+        } else {
+          <p>"It can’t be, since you’ve done it."</p>
+        }
+      }
+      <p role="status">
+        if @has_called {
+          <Mark is_right={job.is_impossible()}/>
+          {with_units_attached(verdict.possibility(job))}
+        }
+      </p>
+    </div>
+  </div>
 }

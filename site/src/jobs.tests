@@ -212,3 +212,56 @@ test "a guess in the chain names its efficiency, in a job or in free play" {
   guess(tab, :chain, "It will stay")
   expect words_in(tab, :chain, ".efficiency b") == "≈56.7%"
 }
+
+const no_machine = "No machine can do this"
+
+test "each job can be called impossible once, and only one call is right" {
+  tab = open_job("Up the step")
+  tab.press_in(no_machine, "enter")
+  expect tab.is_focused(css(".doubt"))
+  expect words_in(tab, :chain, ".doubt [role=status]")
+    == "You guessed right No machine can, since none adds any work. "
+      + "The box’s 50 N × 11.5 m is 575 J, but the piano’s 3,000 N × 0.2 m is 600 J."
+
+  choose(tab, "Showing off")
+  tab.click(no_machine)
+  expect words_in(tab, :chain, ".doubt [role=status]")
+    == "Not what you guessed Some chain can do this job."
+  expect tab.texts(css(".score")) == ["You’ve guessed right 1 of 2 times."]
+  expect tab.texts(css(".settled")) == ["Up the step Rightly called impossible"]
+  for title in ["Up the step", "Showing off"] {
+    choose(tab, title)
+    expect not tab.is_visible(no_machine)
+  }
+
+  build_chain(tab, [12, 40, 15, 36], 3, 39)
+  guess_and_finish(tab, "It will get there")
+  expect words_in(tab, :chain, ".floor-note") == "Lifted 0.12 m | Pulled 37.44 m"
+  expect tab.texts(css(".jobs li")) == [
+    "Onto the trolley Open",
+    "The concert grand Open",
+    "Rusty wheels Open",
+    "Up the step Rightly called impossible",
+    "Showing off Done, with an efficiency of ≈72.1%",
+  ]
+}
+
+test "a job that's done can't be called impossible, even once her machines have changed" {
+  tab = open_job("The concert grand")
+  set_controls(tab, :chain, [("strands", 3), ("pivot", 39)])
+  expect tab.is_visible(no_machine)
+  guess(tab, :chain, "It will stay")
+  set_controls(tab, :chain, [("strands", 1)])
+  expect not tab.is_visible(no_machine)
+}
+
+test "calling a job impossible leaves a rising piano and her other guess alone" {
+  tab = open_job("Onto the trolley")
+  guess(tab, :chain, "It will stop short")
+  wait(1s)
+  before = lifted(tab, :chain)
+  tab.click(no_machine)
+  expect 0.0 < before <= lifted(tab, :chain) < 12.5
+  wait(3s)
+  expect lifted(tab, :chain) == 12.5 and answer(tab) == "It stops short. | You guessed right"
+}

@@ -57,11 +57,7 @@ view Answer(attempt: Attempt) {
 
   <header>
     <h3>{verdict.headline(@outcome)}</h3>
-    if attempt.was_right() {
-      <span class="badge success">"You guessed right"</span>
-    } else {
-      <span class="badge warning">"Not what you guessed"</span>
-    }
+    <Mark is_right={attempt.was_right()}/>
   </header>
   <Gauge rig={attempt.rig}/>
   if attempt.rig.has_friction() {
@@ -76,6 +72,14 @@ view Answer(attempt: Attempt) {
   if attempt.figure == :chain { <Efficiency rig={attempt.rig}/> }
 }
 
+pub view Mark(is_right: Bool) {
+  if is_right {
+    <span class="badge success">"You guessed right"</span>
+  } else {
+    <span class="badge warning">"Not what you guessed"</span>
+  }
+}
+
 view Efficiency(rig: Rig) {
   live verb = if rig.makes_full_lift() { "delivers" } else { "would deliver" }
   live share = "{Product(rig, on_piano).work()} of {Product(rig, by_hand).work()}."
@@ -87,7 +91,7 @@ view Efficiency(rig: Rig) {
 }
 
 // This stops a line from breaking between a number and its unit.
-fn with_units_attached(text: Str) -> Text {
+pub fn with_units_attached(text: Str) -> Text {
   var joined = ""
   for word in text.words() {
     is_unit = word.first_bytes(2) is "N" | "N," | "m" | "m." | "m," | "J" | "J." | "J,"

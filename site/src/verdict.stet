@@ -3,7 +3,7 @@ import ./amounts { Newtons, in_metres_beside, is_on_same_side, joules, metres, n
 import ./fraction { Fraction, whole }
 import ./job { Job }
 import ./machines { Machine }
-import ./rig { Outcome, Rig }
+import ./rig { Outcome, Rig, from_millimetres }
 import ./travel { Height, full_height, height_at, whole_pull }
 import ./work { ledger, most_wasteful, pull_by_hand }
 import ./workshop { Figure }
@@ -160,6 +160,17 @@ pub fn job_advice(rig: Rig, job: Job) -> Text {
   (needed, most) = (joules(work.rounded(10)), joules(job.box().rounded(10)))
   wheels = if rig.stage(:pulleys).drag > 0 { " Each wheel rubs, so try fewer wheels." } else { "" }
   "No ratio alone will do: a full lift would take {needed}, and your strength times the longest pull is only {most}.{wheels}"
+}
+
+// The answer to "No machine can do this".
+pub fn possibility(job: Job) -> Text {
+  claim result.starts_with("No machine can") == job.is_impossible()
+
+  if not job.is_impossible() { return "Some chain can do this job." }
+  (longest, lift) = (metres(from_millimetres(job.longest_pull)), metres(from_millimetres(job.lift)))
+  hers = "{job.grip.strength} N × {longest} is {joules(job.box().rounded(10))}"
+  pianos = "{job.weight.with_commas()} N × {lift} is {joules(job.work().rounded(10))}"
+  "No machine can, since none adds any work. The box’s {hers}, but the piano’s {pianos}."
 }
 
 // `is_lifting` says that she has guessed, and that the piano rises all the way. Otherwise this

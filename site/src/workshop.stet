@@ -124,6 +124,7 @@ pub data Trial { guess: Guess? = none, progress: Progress = 0 }
 pub type Workshop {
   pub readonly setup: Setup = Setup {},
   pub readonly attempts: List<Attempt> = [],
+  pub readonly called_impossible: List<Job> = [],
   trials: [Trial; 5] = [Trial {}; 5],
 }
   // A piano is off the floor only after a guess, and only if the rig that holds it now can lift it.
@@ -135,6 +136,7 @@ pub type Workshop {
 
 pub fn Workshop.new() -> Workshop {
   claim result.attempts.is_empty() and every figure: Figure { result.trial(figure).guess is none }
+  claim result.called_impossible.is_empty() and result.setup.job is none
 
   Workshop {}
 }
@@ -175,6 +177,7 @@ spec fn works_alike(one: Setup, other: Setup, figure: Figure) -> Bool {
 // Each figure whose rig changes puts its piano down and asks for a new guess.
 pub fn Workshop.refit(edit self, setup: Setup) {
   claim @setup == setup and @attempts == old @attempts
+  claim @called_impossible == old @called_impossible
   claim every figure: Figure {
     is_same_rig = works_alike(setup, old @setup, figure)
     @trial(figure) == if is_same_rig { (old self).trial(figure) } else { Trial {} }
@@ -187,9 +190,10 @@ pub fn Workshop.refit(edit self, setup: Setup) {
   @setup = setup
 }
 
-// Whether the machines, and every figure but this one, are as they were.
+// Whether the machines, her calls of impossible, and every figure but this one, are as they were.
 spec fn leaves_others_alone(before: Workshop, after: Workshop, figure: Figure) -> Bool {
   after.setup == before.setup
+    and after.called_impossible == before.called_impossible
     and every other: Figure { other == figure or after.trial(other) == before.trial(other) }
 }
 
@@ -293,4 +297,29 @@ pub fn Workshop.best_chain(self, job: Job) -> Rig? {
 
 spec fn is_as_efficient(one: Rig, other: Rig) -> Bool {
   efficiency(one).top * efficiency(other).bottom >= efficiency(other).top * efficiency(one).bottom
+}
+
+// She may say that no machine can do the chain's job once, unless she has done it.
+pub fn Workshop.call_impossible(edit self) {
+  claim @called_impossible == match @setup.job {
+    some(job) if old @best_chain(job) is none and not old @called_impossible.has(job) =>
+      old @called_impossible + [job]
+    else => old @called_impossible
+  }
+
+  claim identical(self, Workshop { ..old self, called_impossible: @called_impossible })
+
+  job = @setup.job else return
+  if @best_chain(job) is none and not @called_impossible.has(job) { @called_impossible.push(job) }
+}
+
+pub data Score { right: Int, guesses: Int }
+
+// Calling a job impossible counts as a guess.
+pub fn Workshop.score(self) -> Score {
+  Score {
+    right: @attempts.count(attempt => attempt.was_right())
+      + @called_impossible.count(job => job.is_impossible()),
+    guesses: @attempts.size + @called_impossible.size,
+  }
 }
