@@ -64,6 +64,7 @@ fn fit(rig: Rig) -> Str {
 
 view Sums(rig: Rig) {
   live pull = Product(rig, by_hand)
+  live fate = if rig.makes_full_lift() { "turns" } else { "would turn" }
 
   <p class="of-hand">
     <small>"The pull that a full lift takes"</small>
@@ -71,7 +72,7 @@ view Sums(rig: Rig) {
   </p>
   if rig.has_friction() {
     <p class="of-heat">
-      <small>"The stripes are the share that’s heat"</small>
+      <small>"The stripes are the share that {@fate} into heat"</small>
       {joules(ledger(rig, full_height(rig)).losses.sum())}
     </p>
   }

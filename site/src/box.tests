@@ -33,7 +33,7 @@ test "a pull that gets there is inside the box, with its heat set apart" {
   expect tab.texts(css(".box-chart p")) == [
     "Your box: your strength × the longest pull 50 N × 11 m = 550 J",
     "The pull that a full lift takes 48.96 N × 9.36 m = ≈458.3 J",
-    "The stripes are the share that’s heat 98.3 J",
+    "The stripes are the share that turns into heat 98.3 J",
   ]
 
   // Without friction it would take 38.46 N.
@@ -49,6 +49,8 @@ test "a rectangle that's cut off at the side still shows its share of heat" {
   // It takes 185.64 N over 2.88 m, and 32.67% of that is heat.
   expect place(tab, ".full-lift") == [62.0, 233.2, 290.0, 28.8]
   expect place(tab, ".heat") == [62.0, 233.2, 290.0, 9.41]
+  expect words_in(tab, :chain, ".box-chart .of-heat")
+    == "The stripes are the share that would turn into heat 174.6 J"
 }
 
 test "on a phone, the tallest and widest rectangles are cut off and marked, inside the chart" {

@@ -13,7 +13,7 @@ pub view Ending() {
   <section id="ending">
     <h2>"No machine saves you any work"</h2>
     <p class="lead">
-      "Lifting this piano takes 360 joules, however you do it. A machine only lets you pay in smaller coins, and friction charges a fee on top."
+      "Lifting 1,800 newtons by 20 centimetres takes 360 joules, however you do it. A machine only lets you pay in smaller coins, and friction charges a fee on top."
     </p>
     <h3>"Your shortest pulls, with the weakest grip that lifted it"</h3>
     <ul>

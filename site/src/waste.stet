@@ -6,6 +6,7 @@ import ./bench
 import ./fraction { Whole }
 import ./machines { Machine }
 import ./product { Product }
+import ./question { with_units_attached }
 import ./rig { Rig }
 import ./travel { full_height }
 import ./verdict
@@ -19,7 +20,7 @@ pub view Waste() {
   <div class="waste">
     <div>
       <h3>"Where the work of a full lift {if @is_lifting { "goes" } else { "would go" }}"</h3>
-      <p class="blame">{verdict.blame(@rig, @is_lifting)}</p>
+      <p class="blame">{with_units_attached(verdict.blame(@rig, @is_lifting))}</p>
       <Flow rig={@rig} books={@books}/>
     </div>
     <div>
