@@ -281,8 +281,22 @@ pub fn Model.cuff(self, percent: Int) -> Text {
 }
 
 pub fn Model.question(self) -> Text {
-  "You can pull with {strength_of(@terms.grip)} N, and it weighs {@terms.weight.with_commas()} N."
+  forces = "You can pull with {strength_of(@terms.grip)} N, and it weighs {@terms.weight.with_commas()} N."
+  longest = Exact { top: @terms.longest else return "Will the piano rise? | {forces}", bottom: 100 }
+  "Will the piano get there? | {forces} "
+    + "It has to rise {@full_height().in_metres()} in a pull of at most {longest.in_metres()}."
 }
+
+pub fn Model.centimetres_up(self, percent: Int) -> F64 {
+  F64(@terms.height * @share().top * percent) / F64(@share().bottom * 100)
+}
+
+pub fn Model.efficiency(self) -> Text {
+  percent = Exact { top: 100 * @microjoules_into([]), bottom: @microjoules_put_in() }
+  "{number(percent.nearest(10), 1, percent.is_rounded(10))}%"
+}
+
+pub fn Model.microjoules_put_in(self) -> Int { @microjoules_into(@stages) }
 
 // A full lift's work is a whole number of microjoules, so this doesn't round.
 fn Model.microjoules_into(self, stages: [Gearing]) -> Int {

@@ -60,6 +60,23 @@ test "every rig is explained as the model says" (
 
   expect blame(rig, false) == model_of(setup, :chain).blame(false)
   expect blame(rig, rig.makes_full_lift()) == model_of(setup, :chain).blame(true)
+  for percent in [1, 37, 100] {
+    height = height_at(rig, percent * whole_pull / 100)
+    if rig.lifts() {
+      books = ledger(rig, height)
+      amounts: List<Int> = [
+        books.put_in,
+        books.delivered,
+        books.losses[0],
+        books.losses[1],
+        books.losses[2],
+      ]
+      expect amounts.map(tenths => joules(tenths)) == model_of(setup, :chain).account(percent)
+      expect (distance_pulled(rig, height), distance_lifted(rig, height))
+        == model_of(setup, :chain).distances(percent)
+    }
+  }
+
   if job is some(chosen) {
     expect job_advice(rig, chosen) == model_of(setup, :chain).advice()
   }
