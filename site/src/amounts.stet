@@ -38,6 +38,7 @@ pub fn in_metres(distance: Fraction) -> Decimals {
   spec scaled = distance.top * result.parts
   claim -distance.bottom < 2 * (result.count * distance.bottom - scaled) <= distance.bottom
   claim result.parts >= 1000 and (distance.top == 0 or scaled >= 1000 * distance.bottom)
+  claim result.parts % 1000 == 0
 
   var parts: Positive = 1000
   while 0 < distance.top * parts < 1000 * distance.bottom { parts *= 10 }
@@ -55,6 +56,9 @@ pub fn in_metres_beside(distance: Fraction, limit: Positive?) -> Decimals {
 
   nearest = in_metres(distance)
   millimetres = limit else return nearest
+  prove nearest.parts == 1000 * (nearest.parts / 1000)
+  prove distance.top * nearest.parts == distance.top * 1000 * (nearest.parts / 1000)
+  prove millimetres * nearest.parts == 1000 * (millimetres * (nearest.parts / 1000))
   count = distance.times(whole(1000)).rounded_beside(millimetres, nearest.parts / 1000)
   Decimals { ..nearest, count }
 }

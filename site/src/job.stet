@@ -3,12 +3,13 @@ import ./fraction { Fraction, Positive, whole }
 import ./rig { Friction, Grip, from_millimetres }
 
 // The weight is in newtons, and the lift and the longest pull are in millimetres.
-pub table Job | title: Str | weight: Positive | lift: Positive | grip: Grip | longest_pull: Positive {
-  trolley | "Onto the trolley" | 2400 | 150 | :whole_hand | 1800
-  grand | "The concert grand" | 4800 | 100 | :two_fingers | 16_000
-  rusty | "Rusty wheels" | 1800 | 200 | :two_fingers | 11_000
-  step | "Up the step" | 3000 | 200 | :two_fingers | 11_500
-  show | "Showing off" | 2000 | 120 | :one_finger | 40_000
+pub table Job | title: Str | weight: Positive | lift: Positive | grip: Grip
+    | longest_pull: Positive {
+  trolley | "Onto the trolley"  | 2400 | 150 | :whole_hand  | 1800
+  grand   | "The concert grand" | 4800 | 100 | :two_fingers | 16_000
+  rusty   | "Rusty wheels"      | 1800 | 200 | :two_fingers | 11_000
+  step    | "Up the step"       | 3000 | 200 | :two_fingers | 11_500
+  show    | "Showing off"       | 2000 | 120 | :one_finger  | 40_000
 }
 
 pub fn Job.friction(self) -> Friction {

@@ -1,6 +1,5 @@
 // A plain model of what the page should say, written from README.md. It shares no arithmetic,
 // rounding or printing with the page's code, and has to stay that way.
-import ./job { Job }
 import ./rig { Friction, Grip }
 import ./workshop { Figure, Setup }
 
@@ -121,7 +120,11 @@ fn scaled(start: Exact, stages: [Gearing], factor: fn(Gearing) -> (Int, Int)) ->
 }
 
 fn Model.force_into(self, stages: [Gearing]) -> Exact {
-  scaled(Exact { top: @terms.weight }, stages, stage => (stage.near * stage.burden, stage.far * 100))
+  scaled(
+    Exact { top: @terms.weight },
+    stages,
+    stage => (stage.near * stage.burden, stage.far * 100),
+  )
 }
 
 fn Model.distance_into(self, stages: [Gearing]) -> Exact {
@@ -176,7 +179,10 @@ pub data Telling { headline: Text, comparison: Text, reason: Text }
 pub fn Model.telling(self) -> Telling {
   strength = strength_of(@terms.grip)
   (real, ideal) = (@reaching(), @ratio_times(strength))
-  gap = force_text((real.hundredths_beside(@terms.weight) - 100 * @terms.weight).abs(), real.is_rounded(100))
+  gap = force_text(
+    (real.hundredths_beside(@terms.weight) - 100 * @terms.weight).abs(),
+    real.is_rounded(100),
+  )
   opening = "Your {strength} N reaches the piano as {real.in_newtons(@terms.weight)}, which is"
   pulled = @distance_into(@stages).in_metres(limit: @terms.longest)
   goal = @full_height().in_metres()
@@ -281,7 +287,8 @@ pub fn Model.cuff(self, percent: Int) -> Text {
 }
 
 pub fn Model.question(self) -> Text {
-  forces = "You can pull with {strength_of(@terms.grip)} N, and it weighs {@terms.weight.with_commas()} N."
+  forces =
+    "You can pull with {strength_of(@terms.grip)} N, and it weighs {@terms.weight.with_commas()} N."
   longest = Exact { top: @terms.longest else return "Will the piano rise? | {forces}", bottom: 100 }
   "Will the piano get there? | {forces} "
     + "It has to rise {@full_height().in_metres()} in a pull of at most {longest.in_metres()}."

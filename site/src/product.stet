@@ -1,8 +1,9 @@
 // A full lift's force, distance and work, rounded to be printed side by side.
 import ./amounts { Decimals, Newtons, in_decimals, in_metres_beside, newtons }
-import ./rig { Rig }
+import ./fraction { Fraction }
+import ./rig { Rig, Stage }
 import ./travel { full_height }
-import ./work { Pull, pulls }
+import ./work { Pull, pull_by_hand, pulls }
 
 pub type Product { newtons: Newtons, metres: Decimals, joules: Decimals }
 
@@ -32,6 +33,8 @@ pub fn Product.new(rig: Rig, link: Link) -> Product {
     joules: in_decimals(pull.work, 10),
   }
 
+  prove if link == by_hand { identical(pull, pull_by_hand(rig, full_height(rig))) }
+  proof no_force_is_tiny(rig, link)
   proof rounding_is_slight(pull, product)
   product
 }
@@ -39,6 +42,27 @@ pub fn Product.new(rig: Rig, link: Link) -> Product {
 pub fn Product.force(self) -> Text { @newtons.text() }
 pub fn Product.distance(self) -> Text { "{@metres.text()} m" }
 pub fn Product.work(self) -> Text { "{@joules.text()} J" }
+
+proof fn no_force_is_tiny(rig: Rig, link: Link) {
+  spec force = pulls(rig, full_height(rig))[link].force
+  claim 100 * force.top >= 108 * force.bottom
+
+  // The lever divides the weight by at most 13, the pulleys by 8 and the gears by 16.
+  forces = pulls(rig, full_height(rig))
+  prove 13 * forces[2].force.top >= 1800 * forces[2].force.bottom
+  prove 104 * forces[1].force.top >= 1800 * forces[1].force.bottom
+  gears_divide_by_sixteen(forces[0].force, forces[1].force, rig.stage(:gears))
+  prove 100 * force.top >= 108 * force.bottom by { cases link }
+}
+
+proof fn gears_divide_by_sixteen(input: Fraction, output: Fraction, gears: Stage) {
+  require 104 * output.top >= 1800 * output.bottom and gears.ratio.top <= 16 * gears.ratio.bottom
+  require input.top == output.top * (100 + gears.drag) * gears.ratio.bottom
+  require input.bottom == output.bottom * 100 * gears.ratio.top
+  claim 1664 * input.top >= 1800 * input.bottom
+
+  prove 1664 * output.top * gears.ratio.bottom >= 1800 * output.bottom * gears.ratio.top
+}
 
 // Whether `near` differs from `target` by at most one part in `parts`.
 spec fn is_within(near: Int, target: Int, parts: Int) -> Bool {
@@ -55,27 +79,31 @@ spec fn multiplies_out(product: Product) -> Bool {
     )
 }
 
-// A full lift takes at least 360 J, and no ratio brings its force below 1.08 N. The other
+// A full lift takes at least 240 J, and no ratio brings its force below 1.08 N. The other
 // conditions say how each number was rounded.
 proof fn rounding_is_slight(pull: Pull, product: Product) {
   spec force = product.newtons.hundredths * pull.force.bottom
   spec distance = product.metres.count * pull.distance.bottom
   spec parts = product.metres.parts
 
-  require pull.work.top >= 360 * pull.work.bottom
+  require pull.work.top >= 240 * pull.work.bottom
   require 100 * pull.force.top >= 108 * pull.force.bottom
   require product.newtons.hundredths >= 999
     or -pull.force.bottom < 2 * (force - 100 * pull.force.top) <= pull.force.bottom
   require -pull.force.bottom < force - 100 * pull.force.top < pull.force.bottom
-  require -pull.distance.bottom < 2 * (distance - pull.distance.top * parts) <= pull.distance.bottom
+  require -pull.distance.bottom < distance - pull.distance.top * parts < pull.distance.bottom
   require parts >= 1000
     and (pull.distance.top == 0 or pull.distance.top * parts >= 1000 * pull.distance.bottom)
   require product.joules.parts == 10
-    and is_within(product.joules.count * pull.work.bottom, 10 * pull.work.top, 7200)
+    and is_within(product.joules.count * pull.work.bottom, 10 * pull.work.top, 4800)
 
   claim multiplies_out(product)
 
-  prove pull.force.top * pull.distance.top >= 360 * pull.force.bottom * pull.distance.bottom
+  prove pull.force.top * pull.distance.top >= 240 * pull.force.bottom * pull.distance.bottom
+
+  prove pull.force.top >= 4 * pull.force.bottom or pull.distance.top >= 60 * pull.distance.bottom
+  prove pull.force.top >= 2 * pull.force.bottom or pull.distance.top >= 120 * pull.distance.bottom
+  prove if pull.force.top >= 2 * pull.force.bottom { is_within(force, 100 * pull.force.top, 400) }
 
   // The rounded product is within one part in 210 of the exact work, and the rounded work is
   // closer.
@@ -91,11 +119,11 @@ proof fn rounding_is_slight(pull: Pull, product: Product) {
   both_near_the_work(printed, product.joules.count, parts, pull.work.top, pull.work.bottom)
 }
 
-// Rounding a force under 2 N uses up most of the half percent, but its distance is then over 180 m,
+// Rounding a force under 2 N uses up most of the half percent, but its distance is then over 120 m,
 // where a millimetre hardly counts.
 proof fn errors_combine(force: Int, exact_force: Int, distance: Int, exact_distance: Int) {
   require (is_within(force, exact_force, 216) and is_within(distance, exact_distance, 100_000))
-    or (is_within(force, exact_force, 400) and is_within(distance, exact_distance, 2000))
+    or (is_within(force, exact_force, 400) and is_within(distance, exact_distance, 1000))
   claim is_within(force * distance, exact_force * exact_distance, 210)
 }
 
@@ -109,6 +137,6 @@ proof fn rescale(near: Int, bottom: Int, top: Int, new_bottom: Int, new_top: Int
 proof fn both_near_the_work(printed: Int, tenths: Int, parts: Int, top: Int, bottom: Int) {
   require parts > 0 and bottom > 0
   require is_within(printed * bottom, 100 * top * parts, 210)
-    and is_within(tenths * bottom, 10 * top, 7200)
+    and is_within(tenths * bottom, 10 * top, 4800)
   claim is_within(printed, 10 * tenths * parts, 200)
 }

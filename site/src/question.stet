@@ -23,7 +23,11 @@ pub view Question(figure: Figure) {
         "You can pull with {@rig.grip.strength} N, and it weighs {@rig.weight().with_commas()} N."
         if @rig.job is some(job) {
           (goal, longest) = (from_millimetres(job.lift), from_millimetres(job.longest_pull))
-          {with_units_attached("It has to rise {metres(goal)} in a pull of at most {metres(longest)}.")}
+          {
+            with_units_attached(
+              "It has to rise {metres(goal)} in a pull of at most {metres(longest)}."
+            )
+          }
         }
       </p>
       <div class="guesses" class.three={@rig.job is not none}>

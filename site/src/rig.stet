@@ -40,10 +40,18 @@ pub data Rig {
   job: Job? = none,
 }
 
-pub fn Rig.weight(self) -> Positive { @job?.weight else usual_weight }
+pub fn Rig.weight(self) -> Positive {
+  claim 1800 <= result <= 4800
+
+  @job?.weight else usual_weight
+}
 
 // How high a full lift takes the piano.
-pub fn Rig.lift(self) -> Positive { @job?.lift else usual_lift }
+pub fn Rig.lift(self) -> Positive {
+  claim 100 <= result <= 200 and result * @weight() >= 240_000
+
+  @job?.lift else usual_lift
+}
 
 // `drag` is the percentage that all of the stage's contacts together add to its load.
 pub data Stage { ratio: Fraction = whole(1), drag: Size = 0 } where ratio.top >= 1
@@ -155,6 +163,12 @@ pub fn Rig.lifts(self) -> Bool {
 
 // Whether the piano rises, but a full lift needs more than the job's longest pull.
 pub fn Rig.stops_short(self) -> Bool {
+  claim result
+    == (@lifts()
+      and @job is some(terms)
+      and terms.lift * @ratio().top > terms.longest_pull * @ratio().bottom)
+  claim never panics
+
   job = @job else return false
   @lifts() and whole(job.lift).times(@ratio()).exceeds(whole(job.longest_pull))
 }

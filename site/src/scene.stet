@@ -93,7 +93,13 @@ pub view Scene(
     children()
     if @height.top > 0 {
       lift = pull_on_piano(@rig, @height)
-      <Trail class="of-piano" pull={lift} weight={@rig.weight()} track={:down} end={point(ring.x, floor_y)}/>
+      <Trail
+        class="of-piano"
+        pull={lift}
+        weight={@rig.weight()}
+        track={:down}
+        end={point(ring.x, floor_y)}
+      />
       <text class="caption floor-note ranged-right" x={ring.x + 60.0} y={floor_y + 19.0}>
         "Lifted {distance_lifted(@rig, @height)}"
       </text>

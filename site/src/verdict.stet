@@ -150,6 +150,13 @@ pub table advice(figure: Figure, outcome: Outcome) -> Str {
 
 // A job's friction is locked, so the only way to less of it is fewer wheels.
 pub fn job_advice(rig: Rig, job: Job) -> Text {
+  spec put_in = pull_by_hand(rig, full_height(rig)).work
+  spec fits = 1000 * put_in.top < job.grip.strength * job.longest_pull * put_in.bottom
+  claim (result == "The job is done.") == rig.makes_full_lift()
+  claim if fits and rig.stops_short() { result.starts_with("Lower the ratio") }
+  claim if fits and not rig.lifts() { result.starts_with("Raise the ratio") }
+  claim if not fits and not rig.makes_full_lift() { result.starts_with("No ratio alone will do") }
+
   if rig.makes_full_lift() { return "The job is done." }
   work = pull_by_hand(rig, full_height(rig)).work
   if job.box().exceeds(work) {

@@ -3,7 +3,7 @@
 import ./fraction { Fraction, Whole, whole }
 import ./machines { Machine }
 import ./rig { Rig, Stage }
-import ./travel { Height, full_height }
+import ./travel { Height, Progress, full_height, height_at }
 
 // What one part of a rig does to the next, in newtons, metres and joules. The work is kept beside
 // its factors because multiplying them out could overflow.
@@ -44,6 +44,10 @@ fn input_for(stage: Stage, output: Pull) -> Pull {
   }
 }
 
+spec fn is_at_most(work: Fraction, joules: Int, bottom: Int) -> Bool {
+  work.top <= joules * work.bottom and work.bottom <= bottom
+}
+
 // Returns the pulls on the gears, the pulleys, the lever and the piano. The first is the hand's.
 pub fn pulls(rig: Rig, height: Height) -> [Pull; 4] {
   claim passes_through(rig.stage(:gears), result[0], result[1])
@@ -56,8 +60,11 @@ pub fn pulls(rig: Rig, height: Height) -> [Pull; 4] {
   claim never panics
 
   on_piano = pull_on_piano(rig, height)
+  prove is_at_most(on_piano.work, 960, 500_000_000)
   on_lever = input_for(rig.stage(:lever), on_piano)
+  prove is_at_most(on_lever.work, 1200, 50_000_000_000)
   on_pulleys = input_for(rig.stage(:pulleys), on_lever)
+  prove is_at_most(on_pulleys.work, 3200, 5_000_000_000_000)
   on_gears = input_for(rig.stage(:gears), on_pulleys)
   [on_gears, on_pulleys, on_lever, on_piano]
 }
@@ -78,6 +85,57 @@ pub fn pull_by_hand(rig: Rig, height: Height) -> Pull {
   claim never panics
 
   pulls(rig, height)[0]
+}
+
+// The hand never passes a job's longest pull.
+pub proof fn the_hand_stops_in_time(rig: Rig, progress: Progress) {
+  spec pulled = pull_by_hand(rig, height_at(rig, progress)).distance
+  claim if rig.job is some(job) and (rig.lifts() or progress == 0) {
+    1000 * pulled.top <= job.longest_pull * pulled.bottom
+  }
+
+  if rig.job is some(job) and (rig.lifts() or progress == 0) {
+    the_hand_stays_within(rig, height_at(rig, progress), job.longest_pull)
+  }
+}
+
+proof fn the_hand_stays_within(rig: Rig, height: Height, millimetres: Int) {
+  spec pulled = pull_by_hand(rig, height).distance
+
+  require 1000 * height.top * rig.ratio().top <= millimetres * height.bottom * rig.ratio().bottom
+
+  claim 1000 * pulled.top <= millimetres * pulled.bottom
+
+  as_short(pulled, height.top * rig.ratio().top, height.bottom * rig.ratio().bottom, millimetres)
+}
+
+proof fn as_short(length: Fraction, top: Int, bottom: Int, millimetres: Int) {
+  require bottom > 0 and length.top * bottom == top * length.bottom
+  require 1000 * top <= millimetres * bottom
+  claim 1000 * length.top <= millimetres * length.bottom
+}
+
+// No chain does a job if its full lift takes her strength times the longest pull, or more. So she's
+// never told that no ratio will do when one would.
+pub proof fn a_full_lift_fits_the_box(rig: Rig) {
+  spec put_in = pull_by_hand(rig, full_height(rig)).work
+  claim if rig.job is some(job) and rig.makes_full_lift() {
+    1000 * put_in.top < rig.grip.strength * job.longest_pull * put_in.bottom
+  }
+
+  if rig.job is some(job) and rig.makes_full_lift() {
+    the_hand_stays_within(rig, full_height(rig), job.longest_pull)
+    a_smaller_rectangle(pull_by_hand(rig, full_height(rig)), rig.grip.strength, job.longest_pull)
+  }
+}
+
+proof fn a_smaller_rectangle(pull: Pull, newtons: Int, millimetres: Int) {
+  require pull.force.top < newtons * pull.force.bottom and millimetres > 0
+  require 1000 * pull.distance.top <= millimetres * pull.distance.bottom
+  claim 1000 * pull.work.top < newtons * millimetres * pull.work.bottom
+
+  prove 1000 * pull.force.top * pull.distance.top
+    < newtons * millimetres * pull.force.bottom * pull.distance.bottom
 }
 
 pub fn efficiency(rig: Rig) -> Fraction {
@@ -123,12 +181,27 @@ pub fn ledger(rig: Rig, height: Height) -> Ledger {
   claim is_heat_of(result.losses[2], rig.stage(:lever), exact[3])
   claim never panics
 
+  proof rounding_keeps_order(rig.stage(:gears), exact[0], exact[1])
+  proof rounding_keeps_order(rig.stage(:pulleys), exact[1], exact[2])
+  proof rounding_keeps_order(rig.stage(:lever), exact[2], exact[3])
   tenths = pulls(rig, height).map(pull => pull.work.rounded(10))
   Ledger {
     put_in: tenths[0],
     delivered: tenths[3],
     losses: [tenths[0] - tenths[1], tenths[1] - tenths[2], tenths[2] - tenths[3]],
   }
+}
+
+// No stage is printed as giving out more than it's given, and every count fits in an Int.
+proof fn rounding_keeps_order(stage: Stage, input: Pull, output: Pull) {
+  spec given = (20 * input.work.top + input.work.bottom) / (2 * input.work.bottom)
+  spec passed_on = (20 * output.work.top + output.work.bottom) / (2 * output.work.bottom)
+
+  require passes_through(stage, input, output) and input.work.top <= 10_000 * input.work.bottom
+
+  claim passed_on <= given <= 100_000
+
+  prove is_at_least(input.work, output.work)
 }
 
 pub fn Ledger.lost_in(self, machine: Machine) -> Whole {

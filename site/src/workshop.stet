@@ -3,7 +3,7 @@ import ./job { Job }
 import ./machines { Gearbox, Notch, Strands }
 import ./rig { Friction, Grip, Rig }
 import ./travel { Height, Progress, height_at }
-import ./work { efficiency }
+import ./work { efficiency, pull_by_hand, the_hand_stops_in_time }
 
 pub table Figure | title: Str {
   bare           | "Bare hand"
@@ -37,6 +37,10 @@ spec fn terms_of(job: Job) -> Terms {
   }
 
   Terms { weight, height, grip, longest, friction }
+}
+
+claim every job: Job {
+  job.lift == 10 * terms_of(job).height and job.longest_pull == 10 * terms_of(job).longest
 }
 
 // The chain's weight, grip and friction.
@@ -102,6 +106,25 @@ pub fn Setup.rig(self, figure: Figure) -> Rig {
   }
 }
 
+// A job counts as impossible just when no setting of the machines does it.
+pub proof fn only_the_impossible_is_called_so(job: Job, setup: Setup) {
+  claim if job.is_impossible() { not does(setup, job) } else { does(solution(job), job) }
+}
+
+spec fn does(setup: Setup, job: Job) -> Bool {
+  setup.job == job and is_strong_enough(setup, :chain) and is_short_enough(setup, job)
+}
+
+// A setting that does the job, if any does. Being a spec, it isn't in the page.
+spec fn solution(job: Job) -> Setup {
+  match job {
+    :trolley => Setup { job, strands: 3, pivot: 21 }
+    :rusty => Setup { job, strands: 1, pivot: 3 }
+    :grand | :step => Setup { job, strands: 3, pivot: 3 }
+    :show => Setup { job, strands: 7, pivot: 3 }
+  }
+}
+
 // In a job, `rises` is the guess that it gets all the way there.
 pub type Guess = rises | stops_short | stays
 
@@ -155,6 +178,13 @@ pub fn Workshop.height(self, figure: Figure) -> Height {
     @trial(figure).guess is not none and is_strong_enough(@setup, figure)
   }
 
+  // The hand never passes a job's longest pull.
+  spec pulled = pull_by_hand(@setup.rig(figure), result).distance
+  claim if figure == :chain and @setup.job is some(job) {
+    100 * pulled.top <= terms_of(job).longest * pulled.bottom
+  }
+
+  proof the_hand_stops_in_time(@setup.rig(figure), @trial(figure).progress)
   height_at(@setup.rig(figure), @trial(figure).progress)
 }
 
