@@ -56,9 +56,6 @@ pub fn in_metres_beside(distance: Fraction, limit: Positive?) -> Decimals {
 
   nearest = in_metres(distance)
   millimetres = limit else return nearest
-  prove nearest.parts == 1000 * (nearest.parts / 1000)
-  prove distance.top * nearest.parts == distance.top * 1000 * (nearest.parts / 1000)
-  prove millimetres * nearest.parts == 1000 * (millimetres * (nearest.parts / 1000))
   count = distance.times(whole(1000)).rounded_beside(millimetres, nearest.parts / 1000)
   Decimals { ..nearest, count }
 }

@@ -33,7 +33,7 @@ pub fn Product.new(rig: Rig, link: Link) -> Product {
     joules: in_decimals(pull.work, 10),
   }
 
-  prove if link == by_hand { identical(pull, pull_by_hand(rig, full_height(rig))) }
+  proof the_hand_needs_less_than_it_has(rig)
   proof no_force_is_tiny(rig, link)
   proof rounding_is_slight(pull, product)
   product
@@ -42,6 +42,14 @@ pub fn Product.new(rig: Rig, link: Link) -> Product {
 pub fn Product.force(self) -> Text { @newtons.text() }
 pub fn Product.distance(self) -> Text { "{@metres.text()} m" }
 pub fn Product.work(self) -> Text { "{@joules.text()} J" }
+
+proof fn the_hand_needs_less_than_it_has(rig: Rig) {
+  spec force = pulls(rig, full_height(rig))[by_hand].force
+  claim rig.lifts() == (force.top < rig.grip.strength * force.bottom)
+
+  // It's what pull_by_hand claims.
+  prove identical(force, pull_by_hand(rig, full_height(rig)).force)
+}
 
 proof fn no_force_is_tiny(rig: Rig, link: Link) {
   spec force = pulls(rig, full_height(rig))[link].force
@@ -52,7 +60,6 @@ proof fn no_force_is_tiny(rig: Rig, link: Link) {
   prove 13 * forces[2].force.top >= 1800 * forces[2].force.bottom
   prove 104 * forces[1].force.top >= 1800 * forces[1].force.bottom
   gears_divide_by_sixteen(forces[0].force, forces[1].force, rig.stage(:gears))
-  prove 100 * force.top >= 108 * force.bottom by { cases link }
 }
 
 proof fn gears_divide_by_sixteen(input: Fraction, output: Fraction, gears: Stage) {
@@ -60,8 +67,6 @@ proof fn gears_divide_by_sixteen(input: Fraction, output: Fraction, gears: Stage
   require input.top == output.top * (100 + gears.drag) * gears.ratio.bottom
   require input.bottom == output.bottom * 100 * gears.ratio.top
   claim 1664 * input.top >= 1800 * input.bottom
-
-  prove 1664 * output.top * gears.ratio.bottom >= 1800 * output.bottom * gears.ratio.top
 }
 
 // Whether `near` differs from `target` by at most one part in `parts`.
@@ -99,11 +104,9 @@ proof fn rounding_is_slight(pull: Pull, product: Product) {
 
   claim multiplies_out(product)
 
+  // The work is force times distance, so a small force has a long way to go.
   prove pull.force.top * pull.distance.top >= 240 * pull.force.bottom * pull.distance.bottom
-
-  prove pull.force.top >= 4 * pull.force.bottom or pull.distance.top >= 60 * pull.distance.bottom
   prove pull.force.top >= 2 * pull.force.bottom or pull.distance.top >= 120 * pull.distance.bottom
-  prove if pull.force.top >= 2 * pull.force.bottom { is_within(force, 100 * pull.force.top, 400) }
 
   // The rounded product is within one part in 210 of the exact work, and the rounded work is
   // closer.

@@ -35,7 +35,6 @@ pub fn height_at(rig: Rig, progress: Progress) -> Height {
     millimetres = (job.longest_pull * progress).ceil_div(whole_pull)
     prove millimetres <= job.longest_pull <= 40_000
     prove millimetres * rig.ratio().bottom <= job.longest_pull * rig.ratio().bottom
-    prove job.lift * rig.ratio().top <= 200 * rig.ratio().top
     return Fraction { top: millimetres * rig.ratio().bottom, bottom: 1000 * rig.ratio().top }
   }
 
