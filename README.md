@@ -18,7 +18,7 @@ The brief leaves these open, so they were decided here.
 - **A tie doesn't lift.** A force that exactly equals the weight only balances it.
 - **The hand eases off.** Its full strength decides whether the piano rises. After that it pulls just hard enough to keep a steady speed, so no work goes into speeding the piano up. The machines weigh nothing. The cuff shows the grip's strength while the piano is on the floor, and the steady force while it's off it.
 - **Friction adds a percentage to a stage's load** for each mesh, wheel or pivot, as in a rigger's rule of thumb. Four wheels at 5% add 20%. Only the chain has friction, or a choice of grip.
-- **A piano that doesn't move takes no work.** The rectangles' outlines, and the chain's diagram and table, show what a full lift would take. Until a guess lifts the piano, the chain says what a full lift would lose, in the same words whether or not it will rise. Dragging the hand back rewinds the pull and its account.
+- **A piano that doesn't move takes no work.** The rectangles' outlines, and the chain's diagram and table, show what a full lift would take. Until a guess lifts the piano all the way, the chain says what a full lift would lose, in the same words whether or not it will rise. Dragging the hand back rewinds the pull and its account.
 - **On a narrow screen,** the chain's forces and distances are written beneath its picture, where they can be read.
 - **Each try leaves a dot** on its figure's chart, or an arrow if its force is past the end of the axis.
 - **Changing a machine** puts the piano down and asks for a new guess, in its own figure and in the chain. Swapping two spare gears changes no machine.
@@ -57,37 +57,43 @@ The chain opens in free play, and has five jobs beside it.
 These are proved, for every setting of the machines:
 
 - **Ratios are exact.** The gears' is the product of the driven gears' whole tooth counts over that of the driving gears'. The lever's is one arm over the other, the pulleys' is the number of strands, and the chain's is the product of the three. Reducing a fraction keeps its value and leaves no common factor. A swap moves just two gears, and never loses or duplicates one. (`machines.stet`, `rig.stet`, `fraction.stet`)
-- **Each figure uses its own machines,** and only the chain has friction or a choice of grip. Friction counts at two meshes, each wheel and one pivot. (`workshop.stet`, `rig.stet`)
+- **Each figure uses its own machines,** and only the chain has friction, a choice of grip or a job. A job has the terms in the table above. Friction counts at two meshes, each wheel and one pivot. (`workshop.stet`, `rig.stet`)
 - **Work put in equals work delivered plus the losses,** at every height, in the tenths of a joule that are printed. Each loss is within a tenth of a joule of its stage's friction, and a full lift has one in just the stages that rub. At every stage, the exact work is the force times the distance, and the distance changes by that stage's ratio. (`work.stet`)
-- **The most wasteful stages are those with the largest exact loss.** If there's just one, the sentence names it. It says "With no friction" just when nothing is lost. Unless it's told that the piano is being lifted, it ends "would turn into heat" or "would reach the piano". (`work.stet`, `verdict.stet`)
+- **The most wasteful stages are those with the largest exact loss.** If there's just one, the sentence names it. It says "With no friction" just when nothing is lost. Unless it's told that the piano is being lifted all the way, it ends "would turn into heat" or "would reach the piano". (`work.stet`, `verdict.stet`)
 - **The piano is off the floor only if the force that reaches it exceeds its weight,** and only after a guess. When both are so, it can be raised. This claim works the force out from the settings, and shares only the grips' strengths with the code. (`workshop.stet`, `rig.stet`)
 - **A shortfall gets the right cause.** The reason begins "A tie" just when the forces are equal, and otherwise "Perfect machines would deliver" just when the same machines would lift without friction. A rig counts as having friction just when some force goes missing. (`rig.stet`, `verdict.stet`)
-- **Only a lift is headed "It rises!",** and no two outcomes share a headline. The explanation's first sentence rightly ends "more than", "exactly" or "short of" its weight. (`verdict.stet`)
+- **Only a lift outside a job is headed "It rises!",** and no two outcomes share a headline. The explanation's first sentence rightly ends "more than", "exactly" or "short of" its weight. (`verdict.stet`)
 - **Rounding never makes or hides a tie.** The rounded force at the piano is on the same side of the weight as the exact one, and its margin is zero only for a tie. The rounded steady force is below the hand's strength just when the piano rises. A rounded force is within a hundredth of a newton, and counts as exact just when it is. (`verdict.stet`, `amounts.stet`)
 - **Products multiply out.** For a full lift, the rounded force and distance of each pull multiply to within half a percent of its rounded work. That work is to the nearest tenth, and counts as exact just when it is. (`product.stet`)
 - **The cuff's force fits the work.** Off the floor, it's within a hundredth of a newton of the exact force which, times the distance pulled, makes the work put in. On the floor, it's the grip's strength. (`verdict.stet`)
 - **Nothing is free.** Friction never adds to the force, and the hand's force times distance is never less than the piano's. The piano rises just when the force that's needed is less than the hand's strength. (`rig.stet`, `work.stet`)
-- **A guess is recorded once, and marked rightly.** A change starts over just the figures whose pivot, rope, mounted gears, friction or grip it changes, and a guess or a pull touches no other figure. (`workshop.stet`)
-- **A record is a rig that she guessed about in that figure, and that can lift the piano.** There is one once she has tried any such rig, whether or not its pull finished. No other had a weaker grip, or the same grip and a shorter pull. (`workshop.stet`)
+- **A guess is recorded once, and marked rightly.** A change starts over just the figures whose pivot, rope, mounted gears, friction, grip or job it changes, and a guess or a pull touches no other figure. A call of "impossible" is recorded once, only in a job that isn't done, and changes nothing else. Adding up the score is only tested. (`workshop.stet`)
+- **A record is a rig that she guessed about in that figure, outside any job, and that can lift the piano.** There is one once she has tried any such rig, whether or not its pull finished. No other had a weaker grip, or the same grip and a shorter pull. (`workshop.stet`)
+- **The hand never passes a job's longest pull,** nor the piano its height. A rising piano stops short just when a full lift needs more, and its pull then ends at exactly the longest. Any other pull ends in a full lift. (`travel.stet`, `workshop.stet`)
+- **A job is done just when a chain that she guessed about there can lift its piano to its height within that pull,** and no other that did it was more efficient than the one that's kept. Efficiency is a full lift's exact work delivered over its exact work put in. (`workshop.stet`, `work.stet`)
+- **A job counts as impossible just when no setting of the machines does it,** and just then the answer begins "No machine can". (`workshop.stet`, `verdict.stet`)
+- **A job's advice goes by the box.** It's "The job is done." just for a chain that gets there. Otherwise it begins "No ratio alone will do" if a full lift takes at least her strength times the longest pull, and else "Lower the ratio" or "Raise the ratio", as the piano rose or stayed. No chain that takes that much gets there. (`verdict.stet`, `work.stet`)
+- **A distance that's rounded beside a limit stays on its side of it.** Giving each distance its job's limit is only tested. (`amounts.stet`)
 - **Nothing calls `bench.start_over`** unless `bench.has_guessed` said no, or she agreed. That `has_guessed` is right is only tested. (`app.stet`)
 
 ### Where the proofs stop
 
-- They cover the rules' functions, and take the grips' strengths and the 20 cm from the code. Apart from when the page starts over, which trusts Stet's experimental model of a page, nothing is proved about the views or `bench.stet`, which pass those functions their values and show their answers.
+- They cover the rules' functions, and take the grips' strengths, and the 20 cm of a lift outside a job, from the code. Apart from when the page starts over, which trusts Stet's experimental model of a page, nothing is proved about the views or `bench.stet`, which pass those functions their values and show their answers.
 - Of the sentences, only the words that are quoted above, and the name of the most wasteful stage, are proved. Putting each amount in its place, and writing its digits and its "≈", is only tested.
-- A claim about a function is about the calls that return. Deciding the outcome, and working out the hand's pull and the account, are also proved never to overflow or panic. Elsewhere, as in `Fraction.rounded` when it rounds a force or a distance, an overflow or a value out of range is checked at run time.
+- A claim about a function is about the calls that return. Deciding the outcome, and working out the height, the hand's pull and the account, are also proved never to overflow or panic. Elsewhere, as in `Fraction.rounded` when it rounds a force or a distance, an overflow or a value out of range is checked at run time.
 - They take Stet's standard library as right, and assume that memory and time don't run out. No claim assumes that the code it calls returns. `stet prove -v` lists what's assumed.
-- The claims about guesses and heights read them through `Workshop.trial`, as the code does.
+- The claims about guesses and heights read them through `Workshop.trial` and `Workshop.height`, as the code does.
 
 ### What's only tested
 
-- **Against a plain model** (`model.tests`), which shares no arithmetic with the page: each grip's strength, and the headline, comparison, reason and blame for generated rigs. Three long random sessions also read the answers, cuffs, accounts, blame, table, score and records from the page after every step (`session.tests`).
+- **Against a plain model** (`model.tests`), which shares no arithmetic with the page: each grip's strength, and the headline, comparison, reason, blame, account, distances and a job's advice for generated rigs, in free play and in every job. Six long random sessions, three of them through the jobs, also read the answers, efficiency, cuffs, accounts, blame, table, score, records and list of jobs from the page after every step (`session.tests`).
 - **For every setting of the wheels and the friction:** that no stage's printed loss is larger than that of one that's blamed.
 - **Over random tries:** that each has a mark on its chart, and nothing is drawn outside it.
 - **By reading printed numbers back:** their digits, a distance's rounding and "≈", and that the rows of generated chains' tables multiply out.
 - **Against answers that were worked out by hand:**
   - Ties and near ties, of forces, of losses and of records, and the advice.
-  - That the page draws the machines, the rectangles and the diagram from the right amounts.
+  - That the page draws the machines, the rectangles, a job's mark and box, and the diagram from the right amounts.
+  - That a job's tallest and widest rectangles are cut off and marked, inside the chart.
   - Dragging, tapping and swiping, interrupted gestures, the animation, and fitting and being readable on a phone.
 
 ## The code
@@ -96,11 +102,11 @@ It's all in site/src.
 
 | Job | Files |
 |-|-|
-| Rules | `fraction`, `machines`, `rig`, `work`, `workshop` |
+| Rules | `fraction`, `machines`, `rig`, `job`, `travel`, `work`, `workshop` |
 | Words | `amounts`, `product`, `verdict` |
 | Geometry | `geometry`, `tackle`, `winch`, `track` |
 | State | `bench` |
-| Pictures | `scene`, `props`, `lever`, `pulleys`, `gears`, `chain`, `rectangles`, `waste` |
-| The rest of the page | `app`, `lesson`, `question`, `formula`, `account`, `ending` |
+| Pictures | `scene`, `props`, `lever`, `pulleys`, `gears`, `chain`, `rectangles`, `box`, `waste` |
+| The rest of the page | `app`, `lesson`, `jobs`, `question`, `formula`, `account`, `ending` |
 
-Of Stet's parts, it uses the look, icons, dialog and extra/data_table. It leaves extra/sortable, which moves a row within a list, since gears trade places inside a drawing. It leaves tabs, since the figures are meant to be read in order down the page, and tooltips, since the hints are written on the page.
+Of Stet's parts, it uses the look, icons, dialog, extra/data_table, and tabs for the jobs. It leaves extra/sortable, which moves a row within a list, since gears trade places inside a drawing. The figures aren't tabs, since they're meant to be read in order down the page. It leaves tooltips, since the hints are written on the page.
