@@ -259,6 +259,43 @@ pub fn Model.account(self, percent: Int) -> List<Text> {
   (ends + @losses(share: share)).map(tenths => work_text(tenths))
 }
 
+// The work that a full lift delivers, and then each loss.
+pub fn Model.microjoules_out(self) -> List<Int> {
+  [@microjoules_into([])] + List.filled_by(@stages.size, index => {
+    @microjoules_into(@stages[index..]) - @microjoules_into(@stages[index + 1..])
+  })
+}
+
+// The shares of those amounts. If the nearest don't make 100, this tries giving each in turn what
+// the others leave, and prefers a loss, and then the smallest error.
+pub fn Model.percents(self) -> List<Int> {
+  (amounts, put_in) = (@microjoules_out(), @microjoules_put_in())
+  nearest = amounts.map(amount => Exact { top: amount, bottom: put_in }.nearest(100))
+  if nearest.sum() == 100 { return nearest }
+
+  var choices = List<(Bool, Int, List<Int>)>()
+  for moved, amount in amounts {
+    var percents = copy nearest
+    percents[moved] = 100 - (nearest.sum() - nearest[moved])
+    error = (percents[moved] * put_in - 100 * amount).abs()
+    if error < put_in and is_in_order(percents, amounts) {
+      choices.push((moved == 0, error, percents))
+    }
+  }
+
+  (choices.min() else panic("no share can move")).2
+}
+
+fn is_in_order(percents: [Int], amounts: [Int]) -> Bool {
+  for one, amount in amounts {
+    for other in 0..amounts.size {
+      if amount <= amounts[other] and percents[one] > percents[other] { return false }
+    }
+  }
+
+  true
+}
+
 // This is only for a job.
 pub fn Model.advice(self) -> Text {
   if @rises() and not @stops_short() { return "The job is done." }
