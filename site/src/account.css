@@ -23,6 +23,10 @@
 .term { display: grid; width: 4.6em; text-align: center }
 .term b { white-space: nowrap }
 .term small { color: inherit; font: 0.8rem / 1.2 var(--font-sans) }
+.share { font: 600 0.9rem / 1.2rem var(--font-sans) }
+
+/* This keeps the shares' room, so that the slider doesn't jump as the piano leaves the floor. */
+.awaits-shares { padding-bottom: 1.2rem }
 
 @media (max-width: 56rem) {
   .account { padding-inline: 0.75rem }

@@ -4,6 +4,7 @@ import ./amounts { joules }
 import ./bench
 import ./fraction { Whole }
 import ./machines { Machine }
+import ./shares { shares_at }
 import ./travel { whole_pull }
 import ./work { ledger }
 import ./workshop { Figure }
@@ -11,6 +12,12 @@ import ./workshop { Figure }
 pub view Account(figure: Figure) {
   live progress = bench.shop.trial(figure).progress
   live books = ledger(bench.setup.rig(figure), bench.shop.height(figure))
+  live shares = if figure == :chain {
+    shares_at(bench.setup.rig(figure), bench.shop.height(figure))
+  } else {
+    none
+  }
+
   live can_move = bench.shop.can_move(figure)
 
   <div class="account">
@@ -19,14 +26,24 @@ pub view Account(figure: Figure) {
     } else {
       <p class="idle">"However hard you pull, no work is done until something moves."</p>
     }
-    <p class="equation">
-      <Term class="of-hand" tenths={@books.put_in} label="put in"/>
+    <p class="equation" class.awaits-shares={figure == :chain and @shares is none}>
+      <Term class="of-hand" tenths={@books.put_in} share={@shares?.put_in} label="put in"/>
       <span>"="</span>
-      <Term class="of-piano" tenths={@books.delivered} label="delivered"/>
+      <Term
+        class="of-piano"
+        tenths={@books.delivered}
+        share={@shares?.delivered}
+        label="delivered"
+      />
       if figure == :chain {
         for machine in Machine.all {
           <span>"+"</span>
-          <Term class="of-heat" tenths={@books.lost_in(machine)} label="lost in {machine.name}"/>
+          <Term
+            class="of-heat"
+            tenths={@books.lost_in(machine)}
+            share={@shares?.lost_in(machine)}
+            label="lost in {machine.name}"
+          />
         }
       } else {
         <span>"+"</span>
@@ -36,8 +53,12 @@ pub view Account(figure: Figure) {
   </div>
 }
 
-view Term(tenths: Whole, label: Str, ...span) {
-  <span class="term" ...><b>{joules(tenths)}</b><small>{label}</small></span>
+view Term(tenths: Whole, label: Str, share: Whole? = none, ...span) {
+  <span class="term" ...>
+    <b>{joules(tenths)}</b>
+    if share is some(percent) { <span class="share">"{percent}%"</span> }
+    <small>{label}</small>
+  </span>
 }
 
 view Playback(figure: Figure, percent: Int) {

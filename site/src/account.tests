@@ -1,6 +1,9 @@
 import test_tabs { BrowserTab, open_blank_tab, open_tab, wait }
 import ./geometry { point }
-import ./helpers { drag_along, guess, lifted, numbers_in, part, position, words_in }
+import ./helpers {
+  choose, drag_along, guess, guess_and_finish, lifted, numbers_in, open_on_phone, part, position,
+  set_controls, set_friction, use_whole_hand, words_in,
+}
 
 with test_tabs
 
@@ -110,4 +113,66 @@ test "a finger drags the hand and not the page, and can then take the pivot" {
 
   drag_along(tab, :lever, [point(516.0, 100.0), point(496.0, 100.0)])
   expect words_in(tab, :lever, ".arm") == "3.7 m | 0.5 m"
+}
+
+fn amounts(tab: BrowserTab) -> Text { words_in(tab, :chain, ".term b") }
+fn shares(tab: BrowserTab) -> Text { words_in(tab, :chain, ".term .share") }
+
+test "the chain's account has no shares before a guess, or if the piano stays" {
+  tab = open_tab("/")
+  expect amounts(tab) == "0 J | 0 J | 0 J | 0 J | 0 J" and shares(tab) == ""
+  guess(tab, :chain, "It will stay")
+  expect words_in(tab, :chain, ".badge") == "You guessed right"
+  expect amounts(tab) == "0 J | 0 J | 0 J | 0 J | 0 J" and shares(tab) == ""
+}
+
+test "the shares hold still through a pull, and go when the piano is back on the floor" {
+  tab = open_tab("/")
+  use_whole_hand(tab)
+  guess_and_finish(tab, "It will rise")
+  expect amounts(tab) == "477.7 J | 360 J | 65.9 J | 37.4 J | 14.4 J"
+  expect shares(tab) == "100% | 75% | 14% | 8% | 3%"
+  expect words_in(tab, :chain, ".efficiency b") == "≈75.4%"
+
+  set_controls(tab, :chain, [("pull", 1)])
+  expect amounts(tab) == "4.8 J | 3.6 J | 0.7 J | 0.4 J | 0.1 J"
+  expect shares(tab) == "100% | 75% | 14% | 8% | 3%"
+
+  set_controls(tab, :chain, [("pull", 0)])
+  expect shares(tab) == ""
+}
+
+test "only the chain's account has shares, and a change of machine takes them away" {
+  tab = open_tab("/")
+  use_whole_hand(tab)
+  set_controls(tab, :chain, [("strands", 5)])
+  set_friction(tab, 0, 5, 0)
+  guess_and_finish(tab, "It will rise")
+  expect amounts(tab) == "450 J | 360 J | 0 J | 90 J | 0 J"
+  expect shares(tab) == "100% | 80% | 0% | 20% | 0%"
+
+  set_controls(tab, :lever, [("pivot", 39)])
+  guess(tab, :lever, "It will rise")
+  set_controls(tab, :lever, [("pull", 100)])
+  expect words_in(tab, :lever, ".equation")
+    == "360 J put in = 360 J delivered + 0 J lost to friction"
+  expect shares(tab) == ""
+}
+
+test "a job without friction delivers all of the work, even if it stops short" {
+  tab = open_tab("/")
+  choose(tab, "Onto the trolley")
+  guess_and_finish(tab, "It will stop short")
+  expect amounts(tab) == "300 J | 300 J | 0 J | 0 J | 0 J"
+  expect shares(tab) == "100% | 100% | 0% | 0% | 0%"
+}
+
+test "the account keeps its height when the shares come" {
+  tab = open_on_phone()
+  tab.resize(each(375, 1280), 740)
+  use_whole_hand(tab)
+  guess_and_finish(tab, "It will rise")
+  with_shares = tab.bounding_box(part(:chain, ".account")).height
+  set_controls(tab, :chain, [("pull", 0)])
+  expect tab.bounding_box(part(:chain, ".account")).height.is_near(with_shares, 0.1)
 }

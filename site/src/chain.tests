@@ -62,10 +62,12 @@ test "the account adds up all the way through a lift" {
     wait(500ms)
     tenths = tab.texts(part(:chain, ".term b")).map(in_tenths)
     expect tenths.size == 5 and tenths[0] == tenths[1..].sum()
+    expect words_in(tab, :chain, ".term .share") == "100% | 57% | 16% | 24% | 3%"
   }
 
   expect words_in(tab, :chain, ".equation")
-    == "635 J put in = 360 J delivered + 105.8 J lost in gears + 151.2 J lost in pulleys + 18 J lost in lever"
+    == "635 J 100% put in = 360 J 57% delivered + 105.8 J 16% lost in gears "
+      + "+ 151.2 J 24% lost in pulleys + 18 J 3% lost in lever"
   expect words_in(tab, :chain, ".floor-note") == "Lifted 0.2 m | Pulled 37.44 m"
 }
 

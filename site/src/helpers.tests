@@ -69,6 +69,14 @@ pub fn guess_and_finish(tab: BrowserTab, words: Str) {
   set_controls(tab, :chain, [("pull", 100)])
 }
 
+pub fn use_whole_hand(tab: BrowserTab) { tab.type(part(:chain, "[name=grip]"), "Whole hand, 300 N") }
+
+pub fn set_friction(tab: BrowserTab, gears: Int, pulleys: Int, lever: Int) {
+  set_controls(tab, :chain, [
+    ("friction-gears", gears), ("friction-pulleys", pulleys), ("friction-lever", lever),
+  ])
+}
+
 // This chain's ratio is 18/5 × 4 × 13, and friction adds 20%, 40% and 5% at its three stages.
 pub fn build_rough_chain(tab: BrowserTab) {
   tab.type(part(:chain, "[name=strands]"), "4")

@@ -286,6 +286,9 @@ pub fn Model.percents(self) -> List<Int> {
   (choices.min() else panic("no share can move")).2
 }
 
+// The shares as they're printed, starting with that of the work put in.
+pub fn Model.shares(self) -> List<Text> { ([100] + @percents()).map(percent => "{percent}%") }
+
 fn is_in_order(percents: [Int], amounts: [Int]) -> Bool {
   for one, amount in amounts {
     for other in 0..amounts.size {

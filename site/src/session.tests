@@ -154,6 +154,8 @@ fn Session.check_lift(self, tab: BrowserTab, figure: Figure) {
   expect (tab.count(part(figure, ".straining")) == 1) == (has_guessed and not model.rises())
   if figure != :bare {
     expect tab.texts(part(figure, ".term b")) == model.account(percent)
+    shares: List<Text> = if figure == :chain and percent > 0 { model.shares() } else { [] }
+    expect tab.texts(part(figure, ".term .share")) == shares
   }
 
   if figure is :lever | :pulleys | :gears {

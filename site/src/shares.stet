@@ -3,6 +3,7 @@ import arrays
 import ./fraction { Fraction, Positive, Whole }
 import ./machines { Machine }
 import ./rig { Rig }
+import ./travel { Height }
 
 // The losses are in Machine's order.
 pub type Shares {
@@ -18,6 +19,11 @@ pub fn Shares.lost_in(self, machine: Machine) -> Whole { @losses[Int(machine)] }
 pub fn shares_of(rig: Rig) -> Shares {
   percents = apportion(exact_parts(rig))
   Shares { put_in: 100, delivered: percents[0], losses: [percents[1], percents[2], percents[3]] }
+}
+
+// While the piano is on the floor, no work has been put in, so there's nothing to have a share of.
+pub fn shares_at(rig: Rig, height: Height) -> Shares? {
+  if height.top > 0 { shares_of(rig) } else { none }
 }
 
 // The work delivered, and then each stage's loss.
