@@ -4,8 +4,18 @@ h3 { margin: 0; font: 700 1.4rem / 1.25 var(--font-heading) }
 p { min-height: 3em; margin: 0.35rem 0 0.5rem }
 .waste :global(:is(div, table, thead, tr, th, td)) { background: none }
 
+/* The labels' size and the captions' width are in the drawing's units, of which 600 make its width. */
+.diagram { --label-size: 16; container-type: inline-size; font-weight: 600 }
 svg { display: block; width: 100%; fill: currentColor }
-text { font-size: 16px; font-weight: 600; text-anchor: middle }
+text { font-size: calc(var(--label-size) * 1px); text-anchor: middle }
+.captions {
+  display: grid;
+  grid-template-columns: repeat(3, calc(124cqw / 6));
+  justify-content: center;
+  font-size: calc(var(--label-size) * 1cqw / 6);
+  line-height: 1.25;
+  text-align: center;
+}
 .inside { fill: var(--sheet) }
 .kept { fill: var(--hand); opacity: 0.45 }
 .leak { color: var(--heat); opacity: 0.45 }
@@ -15,7 +25,13 @@ text { font-size: 16px; font-weight: 600; text-anchor: middle }
 @media (max-width: 56rem) {
   .waste { grid-template-columns: 1fr }
   .waste > div { padding-inline: 0.75rem }
-  text:not(.inside) { font-size: 18px }
+  .diagram { --label-size: 18 }
+  .captions span { display: block }
+}
+
+/* In a window of 375 pixels the diagram is 325 wide, so this is about 12.5 pixels. */
+@media (max-width: 30rem) {
+  .diagram { --label-size: 23 }
 }
 
 /* The table's columns close up, so that none is cut off in a narrow window. */

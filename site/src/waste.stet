@@ -35,29 +35,39 @@ pub view Waste() {
 
 const flow_top = 30.0
 const flow_depth = 130.0
-const end_width = 84.0
-const stage_width = 144.0
 const outlet_y = 186.0
+
+// waste.css gives the captions' columns these widths too.
+const end_width = 114.0
+const stage_width = 124.0
 
 fn depth(books: Ledger, tenths: Whole) -> F64 {
   (flow_depth * F64(tenths) / F64(books.put_in)).round_to(2)
 }
 
-// The work flows from left to right, in a band whose depth is the work that's left.
+// The work flows from left to right, in a band whose depth is the work that's left. The stages'
+// captions are beneath the drawing and not in it, so that they can wrap on a phone.
 view Flow(rig: Rig, books: Ledger) {
   live far_end = end_width + 3.0 * stage_width
 
-  <svg
-    viewBox="0 0 600 250"
+  <div
+    class="diagram"
     role="img"
     aria-label="The work put in, flowing to the piano, with each stage’s loss branching off."
   >
-    <End class="of-hand" x={0.0} title="Put in" tenths={books.put_in} books={books}/>
-    for machine in Machine.all {
-      <StageBand machine={machine} books={books} is_worst={wastes_most(rig, machine)}/>
-    }
-    <End class="of-piano" x={@far_end} title="Delivered" tenths={books.delivered} books={books}/>
-  </svg>
+    <svg viewBox="0 0 600 206">
+      <End class="of-hand" x={0.0} title="Put in" tenths={books.put_in} books={books}/>
+      for machine in Machine.all {
+        <StageBand machine={machine} books={books} is_worst={wastes_most(rig, machine)}/>
+      }
+      <End class="of-piano" x={@far_end} title="Delivered" tenths={books.delivered} books={books}/>
+    </svg>
+    <div class="captions">
+      for machine in Machine.all {
+        <Caption tenths={books.lost_in(machine)} is_worst={wastes_most(rig, machine)}/>
+      }
+    </div>
+  </div>
 }
 
 view End(x: F64, title: Str, tenths: Whole, books: Ledger, ...g) {
@@ -65,8 +75,10 @@ view End(x: F64, title: Str, tenths: Whole, books: Ledger, ...g) {
 
   <g transform="translate({x} {flow_top})" ...>
     <rect width={end_width - 2.0} height={@height}/>
-    <text x={end_width / 2.0} y="-9">{title}</text>
-    <text class="inside" x={end_width / 2.0} y={@height / 2.0 + 5.0}>{joules(tenths)}</text>
+    <text class="label" x={end_width / 2.0} y="-9">{title}</text>
+    <text class="label inside" x={end_width / 2.0} y={@height / 2.0} dy="0.35em">
+      {joules(tenths)}
+    </text>
   </g>
 }
 
@@ -81,7 +93,7 @@ view StageBand(machine: Machine, books: Ledger, is_worst: Bool) {
     class.worst={is_worst}
     transform="translate({end_width + F64(Int(machine)) * stage_width} 0)"
   >
-    <text x={@middle} y={flow_top - 9.0}>{machine.title}</text>
+    <text class="label" x={@middle} y={flow_top - 9.0}>{machine.title}</text>
     <rect class="kept" y={flow_top} width={stage_width - 2.0} height={@kept}/>
     if @lost > 0.0 {
       <g class="leak">
@@ -93,13 +105,14 @@ view StageBand(machine: Machine, books: Ledger, is_worst: Bool) {
         <path d="M {@middle - @bend + 6.0} {outlet_y} H {@middle + @bend - 6.0} L {@middle} {outlet_y + 16.0} Z"/>
       </g>
     }
-    <text class="of-heat" x={@middle} y={outlet_y + 36.0}>
-      "{joules(books.lost_in(machine))} of heat"
-    </text>
-    if is_worst {
-      <text x={@middle} y={outlet_y + 56.0}>"most wasteful"</text>
-    }
   </g>
+}
+
+view Caption(tenths: Whole, is_worst: Bool) {
+  <div class.blamed={is_worst}>
+    <div class="label of-heat"><span>{joules(tenths)}</span>" "<span>"of heat"</span></div>
+    if is_worst { <div class="label">"most wasteful"</div> }
+  </div>
 }
 
 data Handover { between: Text, force: Text, distance: Text, work: Text }

@@ -1,6 +1,7 @@
-import test_tabs { open_tab, wait }
+import test_tabs { BoundingBox, BrowserTab, css, open_tab, wait }
 import ./helpers {
-  build_rough_chain, guess, leave_friction_in, numbers_in, part, set_controls, words_in,
+  build_rough_chain, guess, guess_and_finish, leave_friction_in, numbers_in, open_on_phone, part,
+  set_controls, set_friction, use_whole_hand, words_in,
 }
 import ./machines { Notch, Strands, Train }
 import ./rig { Friction, Grip }
@@ -10,9 +11,9 @@ with test_tabs
 test "the diagram shows each stage's loss to scale, and marks the largest" {
   tab = open_tab("/")
   build_rough_chain(tab)
-  expect tab.texts(part(:chain, ".waste svg text")) == [
-    "Put in", "635 J", "Gears", "105.8 J of heat", "Pulleys", "151.2 J of heat", "most wasteful",
-    "Lever", "18 J of heat", "Delivered", "360 J",
+  expect tab.texts(part(:chain, ".diagram .label")) == [
+    "Put in", "635 J", "Gears", "Pulleys", "Lever", "Delivered", "360 J",
+    "105.8 J of heat", "151.2 J of heat", "most wasteful", "18 J of heat",
   ]
   expect words_in(tab, :chain, ".blame")
     == "In a full lift, the pulleys would lose the most: 151.2 J. "
@@ -32,14 +33,14 @@ test "stages that tie share the blame, and without friction there's none" {
   expect words_in(tab, :chain, ".blame").starts_with(
     "In a full lift, the gears and the pulleys would tie for the biggest loss: 94.5 J each."
   )
-  expect tab.count(part(:chain, ".worst")) == 2
+  expect tab.count(part(:chain, ".worst")) == 2 and tab.count(part(:chain, ".blamed")) == 2
 
   for machine in Machine.all {
     tab.type(part(:chain, "[name=friction-{machine.name}]"), "0")
   }
 
   expect words_in(tab, :chain, ".blame").starts_with("With no friction")
-  expect tab.count(part(:chain, ":is(.worst, .leak)")) == 0
+  expect tab.count(part(:chain, ":is(.worst, .blamed, .leak)")) == 0
 }
 
 test "a stage that's the only one to rub is named and marked" {
@@ -51,7 +52,7 @@ test "a stage that's the only one to rub is named and marked" {
   expect words_in(tab, :chain, ".blame")
     == "In a full lift, the {rubbing.name} would lose the most: {lost} J. "
       + "In all, {lost} J of the {put_in} J put in would turn into heat."
-  expect words_in(tab, :chain, ".worst text")
+  expect words_in(tab, :chain, ":is(.worst, .blamed) .label")
     == "{rubbing.title} | {lost} J of heat | most wasteful"
 }
 
@@ -62,7 +63,8 @@ test "losses that only match once they're rounded aren't called a tie" {
   set_controls(tab, :chain, [
     ("strands", 7), ("friction-gears", 5), ("friction-pulleys", 1), ("friction-lever", 12),
   ])
-  expect words_in(tab, :chain, ".worst text") == "Lever | 43.2 J of heat | most wasteful"
+  expect words_in(tab, :chain, ":is(.worst, .blamed) .label")
+    == "Lever | 43.2 J of heat | most wasteful"
 
   // The pulleys lose 3.636 J, and the lever 3.6 J.
   set_controls(tab, :chain, [
@@ -147,4 +149,78 @@ test "the smallest force of all multiplies out too" {
   rig = Rig { train: Train { crank: 10, second: 40, third: 12, drum: 36 }, strands: 8, pivot: 3 }
   expect handovers(rig, true)[0].force == "≈1.44 N"
   expect_rows_multiply_out(rig)
+}
+
+fn is_within(inner: BoundingBox, outer: BoundingBox) -> Bool {
+  outer.x <= inner.x
+    and inner.x + inner.width <= outer.x + outer.width
+    and outer.y <= inner.y
+    and inner.y + inner.height <= outer.y + outer.height + 0.01
+}
+
+fn middle_of(box: BoundingBox) -> F64 { box.x + box.width / 2.0 }
+
+fn expect_labels_fit(tab: BrowserTab) {
+  diagram = tab.bounding_box(part(:chain, ".diagram"))
+  labels = tab.bounding_boxes(part(:chain, ".diagram .label"))
+  for index, label in labels {
+    expect is_within(label, diagram)
+    expect not labels[..index].any(other => other.overlaps(label))
+  }
+
+  for end in [".diagram .of-hand", ".diagram .of-piano"] {
+    amount = tab.bounding_box(part(:chain, "{end} .inside"))
+    expect is_within(amount, tab.bounding_box(part(:chain, "{end} rect")))
+  }
+
+  // Each caption is beneath its own stage, and no word runs out of it.
+  for index, machine in Machine.all {
+    caption = part(:chain, ".captions > :nth-child({index + 1})")
+    title = tab.bounding_box(part(:chain, ".stage-{machine.name} text"))
+    expect middle_of(tab.bounding_box(caption)).is_near(middle_of(title), 1.0)
+    expect not tab.overflows_horizontally(caption)
+  }
+
+  expect not tab.overflows_horizontally(css("html"))
+}
+
+// A test can't ask for the size of type. But a caption's line is 1.25 times its size, and a label
+// in the drawing is about 1.15 times.
+fn expect_type_of_12_pixels(tab: BrowserTab) {
+  for line in tab.bounding_boxes(part(:chain, ".captions :is(.label, span)")) {
+    expect line.height >= 12.0 * 1.25
+  }
+
+  for label in tab.bounding_boxes(part(:chain, ".diagram text")) {
+    expect label.height >= 12.0 * 1.15
+  }
+}
+
+test "at 375 pixels, a wasteful chain's diagram can be read" {
+  tab = open_on_phone()
+  use_whole_hand(tab)
+  set_controls(tab, :chain, [("strands", 6)])
+  set_friction(tab, 20, 20, 20)
+  guess_and_finish(tab, "It will rise")
+  expect words_in(tab, :chain, ".term b") == "1,330.6 J | 360 J | 380.2 J | 518.4 J | 72 J"
+  expect tab.texts(part(:chain, ".diagram .label")) == [
+    "Put in", "1,330.6 J", "Gears", "Pulleys", "Lever", "Delivered", "360 J",
+    "380.2 J of heat", "518.4 J of heat", "most wasteful", "72 J of heat",
+  ]
+  expect_labels_fit(tab)
+  expect_type_of_12_pixels(tab)
+}
+
+test "the labels fit at any width, with the thinnest band, with a tie, and with no friction" {
+  set_time_limit(120s)
+  tab = open_on_phone()
+  for (strands, gears, pulleys, lever) in [(8, 20, 20, 20), (5, 10, 5, 20), (1, 0, 0, 0)] {
+    set_controls(tab, :chain, [("strands", strands)])
+    set_friction(tab, gears, pulleys, lever)
+    for width in [320, 375, 481, 740, 900, 1280] {
+      tab.resize(width, 740)
+      expect_labels_fit(tab)
+      if width == 375 { expect_type_of_12_pixels(tab) }
+    }
+  }
 }
