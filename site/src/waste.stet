@@ -8,6 +8,7 @@ import ./machines { Machine }
 import ./product { Product }
 import ./question { with_units_attached }
 import ./rig { Rig }
+import ./shares { shares_of }
 import ./travel { full_height }
 import ./verdict
 import ./work { Ledger, ledger, wastes_most }
@@ -48,6 +49,7 @@ fn depth(books: Ledger, tenths: Whole) -> F64 {
 // The work flows from left to right, in a band whose depth is the work that's left. The stages'
 // captions are beneath the drawing and not in it, so that they can wrap on a phone.
 view Flow(rig: Rig, books: Ledger) {
+  live shares = shares_of(rig)
   live far_end = end_width + 3.0 * stage_width
 
   <div
@@ -56,21 +58,39 @@ view Flow(rig: Rig, books: Ledger) {
     aria-label="The work put in, flowing to the piano, with each stage’s loss branching off."
   >
     <svg viewBox="0 0 600 206">
-      <End class="of-hand" x={0.0} title="Put in" tenths={books.put_in} books={books}/>
+      <End
+        class="of-hand"
+        x={0.0}
+        title="Put in"
+        tenths={books.put_in}
+        share={@shares.put_in}
+        books={books}
+      />
       for machine in Machine.all {
         <StageBand machine={machine} books={books} is_worst={wastes_most(rig, machine)}/>
       }
-      <End class="of-piano" x={@far_end} title="Delivered" tenths={books.delivered} books={books}/>
+      <End
+        class="of-piano"
+        x={@far_end}
+        title="Delivered"
+        tenths={books.delivered}
+        share={@shares.delivered}
+        books={books}
+      />
     </svg>
     <div class="captions">
       for machine in Machine.all {
-        <Caption tenths={books.lost_in(machine)} is_worst={wastes_most(rig, machine)}/>
+        <Caption
+          tenths={books.lost_in(machine)}
+          share={@shares.lost_in(machine)}
+          is_worst={wastes_most(rig, machine)}
+        />
       }
     </div>
   </div>
 }
 
-view End(x: F64, title: Str, tenths: Whole, books: Ledger, ...g) {
+view End(x: F64, title: Str, tenths: Whole, share: Whole, books: Ledger, ...g) {
   live height = depth(books, tenths)
 
   <g transform="translate({x} {flow_top})" ...>
@@ -79,6 +99,7 @@ view End(x: F64, title: Str, tenths: Whole, books: Ledger, ...g) {
     <text class="label inside" x={end_width / 2.0} y={@height / 2.0} dy="0.35em">
       {joules(tenths)}
     </text>
+    <text class="label share" x={end_width / 2.0} y={@height} dy="1.15em">"{share}%"</text>
   </g>
 }
 
@@ -108,9 +129,10 @@ view StageBand(machine: Machine, books: Ledger, is_worst: Bool) {
   </g>
 }
 
-view Caption(tenths: Whole, is_worst: Bool) {
+view Caption(tenths: Whole, share: Whole, is_worst: Bool) {
   <div class.blamed={is_worst}>
     <div class="label of-heat"><span>{joules(tenths)}</span>" "<span>"of heat"</span></div>
+    <div class="label share of-heat">"{share}%"</div>
     if is_worst { <div class="label">"most wasteful"</div> }
   </div>
 }

@@ -1,7 +1,7 @@
 import test_tabs { BoundingBox, BrowserTab, css, open_tab, wait }
 import ./helpers {
-  build_rough_chain, guess, guess_and_finish, leave_friction_in, numbers_in, open_on_phone, part,
-  set_controls, set_friction, use_whole_hand, words_in,
+  build_chain, build_rough_chain, choose, guess, guess_and_finish, leave_friction_in, numbers_in,
+  open_on_phone, part, set_controls, set_friction, use_whole_hand, words_in,
 }
 import ./machines { Notch, Strands, Train }
 import ./rig { Friction, Grip }
@@ -12,8 +12,8 @@ test "the diagram shows each stage's loss to scale, and marks the largest" {
   tab = open_tab("/")
   build_rough_chain(tab)
   expect tab.texts(part(:chain, ".diagram .label")) == [
-    "Put in", "635 J", "Gears", "Pulleys", "Lever", "Delivered", "360 J",
-    "105.8 J of heat", "151.2 J of heat", "most wasteful", "18 J of heat",
+    "Put in", "635 J", "100%", "Gears", "Pulleys", "Lever", "Delivered", "360 J", "57%",
+    "105.8 J of heat", "16%", "151.2 J of heat", "24%", "most wasteful", "18 J of heat", "3%",
   ]
   expect words_in(tab, :chain, ".blame")
     == "In a full lift, the pulleys would lose the most: 151.2 J. "
@@ -45,15 +45,15 @@ test "stages that tie share the blame, and without friction there's none" {
 
 test "a stage that's the only one to rub is named and marked" {
   // The page opens with two meshes, two wheels and one pivot.
-  (rubbing, lost, put_in) =
-    each((Machine.gears, 72, 432), (Machine.pulleys, 72, 432), (Machine.lever, 36, 396))
+  (rubbing, lost, share, put_in) =
+    each((Machine.gears, 72, 17, 432), (Machine.pulleys, 72, 17, 432), (Machine.lever, 36, 9, 396))
   tab = open_tab("/")
   leave_friction_in(tab, rubbing)
   expect words_in(tab, :chain, ".blame")
     == "In a full lift, the {rubbing.name} would lose the most: {lost} J. "
       + "In all, {lost} J of the {put_in} J put in would turn into heat."
   expect words_in(tab, :chain, ":is(.worst, .blamed) .label")
-    == "{rubbing.title} | {lost} J of heat | most wasteful"
+    == "{rubbing.title} | {lost} J of heat | {share}% | most wasteful"
 }
 
 test "losses that only match once they're rounded aren't called a tie" {
@@ -64,7 +64,7 @@ test "losses that only match once they're rounded aren't called a tie" {
     ("strands", 7), ("friction-gears", 5), ("friction-pulleys", 1), ("friction-lever", 12),
   ])
   expect words_in(tab, :chain, ":is(.worst, .blamed) .label")
-    == "Lever | 43.2 J of heat | most wasteful"
+    == "Lever | 43.2 J of heat | 9% | most wasteful"
 
   // The pulleys lose 3.636 J, and the lever 3.6 J.
   set_controls(tab, :chain, [
@@ -151,6 +151,38 @@ test "the smallest force of all multiplies out too" {
   expect_rows_multiply_out(rig)
 }
 
+// These are in the account's order: put in, delivered, gears, pulleys and lever.
+fn amounts(tab: BrowserTab) -> Text {
+  words_in(tab, :chain, ".diagram :is(.inside, .captions span:first-child)")
+}
+
+fn shares(tab: BrowserTab) -> Text { words_in(tab, :chain, ".diagram .share") }
+
+test "the diagram has its shares before the guess, and keeps them if the piano stays" {
+  tab = open_tab("/")
+  for has_guessed in [false, true] {
+    if has_guessed { guess(tab, :chain, "It will stay") }
+    expect amounts(tab) == "477.7 J | 360 J | 65.9 J | 37.4 J | 14.4 J"
+    expect shares(tab) == "100% | 75% | 14% | 8% | 3%"
+  }
+}
+
+test "a pull that stops short has a full lift's shares, and each job has its own" {
+  tab = open_tab("/")
+  choose(tab, "Rusty wheels")
+  build_chain(tab, [20, 30, 15, 36], 3, 39)
+  guess_and_finish(tab, "It will stop short")
+  expect words_in(tab, :chain, ".question h3") == "It stops short."
+  expect words_in(tab, :chain, ".term b") == "239.4 J | 141 J | 9.2 J | 86.4 J | 2.8 J"
+  expect amounts(tab) == "611 J | 360 J | 23.5 J | 220.3 J | 7.2 J"
+  expect words_in(tab, :chain, ".term .share") == "100% | 59% | 4% | 36% | 1%"
+  expect shares(tab) == "100% | 59% | 4% | 36% | 1%"
+
+  choose(tab, "The concert grand")
+  expect words_in(tab, :chain, ".term .share") == ""
+  expect shares(tab) == "100% | 75% | 9% | 12% | 4%"
+}
+
 fn is_within(inner: BoundingBox, outer: BoundingBox) -> Bool {
   outer.x <= inner.x
     and inner.x + inner.width <= outer.x + outer.width
@@ -203,9 +235,10 @@ test "at 375 pixels, a wasteful chain's diagram can be read" {
   set_friction(tab, 20, 20, 20)
   guess_and_finish(tab, "It will rise")
   expect words_in(tab, :chain, ".term b") == "1,330.6 J | 360 J | 380.2 J | 518.4 J | 72 J"
+  expect words_in(tab, :chain, ".term .share") == "100% | 27% | 29% | 39% | 5%"
   expect tab.texts(part(:chain, ".diagram .label")) == [
-    "Put in", "1,330.6 J", "Gears", "Pulleys", "Lever", "Delivered", "360 J",
-    "380.2 J of heat", "518.4 J of heat", "most wasteful", "72 J of heat",
+    "Put in", "1,330.6 J", "100%", "Gears", "Pulleys", "Lever", "Delivered", "360 J", "27%",
+    "380.2 J of heat", "29%", "518.4 J of heat", "39%", "most wasteful", "72 J of heat", "5%",
   ]
   expect_labels_fit(tab)
   expect_type_of_12_pixels(tab)
