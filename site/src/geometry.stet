@@ -25,4 +25,9 @@ pub const floor_y = 390.0
 // This is where the ring of the piano's sling is while the piano stands on the floor.
 pub const resting_ring_y = 244.0
 
-pub fn centimetres(height: Height) -> F64 { F64(height.top) * 100.0 / F64(height.bottom) }
+pub fn centimetres(height: Height) -> F64 {
+  // A piano that's off the floor isn't put back on it by the change of units.
+  claim (result > 0.0) == (height.top > 0)
+
+  F64(height.top) * 100.0 / F64(height.bottom)
+}

@@ -69,11 +69,15 @@ pub fn guess_and_finish(tab: BrowserTab, words: Str) {
   set_controls(tab, :chain, [("pull", 100)])
 }
 
-pub fn use_whole_hand(tab: BrowserTab) { tab.type(part(:chain, "[name=grip]"), "Whole hand, 300 N") }
+pub fn use_whole_hand(tab: BrowserTab) {
+  tab.type(part(:chain, "[name=grip]"), "Whole hand, 300 N")
+}
 
 pub fn set_friction(tab: BrowserTab, gears: Int, pulleys: Int, lever: Int) {
   set_controls(tab, :chain, [
-    ("friction-gears", gears), ("friction-pulleys", pulleys), ("friction-lever", lever),
+    ("friction-gears", gears),
+    ("friction-pulleys", pulleys),
+    ("friction-lever", lever),
   ])
 }
 

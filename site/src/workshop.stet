@@ -2,7 +2,7 @@
 import ./job { Job }
 import ./machines { Gearbox, Notch, Strands }
 import ./rig { Friction, Grip, Rig }
-import ./travel { Height, Progress, height_at }
+import ./travel { Height, Progress, height_at, whole_pull }
 import ./work { efficiency, pull_by_hand, the_hand_stops_in_time }
 
 pub table Figure | title: Str {
@@ -178,6 +178,9 @@ pub fn Workshop.height(self, figure: Figure) -> Height {
     @trial(figure).guess is not none and is_strong_enough(@setup, figure)
   }
 
+  // It's off the floor from the first step of a pull.
+  claim (result.top > 0) == (@trial(figure).progress > 0)
+
   // The hand never passes a job's longest pull.
   spec pulled = pull_by_hand(@setup.rig(figure), result).distance
   claim if figure == :chain and @setup.job is some(job) {
@@ -258,9 +261,39 @@ pub fn Workshop.pull_to(edit self, figure: Figure, progress: Progress) {
     identical(self, old self)
   }
 
+  // Once she has guessed, a force that exceeds the weight raises the piano that's drawn.
+  claim if old @trial(figure).guess is not none and is_strong_enough(@setup, figure) {
+    (if progress > 0 { @height(figure).top > 0 })
+      and (if progress == whole_pull { is_end_of_pull(@setup, figure, @height(figure)) })
+  }
+
   claim leaves_others_alone(old self, self, figure) and @attempts == old @attempts
 
+  proof a_whole_pull_gets_to_its_end(@setup, figure)
   if @can_move(figure) { @trials[Int(figure)].progress = progress }
+}
+
+proof fn a_whole_pull_gets_to_its_end(setup: Setup, figure: Figure) {
+  spec rig = setup.rig(figure)
+  claim if is_strong_enough(setup, figure) {
+    is_end_of_pull(setup, figure, height_at(rig, whole_pull))
+  }
+
+  if rig.job is some(job) {
+    prove rig.lift() == 10 * terms_of(job).height and job.longest_pull == 10 * terms_of(job).longest
+  }
+}
+
+// Whether the height is that of a full lift, or as much of one as a job's longest pull allows.
+spec fn is_end_of_pull(setup: Setup, figure: Figure, height: Height) -> Bool {
+  if figure != :chain { return 100 * height.top == 20 * height.bottom }
+  job = setup.job else return 100 * height.top == 20 * height.bottom
+  if is_short_enough(setup, job) {
+    return 100 * height.top == terms_of(job).height * height.bottom
+  }
+
+  ratio = setup.rig(:chain).ratio()
+  100 * height.top * ratio.top == terms_of(job).longest * height.bottom * ratio.bottom
 }
 
 // Whether one rig has a weaker grip than the other, or the same grip and a shorter pull.
