@@ -55,7 +55,7 @@ The chain opens in free play, and has five jobs beside it.
 - **A job uses her machines as they stand.** Its grip and friction are locked, and hers come back in free play. Switching puts the chain's piano down and asks for a new guess, and touches no other figure. A "full lift" is to the job's height.
 - **It stays, gets there or stops short.** It gets there if it rises and a full lift needs the longest pull or less. The job is then done, as of the guess, even a wrong one. If it needs more, it rises until she has pulled exactly the longest pull, which is the slider's end. The account has the work really done, and a full lift's losses keep their "would". Until she guesses, the table hides distances as well as forces.
 - **In a job, a height or the hand's distance is never rounded onto its limit,** in the text, the picture or the table.
-- **After a failure, the advice is to raise or lower the ratio.** But if a full lift takes at least her strength times the longest pull, no ratio alone will do, and it suggests fewer wheels if they rub.
+- **After a failure, the advice is to raise or lower the ratio.** But if a full lift takes at least her strength times the longest pull, no ratio alone will do, and it suggests fewer wheels if they rub. That's so for every guess in "Up the step", and she's meant to work the answer out from it.
 - **The box** is as wide as her strength and as tall as the longest pull. After the guess, the hand's rectangle for a full lift is drawn over it. The chart is twice the box each way, and a rectangle that runs off it is cut off, and marked so. The heat is a striped strip down the rectangle's right side, or along its top if that side is cut off.
 - **Efficiency** is a full lift's exact work delivered over its exact work put in, to a tenth of a percent, with "≈" if it's rounded. It follows any guess in the chain, in free play too.
 - **"No machine can do this"** can be pressed once in each job that isn't done, and then the answer takes the button's place. It counts in her score, and leaves the piano and her other guess alone.
@@ -68,8 +68,10 @@ These are proved, for every setting of the machines:
 - **Ratios are exact.** The gears' is the product of the driven gears' whole tooth counts over that of the driving gears'. The lever's is one arm over the other, the pulleys' is the number of strands, and the chain's is the product of the three. Reducing a fraction keeps its value and leaves no common factor. A swap moves just two gears, and never loses or duplicates one. (`machines.stet`, `rig.stet`, `fraction.stet`)
 - **Each figure uses its own machines,** and only the chain has friction, a choice of grip or a job. A job has the terms in the table above. Friction counts at two meshes, each wheel and one pivot. (`workshop.stet`, `rig.stet`)
 - **Work put in equals work delivered plus the losses,** at every height, in the tenths of a joule that are printed. Each loss is within a tenth of a joule of its stage's friction, and a full lift has one in just the stages that rub. At every stage, the exact work is the force times the distance, and the distance changes by that stage's ratio. (`work.stet`)
+- **The shares add up to 100%.** Each is less than a point from its exact share of the work put in, at any height, and they're all the nearest percentages whenever those add up. A stage that doesn't rub has 0%. A piano has shares just when it's off the floor, and they're those of a full lift. Which share is rounded the other way, and showing each in its place, is only tested. (`shares.stet`)
 - **The most wasteful stages are those with the largest exact loss.** If there's just one, the sentence names it. It says "With no friction" just when nothing is lost. Unless it's told that the piano is being lifted all the way, it ends "would turn into heat" or "would reach the piano". (`work.stet`, `verdict.stet`)
-- **The piano is off the floor only if the force that reaches it exceeds its weight,** and only after a guess. When both are so, it can be raised. This claim works the force out from the settings, and shares only the grips' strengths with the code. (`workshop.stet`, `rig.stet`)
+- **The piano is off the floor only if the force that reaches it exceeds its weight,** and only after a guess. This claim works the force out from the settings, and shares only the grips' strengths with the code. (`workshop.stet`, `rig.stet`)
+- **When she has guessed and the force exceeds its weight, the piano can be raised.** The height that's drawn is above zero from the first step of the pull, in centimetres too. At the pull's end it's a full lift, or as much of one as a job's longest pull allows. Placing the picture at that height is only tested. (`workshop.stet`, `geometry.stet`)
 - **A shortfall gets the right cause.** The reason begins "A tie" just when the forces are equal, and otherwise "Perfect machines would deliver" just when the same machines would lift without friction. A rig counts as having friction just when some force goes missing. (`rig.stet`, `verdict.stet`)
 - **Only a lift outside a job is headed "It rises!",** and no two outcomes share a headline. The explanation's first sentence rightly ends "more than", "exactly" or "short of" its weight. (`verdict.stet`)
 - **Rounding never makes or hides a tie.** The rounded force at the piano is on the same side of the weight as the exact one, and its margin is zero only for a tie. The rounded steady force is below the hand's strength just when the piano rises. A rounded force is within a hundredth of a newton, and counts as exact just when it is. (`verdict.stet`, `amounts.stet`)
@@ -89,20 +91,21 @@ These are proved, for every setting of the machines:
 
 - They cover the rules' functions, and take the grips' strengths, and the 20 cm of a lift outside a job, from the code. Apart from when the page starts over, which trusts Stet's experimental model of a page, nothing is proved about the views or `bench.stet`, which pass those functions their values and show their answers.
 - Of the sentences, only the words that are quoted above, and the name of the most wasteful stage, are proved. Putting each amount in its place, and writing its digits and its "≈", is only tested.
-- A claim about a function is about the calls that return. Deciding the outcome, and working out the height, the hand's pull and the account, are also proved never to overflow or panic. Elsewhere, as in `Fraction.rounded` when it rounds a force or a distance, an overflow or a value out of range is checked at run time.
+- A claim about a function is about the calls that return. Deciding the outcome, and working out the height, the hand's pull, the account and the shares, are also proved never to overflow or panic. Elsewhere, as in `Fraction.rounded` when it rounds a force or a distance, an overflow or a value out of range is checked at run time.
 - They take Stet's standard library as right, and assume that memory and time don't run out. No claim assumes that the code it calls returns. `stet prove -v` lists what's assumed.
 - The claims about guesses and heights read them through `Workshop.trial` and `Workshop.height`, as the code does.
 
 ### What's only tested
 
-- **Against a plain model** (`model.tests`), which shares no arithmetic with the page: each grip's strength, and the headline, comparison, reason, blame, account, distances and a job's advice for generated rigs, in free play and in every job. Six long random sessions, three of them through the jobs, also read the answers, efficiency, cuffs, accounts, blame, table, score, records and list of jobs from the page after every step (`session.tests`).
-- **For every setting of the wheels and the friction:** that no stage's printed loss is larger than that of one that's blamed.
+- **Against a plain model** (`model.tests`), which shares no arithmetic with the page: each grip's strength, and the headline, comparison, reason, blame, account, distances and a job's advice for generated rigs, in free play and in every job. Six long random sessions, three of them through the jobs, also read the answers, efficiency, cuffs, accounts, shares, blame, table, score, records and list of jobs from the page after every step (`session.tests`).
+- **For every setting of the wheels and the friction:** that no stage's printed loss is larger than that of one that's blamed, that the shares are the model's, and that equal amounts have equal shares and a larger one never has a smaller share.
 - **Over random tries:** that each has a mark on its chart, and nothing is drawn outside it.
 - **By reading printed numbers back:** their digits, a distance's rounding and "≈", and that the rows of generated chains' tables multiply out.
 - **Against answers that were worked out by hand:**
   - Ties and near ties, of forces, of losses and of records, and the advice.
   - That the page draws the machines, the rectangles, a job's mark and box, and the diagram from the right amounts.
   - That a job's tallest and widest rectangles are cut off and marked, inside the chart.
+  - That the diagram's labels fit without overlapping, from 320 to 1,280 pixels wide. Their size at 375 is judged by their height.
   - Dragging, tapping and swiping, interrupted gestures, the animation, and fitting and being readable on a phone.
 
 ## The code
@@ -111,7 +114,7 @@ It's all in site/src.
 
 | Job | Files |
 |-|-|
-| Rules | `fraction`, `machines`, `rig`, `job`, `travel`, `work`, `workshop` |
+| Rules | `fraction`, `machines`, `rig`, `job`, `travel`, `work`, `shares`, `workshop` |
 | Words | `amounts`, `product`, `verdict` |
 | Geometry | `geometry`, `tackle`, `winch`, `track` |
 | State | `bench` |

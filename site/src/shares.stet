@@ -136,6 +136,8 @@ fn apportion(parts: Parts) -> Parts {
     step = if percents.sum() < 100 { 1 } else { -1 }
     leanings: [Int; 4] =
       arrays.filled_by(index => step * (100 * parts[index] - percents[index] * total))
+
+    // The leanings add up to what's missing or spare, so at least one part can move.
     prove total == parts[0] + parts[1] + parts[2] + parts[3]
     prove percents.sum() == percents[0] + percents[1] + percents[2] + percents[3]
     prove leanings[0] + leanings[1] + leanings[2] + leanings[3]
