@@ -1,5 +1,4 @@
 // Each amount in the chain's account, as a whole percentage of the work put in.
-import arrays
 import ./fraction { Fraction, Positive, Whole }
 import ./machines { Machine }
 import ./rig { Rig }
@@ -122,20 +121,25 @@ fn apportion(parts: Parts) -> Parts {
   claim never panics
 
   total: Positive = parts.sum()
-  var percents = arrays.map(parts, part => Fraction { top: part, bottom: total }.rounded(100))
+  var percents: Parts = [0; 4]
+  for index in 0..4 {
+    percents[index] = Fraction { top: parts[index], bottom: total }.rounded(100)
+  }
+
   spec nearest = percents
   prove every index in 0..4 { nearest[index] == (200 * parts[index] + total) / (2 * total) }
+  prove every index in 0..4 { percents[index] <= 100 }
   while percents.sum() != 100 {
     invariant every index in 0..4 {
       -total < percents[index] * total - 100 * parts[index] < total
     }
 
+    invariant every index in 0..4 { percents[index] <= 100 }
     invariant nearest.sum() != 100 or percents == nearest
     decreases (percents.sum() - 100).abs()
 
     step = if percents.sum() < 100 { 1 } else { -1 }
-    leanings: [Int; 4] =
-      arrays.filled_by(index => step * (100 * parts[index] - percents[index] * total))
+    leanings = List.filled_by(4, index => step * (100 * parts[index] - percents[index] * total))
 
     // The leanings add up to what's missing or spare, so at least one part can move.
     prove total == parts[0] + parts[1] + parts[2] + parts[3]
@@ -151,8 +155,8 @@ fn apportion(parts: Parts) -> Parts {
 
 // A leaning is how far a part's exact share lies from its percentage, in the direction of the move.
 // A loss moves if one can, so that the delivered share agrees with the efficiency.
-fn part_to_move(percents: Parts, leanings: [Int; 4]) -> Int {
-  proved require leanings[0] + leanings[1] + leanings[2] + leanings[3] > 0
+fn part_to_move(percents: Parts, leanings: [Int]) -> Int {
+  proved require leanings.size == 4 and leanings[0] + leanings[1] + leanings[2] + leanings[3] > 0
 
   claim 0 <= result < 4 and leanings[result] > 0
   claim never panics
@@ -164,7 +168,7 @@ fn part_to_move(percents: Parts, leanings: [Int; 4]) -> Int {
 }
 
 // A part that moved would leave behind any other with its percentage, which mustn't lean as far.
-fn stays_in_order(index: Int, percents: Parts, leanings: [Int; 4]) -> Bool {
+fn stays_in_order(index: Int, percents: Parts, leanings: [Int]) -> Bool {
   [0, 1, 2, 3].all(other => {
     other == index or percents[other] != percents[index] or leanings[other] < leanings[index]
   })
