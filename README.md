@@ -63,42 +63,58 @@ The chain opens in free play, and has five jobs beside it.
 
 ## The rules that it keeps
 
-These are proved, for every setting of the machines:
+These are proved for every setting of the machines. The proofs cover the functions that work out the answers. **Passing her actions to those functions, playing a pull, and drawing and printing the answers are only tested.** Of the sentences, only the words that are quoted here, and the name of the most wasteful stage, are proved.
+
+**The machines**
 
 - **Ratios are exact.** The gears' is the product of the driven gears' whole tooth counts over that of the driving gears'. The lever's is one arm over the other, the pulleys' is the number of strands, and the chain's is the product of the three. Reducing a fraction keeps its value and leaves no common factor. A swap moves just two gears, and never loses or duplicates one. (`machines.stet`, `rig.stet`, `fraction.stet`)
 - **Each figure uses its own machines,** and only the chain has friction, a choice of grip or a job. A job has the terms in the table above. Friction counts at two meshes, each wheel and one pivot. (`workshop.stet`, `rig.stet`)
-- **Work put in equals work delivered plus the losses,** at every height, in the tenths of a joule that are printed. Each loss is within a tenth of a joule of its stage's friction, and a full lift has one in just the stages that rub. At every stage, the exact work is the force times the distance, and the distance changes by that stage's ratio. (`work.stet`)
-- **The shares add up to 100%.** Each is less than a point from its exact share of the work put in, at any height, and they're all the nearest percentages whenever those add up. A stage that doesn't rub has 0%. A piano has shares just when it's off the floor, and they're those of a full lift. Which share is rounded the other way, and showing each in its place, is only tested. (`shares.stet`)
-- **The most wasteful stages are those with the largest exact loss.** If there's just one, the sentence names it. It says "With no friction" just when nothing is lost. Unless it's told that the piano is being lifted all the way, it ends "would turn into heat" or "would reach the piano". (`work.stet`, `verdict.stet`)
-- **The piano is off the floor only if the force that reaches it exceeds its weight,** and only after a guess. This claim works the force out from the settings, and shares only the grips' strengths with the code. (`workshop.stet`, `rig.stet`)
-- **When she has guessed and the force exceeds its weight, the piano can be raised.** The height that's drawn is above zero from the first step of the pull, in centimetres too. At the pull's end it's a full lift, or as much of one as a job's longest pull allows. Placing the picture at that height is only tested. (`workshop.stet`, `geometry.stet`)
-- **A shortfall gets the right cause.** The reason begins "A tie" just when the forces are equal, and otherwise "Perfect machines would deliver" just when the same machines would lift without friction. A rig counts as having friction just when some force goes missing. (`rig.stet`, `verdict.stet`)
-- **Only a lift outside a job is headed "It rises!",** and no two outcomes share a headline. The explanation's first sentence rightly ends "more than", "exactly" or "short of" its weight. (`verdict.stet`)
-- **Rounding never makes or hides a tie.** The rounded force at the piano is on the same side of the weight as the exact one, and its margin is zero only for a tie. The rounded steady force is below the hand's strength just when the piano rises. A rounded force is within a hundredth of a newton, and counts as exact just when it is. (`verdict.stet`, `amounts.stet`)
+- **Nothing is free.** Friction never adds to the force, and the hand's force times distance is never less than the piano's. (`rig.stet`, `work.stet`)
+
+**The piano**
+
+- **It's off the floor only after a guess, and only if the force that reaches it exceeds its weight.** That's just when the force that's needed is less than the hand's strength. (`workshop.stet`, `rig.stet`, `work.stet`)
+- **When she has guessed and the force exceeds its weight, a pull raises it.** Its height is above zero from the pull's first step. At the end it's a full lift, or as much of one as a job's longest pull allows. The picture is given a height above zero too, but that it's drawn to scale is only tested. (`workshop.stet`, `geometry.stet`)
+- **A shortfall gets the right cause.** The reason begins "A tie" just when the forces are equal. Any other shortfall's begins "Perfect machines would deliver" just when the same machines would lift without friction. (`rig.stet`, `verdict.stet`)
+- **The explanation's first sentence rightly says "more than", "exactly" or "short of" its weight.** Only a lift outside a job is headed "It rises!", and no two outcomes share a headline. That the other headlines fit their outcomes is only tested. (`verdict.stet`)
+
+**The work**
+
+- **Work put in equals work delivered plus the losses,** at every height, in the tenths of a joule that are printed. Each loss is within a tenth of a joule of the exact one, and a full lift shows a loss in just the stages that have friction. At every stage, the exact work is the force times the distance, and the distance changes by that stage's ratio. (`work.stet`)
+- **The shares add up to 100%.** Each is less than a point from its exact share of the work put in, so 1.94% can be shown as 1%. They're all the nearest percentages whenever those add up, and a stage without friction has 0%. The chain's account has shares just when the piano is off the floor, and they're those of a full lift. Which share is rounded the other way is only tested. (`shares.stet`)
+- **The most wasteful stages are those with the largest exact loss.** If there's just one, the sentence about losses names it. It begins "With no friction" just when nothing is lost. Its wording for a lift that hasn't been made ends "would turn into heat" or "would reach the piano", but when that wording is used is only tested. (`work.stet`, `verdict.stet`)
+
+**Rounding**
+
+- **Rounding never makes or hides a tie of forces.** The rounded force at the piano is on the same side of the weight as the exact one, and its margin is zero only for a tie. The rounded steady force is below the hand's strength just when the piano rises. (`verdict.stet`, `amounts.stet`)
+- **A rounded force is within a hundredth of a newton,** and counts as exact just when it is. The margin is within a hundredth too. Its "≈", and the force that friction is said to take, are only tested. (`verdict.stet`, `amounts.stet`)
 - **Products multiply out.** For a full lift, the rounded force and distance of each pull multiply to within half a percent of its rounded work. That work is to the nearest tenth, and counts as exact just when it is. (`product.stet`)
-- **The cuff's force fits the work.** Off the floor, it's within a hundredth of a newton of the exact force which, times the distance pulled, makes the work put in. On the floor, it's the grip's strength. (`verdict.stet`)
-- **Nothing is free.** Friction never adds to the force, and the hand's force times distance is never less than the piano's. The piano rises just when the force that's needed is less than the hand's strength. (`rig.stet`, `work.stet`)
-- **A guess is recorded once, and marked rightly.** A change starts over just the figures whose pivot, rope, mounted gears, friction, grip or job it changes, and a guess or a pull touches no other figure. A call of "impossible" is recorded once, only in a job that isn't done, and changes nothing else. Adding up the score is only tested. (`workshop.stet`)
-- **A record is a rig that she guessed about in that figure, outside any job, and that can lift the piano.** There is one once she has tried any such rig, whether or not its pull finished. No other had a weaker grip, or the same grip and a shorter pull. (`workshop.stet`)
-- **The hand never passes a job's longest pull,** nor the piano its height. A rising piano stops short just when a full lift needs more, and its pull then ends at exactly the longest. Any other pull ends in a full lift. (`travel.stet`, `workshop.stet`)
-- **A job is done just when a chain that she guessed about there can lift its piano to its height within that pull,** and no other that did it was more efficient than the one that's kept. Efficiency is a full lift's exact work delivered over its exact work put in. (`workshop.stet`, `work.stet`)
+- **The force on the hand's cuff fits the work.** While the piano is up, it's the work put in over the distance pulled, to within a hundredth of a newton. While the piano is down, it's the grip's strength. (`verdict.stet`)
+- **A distance that's rounded against a limit is never rounded onto it or past it.** That each of a job's distances is rounded against the right limit is only tested. (`amounts.stet`)
+
+**The jobs**
+
+- **The hand never passes a job's longest pull,** and the piano never passes the job's height. A rising piano stops short just when a full lift needs a longer pull, and the hand then stops at exactly the longest. (`travel.stet`, `workshop.stet`)
+- **A job is done just when she has guessed there about a chain that can lift its piano to its height within that pull.** The most efficient such chain is kept. Efficiency is a full lift's exact work delivered over its exact work put in. (`workshop.stet`, `work.stet`)
 - **A job counts as impossible just when no setting of the machines does it,** and just then the answer begins "No machine can". (`workshop.stet`, `verdict.stet`)
-- **A job's advice goes by the box.** It's "The job is done." just for a chain that gets there. Otherwise it begins "No ratio alone will do" if a full lift takes at least her strength times the longest pull, and else "Lower the ratio" or "Raise the ratio", as the piano rose or stayed. No chain that takes that much gets there. (`verdict.stet`, `work.stet`)
-- **A distance that's rounded beside a limit stays on its side of it.** Giving each distance its job's limit is only tested. (`amounts.stet`)
-- **Nothing calls `bench.start_over`** unless `bench.has_guessed` said no, or she agreed. That `has_guessed` is right is only tested. (`app.stet`)
+- **A job's advice fits the result.** It's "The job is done." just for a chain that gets there. It begins "No ratio alone will do" if a full lift takes at least her strength times the longest pull, and no such chain gets there. Otherwise it begins "Lower the ratio" if the piano stopped short, and "Raise the ratio" if it stayed. (`verdict.stet`, `work.stet`)
+
+**Her guesses and records**
+
+- **A guess is recorded once, and marked rightly.** A change starts over just the figures whose pivot, rope, mounted gears, friction, grip or job it changes, and a guess or a pull touches no other figure. Calling a job impossible is recorded once, only in a job that isn't done, and changes nothing else. Adding up the score is only tested. (`workshop.stet`)
+- **A figure's record is the best setting that she has guessed about there, outside any job, that can lift the piano.** The best has the weakest grip, and then the shortest pull. It counts whether or not its pull finished. (`workshop.stet`)
+- **The page starts over only if she agrees, or if it finds that she hasn't guessed yet.** Finding whether she has guessed is only tested. This is the one proof about the page itself, and it trusts Stet's experimental model of a page. (`app.stet`)
 
 ### Where the proofs stop
 
-- They cover the rules' functions, and take the grips' strengths, and the 20 cm of a lift outside a job, from the code. Apart from when the page starts over, which trusts Stet's experimental model of a page, nothing is proved about the views or `bench.stet`, which pass those functions their values and show their answers.
-- Of the sentences, only the words that are quoted above, and the name of the most wasteful stage, are proved. Putting each amount in its place, and writing its digits and its "≈", is only tested.
-- A claim about a function is about the calls that return. Deciding the outcome, and working out the height, the hand's pull, the account and the shares, are also proved never to overflow or panic. Elsewhere, as in `Fraction.rounded` when it rounds a force or a distance, an overflow or a value out of range is checked at run time.
-- They take Stet's standard library as right, and assume that memory and time don't run out. No claim assumes that the code it calls returns. `stet prove -v` lists what's assumed.
-- The claims about guesses and heights read them through `Workshop.trial` and `Workshop.height`, as the code does.
+- They take the grips' strengths from the code.
+- They say what a function answers, if it does answer. Deciding the outcome, and working out the height, the hand's pull, the account and the shares, are also proved never to overflow or panic. Elsewhere, as when a force or a distance is rounded, an overflow or a value out of range is checked at run time.
+- They take Stet's standard library as right, and assume that memory and time don't run out. `stet prove -v` lists what's assumed, and the helpers that a claim shares with the code.
 
 ### What's only tested
 
 - **Against a plain model** (`model.tests`), which shares no arithmetic with the page: each grip's strength, and the headline, comparison, reason, blame, account, distances and a job's advice for generated rigs, in free play and in every job. Six long random sessions, three of them through the jobs, also read the answers, efficiency, cuffs, accounts, shares, blame, table, score, records and list of jobs from the page after every step (`session.tests`).
-- **For every setting of the wheels and the friction:** that no stage's printed loss is larger than that of one that's blamed, that the shares are the model's, and that equal amounts have equal shares and a larger one never has a smaller share.
+- **For every setting of the wheels and the friction:** that no stage's printed loss is larger than that of one that's blamed, that the shares are the model's, and that exactly equal amounts have equal shares and a larger one never has a smaller share. Two amounts that are only printed alike can have different shares.
 - **Over random tries:** that each has a mark on its chart, and nothing is drawn outside it.
 - **By reading printed numbers back:** their digits, a distance's rounding and "≈", and that the rows of generated chains' tables multiply out.
 - **Against answers that were worked out by hand:**
