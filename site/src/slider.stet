@@ -1,0 +1,1 @@
+// A slider that a finger can scroll the page from.
