@@ -69,6 +69,15 @@ pub fn guess_and_finish(tab: BrowserTab, words: Str) {
   set_controls(tab, :chain, [("pull", 100)])
 }
 
+// With every piano halfway up, any change to a machine, a pull or an answer shows on the screen.
+pub fn half_lift_every_piano(tab: BrowserTab) {
+  build_chain(tab, [10, 30, 15, 36], 8, 39)
+  for figure in Figure.all[1..] {
+    guess(tab, figure, "It will rise")
+    set_controls(tab, figure, [("pull", 50)])
+  }
+}
+
 pub fn use_whole_hand(tab: BrowserTab) {
   tab.type(part(:chain, "[name=grip]"), "Whole hand, 300 N")
 }
