@@ -5,6 +5,7 @@ import ./bench
 import ./fraction { Whole }
 import ./machines { Machine }
 import ./shares { shares_at }
+import ./slider { Slider }
 import ./travel { whole_pull }
 import ./work { ledger }
 import ./workshop { Figure }
@@ -68,14 +69,13 @@ view Playback(figure: Figure, percent: Int) {
     </button>
     <label>
       <small>"Drag the hand, or this slider"</small>
-      <input
-        type="range"
+      <Slider
         name="pull"
         aria-valuetext="{percent}% of the pull"
-        min="0"
-        max="100"
-        value={percent}
-        on.input={bench.hold_at(figure, value * whole_pull / 100)}
+        lowest={0}
+        highest={100}
+        setting={percent}
+        on.slide={bench.hold_at(figure, value * whole_pull / 100)}
       />
     </label>
   </div>

@@ -8,7 +8,7 @@
 .readings { display: none; grid-template-columns: auto auto; margin: 0; padding: 0.5rem 0.75rem 0; font-size: 0.9rem; font-variant-numeric: tabular-nums; white-space: nowrap }
 .readings .of-piano { text-align: right }
 .frictions { display: grid; grid-template-columns: repeat(3, 1fr); gap: 1rem; align-items: end }
-.frictions input { --primary: var(--heat); --ring: var(--heat) }
+.frictions :global(input) { --primary: var(--heat); --ring: var(--heat) }
 .goal path { stroke: currentColor; stroke-width: 2.5; stroke-dasharray: 9 5 }
 .goal text { fill: currentColor; font-size: 19px; font-weight: 700; text-anchor: end }
 

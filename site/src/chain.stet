@@ -14,6 +14,7 @@ import ./pulleys
 import ./question { Question }
 import ./rig { Grip, Percent, most_friction }
 import ./scene { Scene }
+import ./slider { Slider }
 import ./tackle { Tackle }
 import ./travel { Height, full_height }
 import ./verdict { distance_lifted, distance_pulled, hand_force }
@@ -152,14 +153,13 @@ view FrictionControl(machine: Machine) {
 
   <label>
     <span><b class="of-heat">"{@percent}% friction"</b> " per {machine.contact}"</span>
-    <input
-      type="range"
+    <Slider
       name="friction-{machine.name}"
-      min="0"
-      max={most_friction}
-      disabled={bench.setup.job is not none}
-      value={@percent}
-      on.input={set_friction(machine, value)}
+      lowest={0}
+      highest={most_friction}
+      is_locked={bench.setup.job is not none}
+      setting={@percent}
+      on.slide={set_friction(machine, value)}
     />
   </label>
 }

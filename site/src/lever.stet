@@ -6,6 +6,7 @@ import ./geometry { Point, centimetres, point, resting_ring_y }
 import ./machines { Notch, beam_notches, farthest_notch, lever_ratio, nearest_notch }
 import ./rig { usual_lift }
 import ./scene { Scene }
+import ./slider { Slider }
 import ./workshop { Setup }
 import ./formula { Formula, Stacked }
 
@@ -123,14 +124,13 @@ pub view Control(shows_value: Bool = false) {
         <b>{arm(bench.setup.pivot)}</b> " on the piano’s"
       }
     </span>
-    <input
-      type="range"
+    <Slider
       name="pivot"
-      min={beam_notches - farthest_notch}
-      max={beam_notches - nearest_notch}
+      lowest={beam_notches - farthest_notch}
+      highest={beam_notches - nearest_notch}
       aria-valuetext="{arm(bench.setup.pivot)} from the piano"
-      value={@long_arm}
-      on.input={move_pivot(beam_notches - value)}
+      setting={@long_arm}
+      on.slide={move_pivot(beam_notches - value)}
     />
   </label>
 }

@@ -6,6 +6,7 @@ import ./geometry { Point, centimetres, point, resting_ring_y }
 import ./machines { Strands, most_strands }
 import ./props { Rope }
 import ./scene { Press, Scene }
+import ./slider { Slider }
 import ./tackle { Tackle }
 import ./workshop { Setup }
 
@@ -127,13 +128,12 @@ pub view Control(shows_value: Bool = false) {
     <span>
       "Wheels threaded" if shows_value { ": " <b>"{bench.setup.strands}"</b> }
     </span>
-    <input
-      type="range"
+    <Slider
       name="strands"
-      min="1"
-      max={most_strands}
-      value={bench.setup.strands}
-      on.input={thread(value)}
+      lowest={1}
+      highest={most_strands}
+      setting={bench.setup.strands}
+      on.slide={thread(value)}
     />
   </label>
 }

@@ -115,6 +115,9 @@ test "a shaky tap or a sideways drag sets any slider just as the mouse does" {
     center(tab, slider)
     width = tab.bounding_box(slider).width
     (start, end) = ((0.2 * width).round(), (0.8 * width).round())
+
+    // The mouse mustn't land on the thumb, which it would take without moving it.
+    tab.press_in(slider, "end")
     tab.point_at(slider, start, middle_y)
     tab.pointer_down()
     at_start = tab.screen()

@@ -1,0 +1,2 @@
+input { touch-action: pan-y pinch-zoom }
+input::-webkit-slider-container { pointer-events: none }
