@@ -1,7 +1,9 @@
 import math { pi }
 import test_tabs { BrowserTab, open_tab }
 import ./geometry { polar }
-import ./helpers { drag_along, guess, lifted, numbers_in, part, position, words_in }
+import ./helpers {
+  build_chain, drag_along, guess, lifted, numbers_in, part, point_to, position, words_in,
+}
 
 with test_tabs
 
@@ -9,7 +11,9 @@ with test_tabs
 const crank_gear = point(283.8, 124.0)
 const second_gear = point(393.8, 70.0)
 const third_gear = point(393.8, 124.0)
+const drum_gear = point(506.0, 124.0)
 const spare_of_10 = point(80.0, 324.0)
+const spare_of_40 = point(380.0, 324.0)
 const bare_wall = point(60.0, 40.0)
 const untouched = "Ratio = 30 / 20 × 36 / 15 = 18 / 5 or 3.6"
 
@@ -122,4 +126,40 @@ test "whichever gear is picked, no menu passes the pick to another" {
     expect tab.texts(part(:gears, ".picked")).all(picked => picked == "{teeth}")
     tab.click("Start over")
   }
+}
+
+fn outlined(tab: BrowserTab) -> Text { words_in(tab, :gears, ".gear:hover") }
+
+// Clicks to see which gear that picks, and then puts it back.
+fn picked_by_click(tab: BrowserTab, at: Point) -> Text {
+  tap_each(tab, [at])
+  picked = words_in(tab, :gears, ".picked")
+  tap_each(tab, [bare_wall])
+  picked
+}
+
+// A move across the picture, of this many of the screen's pixels.
+fn pixels_across(tab: BrowserTab, pixels: F64) -> Point {
+  point(pixels * 640.0 / tab.bounding_box(part(:gears, ".scene")).width, 0.0)
+}
+
+test "where the 36 lies in front of the 30, it's outlined, picked and replaced" {
+  tab = open_tab("/")
+  overlap = drum_gear - pixels_across(tab, 58.0)
+  point_to(tab, :gears, overlap)
+  expect outlined(tab) == "36" and picked_by_click(tab, overlap) == "36"
+  drag_along(tab, :gears, [spare_of_40, overlap])
+  expect formula_of(tab) == "Ratio = 30 / 20 × 40 / 15 = 4"
+  expect picked_by_click(tab, drum_gear - point(121.0, 0.0)) == "15"
+}
+
+test "a large gear that's in front is picked, and the one behind it can be by its count" {
+  tab = open_tab("/")
+  build_chain(tab, [10, 36, 12, 40], 2, 28)
+  expect picked_by_click(tab, drum_gear - pixels_across(tab, 58.0)) == "40"
+
+  // The middle axle is now 123.2 left of the drum's, and the crank's is 114.4 further.
+  build_chain(tab, [40, 12, 36, 20], 2, 28)
+  expect picked_by_click(tab, point(268.4, 124.0) + pixels_across(tab, 58.0)) == "40"
+  expect picked_by_click(tab, point(382.8, 211.2)) == "36"
 }
