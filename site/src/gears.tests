@@ -1,5 +1,6 @@
-import math { pi }
-import test_tabs { BrowserTab, open_tab }
+import math { pi, tau }
+import random
+import test_tabs { BrowserTab, css, open_tab }
 import ./geometry { polar }
 import ./helpers {
   build_chain, drag_along, guess, lifted, numbers_in, part, point_to, position, words_in,
@@ -162,4 +163,81 @@ test "a large gear that's in front is picked, and the one behind it can be by it
   build_chain(tab, [40, 12, 36, 20], 2, 28)
   expect picked_by_click(tab, point(268.4, 124.0) + pixels_across(tab, 58.0)) == "40"
   expect picked_by_click(tab, point(382.8, 211.2)) == "36"
+}
+
+fn mount_at_random(tab: BrowserTab, edit dice: random.Rng) -> Winch {
+  var gearbox = machines.Gearbox()
+  for mount in Mount.all {
+    gearbox = gearbox.swapped(Int(mount), dice.below(8))
+    tab.type(part(:gears, "[name={mount.name}]"), "{gearbox.teeth(mount)}")
+  }
+
+  Winch { gearbox, drum: drum_gear, wound: 0.0 }
+}
+
+// The browser knows which gear it has drawn in front, and outlines that one.
+test "in any winch, a click, a tap, a drag and a drop all take the gear that's outlined" {
+  set_time_limit(240s)
+  var dice = random.new(each(1, 2, 3, 4)), tried = 0
+  tab = open_tab("/")
+  tab.set_reduced_motion(true)
+  for _ in 0..10 {
+    winch = mount_at_random(tab, edit dice)
+
+    // The gears overlap around the middle axle.
+    at = winch.axle(:second) + polar(15.0 + 65.0 * dice.float(), tau * dice.float())
+    point_to(tab, :gears, at)
+    teeth = outlined(tab).to_int() else continue
+    tried += 1
+    expect picked_by_click(tab, at) == "{teeth}"
+
+    tab.finger_down(part(:gears, ".scene"), at.x, at.y)
+    tab.finger_up()
+    expect words_in(tab, :gears, ".picked") == "{teeth}"
+
+    point_to(tab, :gears, at)
+    tab.pointer_down()
+    point_to(tab, :gears, bare_wall)
+    expect words_in(tab, :gears, ".carried") == "{teeth}"
+    tab.pointer_up()
+
+    drag_along(tab, :gears, [spare_of_10, at])
+    expect tab.texts(part(:gears, ".spare"))[0] == "{teeth}"
+  }
+
+  expect tried >= 5
+}
+
+test "in any winch, each of the eight gears is picked by its count" {
+  set_time_limit(240s)
+  var dice = random.new(each(1, 2, 3, 4))
+  tab = open_tab("/")
+  tab.set_reduced_motion(true)
+  _ = mount_at_random(tab, edit dice)
+  for teeth in gear_set {
+    tab.click(css("#gears .gear text", text: "{teeth}"))
+    expect words_in(tab, :gears, ".picked") == "{teeth}"
+    tap_each(tab, [bare_wall])
+  }
+}
+
+test "a near miss of a small gear takes it, where no other is drawn" {
+  tab = open_tab("/")
+  beside = spare_of_10 + point(24.0, 0.0)
+  point_to(tab, :gears, beside)
+  expect outlined(tab) == "" and picked_by_click(tab, beside) == "10"
+
+  // On the crank, the 10 is 88 left of the middle axle, and this is between two of its teeth.
+  tab.type(part(:gears, "[name=crank]"), "10")
+  expect picked_by_click(tab, third_gear - point(88.0, -25.5)) == "10"
+}
+
+test "a gear that's dropped on the chain's winch swaps nothing" {
+  tab = open_tab("/")
+  tab.resize(1280, 6000)
+  point_to(tab, :gears, spare_of_10)
+  tab.pointer_down()
+  point_to(tab, :chain, point(454.0, 280.0))
+  tab.pointer_up()
+  expect formula_of(tab) == untouched
 }
