@@ -25,6 +25,7 @@ The brief leaves these open, so they were decided here.
 - **A finger or a pen threads a wheel by a tap,** once it's lifted. A swipe from a wheel scrolls the page and changes nothing. The knot, the pivot, the gears and the hand are for dragging, so a swipe from those doesn't scroll. A mouse threads a wheel as it's pressed.
 - **A finger sets a slider by a tap or a sideways drag.** A swipe that sets off more up or down than sideways scrolls the page, and changes nothing. Once a drag has begun it may wander off the slider. This relies on a style that Firefox doesn't have.
 - **The pull's slider may read 0% while the piano is just off the floor,** since the hand can be dragged by less than a percent. The account still has that work, and its shares.
+- **Where gears overlap, she gets the one that's drawn in front,** which the mouse outlines. That goes for a click, a tap, the start of a drag and a drop. A gear's count is part of it, and the gaps between its teeth aren't. Where no gear is drawn, a near miss takes the smallest that's close.
 - **Rounding.** A force or a distance that's been rounded starts with "≈". A distance under 1 m has four significant digits, and a longer one is to the millimetre, with no zeros at the end. A force is never rounded onto the limit that it's compared with, so 1,799.997 N at the piano is "≈1,799.99 N". Work is always to a tenth of a joule. Beside its force and distance, it starts with "≈" just when it was rounded, but the account, the diagram and the sentences about losses have plain tenths. The blame goes by the exact losses, and the page says so if rounding makes another look as big.
 - **The chain's record,** at the foot of the page, is the shortest pull with the weakest grip that has lifted the piano. A pull that only ties a record doesn't take it, and nor does one in a job.
 - **A record is set at the guess,** and stands if she changes the machine during the pull.

@@ -1,7 +1,9 @@
 // The gears: their drawing, their figure and their controls.
+import browser
+import page
 import ./bench
 import ./formula { Formula, Stacked }
-import ./geometry { Point, centimetres, floor_y, point, resting_ring_y }
+import ./geometry { Point, centimetres, floor_y, point, resting_ring_y, room_width }
 import ./machines { Mount, Place, Teeth, gear_set }
 import ./props { Rope }
 import ./scene { Scene }
@@ -38,16 +40,30 @@ fn spot(winch: Winch, place: Place) -> Spot {
   loose_spot(winch.gearbox.gears[place], peg, "spare")
 }
 
-fn Spot.is_under(self, at: Point, teeth: Teeth) -> Bool {
+fn Spot.is_near(self, at: Point, teeth: Teeth) -> Bool {
   is_on_count = (at - @center - point(0.0, @count_y)).length() <= 14.0
   is_on_count or (at - @center).length() <= max(gear_radius(teeth) * @scale + 4.0, 26.0)
 }
 
-// Where gears overlap, this finds the smallest, which is the hardest to hit.
+// The gear that's drawn in front at this point of the figure. Asking the browser gives the very one
+// that it outlines under the mouse, down to the gaps between the teeth.
+fn teeth_drawn_at(at: Point) -> Teeth? {
+  frame = try page.rect("#gears .scene")
+  on_screen = point(frame.x, frame.y) + at * (frame.width / room_width)
+  for shape in document.elements_from_point(on_screen.x, on_screen.y) {
+    gear = shape.closest(".swappable .gear") else continue
+    return Teeth.of(try (try gear.get_attribute("data-teeth")).to_int())
+  }
+
+  none
+}
+
+// Where no gear is drawn, this finds the smallest that's near, which is the hardest to hit.
 fn place_at(winch: Winch, at: Point) -> Place? {
+  if teeth_drawn_at(at) is some(teeth) { return winch.gearbox.place_of(teeth) }
   for teeth in gear_set {
     place = winch.gearbox.place_of(teeth)
-    if spot(winch, place).is_under(at, teeth) { return place }
+    if spot(winch, place).is_near(at, teeth) { return place }
   }
 
   none
@@ -84,6 +100,7 @@ view Gear(teeth: Teeth, spot: Spot, is_picked: Bool = false) {
   <g
     class="gear {spot.metal}"
     class.picked={is_picked}
+    data-teeth="{teeth}"
     style.translate="{spot.center.x}px {spot.center.y}px"
   >
     <g transform="rotate({spot.degrees.round_to(2)}) scale({spot.scale})">
@@ -109,9 +126,13 @@ fn swap(one: Place, other: Place) {
   bench.refit(Setup { ..bench.setup, gearbox: bench.setup.gearbox.swapped(one, other) })
 }
 
+// A click that slips less than this hasn't carried its gear onto the one behind.
+const click_slack = 4.0
+
 // Two gears are swapped by dragging one onto the other, or by tapping each in turn.
 pub view Picture() {
   var held: Place? = none
+  var taken_at = point(0.0, 0.0)
   var carried_to: Point? = none
 
   live lifted = centimetres(bench.shop.height(:gears))
@@ -119,10 +140,17 @@ pub view Picture() {
   live ring = point(@winch.drum.x + drum_radius, resting_ring_y - @lifted)
   live counts = bench.setup.gearbox.gears
 
+  fn take_gear(at: Point) {
+    @held = place_at(@winch, at)
+    @taken_at = at
+  }
+
+  fn has_left_gear(at: Point) -> Bool {
+    (at - @taken_at).length() > click_slack and place_at(@winch, at) != @held
+  }
+
   fn carry(at: Point) {
-    if @held is not none and (@carried_to is not none or place_at(@winch, at) != @held) {
-      @carried_to = at
-    }
+    if @held is not none and (@carried_to is not none or has_left_gear(at)) { @carried_to = at }
   }
 
   fn put_down(at: Point?) {
@@ -130,9 +158,9 @@ pub view Picture() {
     earlier = bench.picked_gear
     bench.pick_gear(none)
     place = @held.take() else return
-    target = place_at(@winch, at else return) else return
+    end = at else return
     if was_carried {
-      swap(place, target)
+      swap(place, place_at(@winch, end) else return)
     } else if earlier is some(other) {
       swap(place, other)
     } else {
@@ -147,7 +175,7 @@ pub view Picture() {
     ring={@ring}
     track={@winch.track()}
     is_holding={@held is not none}
-    on.press={@held = place_at(@winch, value.at)}
+    on.press={take_gear(value.at)}
     on.drag={carry(value)}
     on.release={put_down(value)}
   >

@@ -241,3 +241,18 @@ test "a gear that's dropped on the chain's winch swaps nothing" {
   tab.pointer_up()
   expect formula_of(tab) == untouched
 }
+
+test "a click that slips off the edge of the gear in front still picks it, and swaps nothing" {
+  tab = open_tab("/")
+
+  // The 30 shows through this gap in the 36's teeth, whose bottom is 74.7 from its axle.
+  gap = (200.0).to_radians()
+  (inside, outside) = (drum_gear + polar(73.5, gap), drum_gear + polar(77.0, gap))
+  for (at, teeth) in [(outside, "30"), (inside, "36")] {
+    point_to(tab, :gears, at)
+    expect outlined(tab) == teeth
+  }
+
+  drag_along(tab, :gears, [inside, outside])
+  expect words_in(tab, :gears, ".picked") == "36" and formula_of(tab) == untouched
+}
