@@ -1,7 +1,7 @@
 #!/usr/bin/env node
 // A finger that lands on a coasting page only stops it, or scrolls it again.
 import assert from "node:assert/strict"
-import { onPhone } from "./phone.mjs"
+import { onPhone, parts } from "./phone.mjs"
 
 const thirdWheel = "#pulleys .wheel:nth-of-type(3) .brass"
 
@@ -70,4 +70,11 @@ await onPhone(async open => {
   const phone = await stopOn(open, thirdWheel)
   await phone.tap(thirdWheel)
   assert((await phone.screen()).includes("strands=3"))
+
+  // With a gear picked, a tap anywhere in its picture would swap it or put it back.
+  const picked = "#gears [data-teeth='23'] .teeth"
+  for (const part of [...parts, "#gears .piano .case"]) {
+    await stopOn(open, part, { picked })
+    await stopOn(open, part, { picked, move: { x: -70, y: -60 } })
+  }
 })

@@ -8,6 +8,20 @@ import { tmpdir } from "node:os"
 import { extname, join } from "node:path"
 import { setTimeout as sleep } from "node:timers/promises"
 
+// One of each thing that a finger can tap or drag.
+export const parts = [
+  "#bare .hand .sleeve",
+  "#lever .hand .sleeve",
+  "#lever .pivot .brass",
+  "#lever [name=pivot]",
+  "#lever [name=pull]",
+  "#pulleys .knot",
+  "#pulleys .wheel:nth-of-type(3) .brass",
+  "#gears [data-teeth='36'] .teeth",
+  "#gears [data-teeth='40'] .teeth",
+  "#chain [name=friction-gears]",
+]
+
 const types = { ".html": "text/html", ".js": "text/javascript", ".css": "text/css" }
 
 function serveSite(request, response) {
