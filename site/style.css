@@ -32,7 +32,7 @@ h1 { margin: 0; outline: none; font: 700 clamp(2.6rem, 6vw, 4.4rem) / 1 var(--fo
 .of-piano { color: var(--piano) }
 .of-heat { color: var(--heat) }
 
-.scene { display: block; width: 100%; user-select: none; -webkit-user-select: none }
+.scene { display: block; width: 100%; user-select: none; -webkit-user-select: none; -webkit-tap-highlight-color: transparent }
 .rope { fill: none; stroke: var(--rope); stroke-width: 3.5; stroke-linecap: round; stroke-linejoin: round }
 .iron { fill: var(--iron) }
 .ironwork { fill: none; stroke: var(--iron); stroke-width: 4; stroke-linecap: round; stroke-linejoin: round }

@@ -1,21 +1,31 @@
 // Follows a finger or a pen, which may have landed on a control only to scroll the page.
+import browser
 import ./geometry { Point, point }
 
 // A finger that's within this many pixels of where it landed hasn't begun to drag.
 const drag_slack = 8.0
 
-type Phase = away | undecided | dragging
+// A tap may stray this many pixels, unless the browser is stricter.
+const tap_slack = 16.0
 
-pub fn on_screen(event: PointerEvent) -> Point { point(event.client_x, event.client_y) }
+// A finger that's `braking` landed on a page that was still coasting.
+type Phase = away | undecided | braking | dragging
 
+fn on_screen(event: PointerEvent) -> Point { point(event.client_x, event.client_y) }
+
+// The control needs an `on.touchmove`, or the browser won't wait to hear whether it may scroll.
 pub helper one_finger() {
   var phase = Phase.away
   var id = 0
   var landed_at = point(0.0, 0.0)
   pub var travel = point(0.0, 0.0)
 
+  pub live is_undecided = @phase == :undecided
   pub live is_dragging = @phase == :dragging
-  pub live may_drag = @phase == :undecided and @travel.length() > drag_slack
+  pub live may_drag = @is_undecided and @travel.length() > drag_slack
+
+  // Only the browser's click, once the finger has lifted, says that it really was a tap.
+  pub live may_tap = @phase is :undecided | :braking and @travel.length() <= tap_slack
 
   pub fn land(event: PointerEvent) {
     if @is_dragging { return }
@@ -37,5 +47,17 @@ pub helper one_finger() {
 
   pub fn lift(event: PointerEvent) {
     if event.id == @id { @phase = :away }
+  }
+
+  // The browser won't let a page hold on to a touch that began during a scroll.
+  fn hear_touch(event: TouchEvent) {
+    if @is_undecided and not event.cancelable { @phase = :braking }
+  }
+
+  // A finger's touchstart comes just after its pointerdown.
+  task listen {
+    run while @phase != :away
+
+    document.on_touchstart(event => hear_touch(event))
   }
 }

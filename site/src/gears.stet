@@ -174,8 +174,8 @@ pub view Picture() {
     hand={@winch.handle()}
     ring={@ring}
     track={@winch.track()}
-    is_holding={@held is not none}
-    on.press={take_gear(value.at)}
+    can_drag={at => place_at(@winch, at) is not none}
+    on.press={take_gear(value)}
     on.drag={carry(value)}
     on.release={put_down(value)}
   >

@@ -67,9 +67,13 @@ pub view Picture() {
   live notch = bench.setup.pivot
   live now = pose(@notch, centimetres(bench.shop.height(:lever)), figure_end_x)
 
-  fn take_hold(at: Point) {
+  fn is_on_pivot(at: Point) -> Bool {
     offset = at - @now.pivot
-    @held_at = if offset.x.abs() <= reach and offset.y <= reach { offset.x } else { none }
+    offset.x.abs() <= reach and offset.y <= reach
+  }
+
+  fn take_hold(at: Point) {
+    @held_at = if is_on_pivot(at) { at.x - @now.pivot.x } else { none }
   }
 
   fn slide_to(at: Point) {
@@ -83,8 +87,8 @@ pub view Picture() {
     label="A lever with its pivot {arm(beam_notches - @notch)} from the hand and {arm(@notch)} from the piano."
     hand={@now.pulled_end + point(0.0, 42.0)}
     ring={@now.ring}
-    is_holding={@held_at is not none}
-    on.press={take_hold(value.at)}
+    can_drag={at => is_on_pivot(at)}
+    on.press={take_hold(value)}
     on.drag={slide_to(value)}
     on.release={@held_at = none}
   >

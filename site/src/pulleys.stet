@@ -5,7 +5,7 @@ import ./fraction { whole }
 import ./geometry { Point, centimetres, point, resting_ring_y }
 import ./machines { Strands, most_strands }
 import ./props { Rope }
-import ./scene { Press, Scene }
+import ./scene { Scene }
 import ./slider { Slider }
 import ./tackle { Tackle }
 import ./workshop { Setup }
@@ -43,15 +43,8 @@ fn thread(strands: Strands) { bench.refit(Setup { ..bench.setup, strands }) }
 const left = 196.0
 const radius = 20.0
 
-// A finger that's on a wheel may be about to scroll, so it threads nothing until it's lifted.
-data Tap { wheel: Strands, at: Point }
-
-// A tap may stray this far, which is about 13 pixels on a phone.
-const tap_slack = 24.0
-
 pub view Picture() {
   var loose_end: Point? = none
-  var tap: Tap? = none
 
   live strands = bench.setup.strands
   live lifted = centimetres(bench.shop.height(:pulleys))
@@ -61,27 +54,10 @@ pub view Picture() {
 
   fn is_on_knot(at: Point) -> Bool { (at - @tackle.knot(@strands)).length() <= 18.0 }
 
-  fn take_rope(press: Press) {
-    if not is_on_knot(press.at) {
-      wheel = @tackle.wheel_at(press.at) else return
-      if press.can_scroll {
-        @tap = Tap { wheel, at: press.at }
-        return
-      }
-    }
-
-    @loose_end = press.at
-    lead_rope(press.at)
-  }
-
-  fn follow(at: Point) {
-    if @tap is some(tap) and (at - tap.at).length() > tap_slack { @tap = none }
+  fn take_rope(at: Point) {
+    if not is_on_knot(at) and @tackle.wheel_at(at) is none { return }
+    @loose_end = at
     lead_rope(at)
-  }
-
-  fn let_go(at: Point?) {
-    @loose_end = none
-    if @tap.take() is some(tap) and at is not none { thread(tap.wheel) }
   }
 
   fn lead_rope(at: Point) {
@@ -97,10 +73,10 @@ pub view Picture() {
     label="A rope around {@strands.with_noun("wheel", "wheels")}, with the piano hanging from {@strands.with_noun("strand", "strands")}."
     hand={@hand}
     ring={@ring}
-    is_holding={@loose_end is not none}
+    can_drag={at => is_on_knot(at)}
     on.press={take_rope(value)}
-    on.drag={follow(value)}
-    on.release={let_go(value)}
+    on.drag={lead_rope(value)}
+    on.release={@loose_end = none}
   >
     <g class="threadable"><Blocks tackle={@tackle} strands={@strands} closed_by={@lifted}/></g>
     <Rope path={@tackle.rope(@strands, @hand + point(0.0, 34.0), @loose_end)}/>

@@ -1,5 +1,6 @@
 // The frame of a figure's picture: the room, with a machine between the hand and the piano.
 import ./bench
+import ./finger { one_finger }
 import ./geometry { Point, floor_y, point, room_height, room_width }
 import ./props { Hand, Notes, Piano, Room }
 import ./track { Track }
@@ -8,12 +9,16 @@ import ./verdict { distance_lifted, distance_pulled, hand_force }
 import ./work { Pull, pull_by_hand, pull_on_piano }
 import ./workshop { Figure }
 
-// A finger or a pen can scroll the page by moving, and a mouse can't.
-pub data Press { at: Point, can_scroll: Bool }
+fn nowhere(_: Point) -> Bool { false }
+
+// Where a finger was lifted without having dragged anything.
+data Tap { at: Point, is_on_hand: Bool }
 
 // `top` crops the room, for a closer view. The handlers follow one pointer, in the room's units.
-// `on.release` is given none if the gesture was interrupted. `is_holding` says that the pointer has
-// hold of a part of the machine, and otherwise a finger scrolls the page.
+// `on.release` is given none if the gesture was interrupted.
+//
+// A finger or a pen may only be scrolling, so the handlers hear nothing of it until it has tapped,
+// or has begun a drag from a point where `can_drag`. From anywhere else, it scrolls the page.
 pub view Scene(
   figure: Figure,
   label: Str,
@@ -22,16 +27,20 @@ pub view Scene(
   track: Track = :down,
   width: F64 = room_width,
   top: F64 = 0.0,
-  is_holding: Bool = false,
+  can_drag: later nonblocking fn(Point) -> Bool = nowhere,
   children: view(),
-  on.press: Press,
+  on.press: Point,
   on.drag: Point,
   on.release: Point?,
 ) {
   var pointer: Int? = none
   var pointer_at = point(0.0, 0.0)
-  var has_hand = false
+  var is_on_hand = false
+  var is_on_part = false
+  var is_holding = false
+  var tap: Tap? = none
 
+  live finger = one_finger()
   live rig = bench.setup.rig(figure)
   live height = bench.shop.height(figure)
   live is_straining = bench.shop.trial(figure).guess is not none and not @rig.lifts()
@@ -44,25 +53,35 @@ pub view Scene(
     event.button != 0 or (@pointer is some(id) and id != event.id)
   }
 
+  fn take_hold(at: Point, is_hand: Bool) {
+    if is_hand { bench.take_hand(figure) } else { on.press(at) }
+  }
+
   fn press(event: PointerEvent) {
     if is_ignored(event) { return }
     @pointer = event.id
     @pointer_at = locate(event)
-    if not @has_hand {
-      on.press(Press { at: @pointer_at, can_scroll: event.touch or event.pen })
+    @tap = none
+    @is_holding = not (event.touch or event.pen)
+    if @is_holding {
+      take_hold(@pointer_at, @is_on_hand)
+    } else {
+      @finger.land(event)
+      @is_on_part = @is_on_hand or can_drag(@pointer_at)
     }
-  }
-
-  fn press_hand(event: PointerEvent) {
-    if is_ignored(event) { return }
-    @has_hand = true
-    bench.take_hand(figure)
   }
 
   fn follow(event: PointerEvent) {
     if @pointer != event.id { return }
+    if @finger.follow(event) and @finger.may_drag and @is_on_part {
+      @finger.begin_drag()
+      @is_holding = true
+      take_hold(@pointer_at, @is_on_hand)
+    }
+
+    if not @is_holding { return }
     at = locate(event)
-    if @has_hand {
+    if @is_on_hand {
       bench.move_hand(figure, track.travel(@pointer_at, at) / 100.0)
     } else {
       on.drag(at)
@@ -73,53 +92,68 @@ pub view Scene(
 
   fn let_go(event: PointerEvent, at: Point?) {
     if @pointer != event.id { return }
+    if @is_holding and not @is_on_hand { on.release(at) }
+    if @finger.may_tap and at is not none {
+      @tap = Tap { at: @pointer_at, is_on_hand: @is_on_hand }
+    }
+
+    @finger.lift(event)
     @pointer = none
-    if not @has_hand { on.release(at) }
-    @has_hand = false
+    @is_on_hand = false
   }
 
-  <svg
-    class="scene"
-    viewBox="0 {top} {width} {room_height - top}"
-    role="img"
-    aria-label={label}
-    on.pointerdown={press(event)}
-    on.pointermove={follow(event)}
-    on.pointerup={let_go(event, locate(event))}
-    on.pointercancel={let_go(event, none)}
-    on.touchmove={if is_holding or @has_hand { event.prevent_default() }}
-  >
-    <Room width={width}/>
-    children()
-    if @height.top > 0 {
-      lift = pull_on_piano(@rig, @height)
-      <Trail
-        class="of-piano"
-        pull={lift}
-        weight={@rig.weight()}
-        track={:down}
-        end={point(ring.x, floor_y)}
-      />
-      <text class="caption floor-note ranged-right" x={ring.x + 60.0} y={floor_y + 19.0}>
-        "Lifted {distance_lifted(@rig, @height)}"
-      </text>
+  fn finish_tap() {
+    tapped = @tap.take() else return
+    take_hold(tapped.at, tapped.is_on_hand)
+    if not tapped.is_on_hand { on.release(tapped.at) }
+  }
 
-      pull = pull_by_hand(@rig, @height)
-      <Trail class="of-hand" pull={pull} weight={@rig.weight()} track={track} end={hand}/>
-      <text class="caption floor-note" x="126" y={floor_y + 19.0}>
-        "Pulled {distance_pulled(@rig, @height)}"
-      </text>
-    }
-    <Piano ring={ring} weight={@rig.weight()}/>
-    if @height.equals(full_height(@rig)) { <Notes ring={ring}/> }
-    <Hand
-      at={hand}
-      grip={@rig.grip}
-      force={hand_force(@rig, @height).text()}
-      is_straining={@is_straining}
-      on.pointerdown={press_hand(event)}
-    />
-  </svg>
+  <div role="presentation" on.click={finish_tap()}>
+    <svg
+      class="scene"
+      viewBox="0 {top} {width} {room_height - top}"
+      role="img"
+      aria-label={label}
+      on.pointerdown={press(event)}
+      on.pointermove={follow(event)}
+      on.pointerup={let_go(event, locate(event))}
+      on.pointercancel={let_go(event, none)}
+      on.touchmove={
+        if @finger.is_dragging or (@finger.is_undecided and @is_on_part) { event.prevent_default() }
+      }
+    >
+      <Room width={width}/>
+      children()
+      if @height.top > 0 {
+        lift = pull_on_piano(@rig, @height)
+        <Trail
+          class="of-piano"
+          pull={lift}
+          weight={@rig.weight()}
+          track={:down}
+          end={point(ring.x, floor_y)}
+        />
+        <text class="caption floor-note ranged-right" x={ring.x + 60.0} y={floor_y + 19.0}>
+          "Lifted {distance_lifted(@rig, @height)}"
+        </text>
+
+        pull = pull_by_hand(@rig, @height)
+        <Trail class="of-hand" pull={pull} weight={@rig.weight()} track={track} end={hand}/>
+        <text class="caption floor-note" x="126" y={floor_y + 19.0}>
+          "Pulled {distance_pulled(@rig, @height)}"
+        </text>
+      }
+      <Piano ring={ring} weight={@rig.weight()}/>
+      if @height.equals(full_height(@rig)) { <Notes ring={ring}/> }
+      <Hand
+        at={hand}
+        grip={@rig.grip}
+        force={hand_force(@rig, @height).text()}
+        is_straining={@is_straining}
+        on.pointerdown={if not is_ignored(event) { @is_on_hand = true }}
+      />
+    </svg>
+  </div>
 }
 
 // The strip that a pull has swept out. It's as wide as the force, so its area is the work.
