@@ -19,7 +19,11 @@ async function flick(phone) {
 // Waits for the coast to slow down, and starts to watch whether a finger then stops it on the target.
 function watchForStop(phone, target) {
   return phone.run(async target => {
-    const listen = (type, hear) => addEventListener(type, hear, { capture: true, passive: true })
+    window.watching?.abort()
+    window.watching = new AbortController()
+    window.wasStop = false
+    const options = { capture: true, passive: true, signal: window.watching.signal }
+    const listen = (type, hear) => addEventListener(type, hear, options)
     listen("pointerdown", ({ x, y }) => {
       const box = document.querySelector(target).getBoundingClientRect()
       window.wasStop = box.left < x && x < box.right && box.top < y && y < box.bottom
@@ -36,45 +40,57 @@ function watchForStop(phone, target) {
   }, target)
 }
 
-// Lands a finger on the target while the page coasts, moves it, and expects nothing to change. The
-// target is moving, so this starts afresh if the finger misses it.
-async function stopOn(open, target, { move, picked } = {}) {
-  for (let attempt = 0; attempt < 12; attempt++) {
-    const phone = await open()
-    await phone.liftPianos(50)
-    if (picked) await phone.tap(picked)
-    const before = await phone.screen()
-    await phone.bring(target, 600)
-    await flick(phone)
-    await watchForStop(phone, target)
-    const { x, y } = await phone.middleOf(target)
-    const at = { x, y: y - 3 - 2 * (attempt % 4) }
-    await phone.touch("touchStart", [at])
-    if (move) await phone.slide([at], [{ x: at.x + move.x, y: at.y + move.y }])
-    await phone.touch("touchEnd")
-    await phone.settle()
-    if (!await phone.run(() => window.wasStop)) continue
+// Lands a finger on the target while the page coasts, and moves it. Returns false if it missed.
+async function stopOn(phone, target, lead, move) {
+  await phone.bring(target, 600)
+  await flick(phone)
+  await watchForStop(phone, target)
+  const { x, y } = await phone.middleOf(target)
+  const at = { x, y: y - lead }
+  await phone.touch("touchStart", [at])
+  if (move) await phone.slide([at], [{ x: at.x + move.x, y: at.y + move.y }])
+  await phone.touch("touchEnd")
+  await phone.settle()
+  return phone.run(() => window.wasStop)
+}
 
-    const changes = (await phone.screen()).filter((line, index) => line !== before[index])
-    assert.deepEqual(changes.slice(0, 3), [], `stopping the page on ${target} changed it`)
-    assert.equal((await phone.screen()).length, before.length)
-    return phone
+// The targets are moving. A finger that misses one may tap something, so the page then starts afresh.
+async function expectNoChange(prepare, stops) {
+  let phone = await prepare()
+  const before = await phone.screen()
+  for (const { target, move } of stops) {
+    for (let misses = 0; !await stopOn(phone, target, 3 + 2 * (misses % 4), move); misses++) {
+      assert(misses < 12, `no finger stopped the page on ${target}`)
+      phone = await prepare()
+    }
+
+    assert.deepEqual(await phone.screen(), before, `stopping the page on ${target} changed it`)
   }
 
-  assert.fail(`no finger stopped the page on ${target}`)
+  return phone
 }
 
 await onPhone(async open => {
-  await stopOn(open, "#pulleys [name=strands]")
-  await stopOn(open, "#gears .spare[data-teeth='40'] .teeth")
-  const phone = await stopOn(open, thirdWheel)
+  async function withPianosUp() {
+    const phone = await open()
+    await phone.liftPianos(50)
+    return phone
+  }
+
+  // A tap anywhere in the gears' picture would now swap this gear, or put it back.
+  async function withGearPicked() {
+    const phone = await withPianosUp()
+    await phone.tap("#gears [data-teeth='23'] .teeth")
+    assert((await phone.screen()).includes("picked 23"))
+    return phone
+  }
+
+  const targets = [thirdWheel, "#pulleys [name=strands]", "#gears [data-teeth='40'] .teeth"]
+  const phone = await expectNoChange(withPianosUp, targets.map(target => ({ target })))
   await phone.tap(thirdWheel)
   assert((await phone.screen()).includes("strands=3"))
 
-  // With a gear picked, a tap anywhere in its picture would swap it or put it back.
-  const picked = "#gears [data-teeth='23'] .teeth"
-  for (const part of [...parts, "#gears .piano .case"]) {
-    await stopOn(open, part, { picked })
-    await stopOn(open, part, { picked, move: { x: -70, y: -60 } })
-  }
+  const move = { x: -70, y: -60 }
+  const stops = [...parts, "#gears .piano .case"].flatMap(target => [{ target }, { target, move }])
+  await expectNoChange(withGearPicked, stops)
 })
