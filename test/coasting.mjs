@@ -1,7 +1,7 @@
 #!/usr/bin/env node
 // A finger that lands on a coasting page only stops it, or scrolls it again.
 import assert from "node:assert/strict"
-import { onPhone, parts } from "./phone.mjs"
+import { onPhone, parts, shifted } from "./phone.mjs"
 
 const thirdWheel = "#pulleys .wheel:nth-of-type(3) .brass"
 
@@ -48,7 +48,7 @@ async function stopOn(phone, target, lead, move) {
   const { x, y } = await phone.middleOf(target)
   const at = { x, y: y - lead }
   await phone.touch("touchStart", [at])
-  if (move) await phone.slide([at], [{ x: at.x + move.x, y: at.y + move.y }])
+  if (move) await phone.slide([at], [shifted(at, move.x, move.y)])
   await phone.touch("touchEnd")
   await phone.settle()
   return phone.run(() => window.wasStop)

@@ -22,6 +22,8 @@ export const parts = [
   "#chain [name=friction-gears]",
 ]
 
+export const shifted = (at, x, y = 0) => ({ x: at.x + x, y: at.y + y })
+
 const types = { ".html": "text/html", ".js": "text/javascript", ".css": "text/css" }
 
 function serveSite(request, response) {
@@ -128,12 +130,21 @@ class Phone {
 
   // Moves each finger from its start to its end.
   async slide(starts, ends) {
-    for (let step = 1; step <= 8; step++) {
+    for (let step = 1; step <= 4; step++) {
       await this.touch("touchMove", starts.map((start, finger) => ({
-        x: start.x + (ends[finger].x - start.x) * step / 8,
-        y: start.y + (ends[finger].y - start.y) * step / 8,
+        x: start.x + (ends[finger].x - start.x) * step / 4,
+        y: start.y + (ends[finger].y - start.y) * step / 4,
       })))
     }
+  }
+
+  // Lifts every finger, zooms back out, and returns how far the page was zoomed.
+  async letGo() {
+    await this.touch("touchEnd")
+    await this.settle()
+    const scale = await this.run(() => visualViewport.scale)
+    await this.send("Emulation.setPageScaleFactor", { pageScaleFactor: 1 })
+    return scale
   }
 
   async tap(selector) {
