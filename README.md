@@ -26,6 +26,7 @@ The brief leaves these open, so they were decided here.
 - **A finger sets a slider by a tap or a sideways drag.** A swipe that sets off more up or down than sideways scrolls the page, and changes nothing. Once a drag has begun it may wander off the slider. This relies on a style that Firefox doesn't have.
 - **A finger that lands on a coasting page only stops it,** or scrolls it again, wherever it lands. A touch counts as a tap just when the browser sends a click for it, as it does for a button. So there's a limit: if the browser takes the touch for a tap, as it may when the page has all but stopped, then a wheel, a gear or a slider takes it as one too. And where a long press on a button does nothing, it does nothing on those either.
 - **A finger has begun to drag once it's 8 pixels from where it landed.** Until it has dragged or tapped, it holds nothing, so a pull plays on and a picked gear stays picked.
+- **A second finger makes a pinch,** if it lands anywhere on the page before the first has begun to drag. The page zooms, and nothing changes. A drag that has begun ignores it.
 - **The pull's slider may read 0% while the piano is just off the floor,** since the hand can be dragged by less than a percent. The account still has that work, and its shares.
 - **Where gears overlap, she gets the one that's drawn in front,** which the mouse outlines. That goes for a click, a tap, the start of a drag and a drop. A gear's count is part of it, and the gaps between its teeth aren't. Where no gear is drawn, a near miss takes the smallest that's close.
 - **Rounding.** A force or a distance that's been rounded starts with "≈". A distance under 1 m has four significant digits, and a longer one is to the millimetre, with no zeros at the end. A force is never rounded onto the limit that it's compared with, so 1,799.997 N at the piano is "≈1,799.99 N". Work is always to a tenth of a joule. Beside its force and distance, it starts with "≈" just when it was rounded, but the account, the diagram and the sentences about losses have plain tenths. The blame goes by the exact losses, and the page says so if rounding makes another look as big.

@@ -1,4 +1,4 @@
-// Follows a finger or a pen, which may have landed on a control only to scroll the page.
+// Follows a finger or a pen, which may have landed on a control only to scroll or zoom the page.
 import browser
 import ./geometry { Point, point }
 
@@ -49,15 +49,21 @@ pub helper one_finger() {
     if event.id == @id { @phase = :away }
   }
 
-  // The browser won't let a page hold on to a touch that began during a scroll.
   fn hear_touch(event: TouchEvent) {
-    if @is_undecided and not event.cancelable { @phase = :braking }
+    if @is_dragging { return }
+    if event.touches.size > 1 {
+      leave_to_page()
+    } else if not event.cancelable {
+      // The browser won't let a page hold on to a touch that began during a scroll.
+      @phase = :braking
+    }
   }
 
-  // A finger's touchstart comes just after its pointerdown.
+  // A finger's own touchstart comes just after its pointerdown, and a second's can be anywhere.
   task listen {
     run while @phase != :away
 
     document.on_touchstart(event => hear_touch(event))
+    document.on_touchmove(event => if @is_dragging { event.prevent_default() }, passive: false)
   }
 }

@@ -17,8 +17,8 @@ data Tap { at: Point, is_on_hand: Bool }
 // `top` crops the room, for a closer view. The handlers follow one pointer, in the room's units.
 // `on.release` is given none if the gesture was interrupted.
 //
-// A finger or a pen may only be scrolling, so the handlers hear nothing of it until it has tapped,
-// or has begun a drag from a point where `can_drag`. From anywhere else, it scrolls the page.
+// A finger or a pen may only be scrolling or zooming, so the handlers hear nothing of it until it
+// has tapped, or has begun a drag from a point where `can_drag`. From anywhere else, it scrolls.
 pub view Scene(
   figure: Figure,
   label: Str,
@@ -118,9 +118,7 @@ pub view Scene(
       on.pointermove={follow(event)}
       on.pointerup={let_go(event, locate(event))}
       on.pointercancel={let_go(event, none)}
-      on.touchmove={
-        if @finger.is_dragging or (@finger.is_undecided and @is_on_part) { event.prevent_default() }
-      }
+      on.touchmove={if @finger.is_undecided and @is_on_part { event.prevent_default() }}
     >
       <Room width={width}/>
       children()

@@ -1,5 +1,7 @@
 import test_tabs { open_tab, wait }
-import ./helpers { drag_along, guess, open_on_phone, part, position, set_controls, words_in }
+import ./helpers {
+  drag_along, guess, lifted, open_on_phone, part, position, set_controls, words_in,
+}
 
 with test_tabs
 
@@ -62,4 +64,24 @@ test "on a phone, the many digits of a lift that has just begun stay in the pict
   for note in tab.bounding_boxes(part(:lever, ".floor-note")) {
     expect scene.x <= note.x and note.x + note.width <= scene.x + scene.width
   }
+}
+
+test "a pull plays on through a pinch on its hand, and stops at a tap" {
+  tab = open_on_phone()
+  scene = part(:lever, ".scene")
+  set_controls(tab, :lever, [("pivot", 39)])
+  guess(tab, :lever, "It will rise")
+  hand = position(tab, :lever, ".hand")
+  tab.finger_down(scene, hand.x, hand.y)
+  tab.finger_down(scene, hand.x + 100.0, hand.y, finger: 2)
+  tab.finger_move(scene, hand.x, hand.y + 150.0)
+  for finger in [1, 2] { tab.finger_up(finger: finger) }
+  wait(4s)
+  expect lifted(tab, :lever) == 20.0
+
+  tab.click(part(:lever, ".playback button"))
+  wait(1s)
+  tab.tap(part(:lever, ".sleeve"))
+  wait(4s)
+  expect 0.0 < lifted(tab, :lever) < 20.0
 }

@@ -1,4 +1,4 @@
-// A slider that a finger can scroll the page from.
+// A slider that a finger can scroll or zoom the page from.
 //
 // The browser's own slider is set as soon as a finger lands on it, so slider.css keeps pointers
 // away from its track and thumb. The browser still sets it for the mouse, the keys and a tap.
@@ -51,16 +51,13 @@ pub view Slider(
   }
 
   // This waits for a touchmove, which is when the browser decides whether to scroll.
-  fn drag(event: BasicEvent) {
+  fn drag() {
     if @finger.may_drag {
       is_sideways = @finger.travel.x.abs() > @finger.travel.y.abs()
       if is_sideways { @finger.begin_drag() } else { @finger.leave_to_page() }
     }
 
-    if @finger.is_dragging {
-      event.prevent_default()
-      on.slide(@under_finger)
-    }
+    if @finger.is_dragging { on.slide(@under_finger) }
   }
 
   <input
@@ -74,7 +71,7 @@ pub view Slider(
     on.pointermove={follow(event)}
     on.pointerup={let_go(event)}
     on.pointercancel={let_go(event)}
-    on.touchmove={drag(event)}
+    on.touchmove={drag()}
     ...
   />
 }
