@@ -44,6 +44,7 @@ The chain's account and its diagram give each of their five amounts a share of t
 - **A share is a whole percentage,** with no "≈", and the work put in is 100%. It comes from the exact work, so it holds still all through a pull, even one that stops short. A tiny loss can be 0%.
 - **The diagram always has its shares,** even before the guess. The account has the same ones while the piano is off the floor, and none while it's on it.
 - **The shares add up to 100%,** since the work put in always equals the work delivered plus the losses shown. Each is the nearest percentage, with a half going up, unless those would make 99% or 101%, as they would for a third of the settings. Then one share is rounded the other way. It's the loss that this leaves nearest to its exact share, so that the delivered share still agrees with the efficiency. A loss is passed over if it would part from an equal amount, or end up out of order with another, and if that leaves no loss, the delivered share moves.
+- **A sentence beneath the diagram names a share that isn't the nearest percentage,** and says that it was rounded up, or down, so that the shares add up to 100%. There's none when they're all the nearest. An exact half that went down gets the sentence too. It shows before the guess, in free play and in every job.
 - **At 375 pixels wide,** the diagram's labels are in type of at least 12 pixels, and none overlaps another or is cut off.
 
 ## The jobs
