@@ -89,6 +89,7 @@ These are proved for every setting of the machines. The proofs cover the functio
 
 - **Work put in equals work delivered plus the losses,** at every height, in the tenths of a joule that are printed. Each loss is within a tenth of a joule of the exact one, and a full lift shows a loss in just the stages that have friction. At every stage, the exact work is the force times the distance, and the distance changes by that stage's ratio. (`work.stet`)
 - **The shares add up to 100%.** Each is less than a point from its exact share of the work put in, so 1.94% can be shown as 1%. They're all the nearest percentages whenever those add up, and a stage without friction has 0%. The chain's account has shares just when the piano is off the floor, and they're those of a full lift. Which share is rounded the other way is only tested. (`shares.stet`)
+- **A share is singled out just when one isn't the nearest percentage.** It's one that isn't, and it counts as rounded up just when it's above its exact share. That there's never a second, and the sentence's words, are only tested. (`shares.stet`)
 - **The most wasteful stages are those with the largest exact loss.** If there's just one, the sentence about losses names it. It begins "With no friction" just when nothing is lost. Its wording for a lift that hasn't been made ends "would turn into heat" or "would reach the piano", but when that wording is used is only tested. (`work.stet`, `verdict.stet`)
 
 **Rounding**
@@ -120,8 +121,8 @@ These are proved for every setting of the machines. The proofs cover the functio
 
 ### What's only tested
 
-- **Against a plain model** (`model.tests`), which shares no arithmetic with the page: each grip's strength, and the headline, comparison, reason, blame, account, distances and a job's advice for generated rigs, in free play and in every job. Six long random sessions, three of them through the jobs, also read the answers, efficiency, cuffs, accounts, shares, blame, table, score, records and list of jobs from the page after every step (`session.tests`).
-- **For every setting of the wheels and the friction:** that no stage's printed loss is larger than that of one that's blamed, that the shares are the model's, and that exactly equal amounts have equal shares and a larger one never has a smaller share. Two amounts that are only printed alike can have different shares.
+- **Against a plain model** (`model.tests`), which shares no arithmetic with the page: each grip's strength, and the headline, comparison, reason, blame, account, distances and a job's advice for generated rigs, in free play and in every job. Six long random sessions, three of them through the jobs, also read the answers, efficiency, cuffs, accounts, shares, rounding sentence, blame, table, score, records and list of jobs from the page after every step (`session.tests`).
+- **For every setting of the wheels and the friction:** that no stage's printed loss is larger than that of one that's blamed, that the shares and the sentence about their rounding are the model's, and that exactly equal amounts have equal shares and a larger one never has a smaller share. Two amounts that are only printed alike can have different shares.
 - **Over random tries:** that each has a mark on its chart, and nothing is drawn outside it.
 - **By reading printed numbers back:** their digits, a distance's rounding and "≈", and that the rows of generated chains' tables multiply out.
 - **Against answers that were worked out by hand:**

@@ -289,6 +289,20 @@ pub fn Model.percents(self) -> List<Int> {
 // The shares as they're printed, starting with that of the work put in.
 pub fn Model.shares(self) -> List<Text> { ([100] + @percents()).map(percent => "{percent}%") }
 
+// A sentence for each share that differs from what she gets by dividing and rounding.
+pub fn Model.rounding_notes(self) -> List<Text> {
+  (amounts, percents) = (@microjoules_out(), @percents())
+  var notes = List<Text>()
+  for index, whose in ["delivered", "gears’", "pulleys’", "lever’s"] {
+    hers = Exact { top: amounts[index], bottom: @microjoules_put_in() }.nearest(100)
+    if percents[index] == hers { continue }
+    way = if percents[index] < hers { "down" } else { "up" }
+    notes.push("The {whose} share was rounded {way} so that the shares add up to 100%.")
+  }
+
+  notes
+}
+
 fn is_in_order(percents: [Int], amounts: [Int]) -> Bool {
   for one, amount in amounts {
     for other in 0..amounts.size {

@@ -169,6 +169,7 @@ fn Session.check_waste(self, tab: BrowserTab) {
   model = model_of(@setup, :chain)
   expect words_in(tab, :chain, ".blame") == model.blame(@answers.has(:chain))
   expect tab.texts(part(:chain, ".diagram .share")) == model.shares()
+  expect tab.texts(part(:chain, ".rounding")) == model.rounding_notes()
   cells = tab.texts(part(:chain, "td"))
   for stage in 0..4 {
     (force, distance, work) = model.pull_on(stage)

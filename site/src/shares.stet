@@ -48,6 +48,50 @@ pub fn shares_at(rig: Rig, height: Height) -> Shares? {
   if height.top > 0 { shares_of(rig) } else { none }
 }
 
+// A share that isn't the nearest percentage. It's a stage's loss, or else the work delivered.
+pub data Nudge { loss: Machine?, is_up: Bool }
+
+pub fn nudge_of(rig: Rig) -> Nudge? {
+  spec shown = shares_of(rig)
+  spec exact = exact_parts(rig)
+  spec all_parts = exact[0] + exact[1] + exact[2] + exact[3]
+  spec are_losses_nearest = every machine: Machine {
+    is_nearest(shown.lost_in(machine), exact[1 + Int(machine)], all_parts)
+  }
+
+  claim (result is none)
+    == (are_losses_nearest and is_nearest(shown.delivered, exact[0], all_parts))
+
+  // It never blames a share that her calculator agrees with, or has the direction wrong.
+  claim if result is some(nudge) {
+    percent = if nudge.loss is some(machine) { shown.lost_in(machine) } else { shown.delivered }
+    part = if nudge.loss is some(machine) { exact[1 + Int(machine)] } else { exact[0] }
+    not is_nearest(percent, part, all_parts) and nudge.is_up == (percent * all_parts > 100 * part)
+  }
+
+  (shares, parts) = (shares_of(rig), exact_parts(rig))
+  total = parts[0] + parts[1] + parts[2] + parts[3]
+  nudge_in(none, shares.delivered, parts[0], total)
+    else nudge_in(:gears, shares.losses[0], parts[1], total)
+    else nudge_in(:pulleys, shares.losses[1], parts[2], total)
+    else nudge_in(:lever, shares.losses[2], parts[3], total)
+}
+
+fn nudge_in(loss: Machine?, percent: Whole, part: Whole, total: Positive) -> Nudge? {
+  claim (result is none) == is_nearest(percent, part, total)
+  claim if result is some(nudge) {
+    nudge.loss == loss and nudge.is_up == (percent * total > 100 * part)
+  }
+
+  nearest = Fraction { top: part, bottom: total }.rounded(100)
+  if percent == nearest { none } else { Nudge { loss, is_up: percent > nearest } }
+}
+
+// A half goes up.
+spec fn is_nearest(percent: Int, part: Int, total: Int) -> Bool {
+  -total < 2 * (percent * total - 100 * part) <= total
+}
+
 // The work delivered, and then each stage's loss.
 type Parts = [Whole; 4]
 

@@ -1,11 +1,16 @@
 import ./machines { Gearbox, Strands, most_strands }
 import ./model { model_of }
 import ./rig { Friction, most_friction }
+import ./verdict { rounding_note }
 import ./workshop { Setup }
+
+fn chain(strands: Strands, friction: Friction) -> Rig {
+  Rig { train: Gearbox().train(), strands, pivot: 3, friction }
+}
 
 // The delivered share, and then those of the gears, the pulleys and the lever.
 fn split(strands: Strands, friction: Friction) -> List<Int> {
-  shares = shares_of(Rig { train: Gearbox().train(), strands, pivot: 3, friction })
+  shares = shares_of(chain(strands, friction))
   [shares.delivered, shares.losses[0], shares.losses[1], shares.losses[2]]
 }
 
@@ -38,6 +43,12 @@ test "a smaller amount doesn't overtake a larger one" {
   expect split(5, Friction { pulleys: 18, lever: 11 }) == [47, 0, 47, 6]
 }
 
+test "an exact half that went down is explained, and one that went up isn't" {
+  // These are 62.5%, 0%, 37.5% and 0%.
+  expect split(3, Friction { pulleys: 20 }) == [63, 0, 37, 0]
+  expect nudge_of(chain(3, Friction { pulleys: 20 })) == Nudge { loss: :pulleys, is_up: false }
+}
+
 // The shares depend only on the wheels and the friction, so this is every case.
 test "every chain's shares are the model's, add up, and are in the order of their amounts" {
   set_time_limit(120s)
@@ -53,6 +64,20 @@ test "every chain's shares are the model's, add up, and are in the order of thei
         for other in 0..4 {
           if amounts[one] <= amounts[other] { expect percents[one] <= percents[other] }
         }
+      }
+    }
+  }
+}
+
+test "in every chain, the sentence about rounding explains each share that needs it, and no other" {
+  set_time_limit(120s)
+  strands = each(1..=most_strands)
+  for gears in 0..=most_friction {
+    for pulleys in 0..=most_friction {
+      for lever in 0..=most_friction {
+        friction = Friction { gears, pulleys, lever }
+        notes = [nudge_of(chain(strands, friction))].filter_map(found => found.map(rounding_note))
+        expect notes == model_of(Setup { strands, friction }, :chain).rounding_notes()
       }
     }
   }

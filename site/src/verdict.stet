@@ -4,6 +4,7 @@ import ./fraction { Fraction, whole }
 import ./job { Job }
 import ./machines { Machine }
 import ./rig { Outcome, Rig, from_millimetres }
+import ./shares { Nudge }
 import ./travel { Height, full_height, height_at, whole_pull }
 import ./work { ledger, most_wasteful, pull_by_hand }
 import ./workshop { Figure }
@@ -220,4 +221,16 @@ pub fn blame(rig: Rig, is_lifting: Bool) -> Text {
   caveat = if looks_tied { " Rounding makes another look as big." } else { "" }
   fate = if is_lifting { "turns into heat" } else { "would turn into heat" }
   "{finding}{caveat} In all, {joules(books.losses.sum())} of the {joules(books.put_in)} put in {fate}."
+}
+
+table share_name(loss: Machine?) -> Str {
+  none           => "The delivered share"
+  some(:gears)   => "The gears’ share"
+  some(:pulleys) => "The pulleys’ share"
+  some(:lever)   => "The lever’s share"
+}
+
+pub fn rounding_note(nudge: Nudge) -> Text {
+  direction = if nudge.is_up { "up" } else { "down" }
+  "{share_name(nudge.loss)} was rounded {direction} so that the shares add up to 100%."
 }

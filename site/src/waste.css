@@ -2,6 +2,7 @@
 .waste > div { min-width: 0; padding: 1.25rem 1.5rem }
 h3 { margin: 0; font: 700 1.4rem / 1.25 var(--font-heading) }
 p { min-height: 3em; margin: 0.35rem 0 0.5rem }
+.rounding { min-height: 0; margin: 0.75rem 0 0; color: var(--muted-foreground); font-size: 0.9rem }
 .waste :global(:is(div, table, thead, tr, th, td)) { background: none }
 
 /* The labels' size and the captions' width are in the drawing's units, of which 600 make its width. */

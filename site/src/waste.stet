@@ -8,7 +8,7 @@ import ./machines { Machine }
 import ./product { Product }
 import ./question { with_units_attached }
 import ./rig { Rig }
-import ./shares { shares_of }
+import ./shares { nudge_of, shares_of }
 import ./travel { full_height }
 import ./verdict
 import ./work { Ledger, ledger, wastes_most }
@@ -23,6 +23,7 @@ pub view Waste() {
       <h3>"Where the work of a full lift {if @is_lifting { "goes" } else { "would go" }}"</h3>
       <p class="blame">{with_units_attached(verdict.blame(@rig, @is_lifting))}</p>
       <Flow rig={@rig} books={@books}/>
+      if nudge_of(@rig) is some(nudge) { <p class="rounding">{verdict.rounding_note(nudge)}</p> }
     </div>
     <div>
       <h3>"From hand to piano"</h3>

@@ -257,3 +257,33 @@ test "the labels fit at any width, with the thinnest band, with a tie, and with 
     }
   }
 }
+
+fn rounding(tab: BrowserTab) -> Text { words_in(tab, :chain, ".rounding") }
+
+test "a share that isn't the nearest is explained in a job, before the guess and after it" {
+  tab = open_tab("/")
+  expect shares(tab) == "100% | 75% | 14% | 8% | 3%" and rounding(tab) == ""
+  choose(tab, "Rusty wheels")
+  for has_guessed in [false, true] {
+    if has_guessed { guess(tab, :chain, "It will stay") }
+    expect shares(tab) == "100% | 67% | 4% | 28% | 1%"
+    expect rounding(tab) == "The pulleys’ share was rounded up so that the shares add up to 100%."
+  }
+}
+
+test "a share that was rounded down is explained, beneath the diagram on a phone" {
+  tab = open_on_phone()
+  set_controls(tab, :chain, [("strands", 5)])
+  set_friction(tab, 10, 5, 3)
+  expect shares(tab) == "100% | 65% | 17% | 17% | 1%"
+  expect rounding(tab) == "The lever’s share was rounded down so that the shares add up to 100%."
+  set_friction(tab, 10, 5, 0)
+  expect shares(tab) == "100% | 66% | 17% | 17% | 0%"
+  expect rounding(tab) == "The delivered share was rounded down so that the shares add up to 100%."
+
+  sentence = tab.bounding_box(part(:chain, ".rounding"))
+  expect is_within(sentence, tab.bounding_box(part(:chain, ".waste")))
+  expect not sentence.overlaps(tab.bounding_box(part(:chain, ".diagram")))
+  expect not tab.overflows_horizontally(part(:chain, ".rounding"))
+  expect not tab.overflows_horizontally(css("html"))
+}
