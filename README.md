@@ -4,12 +4,13 @@ A web page for a student who's meeting simple machines. There's a piano of 1,800
 
 Slide a lever's pivot, thread a rope around pulleys, or swap gears, and then guess whether the piano will rise. The hand pulls, the page explains what happened, and two rectangles of force times distance show what the trade was. The last figure chains the same three machines together, adds friction, and shows which stage wastes the most. It also has five jobs, in which a pull can be too long. Everything that can be dragged has a slider or a menu too.
 
-    stet run --watch    # serves the page, and prints its address
-    stet test           # runs the tests, some of which need Chromium
-    stet prove          # proves the claims
-    stet release        # writes the site to site/dist
+    stet run --watch     # serves the page, and prints its address
+    stet test            # runs the tests, some of which need Chromium
+    stet test --scripts  # also flicks and pinches the built page, in Chromium
+    stet prove           # proves the claims
+    stet release         # writes the site to site/dist
 
-It's written in Stet, whose pages are experimental, and it has only been tried in Chromium. It has no server.
+It's written in Stet, whose pages are experimental, and it has only been tried in Chromium, with emulated touch and not on a real phone. It has no server.
 
 ## How the page models things
 
@@ -23,9 +24,9 @@ The brief leaves these open, so they were decided here.
 - **Each try leaves a dot** on its figure's chart, or an arrow if its force is past the end of the axis.
 - **Changing a machine** puts the piano down and asks for a new guess, in its own figure and in the chain. Swapping two spare gears changes no machine.
 - **A finger or a pen threads a wheel by a tap,** once it's lifted. A swipe from a wheel scrolls the page and changes nothing. The knot, the pivot, the gears and the hand are for dragging, so a swipe from those doesn't scroll. A mouse threads a wheel as it's pressed.
-- **A finger sets a slider by a tap or a sideways drag.** A swipe that sets off more up or down than sideways scrolls the page, and changes nothing. Once a drag has begun it may wander off the slider. This relies on a style that Firefox doesn't have.
+- **A finger sets a slider by a tap or a sideways drag.** A swipe that sets off more up or down than sideways scrolls the page, and changes nothing. Once a drag has begun it may wander off the slider. This relies on the style `::-webkit-slider-container`, so in a browser without that, such as Firefox, a swipe may still move a slider.
 - **A finger that lands on a coasting page only stops it,** or scrolls it again, wherever it lands. A touch counts as a tap just when the browser sends a click for it, as it does for a button. So there's a limit: if the browser takes the touch for a tap, as it may when the page has all but stopped, then a wheel, a gear or a slider takes it as one too. And where a long press on a button does nothing, it does nothing on those either.
-- **A finger has begun to drag once it's 8 pixels from where it landed.** Until it has dragged or tapped, it holds nothing, so a pull plays on and a picked gear stays picked.
+- **A finger has begun to drag once it's 8 pixels from where it landed.** On a slider, it also has to have moved further than the browser allows for a tap. Until it has dragged or tapped, it holds nothing, so a pull plays on and a picked gear stays picked.
 - **A second finger makes a pinch,** if it lands anywhere on the page before the first has begun to drag. The page zooms, and nothing changes. A drag that has begun ignores it.
 - **The pull's slider may read 0% while the piano is just off the floor,** since the hand can be dragged by less than a percent. The account still has that work, and its shares.
 - **Where gears overlap, she gets the one that's drawn in front,** which the mouse outlines. That goes for a click, a tap, the start of a drag and a drop. A gear's count is part of it, and the gaps between its teeth aren't. Where no gear is drawn, a near miss takes the smallest that's close.
@@ -124,6 +125,9 @@ These are proved for every setting of the machines. The proofs cover the functio
 - **Against a plain model** (`model.tests`), which shares no arithmetic with the page: each grip's strength, and the headline, comparison, reason, blame, account, distances and a job's advice for generated rigs, in free play and in every job. Six long random sessions, three of them through the jobs, also read the answers, efficiency, cuffs, accounts, shares, rounding sentence, blame, table, score, records and list of jobs from the page after every step (`session.tests`).
 - **For every setting of the wheels and the friction:** that no stage's printed loss is larger than that of one that's blamed, that the shares and the sentence about their rounding are the model's, and that exactly equal amounts have equal shares and a larger one never has a smaller share. Two amounts that are only printed alike can have different shares.
 - **Over random tries:** that each has a mark on its chart, and nothing is drawn outside it.
+- **From each of the nine sliders:** that a swipe or an interrupted touch changes nothing, and that a tap or a drag sets it as the mouse does.
+- **In random winches:** that a click, a tap, a drag and a drop take the gear that's outlined, and that each gear is picked by its count.
+- **On the built page** (the scripts in test/), from a hand, the pivot, the knot, a wheel, gears and sliders: that stopping a coasting page changes nothing, and that a pinch zooms and changes nothing. A drag of each kind ends the same with a second finger as without. No test uses a pen.
 - **By reading printed numbers back:** their digits, a distance's rounding and "≈", and that the rows of generated chains' tables multiply out.
 - **Against answers that were worked out by hand:**
   - Ties and near ties, of forces, of losses and of records, and the advice.
@@ -134,7 +138,7 @@ These are proved for every setting of the machines. The proofs cover the functio
 
 ## The code
 
-It's all in site/src.
+It's all in site/src, apart from the scripts in test/.
 
 | Job | Files |
 |-|-|
@@ -145,4 +149,4 @@ It's all in site/src.
 | Pictures | `scene`, `props`, `lever`, `pulleys`, `gears`, `chain`, `rectangles`, `box`, `waste` |
 | The rest of the page | `app`, `lesson`, `jobs`, `question`, `slider`, `formula`, `account`, `ending` |
 
-Of Stet's parts, it uses the look, icons, dialog, extra/data_table, and tabs for the jobs. It leaves extra/sortable, which moves a row within a list, since gears trade places inside a drawing. The figures aren't tabs, since they're meant to be read in order down the page. It leaves tooltips, since the hints are written on the page.
+Of Stet's parts, it uses the look, icons, dialog, extra/data_table, and tabs for the jobs. It leaves extra/sortable, which moves a row within a list, since gears trade places inside a drawing. The figures aren't tabs, since they're meant to be read in order down the page. It leaves extra/gestures and extra/zoomable, which take every touch away from the browser, since here the page itself has to scroll and zoom. It leaves widgets/range_slider, which has two thumbs. It leaves tooltips, since the hints are written on the page.
