@@ -73,3 +73,25 @@ test "on a phone, the tallest and widest rectangles are cut off and marked, insi
     expect not tab.overflows_horizontally(part(:chain, ".sheet"))
   }
 }
+
+test "a screen reader is told whether the rectangle is too tall, too wide or inside the box" {
+  tab = open_tab("/")
+  chart = css(".box-chart svg")
+  choose(tab, "Onto the trolley")
+  guess(tab, :chain, "It will get there")
+  expect tab.name_of(chart)
+    == "A box of 540 J, which is too short for the rectangle of a full lift."
+
+  set_controls(tab, :chain, [("strands", 1)])
+  guess(tab, :chain, "It will get there")
+  expect tab.name_of(chart)
+    == "A box of 540 J, which is too narrow for the rectangle of a full lift."
+
+  set_controls(tab, :chain, [("pivot", 30)])
+  guess(tab, :chain, "It will get there")
+  expect tab.name_of(chart) == "A box of 540 J, with the rectangle of a full lift inside it."
+  expect words_in(tab, :chain, ".box-chart .of-hand")
+    == "The pull that a full lift takes ≈266.67 N × 1.35 m = 360 J"
+  expect words_in(tab, :chain, ".doubt p:not([role])") == "It can’t be, since you’ve done it."
+  expect tab.count(css(".doubt button")) == 0
+}

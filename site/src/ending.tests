@@ -1,5 +1,5 @@
 import test_tabs { css, open_tab, wait }
-import ./helpers { build_chain, choose, guess, set_controls }
+import ./helpers { build_chain, choose, guess, lifted, set_controls, words_in }
 
 with test_tabs
 
@@ -85,4 +85,19 @@ test "after only calling a job impossible, starting over asks, and goes back to 
   expect tab.screen() == as_opened
   choose(tab, "Rusty wheels")
   expect tab.is_visible("No machine can do this")
+}
+
+test "a record's link brings its figure to the top of the window, just as she left it" {
+  tab = open_tab("/")
+  set_controls(tab, :gears, [("crank", 10)])
+  guess(tab, :gears, "It will rise")
+  set_controls(tab, :gears, [("pull", 50)])
+  tab.hover("Start over")
+  expect tab.bounding_box(css("#gears")).y < -800.0
+
+  tab.click(css("#ending a", text: "Gears"))
+  expect tab.bounding_box(css("#gears")).y.is_near(0.0, 1.0)
+  expect lifted(tab, :gears) == 10.0 and words_in(tab, :gears, ".question h3") == "It rises!"
+  expect words_in(tab, :gears, ".equation")
+    == "180 J put in = 180 J delivered + 0 J lost to friction"
 }

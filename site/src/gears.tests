@@ -3,7 +3,8 @@ import random
 import test_tabs { BrowserTab, css, open_tab }
 import ./geometry { polar }
 import ./helpers {
-  build_chain, drag_along, guess, lifted, numbers_in, part, point_to, position, words_in,
+  build_chain, drag_along, guess, lifted, numbers_in, one_pixel, open_on_phone, part, point_to,
+  position, tap_at, words_in,
 }
 
 with test_tabs
@@ -139,14 +140,9 @@ fn picked_by_click(tab: BrowserTab, at: Point) -> Text {
   picked
 }
 
-// A move across the picture, of this many of the screen's pixels.
-fn pixels_across(tab: BrowserTab, pixels: F64) -> Point {
-  point(pixels * 640.0 / tab.bounding_box(part(:gears, ".scene")).width, 0.0)
-}
-
 test "where the 36 lies in front of the 30, it's outlined, picked and replaced" {
   tab = open_tab("/")
-  overlap = drum_gear - pixels_across(tab, 58.0)
+  overlap = drum_gear - point(58.0 * one_pixel(tab, :gears), 0.0)
   point_to(tab, :gears, overlap)
   expect outlined(tab) == "36" and picked_by_click(tab, overlap) == "36"
   drag_along(tab, :gears, [spare_of_40, overlap])
@@ -157,11 +153,12 @@ test "where the 36 lies in front of the 30, it's outlined, picked and replaced" 
 test "a large gear that's in front is picked, and the one behind it can be by its count" {
   tab = open_tab("/")
   build_chain(tab, [10, 36, 12, 40], 2, 28)
-  expect picked_by_click(tab, drum_gear - pixels_across(tab, 58.0)) == "40"
+  expect picked_by_click(tab, drum_gear - point(58.0 * one_pixel(tab, :gears), 0.0)) == "40"
 
   // The middle axle is now 123.2 left of the drum's, and the crank's is 114.4 further.
   build_chain(tab, [40, 12, 36, 20], 2, 28)
-  expect picked_by_click(tab, point(268.4, 124.0) + pixels_across(tab, 58.0)) == "40"
+  expect picked_by_click(tab, point(268.4, 124.0) + point(58.0 * one_pixel(tab, :gears), 0.0))
+    == "40"
   expect picked_by_click(tab, point(382.8, 211.2)) == "36"
 }
 
@@ -191,8 +188,7 @@ test "in any winch, a click, a tap, a drag and a drop all take the gear that's o
     tried += 1
     expect picked_by_click(tab, at) == "{teeth}"
 
-    tab.finger_down(part(:gears, ".scene"), at.x, at.y)
-    tab.finger_up()
+    tap_at(tab, :gears, at)
     expect words_in(tab, :gears, ".picked") == "{teeth}"
 
     point_to(tab, :gears, at)
@@ -255,4 +251,23 @@ test "a click that slips off the edge of the gear in front still picks it, and s
 
   drag_along(tab, :gears, [inside, outside])
   expect words_in(tab, :gears, ".picked") == "36" and formula_of(tab) == untouched
+}
+
+test "a gear that a finger has picked stays picked through a scroll, and the next tap swaps it" {
+  tab = open_on_phone()
+  scene = part(:gears, ".scene")
+  tap_at(tab, :gears, spare_of_10)
+  expect words_in(tab, :gears, ".picked") == "10"
+  expect words_in(tab, :gears, ".rack-title") == "Now pick the gear to swap it with"
+
+  tab.finger_down(scene, bare_wall.x, bare_wall.y)
+  top = tab.bounding_box(scene).y
+  tab.finger_move(scene, bare_wall.x, bare_wall.y - 100.0 * one_pixel(tab, :gears))
+  tab.finger_up()
+  expect tab.bounding_box(scene).y < top - 50.0 and words_in(tab, :gears, ".picked") == "10"
+
+  tap_at(tab, :gears, crank_gear)
+  expect formula_of(tab) == "Ratio = 30 / 10 × 36 / 15 = 36 / 5 or 7.2"
+  expect words_in(tab, :gears, ".picked") == ""
+  expect words_in(tab, :gears, ".rack-title") == "Spare gears"
 }

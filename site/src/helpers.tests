@@ -38,6 +38,16 @@ pub fn lifted(tab: BrowserTab, figure: Figure) -> F64 {
   resting_ring_y - position(tab, figure, ".piano").y
 }
 
+// How many of the room's units one of the screen's pixels spans.
+pub fn one_pixel(tab: BrowserTab, figure: Figure) -> F64 {
+  numbers_in(tab, figure, ".scene", "viewBox")[2] / tab.bounding_box(part(figure, ".scene")).width
+}
+
+pub fn tap_at(tab: BrowserTab, figure: Figure, at: Point) {
+  tab.finger_down(part(figure, ".scene"), at.x, at.y)
+  tab.finger_up()
+}
+
 pub fn point_to(tab: BrowserTab, figure: Figure, at: Point) {
   tab.point_at(part(figure, ".scene"), at.x, at.y)
 }

@@ -106,6 +106,22 @@ test "a piano that only just stops short isn't printed as getting there" {
   expect words_in(tab, :chain, ".readings b") == "≈199.94 N | 2,400 N | 1.8 m | ≈0.1499 m"
 }
 
+test "partway through a pull that stops short, each amount is rounded in its own way" {
+  tab = open_job("The concert grand")
+  build_chain(tab, [23, 40, 15, 36], 3, 39)
+  guess(tab, :chain, "It will stop short")
+  set_controls(tab, :chain, [("pull", 37)])
+  expect answer(tab) == "It stops short. | You guessed right"
+  expect words_in(tab, :chain, ":is(.floor-note, .strength)")
+    == "Lifted ≈0.03637 m | Pulled 5.92 m | ≈39.17 N"
+  expect account(tab) == "231.9 J | 174.6 J | 21.1 J | 27.5 J | 8.7 J"
+  expect words_in(tab, :chain, ".box-chart .of-hand")
+    == "The pull that a full lift takes ≈39.17 N × ≈16.278 m = ≈637.6 J"
+  expect words_in(tab, :chain, ".efficiency")
+    == "This chain’s efficiency is ≈75.3%. "
+      + "That’s the share of the work put in that a full lift would deliver: 480 J of ≈637.6 J."
+}
+
 test "rusty wheels need fewer wheels, and only a full lift's losses are told as a fact" {
   tab = open_job("Rusty wheels")
   set_controls(tab, :chain, [("pivot", 39), ("strands", 3)])

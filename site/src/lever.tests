@@ -1,5 +1,7 @@
 import test_tabs { open_blank_tab, open_tab, wait }
-import ./helpers { drag_along, guess, lifted, part, point_to, position, words_in }
+import ./helpers {
+  drag_along, guess, lifted, one_pixel, open_on_phone, part, point_to, position, words_in,
+}
 
 with test_tabs
 
@@ -73,4 +75,16 @@ test "a drag that starts beside or below the pivot leaves it alone" {
   drag_along(tab, :lever, [point(300.0, 100.0), point(360.0, 100.0)])
   drag_along(tab, :lever, [point(406.0, 300.0), point(446.0, 300.0)])
   expect words_in(tab, :lever, ".arm") == "2.8 m | 1.4 m"
+}
+
+test "a finger that nudges the pivot leaves it, and one that goes further drags it" {
+  tab = open_on_phone()
+  (scene, pivot) = (part(:lever, ".scene"), position(tab, :lever, ".pivot"))
+  for (pixels, arms) in [(6.0, "2.8 m | 1.4 m"), (22.0, "3.2 m | 1 m")] {
+    tab.finger_down(scene, pivot.x, pivot.y)
+    tab.finger_move(scene, pivot.x + pixels * one_pixel(tab, :lever), pivot.y)
+    expect words_in(tab, :lever, ".arm") == arms
+    tab.finger_up()
+    expect words_in(tab, :lever, ".arm") == arms
+  }
 }

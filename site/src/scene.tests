@@ -1,6 +1,6 @@
-import test_tabs { open_tab, wait }
+import test_tabs { BrowserTab, open_tab, wait }
 import ./helpers {
-  drag_along, guess, lifted, open_on_phone, part, position, set_controls, words_in,
+  drag_along, guess, lifted, open_on_phone, part, position, set_controls, wheels_wrapped, words_in,
 }
 
 with test_tabs
@@ -84,4 +84,18 @@ test "a pull plays on through a pinch on its hand, and stops at a tap" {
   tab.tap(part(:lever, ".sleeve"))
   wait(4s)
   expect 0.0 < lifted(tab, :lever) < 20.0
+}
+
+fn reminded_to_guess(tab: BrowserTab) -> List<Figure> {
+  Figure.all.filter(figure => words_in(tab, figure, ".question h3").starts_with("Guess first!"))
+}
+
+test "a tap on a hand reminds her to guess in that figure alone, and threads nothing" {
+  tab = open_on_phone()
+  for figure in [Figure.bare, Figure.pulleys] {
+    tab.tap(part(figure, ".sleeve"))
+    expect reminded_to_guess(tab) == [figure]
+  }
+
+  expect wheels_wrapped(tab, :pulleys) == 2
 }

@@ -287,3 +287,12 @@ test "a share that was rounded down is explained, beneath the diagram on a phone
   expect not tab.overflows_horizontally(part(:chain, ".rounding"))
   expect not tab.overflows_horizontally(css("html"))
 }
+
+test "two losses that are printed alike can have different shares, and the page says why" {
+  tab = open_tab("/")
+  set_controls(tab, :chain, [("strands", 1)])
+  set_friction(tab, 14, 1, 1)
+  expect amounts(tab) == "470.1 J | 360 J | 102.9 J | 3.6 J | 3.6 J"
+  expect shares(tab) == "100% | 77% | 22% | 1% | 0%"
+  expect rounding(tab) == "The lever’s share was rounded down so that the shares add up to 100%."
+}
