@@ -2,7 +2,7 @@ import test_tabs { BrowserTab, open_blank_tab, open_tab, wait }
 import ./geometry { point }
 import ./helpers {
   choose, drag_along, guess, guess_and_finish, lifted, numbers_in, open_on_phone, part, position,
-  set_controls, set_friction, use_whole_hand, words_in,
+  set_controls, set_friction, set_grip, words_in,
 }
 
 with test_tabs
@@ -10,7 +10,7 @@ with test_tabs
 // This lever's ratio is 13, so the whole pull is 260 cm.
 fn with_long_lever() -> BrowserTab {
   tab = open_tab("/")
-  tab.type(part(:lever, "[name=pivot]"), "39")
+  set_controls(tab, :lever, [("pivot", 39)])
   tab
 }
 
@@ -22,7 +22,7 @@ fn drag_hand_down(tab: BrowserTab, centimetres: F64) {
 test "the slider takes over from a pull that's playing, and the account follows it" {
   tab = with_long_lever()
   guess(tab, :lever, "It will rise")
-  tab.type(part(:lever, "[name=pull]"), "25")
+  set_controls(tab, :lever, [("pull", 25)])
   wait(1s)
   expect lifted(tab, :lever) == 5.0
   expect words_in(tab, :lever, ".equation") == "90 J put in = 90 J delivered + 0 J lost to friction"
@@ -32,7 +32,7 @@ test "the slider takes over from a pull that's playing, and the account follows 
 test "the strips that the hand and the piano sweep out have the same area" {
   tab = with_long_lever()
   guess(tab, :lever, "It will rise")
-  tab.type(part(:lever, "[name=pull]"), "50")
+  set_controls(tab, :lever, [("pull", 50)])
   expect numbers_in(tab, :lever, ".trail.of-piano", "d")[2] == -10.0
   expect numbers_in(tab, :lever, ".trail.of-piano", "stroke-width") == [130.0]
   expect numbers_in(tab, :lever, ".trail.of-hand", "d")[2] == -130.0
@@ -57,7 +57,7 @@ test "the hand can be dragged only after a guess" {
   expect words_in(tab, :lever, ".question h3") == "Guess first! Will the piano rise?"
 
   guess(tab, :lever, "It will rise")
-  tab.type(part(:lever, "[name=pull]"), "25")
+  set_controls(tab, :lever, [("pull", 25)])
   drag_hand_down(tab, 130.0)
   expect lifted(tab, :lever).is_near(15.0, 0.1)
 }
@@ -77,7 +77,7 @@ test "the slider follows the piano, which only celebrates at the top" {
   guess(tab, :lever, "It will rise")
   wait(4s)
   expect tab.value(part(:lever, "[name=pull]")) == "100" and tab.count(part(:lever, ".note")) == 4
-  tab.type(part(:lever, "[name=pull]"), "99")
+  set_controls(tab, :lever, [("pull", 99)])
   expect tab.count(part(:lever, ".note")) == 0
 }
 
@@ -88,7 +88,7 @@ test "the reminder to guess stays in its figure, until she guesses or starts ove
 
   guess(tab, :lever, "It will rise")
   drag_hand_down(tab, 50.0)
-  tab.type(part(:lever, "[name=pivot]"), "38")
+  set_controls(tab, :lever, [("pivot", 38)])
   expect words_in(tab, :lever, ".question h3") == "Will the piano rise?"
 
   drag_hand_down(tab, 50.0)
@@ -102,9 +102,9 @@ test "a finger drags the hand and not the page, and can then take the pivot" {
   tab = open_blank_tab()
   tab.add_touch_screen()
   tab.visit("/")
-  tab.type(part(:lever, "[name=pivot]"), "39")
+  set_controls(tab, :lever, [("pivot", 39)])
   guess(tab, :lever, "It will rise")
-  tab.type(part(:lever, "[name=pull]"), "25")
+  set_controls(tab, :lever, [("pull", 25)])
   (scene, hand) = (part(:lever, ".scene"), position(tab, :lever, ".hand"))
   tab.finger_down(scene, hand.x, hand.y)
   tab.finger_move(scene, hand.x, hand.y + 130.0)
@@ -128,7 +128,7 @@ test "the chain's account has no shares before a guess, or if the piano stays" {
 
 test "the shares hold still through a pull, and go when the piano is back on the floor" {
   tab = open_tab("/")
-  use_whole_hand(tab)
+  set_grip(tab, :whole_hand)
   guess_and_finish(tab, "It will rise")
   expect amounts(tab) == "477.7 J | 360 J | 65.9 J | 37.4 J | 14.4 J"
   expect shares(tab) == "100% | 75% | 14% | 8% | 3%"
@@ -144,7 +144,7 @@ test "the shares hold still through a pull, and go when the piano is back on the
 
 test "only the chain's account has shares, and a change of machine takes them away" {
   tab = open_tab("/")
-  use_whole_hand(tab)
+  set_grip(tab, :whole_hand)
   set_controls(tab, :chain, [("strands", 5)])
   set_friction(tab, 0, 5, 0)
   guess_and_finish(tab, "It will rise")
@@ -170,7 +170,7 @@ test "a job without friction delivers all of the work, even if it stops short" {
 test "the account keeps its height when the shares come" {
   tab = open_on_phone()
   tab.resize(each(375, 1280), 740)
-  use_whole_hand(tab)
+  set_grip(tab, :whole_hand)
   guess_and_finish(tab, "It will rise")
   with_shares = tab.bounding_box(part(:chain, ".account")).height
   set_controls(tab, :chain, [("pull", 0)])

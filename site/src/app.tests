@@ -1,6 +1,7 @@
 import test_tabs { css, open_tab, wait }
 import ./helpers {
-  build_largest_chain, drag_along, guess, lifted, part, position, set_controls, words_in,
+  build_largest_chain, drag_along, guess, guess_and_finish, lifted, part, position, set_controls,
+  set_grip, words_in,
 }
 import ./workshop { Figure }
 
@@ -20,15 +21,15 @@ test "a bare hand can't lift the piano, and the page says by how much" {
 
 test "the ending keeps the score and each figure's shortest lift, until she starts over" {
   tab = open_tab("/")
-  for strands in ["8", "7", "6"] {
-    tab.type(part(:pulleys, "[name=strands]"), strands)
+  for strands in [8, 7, 6] {
+    set_controls(tab, :pulleys, [("strands", strands)])
     guess(tab, :pulleys, "It will rise")
   }
 
   expect tab.texts(css(".score")) == ["You’ve guessed right 2 of 3 times."]
   expect tab.texts(css(".lifted")) == ["Pulleys 1.4 m × ≈257.14 N = 360 J Whole hand"]
 
-  tab.type(part(:lever, "[name=pivot]"), "39")
+  set_controls(tab, :lever, [("pivot", 39)])
   guess(tab, :lever, "It will rise")
   tab.click("Start over")
   tab.click("Yes, start over")
@@ -71,11 +72,11 @@ test "a pull that's only a little shorter takes the record" {
 
 test "a chain's record that isn't her shortest pull says why" {
   tab = open_tab("/")
-  tab.type(part(:chain, "[name=grip]"), "Whole hand, 300 N")
+  set_grip(tab, :whole_hand)
   guess(tab, :chain, "It will rise")
   expect tab.texts(css(".lifted b")) == ["2.88 m"]
 
-  tab.type(part(:chain, "[name=grip]"), "One finger, 10 N")
+  set_grip(tab, :one_finger)
   build_largest_chain(tab)
   guess(tab, :chain, "It will rise")
   expect tab.texts(css(".lifted :is(b, small)")) == ["249.6 m", "One finger"]
@@ -85,8 +86,8 @@ test "a chain's record that isn't her shortest pull says why" {
 
 test "two pianos can be on their way up at once" {
   tab = open_tab("/")
-  tab.type(part(:lever, "[name=pivot]"), "39")
-  tab.type(part(:pulleys, "[name=strands]"), "8")
+  set_controls(tab, :lever, [("pivot", 39)])
+  set_controls(tab, :pulleys, [("strands", 8)])
   guess(tab, :lever, "It will rise")
   wait(1s)
   guess(tab, :pulleys, "It will rise")
@@ -109,8 +110,7 @@ test "the longest, roughest chain fits on a phone" {
   tab = open_tab("/")
   tab.resize(360, 740)
   build_largest_chain(tab)
-  guess(tab, :chain, "It will rise")
-  tab.type(part(:chain, "[name=pull]"), "100")
+  guess_and_finish(tab, "It will rise")
   expect words_in(tab, :chain, ".term b") == "1,572.5 J | 360 J | 449.3 J | 691.2 J | 72 J"
   expect not tab.overflows_horizontally(css("html"))
   expect not tab.overflows_horizontally(part(:chain, ".sheet"))
@@ -142,8 +142,7 @@ test "the shortest pulls have enough digits to multiply out" {
 test "rounded work is marked in a record, but not in the account" {
   tab = open_tab("/")
   build_largest_chain(tab)
-  guess(tab, :chain, "It will rise")
-  set_controls(tab, :chain, [("pull", 100)])
+  guess_and_finish(tab, "It will rise")
   expect tab.texts(css(".lifted")) == ["Chain 249.6 m × 6.3 N = ≈1,572.5 J One finger"]
   expect words_in(tab, :chain, ".term b") == "1,572.5 J | 360 J | 449.3 J | 691.2 J | 72 J"
 }

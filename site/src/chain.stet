@@ -142,7 +142,7 @@ view GripControl() {
   </label>
 }
 
-fn set_friction(machine: Machine, percent: Percent) {
+fn change_friction(machine: Machine, percent: Percent) {
   var setup = copy bench.setup
   setup.friction.of(machine) = percent
   bench.refit(setup)
@@ -159,7 +159,7 @@ view FrictionControl(machine: Machine) {
       highest={most_friction}
       is_locked={bench.setup.job is not none}
       setting={@percent}
-      on.slide={set_friction(machine, value)}
+      on.slide={change_friction(machine, value)}
     />
   </label>
 }

@@ -1,17 +1,17 @@
 import math { pi }
 import test_tabs { BrowserTab, css, open_tab, wait }
 import ./helpers {
-  build_largest_chain, build_rough_chain, guess, leave_friction_in, lifted, numbers_in,
-  open_on_phone, part, position, set_controls, wheels_wrapped, words_in,
+  build_chain, build_largest_chain, build_rough_chain, guess, guess_and_finish, lifted, numbers_in,
+  open_on_phone, part, position, set_controls, set_friction, set_grip, wheels_wrapped, words_in,
 }
 
 with test_tabs
 
 test "the chain is made of the machines from the other figures" {
   tab = open_tab("/")
-  tab.type(part(:lever, "[name=pivot]"), "37")
-  tab.type(part(:gears, "[name=crank]"), "10")
-  tab.type(part(:chain, "[name=strands]"), "3")
+  set_controls(tab, :lever, [("pivot", 37)])
+  set_controls(tab, :gears, [("crank", 10)])
+  set_controls(tab, :chain, [("strands", 3)])
   expect words_in(tab, :chain, ".formula") == "Ratio = 36 / 5 × 3 × 37 / 5 = 3996 / 25 or 159.84"
   expect words_in(tab, :pulleys, ".strand") == "1 | 2 | 3"
 }
@@ -30,10 +30,7 @@ test "friction holds the piano down until it's taken away" {
   expect tab.attribute(part(:chain, ".ideal"), "style") == "width: 83.2%;"
   expect tab.attribute(part(:chain, ".weight-mark"), "style") == "left: 80%;"
 
-  for machine in Machine.all {
-    tab.type(part(:chain, "[name=friction-{machine.name}]"), "0")
-  }
-
+  set_friction(tab, 0, 0, 0)
   guess(tab, :chain, "It will rise")
   wait(1s)
   expect lifted(tab, :chain) > 0.0
@@ -42,9 +39,9 @@ test "friction holds the piano down until it's taken away" {
 test "halfway up, the crank has been wound as far as the three ratios say" {
   tab = open_tab("/")
   build_rough_chain(tab)
-  tab.type(part(:chain, "[name=grip]"), "Whole hand, 300 N")
+  set_grip(tab, :whole_hand)
   guess(tab, :chain, "It will rise")
-  tab.type(part(:chain, "[name=pull]"), "50")
+  set_controls(tab, :chain, [("pull", 50)])
   expect lifted(tab, :chain) == 10.0 and wheels_wrapped(tab, :chain) == 4
 
   // The hand has gone 1,872 cm around a circle of radius 40.
@@ -56,7 +53,7 @@ test "the account adds up all the way through a lift" {
   tab = open_tab("/")
   tab.set_frame_rate(10)
   build_rough_chain(tab)
-  tab.type(part(:chain, "[name=grip]"), "Two fingers, 50 N")
+  set_grip(tab, :two_fingers)
   guess(tab, :chain, "It will rise")
   for _ in 0..16 {
     wait(500ms)
@@ -77,9 +74,9 @@ fn in_tenths(amount: Text) -> Int {
 }
 
 test "friction in any one stage is mentioned, even if it isn't why the piano stays" {
-  rubbing = each(Machine.all)
+  (per_mesh, per_wheel, per_pivot) = each((10, 0, 0), (0, 10, 0), (0, 0, 10))
   tab = open_tab("/")
-  leave_friction_in(tab, rubbing)
+  set_friction(tab, per_mesh, per_wheel, per_pivot)
   guess(tab, :chain, "It will stay")
   expect words_in(tab, :chain, ".question h3") == "It stays put."
   expect words_in(tab, :chain, ".legend") == "The stripes are the force that friction takes."
@@ -91,11 +88,9 @@ test "friction in any one stage is mentioned, even if it isn't why the piano sta
 
 test "a piano that only just rises is never printed as a tie" {
   tab = open_tab("/")
-  tab.type(part(:chain, "[name=grip]"), "Whole hand, 300 N")
-  set_controls(tab, :chain, [
-    ("strands", 4), ("pivot", 20),
-    ("friction-gears", 13), ("friction-pulleys", 12), ("friction-lever", 17),
-  ])
+  set_grip(tab, :whole_hand)
+  set_controls(tab, :chain, [("strands", 4), ("pivot", 20)])
+  set_friction(tab, 13, 12, 17)
   guess(tab, :chain, "It will rise")
   expect words_in(tab, :chain, ".question h3") == "It rises!"
   expect words_in(tab, :chain, ".explanation")
@@ -108,13 +103,11 @@ test "a piano that only just rises is never printed as a tie" {
 
 test "a piano that only just stays is never printed as a tie" {
   tab = open_tab("/")
-  tab.type(part(:chain, "[name=grip]"), "Whole hand, 300 N")
+  set_grip(tab, :whole_hand)
 
   // 4,347 N over 1.16 × 1.91 × 1.09 is 1,799.997 N.
-  set_controls(tab, :chain, [
-    ("second", 23), ("strands", 7), ("pivot", 18),
-    ("friction-gears", 8), ("friction-pulleys", 13), ("friction-lever", 9),
-  ])
+  build_chain(tab, [20, 23, 15, 36], 7, 18)
+  set_friction(tab, 8, 13, 9)
   guess(tab, :chain, "It will rise")
   expect words_in(tab, :chain, ".question h3") == "Friction holds it down."
   expect words_in(tab, :chain, ".explanation")
@@ -126,9 +119,11 @@ test "a piano that only just stays is never printed as a tie" {
 
 test "the hand and the sliders are labelled with what they're set to" {
   tab = open_tab("/")
-  tab.type(part(:chain, "[name=grip]"), "Two fingers, 50 N")
+  set_grip(tab, :two_fingers)
   expect words_in(tab, :chain, ".strength") == "50 N"
     and words_in(tab, :lever, ".strength") == "300 N"
+  expect words_in(tab, :chain, "[name=grip] option")
+    == "Whole hand, 300 N | Two fingers, 50 N | One finger, 10 N"
   expect words_in(tab, :chain, ".frictions label")
     == "8% friction per mesh | 5% friction per wheel | 4% friction per pivot"
 }
@@ -156,8 +151,7 @@ fn readable_in_picture(tab: BrowserTab) -> List<Text> {
 test "on a phone, the forces and distances of the longest pull can be read" {
   tab = open_on_phone()
   build_largest_chain(tab)
-  guess(tab, :chain, "It will rise")
-  set_controls(tab, :chain, [("pull", 100)])
+  guess_and_finish(tab, "It will rise")
   expect readable_in_picture(tab) == ["6.3 N", "1,800 N", "249.6 m", "0.2 m"]
   expect not tab.overflows_horizontally(css("html"))
 }
@@ -183,7 +177,7 @@ test "on any phone, the picture's numbers can be read all through a lift" {
   tab = open_on_phone()
   tab.resize(each(320, 375, 740), 740)
   build_rough_chain(tab)
-  tab.type(part(:chain, "[name=grip]"), "Two fingers, 50 N")
+  set_grip(tab, :two_fingers)
   expect readable_in_picture(tab) == ["50 N", "1,800 N", "0 m", "0 m"]
   guess(tab, :chain, "It will rise")
   for (percent, numbers) in [

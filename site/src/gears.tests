@@ -4,7 +4,7 @@ import test_tabs { BrowserTab, css, open_tab }
 import ./geometry { polar }
 import ./helpers {
   build_chain, drag_along, guess, lifted, numbers_in, one_pixel, open_on_phone, part, point_to,
-  position, tap_at, words_in,
+  position, set_controls, tap_at, words_in,
 }
 
 with test_tabs
@@ -27,9 +27,9 @@ fn tap_each(tab: BrowserTab, places: [Point]) {
 
 test "choosing a gear that's in use swaps the two, and the ratio stays an exact fraction" {
   tab = open_tab("/")
-  tab.type(part(:gears, "[name=crank]"), "23")
+  set_controls(tab, :gears, [("crank", 23)])
   expect formula_of(tab) == "Ratio = 30 / 23 × 36 / 15 = 72 / 23 or ≈3.13"
-  tab.type(part(:gears, "[name=drum]"), "23")
+  set_controls(tab, :gears, [("drum", 23)])
   expect formula_of(tab) == "Ratio = 30 / 36 × 23 / 15 = 23 / 18 or ≈1.28"
   expect tab.value(part(:gears, "[name=crank]")) == "36"
   expect words_in(tab, :gears, ".first-pair") == "36 | 30"
@@ -43,7 +43,7 @@ test "a spare that's dragged onto the crank lifts the piano, and the crank can b
   drag_along(tab, :gears, [spare_of_10, crank_gear])
   expect formula_of(tab) == "Ratio = 30 / 10 × 36 / 15 = 36 / 5 or 7.2"
   guess(tab, :gears, "It will rise")
-  tab.type(part(:gears, "[name=pull]"), "100")
+  set_controls(tab, :gears, [("pull", 100)])
 
   // The hand has gone 144 cm around a circle of radius 40, which is 3.6 radians from its left.
   axle = point(305.8, 124.0)
@@ -92,10 +92,10 @@ test "an interrupted drag swaps nothing, even with a second finger down" {
 
 test "swapping two spares leaves the piano up, and asks for no new guess" {
   tab = open_tab("/")
-  tab.type(part(:gears, "[name=crank]"), "10")
+  set_controls(tab, :gears, [("crank", 10)])
   guess(tab, :chain, "It will stay")
   guess(tab, :gears, "It will rise")
-  tab.type(part(:gears, "[name=pull]"), "100")
+  set_controls(tab, :gears, [("pull", 100)])
   drag_along(tab, :gears, [point(280.0, 324.0), point(380.0, 324.0)])
   expect words_in(tab, :gears, ".spare") == "20 | 12 | 40 | 23"
   expect lifted(tab, :gears) == 20.0
@@ -113,7 +113,7 @@ test "a gear that was picked before starting over isn't swapped by the next tap"
 test "mounting the picked gear from a menu doesn't pick the one that it replaces" {
   tab = open_tab("/")
   tap_each(tab, [spare_of_10])
-  tab.type(part(:gears, "[name=crank]"), "10")
+  set_controls(tab, :gears, [("crank", 10)])
   expect words_in(tab, :gears, ".picked") == ""
 }
 
@@ -124,7 +124,7 @@ test "whichever gear is picked, no menu passes the pick to another" {
   for mount in Mount.all {
     tap_each(tab, [at])
     expect words_in(tab, :gears, ".picked") == "{teeth}"
-    tab.type(part(:chain, "[name={mount.name}]"), "10")
+    set_controls(tab, :chain, [(mount.name, 10)])
     expect tab.texts(part(:gears, ".picked")).all(picked => picked == "{teeth}")
     tab.click("Start over")
   }
@@ -166,7 +166,7 @@ fn mount_at_random(tab: BrowserTab, edit dice: random.Rng) -> Winch {
   var gearbox = machines.Gearbox()
   for mount in Mount.all {
     gearbox = gearbox.swapped(Int(mount), dice.below(8))
-    tab.type(part(:gears, "[name={mount.name}]"), "{gearbox.teeth(mount)}")
+    set_controls(tab, :gears, [(mount.name, gearbox.teeth(mount))])
   }
 
   Winch { gearbox, drum: drum_gear, wound: 0.0 }
@@ -224,7 +224,7 @@ test "a near miss of a small gear takes it, where no other is drawn" {
   expect outlined(tab) == "" and picked_by_click(tab, beside) == "10"
 
   // On the crank, the 10 is 88 left of the middle axle, and this is between two of its teeth.
-  tab.type(part(:gears, "[name=crank]"), "10")
+  set_controls(tab, :gears, [("crank", 10)])
   expect picked_by_click(tab, third_gear - point(88.0, -25.5)) == "10"
 }
 

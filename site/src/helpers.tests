@@ -1,7 +1,8 @@
 // Steps and questions that the page tests share. Each is about one figure.
 import test_tabs { BrowserTab, css, open_blank_tab, role }
 import ./geometry { Point, point, resting_ring_y }
-import ./machines { Machine, Mount }
+import ./machines { Mount }
+import ./rig { Grip }
 import ./workshop { Figure }
 
 pub fn open_on_phone() -> BrowserTab {
@@ -60,9 +61,22 @@ pub fn drag_along(tab: BrowserTab, figure: Figure, places: [Point]) {
   tab.pointer_up()
 }
 
-// Sets the figure's sliders and menus, each by its name.
+// Sets the figure's sliders and gear menus, each by its name.
 pub fn set_controls(tab: BrowserTab, figure: Figure, values: [(Str, Int)]) {
   for (name, value) in values { tab.type(part(figure, "[name={name}]"), "{value}") }
+}
+
+pub fn set_grip(tab: BrowserTab, grip: Grip) {
+  tab.type(part(:chain, "[name=grip]"), "{grip.title}, {grip.strength} N")
+}
+
+// The percentages are for each mesh, wheel and pivot.
+pub fn set_friction(tab: BrowserTab, gears: Int, pulleys: Int, lever: Int) {
+  set_controls(tab, :chain, [
+    ("friction-gears", gears),
+    ("friction-pulleys", pulleys),
+    ("friction-lever", lever),
+  ])
 }
 
 pub fn choose(tab: BrowserTab, title: Str) { tab.click(role(:tab, title)) }
@@ -71,6 +85,18 @@ pub fn choose(tab: BrowserTab, title: Str) { tab.click(role(:tab, title)) }
 pub fn build_chain(tab: BrowserTab, gears: [Int; 4], wheels: Int, long_arm: Int) {
   for mount in Mount.all { set_controls(tab, :chain, [(mount.name, gears[Int(mount)])]) }
   set_controls(tab, :chain, [("strands", wheels), ("pivot", long_arm)])
+}
+
+// This chain's ratio is 18/5 × 4 × 13, and friction adds 20%, 40% and 5% at its three stages.
+pub fn build_rough_chain(tab: BrowserTab) {
+  build_chain(tab, [20, 30, 15, 36], 4, 39)
+  set_friction(tab, 10, 10, 5)
+}
+
+// This chain's ratio is 12 × 8 × 13, with all the friction that the sliders allow.
+pub fn build_largest_chain(tab: BrowserTab) {
+  build_chain(tab, [10, 40, 12, 36], 8, 39)
+  set_friction(tab, 20, 20, 20)
 }
 
 // Guesses in the chain, and takes the pull straight to its end.
@@ -85,48 +111,6 @@ pub fn half_lift_every_piano(tab: BrowserTab) {
   for figure in Figure.all[1..] {
     guess(tab, figure, "It will rise")
     set_controls(tab, figure, [("pull", 50)])
-  }
-}
-
-pub fn use_whole_hand(tab: BrowserTab) {
-  tab.type(part(:chain, "[name=grip]"), "Whole hand, 300 N")
-}
-
-pub fn set_friction(tab: BrowserTab, gears: Int, pulleys: Int, lever: Int) {
-  set_controls(tab, :chain, [
-    ("friction-gears", gears),
-    ("friction-pulleys", pulleys),
-    ("friction-lever", lever),
-  ])
-}
-
-// This chain's ratio is 18/5 × 4 × 13, and friction adds 20%, 40% and 5% at its three stages.
-pub fn build_rough_chain(tab: BrowserTab) {
-  tab.type(part(:chain, "[name=strands]"), "4")
-  tab.type(part(:chain, "[name=pivot]"), "39")
-  tab.type(part(:chain, "[name=friction-gears]"), "10")
-  tab.type(part(:chain, "[name=friction-pulleys]"), "10")
-  tab.type(part(:chain, "[name=friction-lever]"), "5")
-}
-
-// This chain's ratio is 12 × 8 × 13, with all the friction that the sliders allow.
-pub fn build_largest_chain(tab: BrowserTab) {
-  for (name, value) in [
-    ("crank", "10"), ("second", "40"), ("third", "12"), ("strands", "8"), ("pivot", "39"),
-  ] {
-    tab.type(part(:chain, "[name={name}]"), value)
-  }
-
-  for machine in Machine.all {
-    tab.type(part(:chain, "[name=friction-{machine.name}]"), "20")
-  }
-}
-
-// Gives this machine 10% friction for each contact, and the others none.
-pub fn leave_friction_in(tab: BrowserTab, rubbing: Machine) {
-  for machine in Machine.all {
-    percent = if machine == rubbing { "10" } else { "0" }
-    tab.type(part(:chain, "[name=friction-{machine.name}]"), percent)
   }
 }
 

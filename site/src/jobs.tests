@@ -2,7 +2,7 @@ import test_tabs { BrowserTab, css, open_tab, role, wait }
 import ./geometry { floor_y, point, polar }
 import ./helpers {
   build_chain, build_rough_chain, choose, drag_along, guess, guess_and_finish, lifted, part,
-  position, set_controls, words_in,
+  position, set_controls, set_friction, set_grip, words_in,
 }
 
 with test_tabs
@@ -168,10 +168,8 @@ fn values(tab: BrowserTab, names: [Str]) -> Text {
 
 test "a job locks the grip and the friction, and hers come back with her machines as she left them" {
   tab = open_tab("/")
-  tab.type(part(:chain, "[name=grip]"), "Two fingers, 50 N")
-  set_controls(tab, :chain, [
-    ("friction-gears", 10), ("friction-pulleys", 10), ("friction-lever", 5),
-  ])
+  set_grip(tab, :two_fingers)
+  set_friction(tab, 10, 10, 5)
   choose(tab, "Showing off")
   expect values(tab, locked) == "one_finger 8 5 4"
   expect locked.all(name => tab.is_disabled(part(:chain, "[name={name}]")))

@@ -1,13 +1,14 @@
 import test_tabs { open_blank_tab, open_tab, wait }
 import ./helpers {
-  drag_along, guess, lifted, one_pixel, open_on_phone, part, point_to, position, words_in,
+  drag_along, guess, lifted, one_pixel, open_on_phone, part, point_to, position, set_controls,
+  words_in,
 }
 
 with test_tabs
 
 test "with the pivot half a metre away, the hand goes down 148 cm and the piano up 20" {
   tab = open_tab("/")
-  tab.type(part(:lever, "[name=pivot]"), "37")
+  set_controls(tab, :lever, [("pivot", 37)])
   expect words_in(tab, :lever, ".arm") == "3.7 m | 0.5 m"
   expect words_in(tab, :lever, ".formula")
     == "Ratio = 3.7 m on your side / 0.5 m on the piano’s = 37 / 5 or 7.4"
@@ -21,7 +22,7 @@ test "with the pivot half a metre away, the hand goes down 148 cm and the piano 
 
 test "a lever that only balances the piano leaves it on the floor" {
   tab = open_tab("/")
-  tab.type(part(:lever, "[name=pivot]"), "36")
+  set_controls(tab, :lever, [("pivot", 36)])
   guess(tab, :lever, "It will rise")
   wait(4s)
   expect words_in(tab, :lever, ".question h3") == "It only balances."
@@ -30,11 +31,11 @@ test "a lever that only balances the piano leaves it on the floor" {
 
 test "moving the pivot during a lift puts the piano down and asks again" {
   tab = open_tab("/")
-  tab.type(part(:lever, "[name=pivot]"), "39")
+  set_controls(tab, :lever, [("pivot", 39)])
   guess(tab, :lever, "It will stay")
   wait(1s)
   expect 0.0 < lifted(tab, :lever) < 20.0
-  tab.type(part(:lever, "[name=pivot]"), "38")
+  set_controls(tab, :lever, [("pivot", 38)])
   wait(1s)
   expect lifted(tab, :lever) == 0.0
   expect words_in(tab, :lever, ".question h3") == "Will the piano rise?"
@@ -43,7 +44,7 @@ test "moving the pivot during a lift puts the piano down and asks again" {
 test "with reduced motion, the piano is up at once" {
   tab = open_tab("/")
   tab.set_reduced_motion(true)
-  tab.type(part(:lever, "[name=pivot]"), "39")
+  set_controls(tab, :lever, [("pivot", 39)])
   guess(tab, :lever, "It will rise")
   expect lifted(tab, :lever) == 20.0
 }

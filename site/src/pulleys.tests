@@ -2,15 +2,15 @@ import math { tau }
 import test_tabs { open_tab, wait }
 import ./geometry { polar }
 import ./helpers {
-  drag_along, guess, lifted, numbers_in, open_on_phone, part, point_to, position, wheels_wrapped,
-  words_in,
+  drag_along, guess, lifted, numbers_in, open_on_phone, part, point_to, position, set_controls,
+  wheels_wrapped, words_in,
 }
 
 with test_tabs
 
 test "with seven strands, the hand pulls seven times as much rope as the piano rises" {
   tab = open_tab("/")
-  tab.type(part(:pulleys, "[name=strands]"), "7")
+  set_controls(tab, :pulleys, [("strands", 7)])
   expect words_in(tab, :pulleys, ".formula")
     == "Ratio = 7 strands holding the piano / 1 strand in your hand = 7"
   start = position(tab, :pulleys, ".hand")
@@ -59,7 +59,7 @@ test "however the rope is threaded, the pointer can go all around the knot witho
   set_time_limit(120s)
   strands = each(1..=most_strands)
   tab = open_tab("/")
-  tab.type(part(:pulleys, "[name=strands]"), "{strands}")
+  set_controls(tab, :pulleys, [("strands", strands)])
   center = ["cx", "cy"].flat_map(name => numbers_in(tab, :pulleys, ".knot", name))
   rim = List.filled_by(9, step => point(center[0], center[1]) + polar(10.0, F64(step) * tau / 8.0))
   drag_along(tab, :pulleys, rim)
@@ -69,9 +69,9 @@ test "however the rope is threaded, the pointer can go all around the knot witho
 test "a swipe from a wheel scrolls the page and keeps her lift, and a shaky tap threads it" {
   tab = open_on_phone()
   scene = part(:pulleys, ".scene")
-  tab.type(part(:pulleys, "[name=strands]"), "7")
+  set_controls(tab, :pulleys, [("strands", 7)])
   guess(tab, :pulleys, "It will rise")
-  tab.type(part(:pulleys, "[name=pull]"), "100")
+  set_controls(tab, :pulleys, [("pull", 100)])
 
   // On this screen, 184 of the room's units are 100 pixels.
   tab.finger_down(scene, 296.0, 47.0)

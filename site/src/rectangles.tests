@@ -11,14 +11,14 @@ fn size(tab: BrowserTab, selector: Str) -> List<F64> {
 
 test "a fifth of the force is a rectangle five times as tall" {
   tab = open_tab("/")
-  tab.type(part(:lever, "[name=pivot]"), "35")
+  set_controls(tab, :lever, [("pivot", 35)])
   expect size(tab, ".of-piano .whole") == [378.0, 24.0]
   expect size(tab, ".of-hand .whole") == [75.6, 120.0]
 }
 
 test "a lever that makes things worse still fits on the chart" {
   tab = open_tab("/")
-  tab.type(part(:lever, "[name=pivot]"), "14")
+  set_controls(tab, :lever, [("pivot", 14)])
   expect size(tab, ".of-piano .whole") == [189.0, 24.0]
   expect size(tab, ".of-hand .whole") == [378.0, 12.0]
 
@@ -51,9 +51,9 @@ test "the force and the hand's limit are hidden until the guess" {
 test "the rectangles fill as the work is done, and each attempt leaves a dot" {
   tab = open_tab("/")
   guess(tab, :lever, "It will stay")
-  tab.type(part(:lever, "[name=pivot]"), "39")
+  set_controls(tab, :lever, [("pivot", 39)])
   guess(tab, :lever, "It will stay")
-  tab.type(part(:lever, "[name=pull]"), "25")
+  set_controls(tab, :lever, [("pull", 25)])
   expect size(tab, ".of-piano .done") == [378.0, 6.0]
   expect size(tab, ".of-hand .done") == [29.08, 78.0]
   expect numbers_in(tab, :lever, ".tried:not(.rose)", "cy") == [352.0 - 48.0]
@@ -64,14 +64,14 @@ test "the rectangles fill as the work is done, and each attempt leaves a dot" {
 
 test "a try that was harder than the piano's weight still shows once the pivot has moved on" {
   tab = open_tab("/")
-  tab.type(part(:lever, "[name=pivot]"), "14")
+  set_controls(tab, :lever, [("pivot", 14)])
   guess(tab, :lever, "It will stay")
-  tab.type(part(:lever, "[name=pivot]"), "39")
+  set_controls(tab, :lever, [("pivot", 39)])
   chart = tab.bounding_box(part(:lever, ".rectangles svg"))
   expect tab.bounding_box(part(:lever, ".tried")).overlaps(chart)
   expect tab.count(part(:lever, "path.tried")) == 1
 
-  tab.type(part(:lever, "[name=pivot]"), "14")
+  set_controls(tab, :lever, [("pivot", 14)])
   expect numbers_in(tab, :lever, ".tried", "cx") == [52.0 + 378.0]
 }
 

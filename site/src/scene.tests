@@ -1,6 +1,7 @@
 import test_tabs { BrowserTab, open_tab, wait }
 import ./helpers {
-  drag_along, guess, lifted, open_on_phone, part, position, set_controls, wheels_wrapped, words_in,
+  build_chain, drag_along, guess, lifted, open_on_phone, part, position, set_controls, set_grip,
+  wheels_wrapped, words_in,
 }
 
 with test_tabs
@@ -38,10 +39,8 @@ test "a hand that only balances the piano doesn't ease off" {
 
 test "the longest forces fit on the sleeve, and in the picture, where the hand is furthest left" {
   tab = open_tab("/")
-  tab.type(part(:chain, "[name=grip]"), "Whole hand, 300 N")
-  set_controls(tab, :chain, [
-    ("crank", 23), ("second", 40), ("third", 30), ("strands", 1), ("pivot", 37),
-  ])
+  set_grip(tab, :whole_hand)
+  build_chain(tab, [23, 40, 30, 36], 1, 37)
   for (figure, percent) in [(Figure.lever, 50), (Figure.chain, 1)] {
     guess(tab, figure, "It will rise")
     set_controls(tab, figure, [("pull", percent)])

@@ -1,7 +1,7 @@
 // Plays random sessions on the page and on the model, and compares all that the page says.
 import random
 import test_tabs { BrowserTab, css, open_tab }
-import ./helpers { choose, guess, lifted, part, set_controls, words_in }
+import ./helpers { choose, guess, lifted, part, set_controls, set_friction, set_grip, words_in }
 import ./job { Job }
 import ./machines { Mount, Notch, Place, Strands }
 import ./model { Model, model_of }
@@ -51,15 +51,11 @@ fn Session.play(edit self, tab: BrowserTab, step: Step) {
     }
     :roughen(_) | :hold(_) if @setup.job is not none => return
     :roughen(friction) => {
-      set_controls(tab, :chain, [
-        ("friction-gears", friction.gears),
-        ("friction-pulleys", friction.pulleys),
-        ("friction-lever", friction.lever),
-      ])
+      set_friction(tab, friction.gears, friction.pulleys, friction.lever)
       @setup.friction = friction
     }
     :hold(grip) => {
-      tab.type(part(:chain, "[name=grip]"), "{grip.title}, {grip.strength} N")
+      set_grip(tab, grip)
       @setup.grip = grip
     }
     :pull(figure, expected, percent) => @pull(tab, figure, expected, percent)

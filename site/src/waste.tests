@@ -1,7 +1,7 @@
 import test_tabs { BoundingBox, BrowserTab, css, open_tab, wait }
 import ./helpers {
-  build_chain, build_rough_chain, choose, guess, guess_and_finish, leave_friction_in, numbers_in,
-  open_on_phone, part, set_controls, set_friction, use_whole_hand, words_in,
+  build_chain, build_rough_chain, choose, guess, guess_and_finish, numbers_in, open_on_phone, part,
+  set_controls, set_friction, set_grip, words_in,
 }
 import ./machines { Notch, Strands, Train }
 import ./rig { Friction, Grip }
@@ -28,27 +28,27 @@ test "the diagram shows each stage's loss to scale, and marks the largest" {
 test "stages that tie share the blame, and without friction there's none" {
   tab = open_tab("/")
   build_rough_chain(tab)
-  tab.type(part(:chain, "[name=strands]"), "5")
-  tab.type(part(:chain, "[name=friction-pulleys]"), "5")
+  set_controls(tab, :chain, [("strands", 5)])
+  set_friction(tab, 10, 5, 5)
   expect words_in(tab, :chain, ".blame").starts_with(
     "In a full lift, the gears and the pulleys would tie for the biggest loss: 94.5 J each."
   )
   expect tab.count(part(:chain, ".worst")) == 2 and tab.count(part(:chain, ".blamed")) == 2
 
-  for machine in Machine.all {
-    tab.type(part(:chain, "[name=friction-{machine.name}]"), "0")
-  }
-
+  set_friction(tab, 0, 0, 0)
   expect words_in(tab, :chain, ".blame").starts_with("With no friction")
   expect tab.count(part(:chain, ":is(.worst, .blamed, .leak)")) == 0
 }
 
 test "a stage that's the only one to rub is named and marked" {
   // The page opens with two meshes, two wheels and one pivot.
-  (rubbing, lost, share, put_in) =
-    each((Machine.gears, 72, 17, 432), (Machine.pulleys, 72, 17, 432), (Machine.lever, 36, 9, 396))
+  (rubbing, (per_mesh, per_wheel, per_pivot), lost, share, put_in) = each(
+    (Machine.gears, (10, 0, 0), 72, 17, 432),
+    (Machine.pulleys, (0, 10, 0), 72, 17, 432),
+    (Machine.lever, (0, 0, 10), 36, 9, 396),
+  )
   tab = open_tab("/")
-  leave_friction_in(tab, rubbing)
+  set_friction(tab, per_mesh, per_wheel, per_pivot)
   expect words_in(tab, :chain, ".blame")
     == "In a full lift, the {rubbing.name} would lose the most: {lost} J. "
       + "In all, {lost} J of the {put_in} J put in would turn into heat."
@@ -60,16 +60,14 @@ test "losses that only match once they're rounded aren't called a tie" {
   tab = open_tab("/")
 
   // The lever loses 43.2 J, and the gears 43.1424 J.
-  set_controls(tab, :chain, [
-    ("strands", 7), ("friction-gears", 5), ("friction-pulleys", 1), ("friction-lever", 12),
-  ])
+  set_controls(tab, :chain, [("strands", 7)])
+  set_friction(tab, 5, 1, 12)
   expect words_in(tab, :chain, ":is(.worst, .blamed) .label")
     == "Lever | 43.2 J of heat | 9% | most wasteful"
 
   // The pulleys lose 3.636 J, and the lever 3.6 J.
-  set_controls(tab, :chain, [
-    ("strands", 1), ("friction-gears", 0), ("friction-pulleys", 1), ("friction-lever", 1),
-  ])
+  set_controls(tab, :chain, [("strands", 1)])
+  set_friction(tab, 0, 1, 1)
   expect words_in(tab, :chain, ".blame")
     == "In a full lift, the pulleys would lose the most: 3.6 J. Rounding makes another look as big. "
       + "In all, 7.2 J of the 367.2 J put in would turn into heat."
@@ -90,10 +88,8 @@ test "the table follows the pull from hand to piano, and holds the forces back u
 
 test "the weakest, roughest chain has the largest numbers, and none of them overflows" {
   tab = open_tab("/")
-  set_controls(tab, :chain, [
-    ("crank", 40), ("second", 10), ("third", 36), ("drum", 12), ("strands", 8), ("pivot", 14),
-    ("friction-gears", 20), ("friction-pulleys", 20), ("friction-lever", 20),
-  ])
+  build_chain(tab, [40, 10, 36, 12], 8, 14)
+  set_friction(tab, 20, 20, 20)
   guess(tab, :chain, "It will stay")
 
   // The ratio is 1/3, so it takes 5,400 N times 1.4 × 2.6 × 1.2.
@@ -114,7 +110,7 @@ test "heat that hasn't been made is told as what a full lift would lose" {
   expect words_in(tab, :chain, telling) == would_lose
 
   // Two fingers can lift it, which the words mustn't give away.
-  tab.type(part(:chain, "[name=grip]"), "Two fingers, 50 N")
+  set_grip(tab, :two_fingers)
   expect words_in(tab, :chain, telling) == would_lose
   guess(tab, :chain, "It will rise")
   wait(1s)
@@ -230,7 +226,7 @@ fn expect_type_of_12_pixels(tab: BrowserTab) {
 
 test "at 375 pixels, a wasteful chain's diagram can be read" {
   tab = open_on_phone()
-  use_whole_hand(tab)
+  set_grip(tab, :whole_hand)
   set_controls(tab, :chain, [("strands", 6)])
   set_friction(tab, 20, 20, 20)
   guess_and_finish(tab, "It will rise")
