@@ -1,8 +1,8 @@
 import test_tabs { BrowserTab, open_blank_tab, open_tab, wait }
 import ./geometry { point }
 import ./helpers {
-  choose, drag_along, guess, guess_and_finish, lifted, numbers_in, open_on_phone, part, position,
-  set_controls, set_friction, set_grip, words_in,
+  account_amounts, account_shares, choose, drag_along, guess, guess_and_finish, lifted, numbers_in,
+  open_on_phone, part, position, set_controls, set_friction, set_grip, words_in,
 }
 
 with test_tabs
@@ -47,7 +47,7 @@ test "pulling again starts from the floor, and pressing twice is no faster" {
   wait(2s)
   expect 10.0 < lifted(tab, :lever) < 16.0
   wait(2s)
-  expect words_in(tab, :lever, ".term b") == "360 J | 360 J | 0 J"
+  expect account_amounts(tab, :lever) == "360 J | 360 J | 0 J"
 }
 
 test "the hand can be dragged only after a guess" {
@@ -67,7 +67,7 @@ test "dragging a hand that's too weak does no work" {
   guess(tab, :lever, "It will stay")
   drag_hand_down(tab, 100.0)
   expect lifted(tab, :lever) == 0.0
-  expect words_in(tab, :lever, ".term b") == "0 J | 0 J | 0 J"
+  expect account_amounts(tab, :lever) == "0 J | 0 J | 0 J"
   expect words_in(tab, :lever, ".idle")
     == "However hard you pull, no work is done until something moves."
 }
@@ -115,31 +115,30 @@ test "a finger drags the hand and not the page, and can then take the pivot" {
   expect words_in(tab, :lever, ".arm") == "3.7 m | 0.5 m"
 }
 
-fn amounts(tab: BrowserTab) -> Text { words_in(tab, :chain, ".term b") }
-fn shares(tab: BrowserTab) -> Text { words_in(tab, :chain, ".term .share") }
-
 test "the chain's account has no shares before a guess, or if the piano stays" {
   tab = open_tab("/")
-  expect amounts(tab) == "0 J | 0 J | 0 J | 0 J | 0 J" and shares(tab) == ""
+  expect account_amounts(tab, :chain) == "0 J | 0 J | 0 J | 0 J | 0 J"
+  expect account_shares(tab, :chain) == ""
   guess(tab, :chain, "It will stay")
   expect words_in(tab, :chain, ".badge") == "You guessed right"
-  expect amounts(tab) == "0 J | 0 J | 0 J | 0 J | 0 J" and shares(tab) == ""
+  expect account_amounts(tab, :chain) == "0 J | 0 J | 0 J | 0 J | 0 J"
+  expect account_shares(tab, :chain) == ""
 }
 
 test "the shares hold still through a pull, and go when the piano is back on the floor" {
   tab = open_tab("/")
   set_grip(tab, :whole_hand)
   guess_and_finish(tab, "It will rise")
-  expect amounts(tab) == "477.7 J | 360 J | 65.9 J | 37.4 J | 14.4 J"
-  expect shares(tab) == "100% | 75% | 14% | 8% | 3%"
+  expect account_amounts(tab, :chain) == "477.7 J | 360 J | 65.9 J | 37.4 J | 14.4 J"
+  expect account_shares(tab, :chain) == "100% | 75% | 14% | 8% | 3%"
   expect words_in(tab, :chain, ".efficiency b") == "≈75.4%"
 
   set_controls(tab, :chain, [("pull", 1)])
-  expect amounts(tab) == "4.8 J | 3.6 J | 0.7 J | 0.4 J | 0.1 J"
-  expect shares(tab) == "100% | 75% | 14% | 8% | 3%"
+  expect account_amounts(tab, :chain) == "4.8 J | 3.6 J | 0.7 J | 0.4 J | 0.1 J"
+  expect account_shares(tab, :chain) == "100% | 75% | 14% | 8% | 3%"
 
   set_controls(tab, :chain, [("pull", 0)])
-  expect shares(tab) == ""
+  expect account_shares(tab, :chain) == ""
 }
 
 test "only the chain's account has shares, and a change of machine takes them away" {
@@ -148,23 +147,23 @@ test "only the chain's account has shares, and a change of machine takes them aw
   set_controls(tab, :chain, [("strands", 5)])
   set_friction(tab, 0, 5, 0)
   guess_and_finish(tab, "It will rise")
-  expect amounts(tab) == "450 J | 360 J | 0 J | 90 J | 0 J"
-  expect shares(tab) == "100% | 80% | 0% | 20% | 0%"
+  expect account_amounts(tab, :chain) == "450 J | 360 J | 0 J | 90 J | 0 J"
+  expect account_shares(tab, :chain) == "100% | 80% | 0% | 20% | 0%"
 
   set_controls(tab, :lever, [("pivot", 39)])
   guess(tab, :lever, "It will rise")
   set_controls(tab, :lever, [("pull", 100)])
   expect words_in(tab, :lever, ".equation")
     == "360 J put in = 360 J delivered + 0 J lost to friction"
-  expect shares(tab) == ""
+  expect account_shares(tab, :chain) == ""
 }
 
 test "a job without friction delivers all of the work, even if it stops short" {
   tab = open_tab("/")
   choose(tab, "Onto the trolley")
   guess_and_finish(tab, "It will stop short")
-  expect amounts(tab) == "300 J | 300 J | 0 J | 0 J | 0 J"
-  expect shares(tab) == "100% | 100% | 0% | 0% | 0%"
+  expect account_amounts(tab, :chain) == "300 J | 300 J | 0 J | 0 J | 0 J"
+  expect account_shares(tab, :chain) == "100% | 100% | 0% | 0% | 0%"
 }
 
 test "the account keeps its height when the shares come" {

@@ -1,7 +1,7 @@
 import test_tabs { css, open_tab, wait }
 import ./helpers {
-  build_largest_chain, drag_along, guess, guess_and_finish, lifted, part, position, set_controls,
-  set_grip, words_in,
+  account_amounts, build_largest_chain, drag_along, guess, guess_and_finish, lifted, part, position,
+  set_controls, set_grip, words_in,
 }
 import ./workshop { Figure }
 
@@ -111,7 +111,7 @@ test "the longest, roughest chain fits on a phone" {
   tab.resize(360, 740)
   build_largest_chain(tab)
   guess_and_finish(tab, "It will rise")
-  expect words_in(tab, :chain, ".term b") == "1,572.5 J | 360 J | 449.3 J | 691.2 J | 72 J"
+  expect account_amounts(tab, :chain) == "1,572.5 J | 360 J | 449.3 J | 691.2 J | 72 J"
   expect not tab.overflows_horizontally(css("html"))
   expect not tab.overflows_horizontally(part(:chain, ".sheet"))
   table = tab.bounding_box(css("table"))
@@ -144,5 +144,5 @@ test "rounded work is marked in a record, but not in the account" {
   build_largest_chain(tab)
   guess_and_finish(tab, "It will rise")
   expect tab.texts(css(".lifted")) == ["Chain 249.6 m × 6.3 N = ≈1,572.5 J One finger"]
-  expect words_in(tab, :chain, ".term b") == "1,572.5 J | 360 J | 449.3 J | 691.2 J | 72 J"
+  expect account_amounts(tab, :chain) == "1,572.5 J | 360 J | 449.3 J | 691.2 J | 72 J"
 }

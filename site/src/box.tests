@@ -1,6 +1,6 @@
 import test_tabs { BrowserTab, css, open_tab }
 import ./helpers {
-  build_chain, choose, guess, numbers_in, open_on_phone, part, set_controls, words_in,
+  build_chain, choose, guess, is_within, numbers_in, open_on_phone, part, set_controls, words_in,
 }
 
 with test_tabs
@@ -65,8 +65,7 @@ test "on a phone, the tallest and widest rectangles are cut off and marked, insi
     expect words_in(tab, :chain, ".cut-off") == "cut off"
     chart = tab.bounding_box(css(".box-chart svg"))
     for drawn in tab.bounding_boxes(css(".box-chart :is(rect, path, text):not(.stripe)")) {
-      expect chart.x <= drawn.x and drawn.x + drawn.width <= chart.x + chart.width
-      expect chart.y <= drawn.y and drawn.y + drawn.height <= chart.y + chart.height
+      expect is_within(drawn, chart)
     }
 
     expect not tab.overflows_horizontally(css("html"))

@@ -1,8 +1,9 @@
 import math { pi }
 import test_tabs { BrowserTab, css, open_tab, wait }
 import ./helpers {
-  build_chain, build_largest_chain, build_rough_chain, guess, guess_and_finish, lifted, numbers_in,
-  open_on_phone, part, position, set_controls, set_friction, set_grip, wheels_wrapped, words_in,
+  account_amounts, account_shares, build_chain, build_largest_chain, build_rough_chain, guess,
+  guess_and_finish, lifted, numbers_in, open_on_phone, part, position, set_controls, set_friction,
+  set_grip, wheels_wrapped, words_in,
 }
 
 with test_tabs
@@ -57,9 +58,9 @@ test "the account adds up all the way through a lift" {
   guess(tab, :chain, "It will rise")
   for _ in 0..16 {
     wait(500ms)
-    tenths = tab.texts(part(:chain, ".term b")).map(in_tenths)
+    tenths = account_amounts(tab, :chain).split_text(" | ").map(in_tenths)
     expect tenths.size == 5 and tenths[0] == tenths[1..].sum()
-    expect words_in(tab, :chain, ".term .share") == "100% | 57% | 16% | 24% | 3%"
+    expect account_shares(tab, :chain) == "100% | 57% | 16% | 24% | 3%"
   }
 
   expect words_in(tab, :chain, ".equation")
@@ -68,7 +69,7 @@ test "the account adds up all the way through a lift" {
   expect words_in(tab, :chain, ".floor-note") == "Lifted 0.2 m | Pulled 37.44 m"
 }
 
-fn in_tenths(amount: Text) -> Int {
+fn in_tenths(amount: Str) -> Int {
   number = amount.cut(' ').0.to_float() else panic("the amount isn't a number")
   (number * 10.0).round().to_int_clamped()
 }

@@ -1,5 +1,5 @@
 // Steps and questions that the page tests share. Each is about one figure.
-import test_tabs { BrowserTab, css, open_blank_tab, role }
+import test_tabs { BoundingBox, BrowserTab, css, open_blank_tab, role }
 import ./geometry { Point, point, resting_ring_y }
 import ./machines { Mount }
 import ./rig { Grip }
@@ -23,6 +23,19 @@ pub fn words_in(tab: BrowserTab, figure: Figure, selector: Str) -> Text {
   tab.texts(part(figure, selector)).join(" | ")
 }
 
+// These four read the work put in, the work delivered, and then each loss.
+pub fn account_amounts(tab: BrowserTab, figure: Figure) -> Text { words_in(tab, figure, ".term b") }
+
+pub fn account_shares(tab: BrowserTab, figure: Figure) -> Text {
+  words_in(tab, figure, ".term .share")
+}
+
+pub fn diagram_amounts(tab: BrowserTab) -> Text {
+  words_in(tab, :chain, ".diagram :is(.inside, .captions span:first-child)")
+}
+
+pub fn diagram_shares(tab: BrowserTab) -> Text { words_in(tab, :chain, ".diagram .share") }
+
 // Reads where something is drawn from its transform, which begins "translate(X Y)".
 pub fn position(tab: BrowserTab, figure: Figure, selector: Str) -> Point {
   numbers = numbers_in(tab, figure, selector, "transform")
@@ -37,6 +50,13 @@ pub fn numbers_in(tab: BrowserTab, figure: Figure, selector: Str, attribute: Str
 // How many centimetres above the floor the piano is drawn.
 pub fn lifted(tab: BrowserTab, figure: Figure) -> F64 {
   resting_ring_y - position(tab, figure, ".piano").y
+}
+
+pub fn is_within(inner: BoundingBox, outer: BoundingBox) -> Bool {
+  outer.x <= inner.x
+    and inner.x + inner.width <= outer.x + outer.width
+    and outer.y <= inner.y
+    and inner.y + inner.height <= outer.y + outer.height
 }
 
 // How many of the room's units one of the screen's pixels spans.

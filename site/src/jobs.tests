@@ -1,8 +1,8 @@
 import test_tabs { BrowserTab, css, open_tab, role, wait }
 import ./geometry { floor_y, point, polar }
 import ./helpers {
-  build_chain, build_rough_chain, choose, drag_along, guess, guess_and_finish, lifted, part,
-  position, set_controls, set_friction, set_grip, words_in,
+  account_amounts, build_chain, build_rough_chain, choose, drag_along, guess, guess_and_finish,
+  lifted, part, position, set_controls, set_friction, set_grip, words_in,
 }
 
 with test_tabs
@@ -14,7 +14,6 @@ fn open_job(title: Str) -> BrowserTab {
 }
 
 fn advice(tab: BrowserTab) -> Text { words_in(tab, :chain, ".explanation strong") }
-fn account(tab: BrowserTab) -> Text { words_in(tab, :chain, ".term b") }
 fn answer(tab: BrowserTab) -> Text { words_in(tab, :chain, ".question :is(h3, .badge)") }
 
 test "the page opens in free play, and each job shows its terms, its piano and its height" {
@@ -49,13 +48,13 @@ test "a pull that's too long stops short, and the account has the work really do
   expect tab.texts(part(:chain, "td"))[..4] == ["Hand on crank", "≈166.67 N", "2.16 m", "360 J"]
   expect words_in(tab, :chain, ":is(.floor-note, .strength)")
     == "Lifted 0.125 m | Pulled 1.8 m | ≈166.67 N"
-  expect account(tab) == "300 J | 300 J | 0 J | 0 J | 0 J"
+  expect account_amounts(tab, :chain) == "300 J | 300 J | 0 J | 0 J | 0 J"
   expect lifted(tab, :chain) == 12.5 and tab.count(part(:chain, ".note")) == 0
   expect tab.value(part(:chain, "[name=pull]")) == "100"
 
   set_controls(tab, :chain, [("pull", 50)])
   expect words_in(tab, :chain, ".floor-note") == "Lifted 0.0625 m | Pulled 0.9 m"
-  expect account(tab) == "150 J | 150 J | 0 J | 0 J | 0 J"
+  expect account_amounts(tab, :chain) == "150 J | 150 J | 0 J | 0 J | 0 J"
 }
 
 // The crank's arm is 40 cm, so each radian is 0.4 m of the pull.
@@ -100,7 +99,7 @@ test "a piano that only just stops short isn't printed as getting there" {
     .contains("hangs at ≈0.1499 m. A full lift of 0.15 m needs a pull of ≈1.801 m.")
   expect words_in(tab, :chain, ".floor-note") == "Lifted ≈0.1499 m | Pulled 1.8 m"
   expect tab.texts(part(:chain, "td"))[2] == "≈1.801 m"
-  expect account(tab) == "359.9 J | 359.9 J | 0 J | 0 J | 0 J"
+  expect account_amounts(tab, :chain) == "359.9 J | 359.9 J | 0 J | 0 J | 0 J"
 
   tab.resize(375, 740)
   expect words_in(tab, :chain, ".readings b") == "≈199.94 N | 2,400 N | 1.8 m | ≈0.1499 m"
@@ -114,7 +113,7 @@ test "partway through a pull that stops short, each amount is rounded in its own
   expect answer(tab) == "It stops short. | You guessed right"
   expect words_in(tab, :chain, ":is(.floor-note, .strength)")
     == "Lifted ≈0.03637 m | Pulled 5.92 m | ≈39.17 N"
-  expect account(tab) == "231.9 J | 174.6 J | 21.1 J | 27.5 J | 8.7 J"
+  expect account_amounts(tab, :chain) == "231.9 J | 174.6 J | 21.1 J | 27.5 J | 8.7 J"
   expect words_in(tab, :chain, ".box-chart .of-hand")
     == "The pull that a full lift takes ≈39.17 N × ≈16.278 m = ≈637.6 J"
   expect words_in(tab, :chain, ".efficiency")
@@ -127,7 +126,7 @@ test "rusty wheels need fewer wheels, and only a full lift's losses are told as 
   set_controls(tab, :chain, [("pivot", 39), ("strands", 3)])
   guess_and_finish(tab, "It will stop short")
   expect words_in(tab, :chain, ".floor-note") == "Lifted ≈0.07835 m | Pulled 11 m"
-  expect account(tab) == "239.4 J | 141 J | 9.2 J | 86.4 J | 2.8 J"
+  expect account_amounts(tab, :chain) == "239.4 J | 141 J | 9.2 J | 86.4 J | 2.8 J"
   expect advice(tab)
     == "No ratio alone will do: a full lift would take 611 J, and your strength times the longest "
       + "pull is only 550 J. Each wheel rubs, so try fewer wheels."
@@ -142,7 +141,7 @@ test "rusty wheels need fewer wheels, and only a full lift's losses are told as 
   guess_and_finish(tab, "It will get there")
   expect words_in(tab, :chain, ":is(.floor-note, .strength)")
     == "Lifted 0.2 m | Pulled 9.36 m | 48.96 N"
-  expect account(tab) == "458.3 J | 360 J | 17.7 J | 73.4 J | 7.2 J"
+  expect account_amounts(tab, :chain) == "458.3 J | 360 J | 17.7 J | 73.4 J | 7.2 J"
   expect words_in(tab, :chain, ".blame").ends_with("of the 458.3 J put in turns into heat.")
 }
 
@@ -179,7 +178,7 @@ test "a job locks the grip and the friction, and hers come back with her machine
   expect words_in(tab, :chain, ":is(.floor-note, .strength)")
     == "Lifted ≈0.03205 m | Pulled 40 m | ≈2.71 N"
   expect words_in(tab, :chain, ".explanation").contains("needs a pull of 149.76 m.")
-  expect account(tab) == "108.3 J | 64.1 J | 15 J | 26.6 J | 2.6 J"
+  expect account_amounts(tab, :chain) == "108.3 J | 64.1 J | 15 J | 26.6 J | 2.6 J"
 
   choose(tab, "Free play")
   expect words_in(tab, :chain, ".weight") == "1,800 N" and lifted(tab, :chain) == 0.0

@@ -1,6 +1,6 @@
 import random
 import test_tabs { BrowserTab, css, open_tab }
-import ./helpers { guess, numbers_in, part, set_controls, words_in }
+import ./helpers { guess, is_within, numbers_in, part, set_controls, words_in }
 import ./machines { Mount, gear_set }
 
 with test_tabs
@@ -78,8 +78,7 @@ test "a try that was harder than the piano's weight still shows once the pivot h
 fn expect_all_on_chart(tab: BrowserTab, figure: Figure) {
   chart = tab.bounding_box(part(figure, ".rectangles svg"))
   for box in tab.bounding_boxes(part(figure, ".rectangles :is(rect, circle, path, text)")) {
-    expect chart.x <= box.x and box.x + box.width <= chart.x + chart.width
-    expect chart.y <= box.y and box.y + box.height <= chart.y + chart.height
+    expect is_within(box, chart)
   }
 }
 

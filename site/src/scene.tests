@@ -1,7 +1,7 @@
 import test_tabs { BrowserTab, open_tab, wait }
 import ./helpers {
-  build_chain, drag_along, guess, lifted, open_on_phone, part, position, set_controls, set_grip,
-  wheels_wrapped, words_in,
+  build_chain, drag_along, guess, is_within, lifted, open_on_phone, part, position, set_controls,
+  set_grip, wheels_wrapped, words_in,
 }
 
 with test_tabs
@@ -46,8 +46,7 @@ test "the longest forces fit on the sleeve, and in the picture, where the hand i
     set_controls(tab, figure, [("pull", percent)])
     expect words_in(tab, figure, ".hand text").char_count() == "≈299.99 N".char_count()
     boxes = [".scene", ".sleeve", ".hand text"].map(name => tab.bounding_box(part(figure, name)))
-    expect boxes[0].x <= boxes[1].x <= boxes[2].x
-    expect boxes[2].x + boxes[2].width <= boxes[1].x + boxes[1].width
+    expect is_within(boxes[1], boxes[0]) and is_within(boxes[2], boxes[1])
   }
 }
 
@@ -60,9 +59,7 @@ test "on a phone, the many digits of a lift that has just begun stay in the pict
   drag_along(tab, :lever, [hand, hand + point(0.0, 30.0)])
   expect words_in(tab, :lever, ".floor-note").starts_with("Lifted ≈0.02")
   scene = tab.bounding_box(part(:lever, ".scene"))
-  for note in tab.bounding_boxes(part(:lever, ".floor-note")) {
-    expect scene.x <= note.x and note.x + note.width <= scene.x + scene.width
-  }
+  for note in tab.bounding_boxes(part(:lever, ".floor-note")) { expect is_within(note, scene) }
 }
 
 test "a pull plays on through a pinch on its hand, and stops at a tap" {

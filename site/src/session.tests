@@ -1,7 +1,10 @@
 // Plays random sessions on the page and on the model, and compares all that the page says.
 import random
 import test_tabs { BrowserTab, css, open_tab }
-import ./helpers { choose, guess, lifted, part, set_controls, set_friction, set_grip, words_in }
+import ./helpers {
+  account_amounts, account_shares, choose, diagram_shares, guess, lifted, part, set_controls,
+  set_friction, set_grip, words_in,
+}
 import ./job { Job }
 import ./machines { Mount, Notch, Place, Strands }
 import ./model { Model, model_of }
@@ -149,9 +152,9 @@ fn Session.check_lift(self, tab: BrowserTab, figure: Figure) {
   expect tab.is_visible(part(figure, ".playback")) == (has_guessed and model.rises())
   expect (tab.count(part(figure, ".straining")) == 1) == (has_guessed and not model.rises())
   if figure != :bare {
-    expect tab.texts(part(figure, ".term b")) == model.account(percent)
+    expect account_amounts(tab, figure) == model.account(percent).join(" | ")
     shares: List<Text> = if figure == :chain and percent > 0 { model.shares() } else { [] }
-    expect tab.texts(part(figure, ".term .share")) == shares
+    expect account_shares(tab, figure) == shares.join(" | ")
   }
 
   if figure is :lever | :pulleys | :gears {
@@ -164,7 +167,7 @@ fn Session.check_lift(self, tab: BrowserTab, figure: Figure) {
 fn Session.check_waste(self, tab: BrowserTab) {
   model = model_of(@setup, :chain)
   expect words_in(tab, :chain, ".blame") == model.blame(@answers.has(:chain))
-  expect tab.texts(part(:chain, ".diagram .share")) == model.shares()
+  expect diagram_shares(tab) == model.shares().join(" | ")
   expect tab.texts(part(:chain, ".rounding")) == model.rounding_notes()
   cells = tab.texts(part(:chain, "td"))
   for stage in 0..4 {

@@ -1,8 +1,8 @@
 import test_tabs { BrowserTab, css, open_tab, wait }
 import ./geometry { point }
 import ./helpers {
-  choose, guess, half_lift_every_piano, lifted, open_on_phone, part, set_controls, wheels_wrapped,
-  words_in,
+  account_amounts, choose, guess, half_lift_every_piano, lifted, open_on_phone, part, set_controls,
+  wheels_wrapped, words_in,
 }
 import ./workshop { Figure }
 
@@ -29,7 +29,7 @@ test "a swipe from the wheels' slider keeps her lift, a tap sets it, and it foll
   swipe_up_from(tab, slider)
   expect wheels_wrapped(tab, :pulleys) == 8 and tab.value(slider) == "8"
   expect lifted(tab, :pulleys) == 20.0
-  expect words_in(tab, :pulleys, ".term b") == "360 J | 360 J | 0 J"
+  expect account_amounts(tab, :pulleys) == "360 J | 360 J | 0 J"
   expect words_in(tab, :pulleys, ".question h3") == "It rises!"
 
   tab.finger_down(slider, 50.0, middle_y)

@@ -1,7 +1,8 @@
 import test_tabs { BoundingBox, BrowserTab, css, open_tab, wait }
 import ./helpers {
-  build_chain, build_rough_chain, choose, guess, guess_and_finish, numbers_in, open_on_phone, part,
-  set_controls, set_friction, set_grip, words_in,
+  account_amounts, account_shares, build_chain, build_rough_chain, choose, diagram_amounts,
+  diagram_shares, guess, guess_and_finish, is_within, numbers_in, open_on_phone, part, set_controls,
+  set_friction, set_grip, words_in,
 }
 import ./machines { Notch, Strands, Train }
 import ./rig { Friction, Grip }
@@ -147,19 +148,12 @@ test "the smallest force of all multiplies out too" {
   expect_rows_multiply_out(rig)
 }
 
-// These are in the account's order: put in, delivered, gears, pulleys and lever.
-fn amounts(tab: BrowserTab) -> Text {
-  words_in(tab, :chain, ".diagram :is(.inside, .captions span:first-child)")
-}
-
-fn shares(tab: BrowserTab) -> Text { words_in(tab, :chain, ".diagram .share") }
-
 test "the diagram has its shares before the guess, and keeps them if the piano stays" {
   tab = open_tab("/")
   for has_guessed in [false, true] {
     if has_guessed { guess(tab, :chain, "It will stay") }
-    expect amounts(tab) == "477.7 J | 360 J | 65.9 J | 37.4 J | 14.4 J"
-    expect shares(tab) == "100% | 75% | 14% | 8% | 3%"
+    expect diagram_amounts(tab) == "477.7 J | 360 J | 65.9 J | 37.4 J | 14.4 J"
+    expect diagram_shares(tab) == "100% | 75% | 14% | 8% | 3%"
   }
 }
 
@@ -169,21 +163,14 @@ test "a pull that stops short has a full lift's shares, and each job has its own
   build_chain(tab, [20, 30, 15, 36], 3, 39)
   guess_and_finish(tab, "It will stop short")
   expect words_in(tab, :chain, ".question h3") == "It stops short."
-  expect words_in(tab, :chain, ".term b") == "239.4 J | 141 J | 9.2 J | 86.4 J | 2.8 J"
-  expect amounts(tab) == "611 J | 360 J | 23.5 J | 220.3 J | 7.2 J"
-  expect words_in(tab, :chain, ".term .share") == "100% | 59% | 4% | 36% | 1%"
-  expect shares(tab) == "100% | 59% | 4% | 36% | 1%"
+  expect account_amounts(tab, :chain) == "239.4 J | 141 J | 9.2 J | 86.4 J | 2.8 J"
+  expect diagram_amounts(tab) == "611 J | 360 J | 23.5 J | 220.3 J | 7.2 J"
+  expect account_shares(tab, :chain) == "100% | 59% | 4% | 36% | 1%"
+  expect diagram_shares(tab) == "100% | 59% | 4% | 36% | 1%"
 
   choose(tab, "The concert grand")
-  expect words_in(tab, :chain, ".term .share") == ""
-  expect shares(tab) == "100% | 75% | 9% | 12% | 4%"
-}
-
-fn is_within(inner: BoundingBox, outer: BoundingBox) -> Bool {
-  outer.x <= inner.x
-    and inner.x + inner.width <= outer.x + outer.width
-    and outer.y <= inner.y
-    and inner.y + inner.height <= outer.y + outer.height + 0.01
+  expect account_shares(tab, :chain) == ""
+  expect diagram_shares(tab) == "100% | 75% | 9% | 12% | 4%"
 }
 
 fn middle_of(box: BoundingBox) -> F64 { box.x + box.width / 2.0 }
@@ -230,8 +217,8 @@ test "at 375 pixels, a wasteful chain's diagram can be read" {
   set_controls(tab, :chain, [("strands", 6)])
   set_friction(tab, 20, 20, 20)
   guess_and_finish(tab, "It will rise")
-  expect words_in(tab, :chain, ".term b") == "1,330.6 J | 360 J | 380.2 J | 518.4 J | 72 J"
-  expect words_in(tab, :chain, ".term .share") == "100% | 27% | 29% | 39% | 5%"
+  expect account_amounts(tab, :chain) == "1,330.6 J | 360 J | 380.2 J | 518.4 J | 72 J"
+  expect account_shares(tab, :chain) == "100% | 27% | 29% | 39% | 5%"
   expect tab.texts(part(:chain, ".diagram .label")) == [
     "Put in", "1,330.6 J", "100%", "Gears", "Pulleys", "Lever", "Delivered", "360 J", "27%",
     "380.2 J of heat", "29%", "518.4 J of heat", "39%", "most wasteful", "72 J of heat", "5%",
@@ -258,11 +245,11 @@ fn rounding(tab: BrowserTab) -> Text { words_in(tab, :chain, ".rounding") }
 
 test "a share that isn't the nearest is explained in a job, before the guess and after it" {
   tab = open_tab("/")
-  expect shares(tab) == "100% | 75% | 14% | 8% | 3%" and rounding(tab) == ""
+  expect diagram_shares(tab) == "100% | 75% | 14% | 8% | 3%" and rounding(tab) == ""
   choose(tab, "Rusty wheels")
   for has_guessed in [false, true] {
     if has_guessed { guess(tab, :chain, "It will stay") }
-    expect shares(tab) == "100% | 67% | 4% | 28% | 1%"
+    expect diagram_shares(tab) == "100% | 67% | 4% | 28% | 1%"
     expect rounding(tab) == "The pulleys’ share was rounded up so that the shares add up to 100%."
   }
 }
@@ -271,10 +258,10 @@ test "a share that was rounded down is explained, beneath the diagram on a phone
   tab = open_on_phone()
   set_controls(tab, :chain, [("strands", 5)])
   set_friction(tab, 10, 5, 3)
-  expect shares(tab) == "100% | 65% | 17% | 17% | 1%"
+  expect diagram_shares(tab) == "100% | 65% | 17% | 17% | 1%"
   expect rounding(tab) == "The lever’s share was rounded down so that the shares add up to 100%."
   set_friction(tab, 10, 5, 0)
-  expect shares(tab) == "100% | 66% | 17% | 17% | 0%"
+  expect diagram_shares(tab) == "100% | 66% | 17% | 17% | 0%"
   expect rounding(tab) == "The delivered share was rounded down so that the shares add up to 100%."
 
   sentence = tab.bounding_box(part(:chain, ".rounding"))
@@ -288,7 +275,7 @@ test "two losses that are printed alike can have different shares, and the page 
   tab = open_tab("/")
   set_controls(tab, :chain, [("strands", 1)])
   set_friction(tab, 14, 1, 1)
-  expect amounts(tab) == "470.1 J | 360 J | 102.9 J | 3.6 J | 3.6 J"
-  expect shares(tab) == "100% | 77% | 22% | 1% | 0%"
+  expect diagram_amounts(tab) == "470.1 J | 360 J | 102.9 J | 3.6 J | 3.6 J"
+  expect diagram_shares(tab) == "100% | 77% | 22% | 1% | 0%"
   expect rounding(tab) == "The lever’s share was rounded down so that the shares add up to 100%."
 }
