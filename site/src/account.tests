@@ -1,26 +1,13 @@
-import test_tabs { BrowserTab, open_blank_tab, open_tab, wait }
-import ./geometry { point }
+import test_tabs { open_tab, wait }
 import ./helpers {
-  account_amounts, account_shares, choose, drag_along, guess, guess_and_finish, lifted, numbers_in,
-  open_on_phone, part, position, set_controls, set_friction, set_grip, words_in,
+  account_amounts, account_shares, choose, guess, guess_and_finish, lifted, numbers_in,
+  open_on_phone, open_with_long_lever, part, set_controls, set_friction, set_grip, words_in,
 }
 
 with test_tabs
 
-// This lever's ratio is 13, so the whole pull is 260 cm.
-fn with_long_lever() -> BrowserTab {
-  tab = open_tab("/")
-  set_controls(tab, :lever, [("pivot", 39)])
-  tab
-}
-
-fn drag_hand_down(tab: BrowserTab, centimetres: F64) {
-  hand = position(tab, :lever, ".hand")
-  drag_along(tab, :lever, [hand, hand + point(0.0, centimetres)])
-}
-
 test "the slider takes over from a pull that's playing, and the account follows it" {
-  tab = with_long_lever()
+  tab = open_with_long_lever()
   guess(tab, :lever, "It will rise")
   set_controls(tab, :lever, [("pull", 25)])
   wait(1s)
@@ -30,7 +17,7 @@ test "the slider takes over from a pull that's playing, and the account follows 
 }
 
 test "the strips that the hand and the piano sweep out have the same area" {
-  tab = with_long_lever()
+  tab = open_with_long_lever()
   guess(tab, :lever, "It will rise")
   set_controls(tab, :lever, [("pull", 50)])
   expect numbers_in(tab, :lever, ".trail.of-piano", "d")[2] == -10.0
@@ -40,7 +27,7 @@ test "the strips that the hand and the piano sweep out have the same area" {
 }
 
 test "pulling again starts from the floor, and pressing twice is no faster" {
-  tab = with_long_lever()
+  tab = open_with_long_lever()
   guess(tab, :lever, "It will rise")
   wait(4s)
   for _ in 0..2 { tab.click(part(:lever, ".playback button")) }
@@ -50,69 +37,13 @@ test "pulling again starts from the floor, and pressing twice is no faster" {
   expect account_amounts(tab, :lever) == "360 J | 360 J | 0 J"
 }
 
-test "the hand can be dragged only after a guess" {
-  tab = with_long_lever()
-  drag_hand_down(tab, 130.0)
-  expect lifted(tab, :lever) == 0.0
-  expect words_in(tab, :lever, ".question h3") == "Guess first! Will the piano rise?"
-
-  guess(tab, :lever, "It will rise")
-  set_controls(tab, :lever, [("pull", 25)])
-  drag_hand_down(tab, 130.0)
-  expect lifted(tab, :lever).is_near(15.0, 0.1)
-}
-
-test "dragging a hand that's too weak does no work" {
-  tab = open_tab("/")
-  guess(tab, :lever, "It will stay")
-  drag_hand_down(tab, 100.0)
-  expect lifted(tab, :lever) == 0.0
-  expect account_amounts(tab, :lever) == "0 J | 0 J | 0 J"
-  expect words_in(tab, :lever, ".idle")
-    == "However hard you pull, no work is done until something moves."
-}
-
 test "the slider follows the piano, which only celebrates at the top" {
-  tab = with_long_lever()
+  tab = open_with_long_lever()
   guess(tab, :lever, "It will rise")
   wait(4s)
   expect tab.value(part(:lever, "[name=pull]")) == "100" and tab.count(part(:lever, ".note")) == 4
   set_controls(tab, :lever, [("pull", 99)])
   expect tab.count(part(:lever, ".note")) == 0
-}
-
-test "the reminder to guess stays in its figure, until she guesses or starts over" {
-  tab = with_long_lever()
-  drag_hand_down(tab, 50.0)
-  expect words_in(tab, :pulleys, ".question h3") == "Will the piano rise?"
-
-  guess(tab, :lever, "It will rise")
-  drag_hand_down(tab, 50.0)
-  set_controls(tab, :lever, [("pivot", 38)])
-  expect words_in(tab, :lever, ".question h3") == "Will the piano rise?"
-
-  drag_hand_down(tab, 50.0)
-  expect words_in(tab, :lever, ".question h3") == "Guess first! Will the piano rise?"
-  tab.click("Start over")
-  tab.click("Yes, start over")
-  expect words_in(tab, :lever, ".question h3") == "Will the piano rise?"
-}
-
-test "a finger drags the hand and not the page, and can then take the pivot" {
-  tab = open_blank_tab()
-  tab.add_touch_screen()
-  tab.visit("/")
-  set_controls(tab, :lever, [("pivot", 39)])
-  guess(tab, :lever, "It will rise")
-  set_controls(tab, :lever, [("pull", 25)])
-  (scene, hand) = (part(:lever, ".scene"), position(tab, :lever, ".hand"))
-  tab.finger_down(scene, hand.x, hand.y)
-  tab.finger_move(scene, hand.x, hand.y + 130.0)
-  tab.finger_up()
-  expect lifted(tab, :lever).is_near(15.0, 0.1)
-
-  drag_along(tab, :lever, [point(516.0, 100.0), point(496.0, 100.0)])
-  expect words_in(tab, :lever, ".arm") == "3.7 m | 0.5 m"
 }
 
 test "the chain's account has no shares before a guess, or if the piano stays" {

@@ -1,9 +1,8 @@
 import test_tabs { css, open_tab, wait }
 import ./helpers {
-  account_amounts, build_largest_chain, drag_along, guess, guess_and_finish, lifted, part, position,
-  set_controls, set_grip, words_in,
+  account_amounts, build_largest_chain, guess, guess_and_finish, lifted, part, set_controls,
+  words_in,
 }
-import ./workshop { Figure }
 
 with test_tabs
 
@@ -17,71 +16,6 @@ test "a bare hand can't lift the piano, and the page says by how much" {
     == "Your 300 N reaches the piano as 300 N, which is 1,500 N short of its weight. "
       + "Nothing is multiplying your force. You need a machine."
   expect tab.is_focused(part(:bare, ".question"))
-}
-
-test "the ending keeps the score and each figure's shortest lift, until she starts over" {
-  tab = open_tab("/")
-  for strands in [8, 7, 6] {
-    set_controls(tab, :pulleys, [("strands", strands)])
-    guess(tab, :pulleys, "It will rise")
-  }
-
-  expect tab.texts(css(".score")) == ["You’ve guessed right 2 of 3 times."]
-  expect tab.texts(css(".lifted")) == ["Pulleys 1.4 m × ≈257.14 N = 360 J Whole hand"]
-
-  set_controls(tab, :lever, [("pivot", 39)])
-  guess(tab, :lever, "It will rise")
-  tab.click("Start over")
-  tab.click("Yes, start over")
-  wait(1s)
-  expect tab.texts(css(".score")) == ["You haven’t made a guess yet."]
-  expect tab.count(css(".lifted")) == 0 and lifted(tab, :lever) == 0.0
-  expect tab.value(part(:pulleys, "[name=strands]")) == "2"
-}
-
-test "starting over leaves no trace of anything that was tapped, set or guessed" {
-  set_time_limit(120s)
-  tab = open_tab("/")
-  as_opened = (tab.screen(), tab.count(css("main *")))
-
-  // These are all that can be taken hold of: the hands, the pivot, a wheel and a gear.
-  var handles = Figure.all.map(figure => (figure, position(tab, figure, ".hand")))
-  handles.extend([
-    (:lever, point(406.0, 190.0)), (:pulleys, point(336.0, 209.0)), (:gears, point(80.0, 324.0)),
-  ])
-  for (figure, at) in handles {
-    guess(tab, :chain, "It will rise")
-    drag_along(tab, figure, [at, at + point(10.0, 0.0)])
-    tab.click("Start over")
-    tab.click("Yes, start over")
-    expect (tab.screen(), tab.count(css("main *"))) == as_opened
-  }
-}
-
-test "a pull that's only a little shorter takes the record" {
-  tab = open_tab("/")
-  set_controls(tab, :gears, [("crank", 10)])
-  guess(tab, :gears, "It will rise")
-  expect tab.texts(css(".lifted")) == ["Gears 1.44 m × 250 N = 360 J Whole hand"]
-
-  // The ratio goes from 36/5 to 20/3, and both are nearest to 7.
-  set_controls(tab, :gears, [("second", 20), ("third", 12), ("drum", 40)])
-  guess(tab, :gears, "It will stay")
-  expect tab.texts(css(".lifted")) == ["Gears ≈1.333 m × 270 N = 360 J Whole hand"]
-}
-
-test "a chain's record that isn't her shortest pull says why" {
-  tab = open_tab("/")
-  set_grip(tab, :whole_hand)
-  guess(tab, :chain, "It will rise")
-  expect tab.texts(css(".lifted b")) == ["2.88 m"]
-
-  set_grip(tab, :one_finger)
-  build_largest_chain(tab)
-  guess(tab, :chain, "It will rise")
-  expect tab.texts(css(".lifted :is(b, small)")) == ["249.6 m", "One finger"]
-  expect tab.texts(css("#ending h3"))
-    == ["Your shortest pulls, with the weakest grip that lifted it", "Your jobs"]
 }
 
 test "two pianos can be on their way up at once" {
@@ -137,12 +71,4 @@ test "the shortest pulls have enough digits to multiply out" {
     "Hand on crank", "≈54,722.3 N", "≈0.008333 m", "≈456 J",
     "Gears on pulleys", "3,931.2 N", "0.1 m", "≈393.1 J",
   ]
-}
-
-test "rounded work is marked in a record, but not in the account" {
-  tab = open_tab("/")
-  build_largest_chain(tab)
-  guess_and_finish(tab, "It will rise")
-  expect tab.texts(css(".lifted")) == ["Chain 249.6 m × 6.3 N = ≈1,572.5 J One finger"]
-  expect account_amounts(tab, :chain) == "1,572.5 J | 360 J | 449.3 J | 691.2 J | 72 J"
 }

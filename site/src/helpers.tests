@@ -1,5 +1,5 @@
 // Steps and questions that the page tests share. Each is about one figure.
-import test_tabs { BoundingBox, BrowserTab, css, open_blank_tab, role }
+import test_tabs { BoundingBox, BrowserTab, css, open_blank_tab, open_tab, role }
 import ./geometry { Point, point, resting_ring_y }
 import ./machines { Mount }
 import ./rig { Grip }
@@ -10,6 +10,13 @@ pub fn open_on_phone() -> BrowserTab {
   tab.add_touch_screen()
   tab.resize(375, 740)
   tab.visit("/")
+  tab
+}
+
+// This lever's ratio is 13, so the whole pull is 260 cm.
+pub fn open_with_long_lever() -> BrowserTab {
+  tab = open_tab("/")
+  set_controls(tab, :lever, [("pivot", 39)])
   tab
 }
 
