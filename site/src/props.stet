@@ -63,8 +63,8 @@ pub view Notes(ring: Point) {
 }
 
 // The hand reaches in from the left, and its fingers close around `at`.
-pub view Hand(at: Point, grip: Grip, force: Str, is_straining: Bool, ...g) {
-  <g class="hand" transform="translate({at.svg()})" ...>
+pub view Hand(at: Point, grip: Grip, force: Str, is_straining: Bool) {
+  <g class="hand" transform="translate({at.svg()})">
     <g class.straining={is_straining}>
       <path class="skin" d="M -44 -9 H -32 Q -26 -17 -10 -16 V 17 Q -26 19 -32 11 H -44 Z"/>
       for finger in 0..4 {

@@ -1,7 +1,7 @@
 // The frame of a figure's picture: the room, with a machine between the hand and the piano.
 import ./bench
-import ./finger { one_finger }
 import ./geometry { Point, floor_y, point, room_height, room_width }
+import ./gesture { gestures }
 import ./props { Hand, Notes, Piano, Room }
 import ./track { Track }
 import ./travel { full_height }
@@ -10,9 +10,6 @@ import ./work { Pull, pull_by_hand, pull_on_piano }
 import ./workshop { Figure }
 
 fn nowhere(_: Point) -> Bool { false }
-
-// Where a finger was lifted without having dragged anything.
-data Tap { at: Point, is_on_hand: Bool }
 
 // `top` crops the room, for a closer view. The handlers follow one pointer, in the room's units.
 // `on.release` is given none if the gesture was interrupted.
@@ -33,92 +30,32 @@ pub view Scene(
   on.drag: Point,
   on.release: Point?,
 ) {
-  var pointer: Int? = none
-  var pointer_at = point(0.0, 0.0)
-  var is_on_hand = false
-  var is_on_part = false
-  var is_holding = false
-  var tap: Tap? = none
+  live gesture = gestures(
+    figure,
+    track,
+    width,
+    top,
+    can_drag,
+    on.press: on.press(value),
+    on.drag: on.drag(value),
+    on.release: on.release(value),
+  )
 
-  live finger = one_finger()
   live rig = bench.setup.rig(figure)
   live height = bench.shop.height(figure)
   live is_straining = bench.shop.trial(figure).guess is not none and not @rig.lifts()
 
-  fn locate(event: PointerEvent) -> Point {
-    point(event.x, event.y) * (width / max(event.width, 1.0)) + point(0.0, top)
-  }
-
-  fn is_ignored(event: PointerEvent) -> Bool {
-    event.button != 0 or (@pointer is some(id) and id != event.id)
-  }
-
-  fn take_hold(at: Point, is_hand: Bool) {
-    if is_hand { bench.take_hand(figure) } else { on.press(at) }
-  }
-
-  fn press(event: PointerEvent) {
-    if is_ignored(event) { return }
-    @pointer = event.id
-    @pointer_at = locate(event)
-    @tap = none
-    @is_holding = not (event.touch or event.pen)
-    if @is_holding {
-      take_hold(@pointer_at, @is_on_hand)
-    } else {
-      @finger.land(event)
-      @is_on_part = @is_on_hand or can_drag(@pointer_at)
-    }
-  }
-
-  fn follow(event: PointerEvent) {
-    if @pointer != event.id { return }
-    if @finger.follow(event) and @finger.may_drag and @is_on_part {
-      @finger.begin_drag()
-      @is_holding = true
-      take_hold(@pointer_at, @is_on_hand)
-    }
-
-    if not @is_holding { return }
-    at = locate(event)
-    if @is_on_hand {
-      bench.move_hand(figure, track.travel(@pointer_at, at) / 100.0)
-    } else {
-      on.drag(at)
-    }
-
-    @pointer_at = at
-  }
-
-  fn let_go(event: PointerEvent, at: Point?) {
-    if @pointer != event.id { return }
-    if @is_holding and not @is_on_hand { on.release(at) }
-    if @finger.may_tap and at is not none {
-      @tap = Tap { at: @pointer_at, is_on_hand: @is_on_hand }
-    }
-
-    @finger.lift(event)
-    @pointer = none
-    @is_on_hand = false
-  }
-
-  fn finish_tap() {
-    tapped = @tap.take() else return
-    take_hold(tapped.at, tapped.is_on_hand)
-    if not tapped.is_on_hand { on.release(tapped.at) }
-  }
-
-  <div role="presentation" on.click={finish_tap()}>
+  <div role="presentation" on.click={@gesture.click()}>
     <svg
       class="scene"
       viewBox="0 {top} {width} {room_height - top}"
       role="img"
       aria-label={label}
-      on.pointerdown={press(event)}
-      on.pointermove={follow(event)}
-      on.pointerup={let_go(event, locate(event))}
-      on.pointercancel={let_go(event, none)}
-      on.touchmove={if @finger.is_undecided and @is_on_part { event.prevent_default() }}
+      on.pointerdown={@gesture.press(event)}
+      on.pointermove={@gesture.move(event)}
+      on.pointerup={@gesture.lift(event)}
+      on.pointercancel={@gesture.cancel(event)}
+      on.touchmove={if @gesture.may_become_drag { event.prevent_default() }}
     >
       <Room width={width}/>
       children()
@@ -148,7 +85,6 @@ pub view Scene(
         grip={@rig.grip}
         force={hand_force(@rig, @height).text()}
         is_straining={@is_straining}
-        on.pointerdown={if not is_ignored(event) { @is_on_hand = true }}
       />
     </svg>
   </div>

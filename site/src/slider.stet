@@ -2,7 +2,7 @@
 //
 // The browser's own slider is set as soon as a finger lands on it, so slider.css keeps pointers
 // away from its track and thumb. The browser still sets it for the mouse, the keys and a tap.
-import ./finger { one_finger }
+import ./pointer { is_finger, one_pointer }
 
 // The thumb's middle stops half of this short of each end.
 const thumb_width = 16.0
@@ -20,7 +20,7 @@ pub view Slider(
   // The mouse has taken the thumb and not moved yet, so the thumb mustn't jump to it.
   var is_resting_on_thumb = false
 
-  live finger = one_finger()
+  live finger = one_pointer()
 
   fn pixels_per_step(event: PointerEvent) -> F64 {
     (event.width - thumb_width) / F64(highest - lowest)
@@ -33,21 +33,21 @@ pub view Slider(
 
   fn press(event: PointerEvent) {
     if is_locked { return }
-    if event.touch or event.pen { @finger.land(event) }
+    if is_finger(event) and not @finger.is_dragging { @finger.land(event) }
     from_thumb = (locate(event) - F64(setting)) * pixels_per_step(event)
     @is_resting_on_thumb = not event.touch and from_thumb.abs() <= thumb_width / 2.0
   }
 
   fn follow(event: PointerEvent) {
     @is_resting_on_thumb = false
-    if @finger.follow(event) {
-      @under_finger = locate(event).round().to_int_clamped(lowest, highest)
-    }
+    if not @finger.is_following(event) { return }
+    @finger.move(event)
+    @under_finger = locate(event).round().to_int_clamped(lowest, highest)
   }
 
   fn let_go(event: PointerEvent) {
     @is_resting_on_thumb = false
-    @finger.lift(event)
+    if @finger.is_following(event) { @finger.forget() }
   }
 
   // This waits for a touchmove, which is when the browser decides whether to scroll.
