@@ -11,30 +11,35 @@ fn decimal(count: Whole, places: Size) -> Text {
 
 fn fits(exact: Fraction, parts: Positive) -> Bool { exact.top * parts % exact.bottom == 0 }
 
-fn rounding_sign(is_exact: Bool) -> Str {
-  if is_exact { "" } else { "≈" }
+// A ratio is in `times`, which isn't printed.
+pub table Unit | suffix: Str {
+  newtons      | " N"
+  metres       | " m"
+  joules       | " J"
+  percent      | "%"
+  times        | ""
+}
+
+// A count of tenths, hundredths or smaller parts. `parts` of them make one, and is a power of ten.
+pub data Rounded { count: Whole, parts: Positive, unit: Unit, is_exact: Bool = true }
+
+pub fn Rounded.text(self) -> Text {
+  "{if @is_exact { "" } else { "≈" }}{decimal(@count, @parts.ilog10())}{@unit.suffix}"
 }
 
 // The account's amounts add up as they're printed, so they have no "≈".
-pub fn joules(tenths: Whole) -> Text { "{decimal(tenths, 1)} J" }
+pub fn joules(tenths: Whole) -> Text { "{decimal(tenths, 1)}{Unit.joules.suffix}" }
 
-// A count of tenths, hundredths or smaller parts. `parts` of them make one, and is a power of ten.
-pub data Decimals { count: Whole, parts: Positive, is_exact: Bool }
-
-pub fn in_decimals(exact: Fraction, parts: Positive) -> Decimals {
+pub fn to_nearest(exact: Fraction, parts: Positive, unit: Unit) -> Rounded {
   spec error = result.count * exact.bottom - exact.top * parts
   claim result.parts == parts and -exact.bottom < 2 * error <= exact.bottom
   claim result.is_exact == (error == 0)
 
-  Decimals { count: exact.rounded(parts), parts, is_exact: fits(exact, parts) }
-}
-
-pub fn Decimals.text(self) -> Text {
-  "{rounding_sign(@is_exact)}{decimal(@count, @parts.ilog10())}"
+  Rounded { count: exact.rounded(parts), parts, unit, is_exact: fits(exact, parts) }
 }
 
 // Rounds to the millimetre, or under a metre to four significant digits.
-pub fn in_metres(distance: Fraction) -> Decimals {
+pub fn in_metres(distance: Fraction) -> Rounded {
   spec scaled = distance.top * result.parts
   claim -distance.bottom < 2 * (result.count * distance.bottom - scaled) <= distance.bottom
   claim result.parts >= 1000 and (distance.top == 0 or scaled >= 1000 * distance.bottom)
@@ -42,13 +47,13 @@ pub fn in_metres(distance: Fraction) -> Decimals {
 
   var parts: Positive = 1000
   while 0 < distance.top * parts < 1000 * distance.bottom { parts *= 10 }
-  in_decimals(distance, parts)
+  to_nearest(distance, parts, :metres)
 }
 
-pub fn metres(distance: Fraction) -> Text { "{in_metres(distance).text()} m" }
+pub fn metres(distance: Fraction) -> Text { in_metres(distance).text() }
 
 // Rounds in the same way, but never onto a limit, which is in millimetres.
-pub fn in_metres_beside(distance: Fraction, limit: Positive?) -> Decimals {
+pub fn in_metres_beside(distance: Fraction, limit: Positive?) -> Rounded {
   spec scaled = distance.top * result.parts
   claim -distance.bottom < result.count * distance.bottom - scaled < distance.bottom
   claim result.parts >= 1000 and (distance.top == 0 or scaled >= 1000 * distance.bottom)
@@ -57,48 +62,48 @@ pub fn in_metres_beside(distance: Fraction, limit: Positive?) -> Decimals {
   nearest = in_metres(distance)
   millimetres = limit else return nearest
   count = distance.times(whole(1000)).rounded_beside(millimetres, nearest.parts / 1000)
-  Decimals { ..nearest, count }
+  Rounded { ..nearest, count }
 }
 
 // Whether the printed distance is over, on or under the limit just as the exact one is.
-pub spec fn is_as_long_beside(printed: Decimals, exact: Fraction, millimetres: Int) -> Bool {
+pub spec fn is_as_long_beside(printed: Rounded, exact: Fraction, millimetres: Int) -> Bool {
   printed_excess = 1000 * printed.count - millimetres * printed.parts
   exact_excess = 1000 * exact.top - millimetres * exact.bottom
   (printed_excess > 0) == (exact_excess > 0) and (printed_excess < 0) == (exact_excess < 0)
 }
 
-// A force that has been rounded once, so that the differences between printed forces are right.
-pub data Newtons { hundredths: Whole, is_exact: Bool = true }
-
 // Whether the printed force is above, on or below the limit just as the exact one is.
-pub spec fn is_on_same_side(printed: Newtons, exact: Fraction, limit: Int) -> Bool {
-  (printed.hundredths > 100 * limit) == (exact.top > limit * exact.bottom)
-    and (printed.hundredths < 100 * limit) == (exact.top < limit * exact.bottom)
+pub spec fn is_on_same_side(printed: Rounded, exact: Fraction, limit: Int) -> Bool {
+  printed.parts == 100
+    and (printed.count > 100 * limit) == (exact.top > limit * exact.bottom)
+    and (printed.count < 100 * limit) == (exact.top < limit * exact.bottom)
 }
 
-// `beside` is the force that the reader will compare this one with.
-pub fn newtons(force: Fraction, beside: Positive) -> Newtons {
-  spec error = result.hundredths * force.bottom - 100 * force.top
+// Rounds to a hundredth, but never onto `beside`, which the reader will compare this force with.
+pub fn in_newtons(force: Fraction, beside: Positive) -> Rounded {
+  spec error = result.count * force.bottom - 100 * force.top
   claim -force.bottom < error < force.bottom
   claim result.is_exact == (error == 0)
   claim is_on_same_side(result, force, beside)
-  claim (result.hundredths - 100 * beside).abs() == 1 or -force.bottom < 2 * error <= force.bottom
+  claim (result.count - 100 * beside).abs() == 1 or -force.bottom < 2 * error <= force.bottom
 
-  Newtons { hundredths: force.rounded_beside(beside, 100), is_exact: fits(force, 100) }
+  count = force.rounded_beside(beside, 100)
+  Rounded { count, parts: 100, unit: :newtons, is_exact: fits(force, 100) }
 }
 
-pub fn Newtons.gap_to(self, other: Newtons) -> Newtons {
-  claim min(@hundredths, other.hundredths) + result.hundredths == max(@hundredths, other.hundredths)
+// This doesn't round again, so it's just the difference between the two as they're printed.
+pub fn Rounded.gap_to(self, other: Rounded) -> Rounded {
+  proved require @parts == other.parts and @unit == other.unit
 
-  Newtons {
-    hundredths: (@hundredths - other.hundredths).abs(),
-    is_exact: @is_exact and other.is_exact,
-  }
+  claim result.parts == @parts
+  claim min(@count, other.count) + result.count == max(@count, other.count)
+
+  Rounded { ..self, count: (@count - other.count).abs(), is_exact: @is_exact and other.is_exact }
 }
 
-pub fn Newtons.text(self) -> Text { "{rounding_sign(@is_exact)}{decimal(@hundredths, 2)} N" }
-
-pub fn percentage(share: Fraction) -> Text { "{in_decimals(share.times(whole(100)), 10).text()}%" }
+pub fn percentage(share: Fraction) -> Text {
+  to_nearest(share.times(whole(100)), 10, :percent).text()
+}
 
 pub fn ratio(exact: Fraction) -> Text {
   reduced = exact.in_lowest_terms()
@@ -108,7 +113,7 @@ pub fn ratio(exact: Fraction) -> Text {
 expect joules(0) == "0 J" and joules(3600) == "360 J" and joules(15_725) == "1,572.5 J"
 expect metres(Fraction { top: 21, bottom: 20 }) == "1.05 m"
 expect metres(Fraction { top: 2, bottom: 3 }) == "≈0.6667 m"
-expect newtons(Fraction { top: 9000, bottom: 37 }, 300).text() == "≈243.24 N"
+expect in_newtons(Fraction { top: 9000, bottom: 37 }, 300).text() == "≈243.24 N"
 expect percentage(Fraction { top: 5, bottom: 8 }) == "62.5%"
 expect percentage(Fraction { top: 2, bottom: 3 }) == "≈66.7%"
 expect ratio(Fraction { top: 38, bottom: 4 }) == "19/2"

@@ -35,19 +35,20 @@ test "a distance may round up to a power of ten, or be far less than a millimetr
 }
 
 test "a gap is marked as rounded if either of its forces was" {
-  (exact, rounded) = (Newtons { hundredths: 500 }, Newtons { hundredths: 333, is_exact: false })
+  exact = Rounded { count: 500, parts: 100, unit: :newtons }
+  rounded = Rounded { ..exact, count: 333, is_exact: false }
   expect exact.gap_to(rounded).text() == "≈1.67 N" and rounded.gap_to(exact).text() == "≈1.67 N"
-  expect exact.gap_to(Newtons { hundredths: 705 }).text() == "2.05 N"
+  expect exact.gap_to(Rounded { ..exact, count: 705 }).text() == "2.05 N"
 }
 
 test "a distance is printed as its limit only if it's exactly that" {
   (micrometres, limit, printed) = each(
-    (149_958, 150, "≈0.1499"),
-    (99_999, 100, "≈0.09999"),
-    (150_000, 150, "0.15"),
-    (1_800_001, 1800, "≈1.801"),
-    (1_799_999, 1800, "≈1.799"),
-    (1_699_999, 1800, "≈1.7"),
+    (149_958, 150, "≈0.1499 m"),
+    (99_999, 100, "≈0.09999 m"),
+    (150_000, 150, "0.15 m"),
+    (1_800_001, 1800, "≈1.801 m"),
+    (1_799_999, 1800, "≈1.799 m"),
+    (1_699_999, 1800, "≈1.7 m"),
   )
   expect in_metres_beside(Fraction { top: micrometres, bottom: 1_000_000 }, limit).text() == printed
 }

@@ -9,7 +9,7 @@ pub view Formula(ratio: Fraction, children: view()) {
     <span>"="</span>
     <strong><Reduced value={ratio}/></strong>
     if ratio.top % ratio.bottom != 0 {
-      <small>"or {amounts.in_decimals(ratio, 100).text()}"</small>
+      <small>"or {amounts.to_nearest(ratio, 100, :times).text()}"</small>
     }
   </p>
 }

@@ -1,11 +1,11 @@
 // A full lift's force, distance and work, rounded to be printed side by side.
-import ./amounts { Decimals, Newtons, in_decimals, in_metres_beside, newtons }
+import ./amounts { Rounded, in_metres_beside, in_newtons, to_nearest }
 import ./fraction { Fraction }
 import ./rig { Rig, Stage }
 import ./travel { full_height }
 import ./work { Pull, pull_by_hand, pulls }
 
-pub type Product { newtons: Newtons, metres: Decimals, joules: Decimals }
+pub type Product { newtons: Rounded, metres: Rounded, joules: Rounded }
 
 // The pulls are numbered from the hand's to the piano's.
 pub type Link = Int where 0 <= it <= 3
@@ -23,14 +23,14 @@ pub fn Product.new(rig: Rig, link: Link) -> Product {
 
   // The hand's force is printed below its strength just when the piano rises.
   claim if link == by_hand {
-    (result.newtons.hundredths < 100 * rig.grip.strength) == rig.lifts()
+    (result.newtons.count < 100 * rig.grip.strength) == rig.lifts()
   }
 
   pull = pulls(rig, full_height(rig))[link]
   product = Product {
-    newtons: newtons(pull.force, rig.grip.strength),
+    newtons: in_newtons(pull.force, rig.grip.strength),
     metres: in_metres_beside(pull.distance, rig.job?.longest_pull),
-    joules: in_decimals(pull.work, 10),
+    joules: to_nearest(pull.work, 10, :joules),
   }
 
   proof the_hand_needs_less_than_it_has(rig)
@@ -40,8 +40,8 @@ pub fn Product.new(rig: Rig, link: Link) -> Product {
 }
 
 pub fn Product.force(self) -> Text { @newtons.text() }
-pub fn Product.distance(self) -> Text { "{@metres.text()} m" }
-pub fn Product.work(self) -> Text { "{@joules.text()} J" }
+pub fn Product.distance(self) -> Text { @metres.text() }
+pub fn Product.work(self) -> Text { @joules.text() }
 
 proof fn the_hand_needs_less_than_it_has(rig: Rig) {
   spec force = pulls(rig, full_height(rig))[by_hand].force
@@ -76,9 +76,10 @@ spec fn is_within(near: Int, target: Int, parts: Int) -> Bool {
 
 // Forces are counted in hundredths, and work in tenths.
 spec fn multiplies_out(product: Product) -> Bool {
-  product.joules.parts == 10
+  product.newtons.parts == 100
+    and product.joules.parts == 10
     and is_within(
-      product.newtons.hundredths * product.metres.count,
+      product.newtons.count * product.metres.count,
       10 * product.joules.count * product.metres.parts,
       200,
     )
@@ -87,13 +88,14 @@ spec fn multiplies_out(product: Product) -> Bool {
 // A full lift takes at least 240 J, and no ratio brings its force below 1.08 N. The other
 // conditions say how each number was rounded.
 proof fn rounding_is_slight(pull: Pull, product: Product) {
-  spec force = product.newtons.hundredths * pull.force.bottom
+  spec force = product.newtons.count * pull.force.bottom
   spec distance = product.metres.count * pull.distance.bottom
   spec parts = product.metres.parts
 
   require pull.work.top >= 240 * pull.work.bottom
   require 100 * pull.force.top >= 108 * pull.force.bottom
-  require product.newtons.hundredths >= 999
+  require product.newtons.parts == 100
+  require product.newtons.count >= 999
     or -pull.force.bottom < 2 * (force - 100 * pull.force.top) <= pull.force.bottom
   require -pull.force.bottom < force - 100 * pull.force.top < pull.force.bottom
   require -pull.distance.bottom < distance - pull.distance.top * parts < pull.distance.bottom
@@ -111,7 +113,7 @@ proof fn rounding_is_slight(pull: Pull, product: Product) {
   // The rounded product is within one part in 210 of the exact work, and the rounded work is
   // closer.
   errors_combine(force, 100 * pull.force.top, distance, pull.distance.top * parts)
-  printed = product.newtons.hundredths * product.metres.count
+  printed = product.newtons.count * product.metres.count
   rescale(
     printed,
     pull.force.bottom * pull.distance.bottom,

@@ -1,5 +1,5 @@
 // The words that tell the student what happened to the piano, and why.
-import ./amounts { Newtons, in_metres_beside, is_on_same_side, joules, metres, newtons, ratio }
+import ./amounts { Rounded, in_metres_beside, in_newtons, is_on_same_side, joules, metres, ratio }
 import ./fraction { Fraction, whole }
 import ./job { Job }
 import ./machines { Machine }
@@ -25,54 +25,54 @@ claim every one: Outcome {
   every other: Outcome { one == other or headline(one) != headline(other) }
 }
 
-fn at_piano(rig: Rig, force: Fraction) -> Newtons {
+fn at_piano(rig: Rig, force: Fraction) -> Rounded {
   claim is_on_same_side(result, force, rig.weight())
 
-  newtons(force, rig.weight())
+  in_newtons(force, rig.weight())
 }
 
 // How far the force that reaches the piano is from its weight.
-fn margin(rig: Rig) -> Newtons {
+fn margin(rig: Rig) -> Rounded {
   // Only a tie is printed with no margin, and any other is right to a hundredth.
   spec real = rig.force_at_piano()
-  spec error = result.hundredths * real.bottom - 100 * (real.top - rig.weight() * real.bottom).abs()
-  claim (result.hundredths == 0) == (rig.outcome() == :balances)
-  claim -real.bottom < error < real.bottom
+  spec error = result.count * real.bottom - 100 * (real.top - rig.weight() * real.bottom).abs()
+  claim (result.count == 0) == (rig.outcome() == :balances)
+  claim result.parts == 100 and -real.bottom < error < real.bottom
 
   at_piano(rig, rig.force_at_piano()).gap_to(at_piano(rig, whole(rig.weight())))
 }
 
 // The force with which the hand would keep the piano moving.
-fn steady_force(rig: Rig) -> Newtons {
+fn steady_force(rig: Rig) -> Rounded {
   spec strength = 100 * rig.grip.strength
-  claim (result.hundredths < strength) == rig.lifts()
-  claim (result.hundredths == strength) == (rig.outcome() == :balances)
+  claim result.parts == 100
+  claim (result.count < strength) == rig.lifts()
+  claim (result.count == strength) == (rig.outcome() == :balances)
 
-  newtons(pull_by_hand(rig, full_height(rig)).force, rig.grip.strength)
+  in_newtons(pull_by_hand(rig, full_height(rig)).force, rig.grip.strength)
 }
 
 // The hand uses all its strength until the piano leaves the floor, and then eases off.
-pub fn hand_force(rig: Rig, height: Height) -> Newtons {
-  claim if height.top == 0 {
-    result.hundredths == 100 * rig.grip.strength and result.is_exact
-  }
+pub fn hand_force(rig: Rig, height: Height) -> Rounded {
+  claim result.parts == 100
+  claim if height.top == 0 { result.count == 100 * rig.grip.strength and result.is_exact }
 
   // Off the floor, it's within a hundredth of the force that does the account's work.
   spec exact = pull_by_hand(rig, height).force
-  spec error = result.hundredths * exact.bottom - 100 * exact.top
+  spec error = result.count * exact.bottom - 100 * exact.top
   claim if height.top > 0 { -exact.bottom < error < exact.bottom }
 
-  if height.top == 0 { return Newtons { hundredths: 100 * rig.grip.strength } }
-  newtons(pull_by_hand(rig, height).force, rig.grip.strength)
+  force = if height.top == 0 { whole(rig.grip.strength) } else { pull_by_hand(rig, height).force }
+  in_newtons(force, rig.grip.strength)
 }
 
 // In a job, neither of these distances is rounded onto its limit.
 pub fn distance_lifted(rig: Rig, height: Height) -> Text {
-  "{in_metres_beside(height, rig.job?.lift).text()} m"
+  in_metres_beside(height, rig.job?.lift).text()
 }
 
 pub fn distance_pulled(rig: Rig, height: Height) -> Text {
-  "{in_metres_beside(pull_by_hand(rig, height).distance, rig.job?.longest_pull).text()} m"
+  in_metres_beside(pull_by_hand(rig, height).distance, rig.job?.longest_pull).text()
 }
 
 pub fn comparison(rig: Rig) -> Text {
