@@ -110,6 +110,24 @@ pub fn ratio(exact: Fraction) -> Text {
   if reduced.bottom == 1 { "{reduced.top}" } else { "{reduced.top}/{reduced.bottom}" }
 }
 
+// This stops a line from breaking between a number and its unit.
+pub fn with_units_attached(text: Str) -> Text {
+  var joined = ""
+  for word in text.words() {
+    is_unit = word.first_bytes(2) is "N" | "N," | "m" | "m." | "m," | "J" | "J." | "J,"
+    if not joined.is_empty() {
+      joined.add(if is_unit { "\u{a0}" } else { " " })
+    }
+
+    joined.add(word)
+  }
+
+  joined
+}
+
+expect with_units_attached("Now 3 N is 6 N, over 2 m or 1 m. Pull more.")
+  == "Now 3\u{a0}N is 6\u{a0}N, over 2\u{a0}m or 1\u{a0}m. Pull more."
+
 expect joules(0) == "0 J" and joules(3600) == "360 J" and joules(15_725) == "1,572.5 J"
 expect metres(Fraction { top: 21, bottom: 20 }) == "1.05 m"
 expect metres(Fraction { top: 2, bottom: 3 }) == "≈0.6667 m"

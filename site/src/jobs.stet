@@ -1,10 +1,10 @@
 // Choosing one of the chain's jobs, what it asks of her, and calling it impossible.
 import widgets/tabs
-import ./amounts { metres }
+import ./amounts { metres, with_units_attached }
 import ./bench
 import ./job { Job }
 import ./machines { Machine }
-import ./question { Mark, with_units_attached }
+import ./question { Mark }
 import ./rig { Friction, from_millimetres }
 import ./verdict
 import ./workshop { Setup }
@@ -62,7 +62,7 @@ pub view Doubt(job: Job) {
       <p role="status">
         if @has_called {
           <Mark is_right={job.is_impossible()}/>
-          {with_units_attached(verdict.possibility(job))}
+          " {with_units_attached(verdict.possibility(job))}"
         }
       </p>
     </div>

@@ -1,6 +1,6 @@
 // Asks whether the piano will rise, and then gives the answer.
 import icons { Icon }
-import ./amounts { metres, percentage }
+import ./amounts { metres, percentage, with_units_attached }
 import ./bench
 import ./product { Product, by_hand, on_piano }
 import ./rig { Rig, from_millimetres }
@@ -23,11 +23,8 @@ pub view Question(figure: Figure) {
         "You can pull with {@rig.grip.strength} N, and it weighs {@rig.weight().with_commas()} N."
         if @rig.job is some(job) {
           (goal, longest) = (from_millimetres(job.lift), from_millimetres(job.longest_pull))
-          {
-            with_units_attached(
-              "It has to rise {metres(goal)} in a pull of at most {metres(longest)}."
-            )
-          }
+          terms = "It has to rise {metres(goal)} in a pull of at most {metres(longest)}."
+          " {with_units_attached(terms)}"
         }
       </p>
       <div class="guesses" class.three={@rig.job is not none}>
@@ -90,23 +87,9 @@ view Efficiency(rig: Rig) {
 
   <p class="efficiency">
     "This chain’s " <i>"efficiency"</i> " is " <b>{percentage(efficiency(rig))}</b>
-    ". That’s the share of the work put in that a full lift {@verb}:{with_units_attached(@share)}"
+    ". That’s the share of the work put in that a full lift {@verb}: {with_units_attached(@share)}"
   </p>
 }
-
-// This stops a line from breaking between a number and its unit.
-pub fn with_units_attached(text: Str) -> Text {
-  var joined = ""
-  for word in text.words() {
-    is_unit = word.first_bytes(2) is "N" | "N," | "m" | "m." | "m," | "J" | "J." | "J,"
-    joined.add(if is_unit { "\u{a0}{word}" } else { " {word}" })
-  }
-
-  joined
-}
-
-expect with_units_attached("Now 3 N is 6 N, over 2 m or 1 m. Pull more.")
-  == " Now 3\u{a0}N is 6\u{a0}N, over 2\u{a0}m or 1\u{a0}m. Pull more."
 
 // A bar for the force that reaches the piano, which has to pass the mark for its weight.
 view Gauge(rig: Rig) {

@@ -1,12 +1,11 @@
 // Where the work of the chain's whole lift goes, and which stage wastes the most of it.
 import fields
 import extra/data_table
-import ./amounts { joules }
+import ./amounts { joules, with_units_attached }
 import ./bench
 import ./fraction { Whole }
 import ./machines { Machine }
 import ./product { Product }
-import ./question { with_units_attached }
 import ./rig { Rig }
 import ./shares { nudge_of, shares_of }
 import ./travel { full_height }
