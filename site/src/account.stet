@@ -4,11 +4,11 @@ import ./amounts { joules }
 import ./bench
 import ./fraction { Whole }
 import ./machines { Machine }
+import ./setup { Figure }
 import ./shares { shares_at }
 import ./slider { Slider }
 import ./travel { whole_pull }
 import ./work { ledger }
-import ./workshop { Figure }
 
 pub view Account(figure: Figure) {
   live progress = bench.shop.trial(figure).progress

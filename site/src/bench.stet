@@ -1,8 +1,9 @@
 // The page's state: the workshop, and the pulls that are playing out in it.
 import ./machines { Place }
+import ./setup { Figure, Setup }
 import ./travel { Progress, height_at, whole_pull }
-import ./workshop { Figure, Guess, Setup, Workshop }
 import ./work { pull_by_hand }
+import ./workshop { Guess, Workshop }
 
 pub var shop = Workshop()
 pub live setup = @shop.setup

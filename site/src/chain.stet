@@ -14,13 +14,13 @@ import ./pulleys
 import ./question { Question }
 import ./rig { Grip, Percent, most_friction }
 import ./scene { Scene }
+import ./setup { Setup }
 import ./slider { Slider }
 import ./tackle { Tackle }
 import ./travel { Height, full_height }
 import ./verdict { distance_lifted, distance_pulled, hand_force }
 import ./waste { Waste }
 import ./winch { Winch, drum_radius }
-import ./workshop { Setup }
 
 pub view Sheet() {
   <div class="sheet chained">

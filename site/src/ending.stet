@@ -4,8 +4,8 @@ import ./amounts { percentage }
 import ./bench
 import ./job { Job }
 import ./product { Product, by_hand }
+import ./setup { Figure }
 import ./work { efficiency }
-import ./workshop { Figure }
 
 pub view Ending() {
   live score = bench.shop.score()

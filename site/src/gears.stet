@@ -7,8 +7,8 @@ import ./geometry { Point, centimetres, floor_y, point, resting_ring_y, room_wid
 import ./machines { Mount, Place, Teeth, gear_set }
 import ./props { Rope }
 import ./scene { Scene }
+import ./setup { Setup }
 import ./winch { Winch, drum_radius, gear_outline, gear_radius }
-import ./workshop { Setup }
 
 // The spares are drawn smaller, so that they fit on their rack.
 const spare_scale = 0.5

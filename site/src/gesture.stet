@@ -8,8 +8,8 @@ import browser
 import ./bench
 import ./geometry { Point, point }
 import ./pointer { is_finger, one_pointer }
+import ./setup { Figure }
 import ./track { Track }
-import ./workshop { Figure }
 
 // All of the picture but the hand is its machine's. A finger can drag only some of that, and
 // scrolls the page from the rest.

@@ -3,7 +3,7 @@ import test_tabs { BoundingBox, BrowserTab, css, open_blank_tab, open_tab, role 
 import ./geometry { Point, point, resting_ring_y }
 import ./machines { Mount }
 import ./rig { Grip }
-import ./workshop { Figure }
+import ./setup { Figure }
 
 pub fn open_on_phone() -> BrowserTab {
   tab = open_blank_tab()

@@ -6,8 +6,8 @@ import ./job { Job }
 import ./machines { Machine }
 import ./question { Mark }
 import ./rig { Friction, from_millimetres }
+import ./setup { Setup }
 import ./verdict
-import ./workshop { Setup }
 
 const choices: List<Job?> = [none] + Job.all.map(job => some(job))
 

@@ -2,7 +2,7 @@
 import ./account { Account }
 import ./question { Question }
 import ./rectangles { Rectangles }
-import ./workshop { Figure }
+import ./setup { Figure }
 
 pub view Heading(figure: Figure, title: Str, children: view()) {
   <header class="heading">

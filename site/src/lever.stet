@@ -1,14 +1,14 @@
 // The lever: its drawing, its figure and its controls.
 import ./amounts { metres }
 import ./bench
+import ./formula { Formula, Stacked }
 import ./fraction { Fraction, Whole }
 import ./geometry { Point, centimetres, point, resting_ring_y }
 import ./machines { Notch, beam_notches, farthest_notch, lever_ratio, nearest_notch }
 import ./rig { usual_lift }
 import ./scene { Scene }
+import ./setup { Setup }
 import ./slider { Slider }
-import ./workshop { Setup }
-import ./formula { Formula, Stacked }
 
 const notch_spacing = 10.0
 const beam_length = F64(beam_notches) * notch_spacing

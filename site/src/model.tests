@@ -1,7 +1,7 @@
 // A plain model of what the page should say, written from README.md. It shares no arithmetic,
 // rounding or printing with the page's code, and has to stay that way.
 import ./rig { Friction, Grip }
-import ./workshop { Figure, Setup }
+import ./setup { Figure, Setup }
 
 // A stage's input goes `far` for each `near` that its output does, and friction makes its load
 // `burden` percent of what it would be.

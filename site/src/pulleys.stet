@@ -6,9 +6,9 @@ import ./geometry { Point, centimetres, point, resting_ring_y }
 import ./machines { Strands, most_strands }
 import ./props { Rope }
 import ./scene { Scene }
+import ./setup { Setup }
 import ./slider { Slider }
 import ./tackle { Tackle }
-import ./workshop { Setup }
 
 // `closed_by` is how far the two blocks have been drawn together.
 pub view Blocks(tackle: Tackle, strands: Strands, closed_by: F64) {

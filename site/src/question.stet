@@ -4,9 +4,10 @@ import ./amounts { metres, percentage, with_units_attached }
 import ./bench
 import ./product { Product, by_hand, on_piano }
 import ./rig { Rig, from_millimetres }
+import ./setup { Figure }
 import ./verdict
 import ./work { efficiency }
-import ./workshop { Attempt, Figure }
+import ./workshop { Attempt }
 
 pub view Question(figure: Figure) {
   live rig = bench.setup.rig(figure)

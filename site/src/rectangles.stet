@@ -4,9 +4,9 @@ import ./bench
 import ./geometry { Point, point }
 import ./product { Product, by_hand, on_piano }
 import ./rig { Rig, usual_weight }
+import ./setup { Figure }
 import ./travel { full_height }
 import ./work { Pull, pull_by_hand, pull_on_piano }
-import ./workshop { Figure }
 
 const origin = point(52.0, 352.0)
 const plot_width = 378.0

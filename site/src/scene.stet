@@ -3,11 +3,11 @@ import ./bench
 import ./geometry { Point, floor_y, point, room_height, room_width }
 import ./gesture { gestures }
 import ./props { Hand, Notes, Piano, Room }
+import ./setup { Figure }
 import ./track { Track }
 import ./travel { full_height }
 import ./verdict { distance_lifted, distance_pulled, hand_force }
 import ./work { Pull, pull_by_hand, pull_on_piano }
-import ./workshop { Figure }
 
 fn nowhere(_: Point) -> Bool { false }
 

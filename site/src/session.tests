@@ -9,7 +9,8 @@ import ./job { Job }
 import ./machines { Mount, Notch, Place, Strands }
 import ./model { Model, model_of }
 import ./rig { Friction, Grip }
-import ./workshop { Figure, Guess, Setup }
+import ./setup { Figure, Setup }
+import ./workshop { Guess }
 
 with test_tabs
 

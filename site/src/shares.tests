@@ -1,8 +1,8 @@
 import ./machines { Gearbox, Strands, most_strands }
 import ./model { model_of }
 import ./rig { Friction, most_friction }
+import ./setup { Setup }
 import ./verdict { rounding_note }
-import ./workshop { Setup }
 
 fn chain(strands: Strands, friction: Friction) -> Rig {
   Rig { train: Gearbox().train(), strands, pivot: 3, friction }

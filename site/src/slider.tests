@@ -4,7 +4,7 @@ import ./helpers {
   account_amounts, choose, guess, half_lift_every_piano, lifted, open_on_phone, part, set_controls,
   wheels_wrapped, words_in,
 }
-import ./workshop { Figure }
+import ./setup { Figure }
 
 with test_tabs
 

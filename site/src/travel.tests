@@ -1,8 +1,8 @@
 import ./fraction { whole }
 import ./job { Job }
 import ./machines { Notch, Strands, Train }
+import ./setup { Setup }
 import ./work { ledger, pull_by_hand }
-import ./workshop { Setup }
 
 test "a ratio of 72/5 runs out of the trolley's 1.8 m at an eighth of a metre" {
   rig = Setup { job: :trolley }.rig(:chain)

@@ -4,10 +4,10 @@ import ./fraction { Fraction, whole }
 import ./job { Job }
 import ./machines { Machine }
 import ./rig { Outcome, Rig, from_millimetres }
+import ./setup { Figure }
 import ./shares { Nudge }
 import ./travel { Height, full_height, height_at, whole_pull }
 import ./work { ledger, most_wasteful, pull_by_hand }
-import ./workshop { Figure }
 
 pub table headline(outcome: Outcome) -> Str {
   :rises            => "It rises!"

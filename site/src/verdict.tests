@@ -1,8 +1,8 @@
 import ./machines { Gearbox, Notch, Place, Strands }
 import ./model { Telling, model_of }
 import ./rig { Friction, Grip }
+import ./setup { Setup }
 import ./travel { Progress, height_at, whole_pull }
-import ./workshop { Setup }
 
 const rough = Rig {
   grip: :one_finger,

@@ -1,129 +1,12 @@
 // All that the student has set up, guessed and lifted.
 import ./job { Job }
-import ./machines { Gearbox, Notch, Strands }
-import ./rig { Friction, Grip, Rig }
+import ./rig { Rig }
+import ./setup { Figure, Setup }
+import ./setup_spec {
+  a_whole_pull_gets_to_its_end, is_end_of_pull, is_strong_enough, terms_of, works_alike,
+}
 import ./travel { Height, Progress, height_at, whole_pull }
 import ./work { efficiency, pull_by_hand, the_hand_stops_in_time }
-
-pub table Figure | title: Str {
-  bare           | "Bare hand"
-  lever          | "Lever"
-  pulleys        | "Pulleys"
-  gears          | "Gears"
-  chain          | "Chain"
-}
-
-// There's one of each machine, which its own figure shares with the chain. Her friction and grip
-// are kept through a job, which has its own. With no job, the chain is in free play.
-pub data Setup {
-  pivot: Notch = 14,
-  strands: Strands = 2,
-  gearbox: Gearbox = Gearbox(),
-  friction: Friction = Friction { gears: 8, pulleys: 5, lever: 4 },
-  grip: Grip = :one_finger,
-  job: Job? = none,
-}
-
-// README.md's table of jobs, written out again for the claims. Lengths are in centimetres.
-spec data Terms { weight: Int, height: Int, grip: Grip, longest: Int, friction: (Int, Int, Int) }
-
-spec fn terms_of(job: Job) -> Terms {
-  (weight, height, grip, longest, friction) = match job {
-    :trolley => (2400, 15, Grip.whole_hand, 180, (0, 0, 0))
-    :grand => (4800, 10, Grip.two_fingers, 1600, (5, 5, 5))
-    :rusty => (1800, 20, Grip.two_fingers, 1100, (2, 20, 2))
-    :step => (3000, 20, Grip.two_fingers, 1150, (0, 0, 0))
-    :show => (2000, 12, Grip.one_finger, 4000, (8, 5, 4))
-  }
-
-  Terms { weight, height, grip, longest, friction }
-}
-
-claim every job: Job {
-  job.lift == 10 * terms_of(job).height and job.longest_pull == 10 * terms_of(job).longest
-}
-
-// The chain's weight, grip and friction.
-spec fn conditions(setup: Setup) -> (Int, Grip, (Int, Int, Int)) {
-  if setup.job is some(job) {
-    return (terms_of(job).weight, terms_of(job).grip, terms_of(job).friction)
-  }
-
-  (1800, setup.grip, (setup.friction.gears, setup.friction.pulleys, setup.friction.lever))
-}
-
-// Whether the force that reaches a figure's piano exceeds its weight. This goes straight from the
-// settings and README.md's numbers, and shares only the grips' strengths with the code.
-spec fn is_strong_enough(setup: Setup, figure: Figure) -> Bool {
-  teeth = setup.gearbox.gears
-  (driven, driving) = (teeth[1] * teeth[3], teeth[0] * teeth[2])
-  (hands_arm, pianos_arm) = (42 - setup.pivot, setup.pivot)
-  (weight, grip, (per_mesh, per_wheel, per_pivot)) = conditions(setup)
-  match figure {
-    :bare => false
-    :lever => 300 * hands_arm > 1800 * pianos_arm
-    :pulleys => 300 * setup.strands > 1800
-    :gears => 300 * driven > 1800 * driving
-    :chain => grip.strength * driven * setup.strands * hands_arm * 100 * 100 * 100
-      > weight * driving * pianos_arm * (100 + 2 * per_mesh) * (100 + setup.strands * per_wheel)
-        * (100 + per_pivot)
-  }
-}
-
-// Whether the chain needs no more than the job's longest pull to reach its height.
-spec fn is_short_enough(setup: Setup, job: Job) -> Bool {
-  teeth = setup.gearbox.gears
-  terms_of(job).height * teeth[1] * teeth[3] * setup.strands * (42 - setup.pivot)
-    <= terms_of(job).longest * teeth[0] * teeth[2] * setup.pivot
-}
-
-// Only the chain has friction, a choice of grip, or a job.
-pub fn Setup.rig(self, figure: Figure) -> Rig {
-  claim result.pivot == if figure is :lever | :chain { some(@pivot) } else { none }
-  claim result.strands == if figure is :pulleys | :chain { some(@strands) } else { none }
-  claim result.train == if figure is :gears | :chain { some(@gearbox.train()) } else { none }
-  claim result.job == if figure == :chain { @job } else { none }
-  spec friction = (result.friction.gears, result.friction.pulleys, result.friction.lever)
-  claim (result.weight(), result.grip, friction)
-    == if figure == :chain { conditions(self) } else { (1800, Grip.whole_hand, (0, 0, 0)) }
-  claim result.lifts() == is_strong_enough(self, figure)
-  claim result.stops_short()
-    == (result.lifts() and result.job is some(job) and not is_short_enough(self, job))
-
-  match figure {
-    :bare => Rig {}
-    :lever => Rig { pivot: @pivot }
-    :pulleys => Rig { strands: @strands }
-    :gears => Rig { train: @gearbox.train() }
-    :chain => Rig {
-      grip: @job?.grip else @grip,
-      train: @gearbox.train(),
-      strands: @strands,
-      pivot: @pivot,
-      friction: @job?.friction() else @friction,
-      job: @job,
-    }
-  }
-}
-
-// A job counts as impossible just when no setting of the machines does it.
-pub proof fn only_the_impossible_is_called_so(job: Job, setup: Setup) {
-  claim if job.is_impossible() { not does(setup, job) } else { does(solution(job), job) }
-}
-
-spec fn does(setup: Setup, job: Job) -> Bool {
-  setup.job == job and is_strong_enough(setup, :chain) and is_short_enough(setup, job)
-}
-
-// A setting that does the job, if any does. Being a spec, it isn't in the page.
-spec fn solution(job: Job) -> Setup {
-  match job {
-    :trolley => Setup { job, strands: 3, pivot: 21 }
-    :rusty => Setup { job, strands: 1, pivot: 3 }
-    :grand | :step => Setup { job, strands: 3, pivot: 3 }
-    :show => Setup { job, strands: 7, pivot: 3 }
-  }
-}
 
 // In a job, `rises` is the guess that it gets all the way there.
 pub type Guess = rises | stops_short | stays
@@ -191,22 +74,6 @@ pub fn Workshop.height(self, figure: Figure) -> Height {
   height_at(@setup.rig(figure), @trial(figure).progress)
 }
 
-// Whether all that bears on a figure's lift is the same. The first four gears are those that turn.
-spec fn works_alike(one: Setup, other: Setup, figure: Figure) -> Bool {
-  same_gears = every place in 0..4 { one.gearbox.gears[place] == other.gearbox.gears[place] }
-  match figure {
-    :bare => true
-    :lever => one.pivot == other.pivot
-    :pulleys => one.strands == other.strands
-    :gears => same_gears
-    :chain => same_gears
-      and one.pivot == other.pivot
-      and one.strands == other.strands
-      and one.job == other.job
-      and (one.job is not none or (one.friction == other.friction and one.grip == other.grip))
-  }
-}
-
 // Each figure whose rig changes puts its piano down and asks for a new guess.
 pub fn Workshop.refit(edit self, setup: Setup) {
   claim @setup == setup and @attempts == old @attempts
@@ -271,29 +138,6 @@ pub fn Workshop.pull_to(edit self, figure: Figure, progress: Progress) {
 
   proof a_whole_pull_gets_to_its_end(@setup, figure)
   if @can_move(figure) { @trials[Int(figure)].progress = progress }
-}
-
-proof fn a_whole_pull_gets_to_its_end(setup: Setup, figure: Figure) {
-  spec rig = setup.rig(figure)
-  claim if is_strong_enough(setup, figure) {
-    is_end_of_pull(setup, figure, height_at(rig, whole_pull))
-  }
-
-  if rig.job is some(job) {
-    prove rig.lift() == 10 * terms_of(job).height and job.longest_pull == 10 * terms_of(job).longest
-  }
-}
-
-// Whether the height is that of a full lift, or as much of one as a job's longest pull allows.
-spec fn is_end_of_pull(setup: Setup, figure: Figure, height: Height) -> Bool {
-  if figure != :chain { return 100 * height.top == 20 * height.bottom }
-  job = setup.job else return 100 * height.top == 20 * height.bottom
-  if is_short_enough(setup, job) {
-    return 100 * height.top == terms_of(job).height * height.bottom
-  }
-
-  ratio = setup.rig(:chain).ratio()
-  100 * height.top * ratio.top == terms_of(job).longest * height.bottom * ratio.bottom
 }
 
 // Whether one rig has a weaker grip than the other, or the same grip and a shorter pull.

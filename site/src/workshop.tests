@@ -1,3 +1,4 @@
+import ./rig { Friction }
 import ./travel { whole_pull }
 
 fn with_two_pianos_up() -> Workshop {
