@@ -1,12 +1,15 @@
 // The page's state: the workshop, and the pulls that are playing out in it.
+import ./attempt { Guess }
 import ./machines { Place }
+import ./records
 import ./setup { Figure, Setup }
 import ./travel { Progress, height_at, whole_pull }
 import ./work { pull_by_hand }
-import ./workshop { Guess, Workshop }
+import ./workshop { Workshop }
 
 pub var shop = Workshop()
 pub live setup = @shop.setup
+pub live score = records.score(@shop.attempts, @shop.called_impossible)
 
 // These figures' hands are pulling by themselves.
 var hauling: List<Figure> = []
@@ -17,7 +20,7 @@ pub var pulled_too_soon: Figure? = none
 // She has tapped the gear that's here, and the next one that she taps trades places with it.
 pub var picked_gear: Place? = none
 
-pub fn has_guessed() -> Bool { @shop.score().guesses > 0 }
+pub fn has_guessed() -> Bool { @score.guesses > 0 }
 
 pub fn start_over() {
   @shop = Workshop()

@@ -4,11 +4,12 @@ import ./amounts { percentage }
 import ./bench
 import ./job { Job }
 import ./product { Product, by_hand }
+import ./records { best_chain, best_lift }
 import ./setup { Figure }
 import ./work { efficiency }
 
 pub view Ending() {
-  live score = bench.shop.score()
+  live score = bench.score
 
   <section id="ending">
     <h2>"No machine saves you any work"</h2>
@@ -55,7 +56,7 @@ action start_over() {
 }
 
 view Record(figure: Figure) {
-  live best = bench.shop.best_lift(figure)
+  live best = best_lift(bench.shop.attempts, figure)
 
   <li class.lifted={@best is not none}>
     <a href="#{figure.name}">{figure.title}</a>
@@ -71,7 +72,7 @@ view Record(figure: Figure) {
 }
 
 view Standing(job: Job) {
-  live best = bench.shop.best_chain(job)
+  live best = best_chain(bench.shop.attempts, job)
   live is_ruled_out = bench.shop.called_impossible.has(job) and job.is_impossible()
 
   <li class.settled={@best is not none or @is_ruled_out}>

@@ -5,6 +5,7 @@ import ./bench
 import ./job { Job }
 import ./machines { Machine }
 import ./question { Mark }
+import ./records { best_chain }
 import ./rig { Friction, from_millimetres }
 import ./setup { Setup }
 import ./verdict
@@ -53,7 +54,7 @@ pub view Doubt(job: Job) {
     <h3>"One job can’t be done. Is it this one?"</h3>
     <div>
       if not @has_called {
-        if bench.shop.best_chain(job) is none {
+        if best_chain(bench.shop.attempts, job) is none {
           <button on.click={bench.call_impossible()}>"No machine can do this"</button>
         } else {
           <p>"It can’t be, since you’ve done it."</p>

@@ -1,13 +1,13 @@
 // Asks whether the piano will rise, and then gives the answer.
 import icons { Icon }
 import ./amounts { metres, percentage, with_units_attached }
+import ./attempt { Attempt }
 import ./bench
 import ./product { Product, by_hand, on_piano }
 import ./rig { Rig, from_millimetres }
 import ./setup { Figure }
 import ./verdict
 import ./work { efficiency }
-import ./workshop { Attempt }
 
 pub view Question(figure: Figure) {
   live rig = bench.setup.rig(figure)
@@ -29,7 +29,7 @@ pub view Question(figure: Figure) {
         }
       </p>
       <div class="guesses" class.three={@rig.job is not none}>
-        <button on.click={bench.guess_and_pull(figure, :rises)}>
+        <button on.click={bench.guess_and_pull(figure, :full_lift)}>
           <Icon name={icons.arrow_up_from_line}/>
           if @rig.job is none { "It will rise" } else { "It will get there" }
         </button>

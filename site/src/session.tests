@@ -1,6 +1,7 @@
 // Plays random sessions on the page and on the model, and compares all that the page says.
 import random
 import test_tabs { BrowserTab, css, open_tab }
+import ./attempt { Guess }
 import ./helpers {
   account_amounts, account_shares, choose, diagram_shares, guess, lifted, part, set_controls,
   set_friction, set_grip, words_in,
@@ -10,7 +11,6 @@ import ./machines { Mount, Notch, Place, Strands }
 import ./model { Model, model_of }
 import ./rig { Friction, Grip }
 import ./setup { Figure, Setup }
-import ./workshop { Guess }
 
 with test_tabs
 
@@ -99,7 +99,7 @@ fn Session.pull(edit self, tab: BrowserTab, figure: Figure, expected: Guess, per
     (words, was_right) = match expected {
       :stays => ("It will stay", not model.rises())
       :stops_short => ("It will stop short", model.stops_short())
-      :rises => (if job is none { "It will rise" } else { "It will get there" }, gets_there)
+      :full_lift => (if job is none { "It will rise" } else { "It will get there" }, gets_there)
     }
 
     guess(tab, figure, words)
@@ -225,9 +225,12 @@ fn draw_step(edit dice: random.Rng) -> Step {
       lever: dice.below(21),
     })
     5 => :hold(Grip.all[dice.below(3)])
-    6 | 7 => :pull(:chain, [Guess.rises, Guess.stays][dice.below(2)], dice.below(101))
-    else =>
-      :pull(Figure.all[dice.below(5)], [Guess.rises, Guess.stays][dice.below(2)], dice.below(101))
+    6 | 7 => :pull(:chain, [Guess.full_lift, Guess.stays][dice.below(2)], dice.below(101))
+    else => :pull(
+      Figure.all[dice.below(5)],
+      [Guess.full_lift, Guess.stays][dice.below(2)],
+      dice.below(101),
+    )
   }
 }
 

@@ -1,28 +1,13 @@
-// All that the student has set up, guessed and lifted.
+// All that the student has set up, guessed and lifted, and what each of her actions does to it.
+import ./attempt { Attempt, Guess }
 import ./job { Job }
-import ./rig { Rig }
+import ./records { best_chain }
 import ./setup { Figure, Setup }
 import ./setup_spec {
   a_whole_pull_gets_to_its_end, is_end_of_pull, is_strong_enough, terms_of, works_alike,
 }
 import ./travel { Height, Progress, height_at, whole_pull }
-import ./work { efficiency, pull_by_hand, the_hand_stops_in_time }
-
-// In a job, `rises` is the guess that it gets all the way there.
-pub type Guess = rises | stops_short | stays
-
-pub data Attempt { figure: Figure, rig: Rig, guess: Guess }
-
-pub fn Attempt.was_right(self) -> Bool {
-  spec if_lifted = if @rig.stops_short() { Guess.stops_short } else { Guess.rises }
-  claim result == (@guess == if @rig.lifts() { if_lifted } else { Guess.stays })
-
-  match @guess {
-    :rises => @rig.makes_full_lift()
-    :stops_short => @rig.stops_short()
-    :stays => not @rig.lifts()
-  }
-}
+import ./work { pull_by_hand, the_hand_stops_in_time }
 
 // How far one figure has got with the rig that it has now.
 pub data Trial { guess: Guess? = none, progress: Progress = 0 }
@@ -90,13 +75,6 @@ pub fn Workshop.refit(edit self, setup: Setup) {
   @setup = setup
 }
 
-// Whether the machines, her calls of impossible, and every figure but this one, are as they were.
-spec fn leaves_others_alone(before: Workshop, after: Workshop, figure: Figure) -> Bool {
-  after.setup == before.setup
-    and after.called_impossible == before.called_impossible
-    and every other: Figure { other == figure or after.trial(other) == before.trial(other) }
-}
-
 // A guess can't be changed once the answer is out.
 pub fn Workshop.make_guess(edit self, figure: Figure, guess: Guess) {
   claim if old @trial(figure).guess is none {
@@ -140,76 +118,10 @@ pub fn Workshop.pull_to(edit self, figure: Figure, progress: Progress) {
   if @can_move(figure) { @trials[Int(figure)].progress = progress }
 }
 
-// Whether one rig has a weaker grip than the other, or the same grip and a shorter pull.
-fn beats(one: Rig, other: Rig) -> Bool {
-  if one.grip != other.grip { return one.grip.strength < other.grip.strength }
-  other.ratio().exceeds(one.ratio())
-}
-
-// A figure's best lift is the shortest pull that has worked, with the weakest grip that has. Of
-// those that tie, it's the earliest. A lift in a job doesn't count.
-pub fn Workshop.best_lift(self, figure: Figure) -> Rig? {
-  claim if result is some(best) {
-    best.lifts()
-      and best.job is none
-      and any attempt in @attempts { attempt.figure == figure and attempt.rig == best }
-  }
-
-  claim every attempt in @attempts {
-    if attempt.figure == figure and attempt.rig.job is none and attempt.rig.lifts() {
-      result is some(best) and is_as_good(best, attempt.rig)
-    }
-  }
-
-  var best: Rig? = none
-  for attempt in @attempts {
-    if attempt.figure != figure or attempt.rig.job is not none or not attempt.rig.lifts() {
-      continue
-    }
-
-    if best is some(record) and not beats(attempt.rig, record) { continue }
-    best = attempt.rig
-  }
-
-  best
-}
-
-// A pull's length is its rig's ratio times the height.
-spec fn is_as_good(one: Rig, other: Rig) -> Bool {
-  is_no_longer = one.ratio().top * other.ratio().bottom <= other.ratio().top * one.ratio().bottom
-  one.grip.strength < other.grip.strength or (one.grip == other.grip and is_no_longer)
-}
-
-// The most efficient chain that has done the job, or none if it isn't done.
-pub fn Workshop.best_chain(self, job: Job) -> Rig? {
-  claim if result is some(best) {
-    best.job == job and best.makes_full_lift() and any attempt in @attempts { attempt.rig == best }
-  }
-
-  claim every attempt in @attempts {
-    if attempt.rig.job == job and attempt.rig.makes_full_lift() {
-      result is some(best) and is_as_efficient(best, attempt.rig)
-    }
-  }
-
-  var best: Rig? = none
-  for attempt in @attempts {
-    if attempt.rig.job != job or not attempt.rig.makes_full_lift() { continue }
-    if best is some(record) and not efficiency(attempt.rig).exceeds(efficiency(record)) { continue }
-    best = attempt.rig
-  }
-
-  best
-}
-
-spec fn is_as_efficient(one: Rig, other: Rig) -> Bool {
-  efficiency(one).top * efficiency(other).bottom >= efficiency(other).top * efficiency(one).bottom
-}
-
 // She may say that no machine can do the chain's job once, unless she has done it.
 pub fn Workshop.call_impossible(edit self) {
   claim @called_impossible == match @setup.job {
-    some(job) if old @best_chain(job) is none and not old @called_impossible.has(job) =>
+    some(job) if best_chain(old @attempts, job) is none and not old @called_impossible.has(job) =>
       old @called_impossible + [job]
     else => old @called_impossible
   }
@@ -217,16 +129,13 @@ pub fn Workshop.call_impossible(edit self) {
   claim identical(self, Workshop { ..old self, called_impossible: @called_impossible })
 
   job = @setup.job else return
-  if @best_chain(job) is none and not @called_impossible.has(job) { @called_impossible.push(job) }
+  if best_chain(@attempts, job) is not none or @called_impossible.has(job) { return }
+  @called_impossible.push(job)
 }
 
-pub data Score { right: Int, guesses: Int }
-
-// Calling a job impossible counts as a guess.
-pub fn Workshop.score(self) -> Score {
-  Score {
-    right: @attempts.count(attempt => attempt.was_right())
-      + @called_impossible.count(job => job.is_impossible()),
-    guesses: @attempts.size + @called_impossible.size,
-  }
+// Whether the machines, her calls of impossible, and every figure but this one, are as they were.
+spec fn leaves_others_alone(before: Workshop, after: Workshop, figure: Figure) -> Bool {
+  after.setup == before.setup
+    and after.called_impossible == before.called_impossible
+    and every other: Figure { other == figure or after.trial(other) == before.trial(other) }
 }
