@@ -1,32 +1,15 @@
 // Each amount in the chain's account, as a whole percentage of the work put in.
-import ./fraction { Fraction, Positive, Whole }
+import arrays
+import ./books { Fate, Ledger, fates }
+import ./fraction { Fraction, Whole }
 import ./machines { Machine }
 import ./rig { Rig }
 import ./travel { Height }
 import ./work { pulls }
 
-// The losses are in Machine's order.
-pub type Shares {
-  pub readonly put_in: Whole,
-  pub readonly delivered: Whole,
-  pub readonly losses: [Whole; 3],
-}
-  claim @put_in == 100 and @put_in == @delivered + @losses[0] + @losses[1] + @losses[2]
-
-pub fn Shares.lost_in(self, machine: Machine) -> Whole {
-  claim result == match machine {
-    :gears => @losses[0]
-    :pulleys => @losses[1]
-    :lever => @losses[2]
-  }
-
-  @losses[Int(machine)]
-}
-
 // Friction is in proportion to the load, so a rig has the same shares at every height.
-pub fn shares_of(rig: Rig) -> Shares {
-  spec percents_shown = [result.delivered, result.losses[0], result.losses[1], result.losses[2]]
-  claim are_rounded_from(percents_shown, exact_parts(rig))
+pub fn shares_of(rig: Rig) -> Ledger {
+  claim result.put_in == 100 and are_rounded_from(result, exact_parts(rig))
 
   // A stage that doesn't rub is never given a share.
   claim every machine: Machine {
@@ -36,94 +19,182 @@ pub fn shares_of(rig: Rig) -> Shares {
   claim never panics
   claim terminates
 
-  percents = apportion(exact_parts(rig))
-  Shares { put_in: 100, delivered: percents[0], losses: [percents[1], percents[2], percents[3]] }
+  apportion(exact_parts(rig))
 }
 
 // While the piano is on the floor, no work has been put in, so there's nothing to have a share of.
-pub fn shares_at(rig: Rig, height: Height) -> Shares? {
+pub fn shares_at(rig: Rig, height: Height) -> Ledger? {
   claim (result is none) == (height.top == 0)
   claim if result is some(shares) { shares == shares_of(rig) }
 
   if height.top > 0 { shares_of(rig) } else { none }
 }
 
-// A share that isn't the nearest percentage. It's a stage's loss, or else the work delivered.
-pub data Nudge { loss: Machine?, is_up: Bool }
+// A share that isn't the nearest percentage.
+pub data Nudge { fate: Fate, is_up: Bool }
 
 pub fn nudge_of(rig: Rig) -> Nudge? {
   spec shown = shares_of(rig)
-  spec exact = exact_parts(rig)
-  spec all_parts = exact[0] + exact[1] + exact[2] + exact[3]
-  spec are_losses_nearest = every machine: Machine {
-    is_nearest(shown.lost_in(machine), exact[1 + Int(machine)], all_parts)
-  }
-
-  claim (result is none)
-    == (are_losses_nearest and is_nearest(shown.delivered, exact[0], all_parts))
+  spec parts = exact_parts(rig)
+  claim (result is none) == every fate: Fate { is_nearest(shown, parts, fate) }
 
   // It never blames a share that her calculator agrees with, or has the direction wrong.
   claim if result is some(nudge) {
-    percent = if nudge.loss is some(machine) { shown.lost_in(machine) } else { shown.delivered }
-    part = if nudge.loss is some(machine) { exact[1 + Int(machine)] } else { exact[0] }
-    not is_nearest(percent, part, all_parts) and nudge.is_up == (percent * all_parts > 100 * part)
+    not is_nearest(shown, parts, nudge.fate)
+      and nudge.is_up == (error(shown, parts, nudge.fate) > 0)
   }
 
-  (shares, parts) = (shares_of(rig), exact_parts(rig))
-  total = parts[0] + parts[1] + parts[2] + parts[3]
-  nudge_in(none, shares.delivered, parts[0], total)
-    else nudge_in(:gears, shares.losses[0], parts[1], total)
-    else nudge_in(:pulleys, shares.losses[1], parts[2], total)
-    else nudge_in(:lever, shares.losses[2], parts[3], total)
+  exact = exact_parts(rig)
+  (shares, nearest) = (apportion(exact), nearest_shares(exact))
+  prove every one: Fate {
+    is_nearest(shares, exact, one) == (shares.amount(one) == nearest.amount(one))
+  }
+
+  fate = try fates.first_where(one => shares.amount(one) != nearest.amount(one))
+  Nudge { fate, is_up: shares.amount(fate) > nearest.amount(fate) }
 }
 
-fn nudge_in(loss: Machine?, percent: Whole, part: Whole, total: Positive) -> Nudge? {
-  claim (result is none) == is_nearest(percent, part, total)
-  claim if result is some(nudge) {
-    nudge.loss == loss and nudge.is_up == (percent * total > 100 * part)
+// These are in millionths of the work delivered, so nothing is rounded.
+fn exact_parts(rig: Rig) -> Ledger {
+  claim 1 <= result.put_in <= 10_000_000
+
+  [gears, pulleys, lever] = arrays.map(Machine.all, machine => rig.stage(machine).drag)
+  Ledger(100 * 100 * 100, [
+    gears * (100 + pulleys) * (100 + lever),
+    100 * pulleys * (100 + lever),
+    100 * 100 * lever,
+  ])
+}
+
+// Each part's nearest percentage. Their sum stands as the work put in, so that may not be 100.
+fn nearest_shares(exact: Ledger) -> Ledger {
+  proved require exact.put_in >= 1
+
+  claim every fate: Fate { result.amount(fate) == nearest_percent(exact, fate) <= 100 }
+  claim every fate: Fate { is_nearest(result, exact, fate) }
+  claim never panics
+
+  losses = arrays.map(exact.losses, loss => percent_of(loss, exact))
+  Ledger(percent_of(exact.delivered, exact), losses)
+}
+
+fn percent_of(part: Whole, exact: Ledger) -> Whole {
+  proved require part <= exact.put_in and exact.put_in >= 1
+
+  claim result == (200 * part + exact.put_in) / (2 * exact.put_in) <= 100
+  claim never panics
+
+  Fraction { top: part, bottom: exact.put_in }.rounded(100)
+}
+
+// For each point that the nearest percentages have missing or spare, one is rounded the other way.
+fn apportion(exact: Ledger) -> Ledger {
+  proved require 1 <= exact.put_in <= 10_000_000
+
+  claim result.put_in == 100 and are_rounded_from(result, exact)
+  claim never panics
+
+  var shares = nearest_shares(exact)
+  spec nearest = shares
+  while shares.put_in != 100 {
+    invariant every fate: Fate { -exact.put_in < error(shares, exact, fate) < exact.put_in }
+    invariant every fate: Fate { shares.amount(fate) <= 100 }
+    invariant nearest.put_in != 100 or shares == nearest
+    decreases (shares.put_in - 100).abs()
+
+    shares.adjust(share_to_move(shares, exact), step_toward_100(shares))
   }
 
-  nearest = Fraction { top: part, bottom: total }.rounded(100)
-  if percent == nearest { none } else { Nudge { loss, is_up: percent > nearest } }
+  shares
+}
+
+fn step_toward_100(shares: Ledger) -> Int {
+  if shares.put_in < 100 { 1 } else { -1 }
+}
+
+// How far a part's exact share lies from its percentage, in the direction that one has to move.
+fn leaning(shares: Ledger, exact: Ledger, fate: Fate) -> Int {
+  step_toward_100(shares) * (100 * exact.amount(fate) - shares.amount(fate) * exact.put_in)
+}
+
+// A loss moves if one can, so that the delivered share agrees with the efficiency.
+fn share_to_move(shares: Ledger, exact: Ledger) -> Fate {
+  proved require 1 <= exact.put_in <= 10_000_000 and shares.put_in != 100 and shares.put_in <= 400
+
+  // It's one that was rounded down if a point is missing, or up if one is spare.
+  claim error(shares, exact, result) * (shares.put_in - 100) > 0
+  claim never panics
+
+  // The leanings add up to what's missing or spare, so at least one share can move.
+  prove leaning(shares, exact, :delivered)
+      + leaning(shares, exact, :lost_in(:gears))
+      + leaning(shares, exact, :lost_in(:pulleys))
+      + leaning(shares, exact, :lost_in(:lever))
+    == (100 - shares.put_in).abs() * exact.put_in
+  movable = fates.filter(fate => leaning(shares, exact, fate) > 0)
+  best = movable.max_by(fate => {
+    (stays_in_order(shares, exact, fate), fate != :delivered, leaning(shares, exact, fate))
+  })
+
+  best else panic("percentages that don't add up have one that was rounded too far")
+}
+
+// A share that moved would leave behind any other with its percentage, which mustn't lean as far.
+fn stays_in_order(shares: Ledger, exact: Ledger, moved: Fate) -> Bool {
+  fates.all(other => {
+    other == moved
+      or shares.amount(other) != shares.amount(moved)
+      or leaning(shares, exact, other) < leaning(shares, exact, moved)
+  })
+}
+
+// How far a percentage is above its part's exact share, times the exact work put in.
+spec fn error(shares: Ledger, exact: Ledger, fate: Fate) -> Int {
+  shares.amount(fate) * exact.put_in - 100 * exact.amount(fate)
 }
 
 // A half goes up.
-spec fn is_nearest(percent: Int, part: Int, total: Int) -> Bool {
-  -total < 2 * (percent * total - 100 * part) <= total
+spec fn is_nearest(shares: Ledger, exact: Ledger, fate: Fate) -> Bool {
+  -exact.put_in < 2 * error(shares, exact, fate) <= exact.put_in
 }
 
-// The work delivered, and then each stage's loss.
-type Parts = [Whole; 4]
+// Whether each percentage is less than a point from its part's exact share, and they're all the
+// nearest ones if those add up.
+spec fn are_rounded_from(shares: Ledger, exact: Ledger) -> Bool {
+  nearest_add_up = nearest_percent(exact, :delivered)
+      + nearest_percent(exact, :lost_in(:gears))
+      + nearest_percent(exact, :lost_in(:pulleys))
+      + nearest_percent(exact, :lost_in(:lever))
+    == 100
+  every fate: Fate {
+    -exact.put_in < error(shares, exact, fate) < exact.put_in
+      and (if nearest_add_up { shares.amount(fate) == nearest_percent(exact, fate) })
+  }
+}
 
-// These are in millionths of the work delivered, so nothing is rounded.
-fn exact_parts(rig: Rig) -> Parts {
-  drags = Machine.all.map(machine => rig.stage(machine).drag)
-  [
-    100 * 100 * 100,
-    drags[0] * (100 + drags[1]) * (100 + drags[2]),
-    100 * drags[1] * (100 + drags[2]),
-    100 * 100 * drags[2],
-  ]
+spec fn nearest_percent(exact: Ledger, fate: Fate) -> Int {
+  (200 * exact.amount(fate) + exact.put_in) / (2 * exact.put_in)
 }
 
 // At any height, the parts are just those millionths of the exact work.
 pub proof fn the_parts_are_the_exact_work(rig: Rig, height: Height) {
-  spec exact = pulls(rig, height)
+  spec at_gears = pulls(rig, height)[0].work
+  spec at_pulleys = pulls(rig, height)[1].work
+  spec at_lever = pulls(rig, height)[2].work
+  spec at_piano = pulls(rig, height)[3].work
   spec parts = exact_parts(rig)
-  claim parts[0] == 1_000_000
-  claim is_millionths_of(exact[2].work, parts[0] + parts[3], exact[3].work)
-  claim is_millionths_of(exact[1].work, parts[0] + parts[3] + parts[2], exact[3].work)
-  claim is_millionths_of(exact[0].work, parts[0] + parts[3] + parts[2] + parts[1], exact[3].work)
+  spec into_lever = parts.delivered + parts.lost_in(:lever)
+  spec into_pulleys = into_lever + parts.lost_in(:pulleys)
+  claim parts.delivered == 1_000_000
+  claim is_millionths_of(at_lever, into_lever, at_piano)
+  claim is_millionths_of(at_pulleys, into_pulleys, at_piano)
+  claim is_millionths_of(at_gears, into_pulleys + parts.lost_in(:gears), at_piano)
 
-  spec into_pulleys = parts[0] + parts[3] + parts[2]
-  one_stage_back(
-    exact[0].work,
-    exact[1].work,
-    exact[3].work,
-    rig.stage(:gears).drag,
-    into_pulleys,
-    parts[1],
-  )
+  (gears, pulleys, lever) =
+    (rig.stage(:gears).drag, rig.stage(:pulleys).drag, rig.stage(:lever).drag)
+  one_stage_back(at_lever, at_piano, at_piano, lever, parts.delivered, parts.lost_in(:lever))
+  one_stage_back(at_pulleys, at_lever, at_piano, pulleys, into_lever, parts.lost_in(:pulleys))
+  one_stage_back(at_gears, at_pulleys, at_piano, gears, into_pulleys, parts.lost_in(:gears))
 }
 
 proof fn one_stage_back(
@@ -141,79 +212,4 @@ proof fn one_stage_back(
 
 spec fn is_millionths_of(work: Fraction, count: Int, delivered: Fraction) -> Bool {
   1_000_000 * work.top * delivered.bottom == count * delivered.top * work.bottom
-}
-
-// Whether each percentage is less than a point from its part's exact share, and they're all the
-// nearest ones if those add up.
-spec fn are_rounded_from(percents: [Int], parts: [Int]) -> Bool {
-  total = parts[0] + parts[1] + parts[2] + parts[3]
-  nearest = parts.map(part => (200 * part + total) / (2 * total))
-  every index in 0..4 {
-    -total < percents[index] * total - 100 * parts[index] < total
-      and (if nearest[0] + nearest[1] + nearest[2] + nearest[3] == 100 {
-        percents[index] == nearest[index]
-      })
-  }
-}
-
-// Rounds each part to the nearest percentage of them all. Those may not add up to 100, so for each
-// point that's missing or spare, one part is rounded the other way.
-fn apportion(parts: Parts) -> Parts {
-  proved require 1 <= parts.sum() <= 10_000_000
-
-  claim result.sum() == 100 and are_rounded_from(result, parts)
-  claim never panics
-
-  total: Positive = parts.sum()
-  var percents: Parts = [0; 4]
-  for index in 0..4 {
-    percents[index] = Fraction { top: parts[index], bottom: total }.rounded(100)
-  }
-
-  spec nearest = percents
-  prove every index in 0..4 { nearest[index] == (200 * parts[index] + total) / (2 * total) }
-  prove every index in 0..4 { percents[index] <= 100 }
-  while percents.sum() != 100 {
-    invariant every index in 0..4 {
-      -total < percents[index] * total - 100 * parts[index] < total
-    }
-
-    invariant every index in 0..4 { percents[index] <= 100 }
-    invariant nearest.sum() != 100 or percents == nearest
-    decreases (percents.sum() - 100).abs()
-
-    step = if percents.sum() < 100 { 1 } else { -1 }
-    leanings = List.filled_by(4, index => step * (100 * parts[index] - percents[index] * total))
-
-    // The leanings add up to what's missing or spare, so at least one part can move.
-    prove total == parts[0] + parts[1] + parts[2] + parts[3]
-    prove percents.sum() == percents[0] + percents[1] + percents[2] + percents[3]
-    prove leanings[0] + leanings[1] + leanings[2] + leanings[3]
-      == step * (100 - percents.sum()) * total
-    percents[part_to_move(percents, leanings)] += step
-  }
-
-  prove total == parts[0] + parts[1] + parts[2] + parts[3]
-  percents
-}
-
-// A leaning is how far a part's exact share lies from its percentage, in the direction of the move.
-// A loss moves if one can, so that the delivered share agrees with the efficiency.
-fn part_to_move(percents: Parts, leanings: [Int]) -> Int {
-  proved require leanings.size == 4 and leanings[0] + leanings[1] + leanings[2] + leanings[3] > 0
-
-  claim 0 <= result < 4 and leanings[result] > 0
-  claim never panics
-
-  [0, 1, 2, 3]
-      .filter(index => leanings[index] > 0)
-      .max_by(index => (stays_in_order(index, percents, leanings), index > 0, leanings[index]))
-    else panic("percentages that don't add up have one that was rounded too far")
-}
-
-// A part that moved would leave behind any other with its percentage, which mustn't lean as far.
-fn stays_in_order(index: Int, percents: Parts, leanings: [Int]) -> Bool {
-  [0, 1, 2, 3].all(other => {
-    other == index or percents[other] != percents[index] or leanings[other] < leanings[index]
-  })
 }

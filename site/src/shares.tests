@@ -46,7 +46,8 @@ test "a smaller amount doesn't overtake a larger one" {
 test "an exact half that went down is explained, and one that went up isn't" {
   // These are 62.5%, 0%, 37.5% and 0%.
   expect split(3, Friction { pulleys: 20 }) == [63, 0, 37, 0]
-  expect nudge_of(chain(3, Friction { pulleys: 20 })) == Nudge { loss: :pulleys, is_up: false }
+  expect nudge_of(chain(3, Friction { pulleys: 20 }))
+    == Nudge { fate: :lost_in(:pulleys), is_up: false }
 }
 
 // The shares depend only on the wheels and the friction, so this is every case.

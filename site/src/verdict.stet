@@ -1,5 +1,6 @@
 // The words that tell the student what happened to the piano, and why.
 import ./amounts { Rounded, in_metres_beside, in_newtons, is_on_same_side, joules, metres, ratio }
+import ./books { Fate }
 import ./fraction { Fraction, whole }
 import ./job { Job }
 import ./machines { Machine }
@@ -223,14 +224,14 @@ pub fn blame(rig: Rig, is_lifting: Bool) -> Text {
   "{finding}{caveat} In all, {joules(books.losses.sum())} of the {joules(books.put_in)} put in {fate}."
 }
 
-table share_name(loss: Machine?) -> Str {
-  none           => "The delivered share"
-  some(:gears)   => "The gears’ share"
-  some(:pulleys) => "The pulleys’ share"
-  some(:lever)   => "The lever’s share"
+table share_name(fate: Fate) -> Str {
+  :delivered         => "The delivered share"
+  :lost_in(:gears)   => "The gears’ share"
+  :lost_in(:pulleys) => "The pulleys’ share"
+  :lost_in(:lever)   => "The lever’s share"
 }
 
 pub fn rounding_note(nudge: Nudge) -> Text {
   direction = if nudge.is_up { "up" } else { "down" }
-  "{share_name(nudge.loss)} was rounded {direction} so that the shares add up to 100%."
+  "{share_name(nudge.fate)} was rounded {direction} so that the shares add up to 100%."
 }

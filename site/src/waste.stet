@@ -3,6 +3,7 @@ import fields
 import extra/data_table
 import ./amounts { joules, with_units_attached }
 import ./bench
+import ./books { Ledger }
 import ./fraction { Whole }
 import ./machines { Machine }
 import ./product { Product }
@@ -10,7 +11,7 @@ import ./rig { Rig }
 import ./shares { nudge_of, shares_of }
 import ./travel { full_height }
 import ./verdict
-import ./work { Ledger, ledger, wastes_most }
+import ./work { ledger, wastes_most }
 
 pub view Waste() {
   live rig = bench.setup.rig(:chain)

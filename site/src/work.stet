@@ -1,6 +1,7 @@
 // The accounts of a lift. Once the piano is moving, the hand pulls just hard enough to keep it
 // going at a steady speed, so these are worked out backward from the piano.
-import ./fraction { Fraction, Whole, whole }
+import ./fraction { Fraction, whole }
+import ./books { Ledger }
 import ./machines { Machine }
 import ./rig { Rig, Stage }
 import ./travel { Height, Progress, full_height, height_at }
@@ -149,15 +150,6 @@ pub fn efficiency(rig: Rig) -> Fraction {
   Fraction { top: 100 * 100 * 100, bottom: burdens[0] * burdens[1] * burdens[2] }
 }
 
-// The amounts of work that the page prints, in tenths of a joule. The losses are in Machine's
-// order.
-pub type Ledger {
-  pub readonly put_in: Whole,
-  pub readonly delivered: Whole,
-  pub readonly losses: [Whole; 3],
-}
-  claim @put_in == @delivered + @losses[0] + @losses[1] + @losses[2]
-
 // Whether `tenths` is the count of tenths that's nearest to top/bottom, where a half goes up.
 spec fn is_nearest_tenth(tenths: Int, top: Int, bottom: Int) -> Bool {
   -bottom < 2 * (tenths * bottom - 10 * top) <= bottom
@@ -170,8 +162,8 @@ spec fn is_heat_of(loss: Int, stage: Stage, output: Pull) -> Bool {
   -10 * output.work.bottom < error < 10 * output.work.bottom
 }
 
-// Losses that were each rounded might not add up. So this rounds the work at each handover, and
-// takes the differences.
+// The amounts of work that the page prints, in tenths of a joule. Losses that were each rounded
+// might not add up. So this rounds the work at each handover, and takes the differences.
 pub fn ledger(rig: Rig, height: Height) -> Ledger {
   spec exact = pulls(rig, height)
   claim is_nearest_tenth(result.put_in, exact[0].work.top, exact[0].work.bottom)
@@ -185,11 +177,7 @@ pub fn ledger(rig: Rig, height: Height) -> Ledger {
   proof rounding_keeps_order(rig.stage(:pulleys), exact[1], exact[2])
   proof rounding_keeps_order(rig.stage(:lever), exact[2], exact[3])
   tenths = pulls(rig, height).map(pull => pull.work.rounded(10))
-  Ledger {
-    put_in: tenths[0],
-    delivered: tenths[3],
-    losses: [tenths[0] - tenths[1], tenths[1] - tenths[2], tenths[2] - tenths[3]],
-  }
+  Ledger(tenths[3], [tenths[0] - tenths[1], tenths[1] - tenths[2], tenths[2] - tenths[3]])
 }
 
 // No stage is printed as giving out more than it's given, and every count fits in an Int.
@@ -202,23 +190,6 @@ proof fn rounding_keeps_order(stage: Stage, input: Pull, output: Pull) {
   claim passed_on <= given <= 100_000
 
   prove is_at_least(input.work, output.work)
-}
-
-pub fn Ledger.lost_in(self, machine: Machine) -> Whole {
-  claim result == match machine {
-    :gears => @losses[0]
-    :pulleys => @losses[1]
-    :lever => @losses[2]
-  }
-
-  @losses[Int(machine)]
-}
-
-pub fn Ledger.reaching(self, machine: Machine) -> Whole {
-  // All that reaches a stage is delivered, or lost there or later.
-  claim result == @delivered + @losses[Int(machine)..].sum()
-
-  @put_in - @losses[..Int(machine)].sum()
 }
 
 // The joules that a stage loses in a full lift. Unlike a Ledger's losses, this isn't rounded.

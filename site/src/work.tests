@@ -18,14 +18,14 @@ test "each stage's friction is a share of all the work that it passes on" {
   // 360 J and 4% is 374.4 J. Another 25% makes 468 J, and another 20% makes 561.6 J.
   rig = chain(Friction { gears: 10, pulleys: 5, lever: 4 })
   books = ledger(rig, twenty_centimetres)
-  expect books == Ledger { put_in: 5616, delivered: 3600, losses: [936, 936, 144] }
+  expect books.put_in == 5616 and books.delivered == 3600 and books.losses == [936, 936, 144]
   expect Machine.all.map(machine => books.reaching(machine)) == [5616, 4680, 3744]
   expect Machine.all.filter(machine => wastes_most(rig, machine)) == [:gears, :pulleys]
 }
 
 test "without friction, nothing is lost and no stage is blamed" {
   books = ledger(chain(Friction {}), twenty_centimetres)
-  expect books == Ledger { put_in: 3600, delivered: 3600, losses: [0, 0, 0] }
+  expect books.put_in == 3600 and books.delivered == 3600 and books.losses == [0, 0, 0]
   expect not Machine.all.any(machine => wastes_most(chain(Friction {}), machine))
 }
 
