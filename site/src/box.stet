@@ -2,6 +2,7 @@
 // rectangle of a full lift has to fit inside it.
 import ./amounts { joules, metres }
 import ./bench
+import ./chart { Rectangle }
 import ./geometry { Point, point }
 import ./job { Job }
 import ./product { Product, by_hand }
@@ -13,12 +14,17 @@ const origin = point(62.0, 262.0)
 const box_size = point(145.0, 110.0)
 const plot_size = box_size * 2.0
 
+// Where to draw a point that's this far right of the origin, and this far above it.
+fn on_chart(right: F64, up: F64) -> Point {
+  point((origin.x + right).round_to(2), (origin.y - up).round_to(2))
+}
+
 pub view Chart(job: Job) {
   live rig = bench.setup.rig(:chain)
   live has_guessed = bench.shop.trial(:chain).guess is not none
   live longest = metres(from_millimetres(job.longest_pull))
   live work = joules(job.box().rounded(10))
-  live corner = origin + point(box_size.x, -box_size.y)
+  live corner = on_chart(box_size.x, box_size.y)
 
   <figure class="box-chart">
     <svg
@@ -28,7 +34,7 @@ pub view Chart(job: Job) {
     >
       if @has_guessed { <FullLift rig={@rig} job={job}/> }
       <path class="axis" d="M {origin.x} {origin.y - plot_size.y} V {origin.y} h {plot_size.x}"/>
-      <Rectangle class="box" size={box_size}/>
+      <Rectangle class="box" top_left={on_chart(0.0, box_size.y)} size={box_size}/>
       <text class="joules" x={@corner.x + 6.0} y={@corner.y - 6.0}>"{@work} box"</text>
       <text x={origin.x - 6.0} y={@corner.y + 5.0} text-anchor="end">{@longest}</text>
       <text x={@corner.x} y={origin.y + 22.0} text-anchor="middle">"{job.grip.strength} N"</text>
@@ -63,12 +69,11 @@ fn fit(rig: Rig) -> Str {
 }
 
 view Sums(rig: Rig) {
-  live pull = Product(rig, by_hand)
   live fate = if rig.makes_full_lift() { "turns" } else { "would turn" }
 
   <p class="of-hand">
     <small>"The pull that a full lift takes"</small>
-    "{@pull.force()} × {@pull.distance()} = {@pull.work()}"
+    {Product(rig, by_hand).written_out()}
   </p>
   if rig.has_friction() {
     <p class="of-heat">
@@ -101,9 +106,14 @@ view FullLift(rig: Rig, job: Job) {
   >
     <path class="stripe" d="M 3 0 V 6"/>
   </pattern>
-  <Rectangle class="full-lift" size={@shown}/>
+  <Rectangle class="full-lift" top_left={on_chart(0.0, @shown.y)} size={@shown}/>
   if rig.has_friction() {
-    <Rectangle class="heat" from={@heat_from} size={@shown - @heat_from} fill="url(#heat-stripes)"/>
+    <Rectangle
+      class="heat"
+      top_left={on_chart(@heat_from.x, @shown.y)}
+      size={@shown - @heat_from}
+      fill="url(#heat-stripes)"
+    />
   }
   if @is_too_tall {
     top = origin + point(0.0, -plot_size.y)
@@ -121,15 +131,4 @@ view FullLift(rig: Rig, job: Job) {
       <text x={end.x + 18.0} y={end.y - @shown.y - 12.0} text-anchor="end">"cut off"</text>
     </g>
   }
-}
-
-// `from` is its lower left corner, measured up and to the right from the origin.
-view Rectangle(size: Point, from: Point = point(0.0, 0.0), ...rect) {
-  <rect
-    x={(origin.x + from.x).round_to(2)}
-    y={(origin.y - from.y - size.y).round_to(2)}
-    width={size.x.round_to(2)}
-    height={size.y.round_to(2)}
-    ...
-  />
 }

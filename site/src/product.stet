@@ -43,6 +43,10 @@ pub fn Product.force(self) -> Text { @newtons.text() }
 pub fn Product.distance(self) -> Text { @metres.text() }
 pub fn Product.work(self) -> Text { @joules.text() }
 
+pub fn Product.written_out(self, shows_force: Bool = true) -> Text {
+  "{if shows_force { @force() } else { "? N" }} × {@distance()} = {@work()}"
+}
+
 proof fn the_hand_needs_less_than_it_has(rig: Rig) {
   spec force = pulls(rig, full_height(rig))[by_hand].force
   claim rig.lifts() == (force.top < rig.grip.strength * force.bottom)

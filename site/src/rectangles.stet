@@ -1,6 +1,7 @@
 // Work as an area. Each rectangle is as wide as a force, and as tall as the distance that it acts
 // over.
 import ./bench
+import ./chart { Rectangle }
 import ./geometry { Point, point }
 import ./product { Product, by_hand, on_piano }
 import ./rig { Rig, usual_weight }
@@ -44,13 +45,13 @@ pub view Rectangles(figure: Figure) {
   live attempts = bench.shop.attempts.filter(attempt => attempt.figure == figure)
 
   // The force would give the answer away.
-  live pull_sum = written_out(Product(@rig, by_hand), shows_force: @has_guessed)
+  live pull_sum = Product(@rig, by_hand).written_out(shows_force: @has_guessed)
 
   <figure class="rectangles">
     <figcaption>
       <p class="of-hand"><small>"The pull that it takes"</small>{@pull_sum}</p>
       <p class="of-piano">
-        <small>"The lift"</small>{written_out(Product(@rig, on_piano))}
+        <small>"The lift"</small>{Product(@rig, on_piano).written_out()}
       </p>
       <small>
         "Force × distance is "
@@ -94,26 +95,14 @@ view Try(plot: Plot, rig: Rig) {
   }
 }
 
-fn written_out(product: Product, shows_force: Bool = true) -> Text {
-  "{if shows_force { product.force() } else { "? N" }} × {product.distance()} = {product.work()}"
-}
+fn size_to(corner: Point) -> Point { point(corner.x - origin.x, origin.y - corner.y) }
 
 // A rectangle for a whole pull, which fills up as the work is done.
 view Area(whole: Point, done: Point, ...g) {
   <g ...>
-    <Rectangle class="whole" corner={whole}/>
-    <Rectangle class="done" corner={done}/>
+    <Rectangle class="whole" top_left={point(origin.x, whole.y)} size={size_to(whole)}/>
+    <Rectangle class="done" top_left={point(origin.x, done.y)} size={size_to(done)}/>
   </g>
-}
-
-view Rectangle(corner: Point, ...rect) {
-  <rect
-    x={origin.x}
-    y={corner.y}
-    width={(corner.x - origin.x).round_to(2)}
-    height={(origin.y - corner.y).round_to(2)}
-    ...
-  />
 }
 
 view Axes(plot: Plot) {

@@ -3,7 +3,6 @@ import ./amounts { Rounded, in_metres_beside, in_newtons, is_on_same_side, joule
 import ./books { Fate }
 import ./fraction { Fraction, whole }
 import ./job { Job }
-import ./machines { Machine }
 import ./rig { Outcome, Rig, from_millimetres }
 import ./setup { Figure }
 import ./shares { Nudge }

@@ -5,15 +5,15 @@ p { min-height: 3em; margin: 0.35rem 0 0.5rem }
 .rounding { min-height: 0; margin: 0.75rem 0 0; color: var(--muted-foreground); font-size: 0.9rem }
 .waste :global(:is(div, table, thead, tr, th, td)) { background: none }
 
-/* The labels' size and the captions' width are in the drawing's units, of which 600 make its width. */
+/* The labels' size is in the drawing's units, as are the two widths that waste.stet sets. */
 .diagram { --label-size: 16; container-type: inline-size; font-weight: 600 }
 svg { display: block; width: 100%; fill: currentColor }
 text { font-size: calc(var(--label-size) * 1px); text-anchor: middle }
 .captions {
   display: grid;
-  grid-template-columns: repeat(3, calc(124cqw / 6));
+  grid-template-columns: repeat(3, calc(var(--stage-width) * 100cqw / var(--flow-width)));
   justify-content: center;
-  font-size: calc(var(--label-size) * 1cqw / 6);
+  font-size: calc(var(--label-size) * 100cqw / var(--flow-width));
   line-height: 1.25;
   text-align: center;
 }

@@ -39,9 +39,10 @@ const flow_top = 30.0
 const flow_depth = 130.0
 const outlet_y = 186.0
 
-// waste.css gives the captions' columns these widths too.
 const end_width = 114.0
 const stage_width = 124.0
+const far_end = end_width + 3.0 * stage_width
+const flow_width = far_end + end_width
 
 fn depth(books: Ledger, tenths: Whole) -> F64 {
   (flow_depth * F64(tenths) / F64(books.put_in)).round_to(2)
@@ -51,14 +52,15 @@ fn depth(books: Ledger, tenths: Whole) -> F64 {
 // captions are beneath the drawing and not in it, so that they can wrap on a phone.
 view Flow(rig: Rig, books: Ledger) {
   live shares = shares_of(rig)
-  live far_end = end_width + 3.0 * stage_width
 
   <div
     class="diagram"
+    style.--flow-width={flow_width}
+    style.--stage-width={stage_width}
     role="img"
     aria-label="The work put in, flowing to the piano, with each stage’s loss branching off."
   >
-    <svg viewBox="0 0 600 206">
+    <svg viewBox="0 0 {flow_width} 206">
       <End
         class="of-hand"
         x={0.0}
@@ -72,7 +74,7 @@ view Flow(rig: Rig, books: Ledger) {
       }
       <End
         class="of-piano"
-        x={@far_end}
+        x={far_end}
         title="Delivered"
         tenths={books.delivered}
         share={@shares.delivered}
