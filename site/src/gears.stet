@@ -1,9 +1,9 @@
 // The gears: their drawing, their figure and their controls.
 import browser
-import page
+import ./aim { Aim }
 import ./bench
 import ./formula { Formula, Stacked }
-import ./geometry { Point, centimetres, floor_y, point, resting_ring_y, room_width }
+import ./geometry { Point, centimetres, floor_y, point, resting_ring_y }
 import ./machines { Mount, Place, Teeth, gear_set }
 import ./props { Rope }
 import ./scene { Scene }
@@ -47,23 +47,17 @@ fn Spot.is_near(self, at: Point, teeth: Teeth) -> Bool {
 
 // The gear that's drawn in front at this point of the figure. Asking the browser gives the very one
 // that it outlines under the mouse, down to the gaps between the teeth.
-fn teeth_drawn_at(at: Point) -> Teeth? {
-  frame = try page.rect("#gears .scene")
-  on_screen = point(frame.x, frame.y) + at * (frame.width / room_width)
-  for shape in document.elements_from_point(on_screen.x, on_screen.y) {
-    gear = shape.closest(".swappable .gear") else continue
-    return Teeth.of(try (try gear.get_attribute("data-teeth")).to_int())
-  }
-
-  none
+fn teeth_drawn_at(aim: Aim) -> Teeth? {
+  gear = try aim.front_most(".swappable .gear")
+  Teeth.of(try (try gear.get_attribute("data-teeth")).to_int())
 }
 
 // Where no gear is drawn, this finds the smallest that's near, which is the hardest to hit.
-fn place_at(winch: Winch, at: Point) -> Place? {
-  if teeth_drawn_at(at) is some(teeth) { return winch.gearbox.place_of(teeth) }
+fn place_at(winch: Winch, aim: Aim) -> Place? {
+  if teeth_drawn_at(aim) is some(teeth) { return winch.gearbox.place_of(teeth) }
   for teeth in gear_set {
     place = winch.gearbox.place_of(teeth)
-    if spot(winch, place).is_near(at, teeth) { return place }
+    if spot(winch, place).is_near(aim.at, teeth) { return place }
   }
 
   none
@@ -140,25 +134,27 @@ pub view Picture() {
   live ring = point(@winch.drum.x + drum_radius, resting_ring_y - @lifted)
   live counts = bench.setup.gearbox.gears
 
-  fn take_gear(at: Point) {
-    @held = place_at(@winch, at)
-    @taken_at = at
+  fn take_gear(aim: Aim) {
+    @held = place_at(@winch, aim)
+    @taken_at = aim.at
   }
 
-  fn has_left_gear(at: Point) -> Bool {
-    (at - @taken_at).length() > click_slack and place_at(@winch, at) != @held
+  fn has_left_gear(aim: Aim) -> Bool {
+    (aim.at - @taken_at).length() > click_slack and place_at(@winch, aim) != @held
   }
 
-  fn carry(at: Point) {
-    if @held is not none and (@carried_to is not none or has_left_gear(at)) { @carried_to = at }
+  fn carry(aim: Aim) {
+    if @held is not none and (@carried_to is not none or has_left_gear(aim)) {
+      @carried_to = aim.at
+    }
   }
 
-  fn put_down(at: Point?) {
+  fn put_down(aim: Aim?) {
     was_carried = @carried_to.take() is not none
     earlier = bench.picked_gear
     bench.pick_gear(none)
     place = @held.take() else return
-    end = at else return
+    end = aim else return
     if was_carried {
       swap(place, place_at(@winch, end) else return)
     } else if earlier is some(other) {
@@ -174,7 +170,7 @@ pub view Picture() {
     hand={@winch.handle()}
     ring={@ring}
     track={@winch.track()}
-    can_drag={at => place_at(@winch, at) is not none}
+    can_drag={aim => place_at(@winch, aim) is not none}
     on.press={take_gear(value)}
     on.drag={carry(value)}
     on.release={put_down(value)}

@@ -3,10 +3,10 @@
 // Every gesture takes hold, may drag, and lets go. Only the timing differs:
 // - A mouse takes hold in `press`, drags in `move`, and lets go in `lift`.
 // - A finger that drags takes hold in `move`, once it has gone far enough, and lets go in `lift`.
-// - A finger that taps does nothing in `press` or `lift`. It takes hold and lets go in `click`.
+// - A finger that taps is only noted in `press` and `lift`. It takes hold and lets go in `click`.
 import browser
+import ./aim { Aim }
 import ./bench
-import ./geometry { Point, point }
 import ./pointer { is_finger, one_pointer }
 import ./setup { Figure }
 import ./track { Track }
@@ -15,8 +15,8 @@ import ./track { Track }
 // scrolls the page from the rest.
 type Target = hand | draggable | only_tappable
 
-// What the pointer landed on. `at` is where it landed, and follows it once it drags.
-data Grasp { target: Target, at: Point }
+// What the pointer landed on. The aim is where it landed, and follows it once it drags.
+data Grasp { target: Target, aim: Aim }
 
 fn is_on_hand(event: PointerEvent) -> Bool {
   browser.event_of(event.handle)?.target?.as<Element>()?.closest(".hand") is not none
@@ -28,12 +28,12 @@ pub helper gestures(
   track: Track,
   width: F64,
   top: F64,
-  can_drag: later nonblocking fn(Point) -> Bool,
-  on.press: Point,
-  on.drag: Point,
-  on.release: Point?,
+  can_drag: later nonblocking fn(Aim) -> Bool,
+  on.press: Aim,
+  on.drag: Aim,
+  on.release: Aim?,
 ) {
-  var grasp = Grasp { target: :only_tappable, at: point(0.0, 0.0) }
+  var grasp = Grasp { target: :only_tappable, aim: Aim.nowhere() }
 
   live pointer = one_pointer()
   live is_draggable = @grasp.target != :only_tappable
@@ -41,7 +41,8 @@ pub helper gestures(
   pub fn press(event: PointerEvent) {
     if event.button != 0 or (@pointer.is_down and not @pointer.is_following(event)) { return }
     @pointer.land(event)
-    @grasp = Grasp { target: target_of(event), at: locate(event) }
+    aim = locate(event)
+    @grasp = Grasp { target: target_of(event, aim), aim }
     if @pointer.is_dragging { take_hold() }
   }
 
@@ -71,36 +72,34 @@ pub helper gestures(
   pub fn click() {
     if not @pointer.hear_click() { return }
     take_hold()
-    let_go(@grasp.at)
+    let_go(@grasp.aim)
   }
 
   // While this is true, the page mustn't scroll from under the finger.
   pub live may_become_drag = @pointer.is_undecided and @is_draggable
 
-  fn locate(event: PointerEvent) -> Point {
-    point(event.x, event.y) * (width / max(event.width, 1.0)) + point(0.0, top)
-  }
+  fn locate(event: PointerEvent) -> Aim { Aim.of_event(event, width, top) }
 
-  fn target_of(event: PointerEvent) -> Target {
+  fn target_of(event: PointerEvent, aim: Aim) -> Target {
     if is_on_hand(event) { return :hand }
-    if is_finger(event) and not can_drag(locate(event)) { :only_tappable } else { :draggable }
+    if is_finger(event) and not can_drag(aim) { :only_tappable } else { :draggable }
   }
 
   fn take_hold() {
-    if @grasp.target == :hand { bench.take_hand(figure) } else { on.press(@grasp.at) }
+    if @grasp.target == :hand { bench.take_hand(figure) } else { on.press(@grasp.aim) }
   }
 
-  fn drag_to(at: Point) {
+  fn drag_to(aim: Aim) {
     if @grasp.target == :hand {
-      bench.move_hand(figure, track.travel(@grasp.at, at) / 100.0)
+      bench.move_hand(figure, track.travel(@grasp.aim.at, aim.at) / 100.0)
     } else {
-      on.drag(at)
+      on.drag(aim)
     }
 
-    @grasp.at = at
+    @grasp.aim = aim
   }
 
-  fn let_go(at: Point?) {
-    if @grasp.target != :hand { on.release(at) }
+  fn let_go(aim: Aim?) {
+    if @grasp.target != :hand { on.release(aim) }
   }
 }

@@ -1,4 +1,5 @@
 import test_tabs { BrowserTab, open_blank_tab, open_tab, wait }
+import ./geometry { point }
 import ./helpers {
   account_amounts, drag_along, guess, lifted, open_on_phone, open_with_long_lever, part, position,
   set_controls, wheels_wrapped, words_in,

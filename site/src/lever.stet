@@ -87,9 +87,9 @@ pub view Picture() {
     label="A lever with its pivot {arm(beam_notches - @notch)} from the hand and {arm(@notch)} from the piano."
     hand={@now.pulled_end + point(0.0, 42.0)}
     ring={@now.ring}
-    can_drag={at => is_on_pivot(at)}
-    on.press={take_hold(value)}
-    on.drag={slide_to(value)}
+    can_drag={aim => is_on_pivot(aim.at)}
+    on.press={take_hold(value.at)}
+    on.drag={slide_to(value.at)}
     on.release={@held_at = none}
   >
     <path class="rope" d="M {@now.pulled_end.svg()} v 70"/>

@@ -73,9 +73,9 @@ pub view Picture() {
     label="A rope around {@strands.with_noun("wheel", "wheels")}, with the piano hanging from {@strands.with_noun("strand", "strands")}."
     hand={@hand}
     ring={@ring}
-    can_drag={at => is_on_knot(at)}
-    on.press={take_rope(value)}
-    on.drag={lead_rope(value)}
+    can_drag={aim => is_on_knot(aim.at)}
+    on.press={take_rope(value.at)}
+    on.drag={lead_rope(value.at)}
     on.release={@loose_end = none}
   >
     <g class="threadable"><Blocks tackle={@tackle} strands={@strands} closed_by={@lifted}/></g>

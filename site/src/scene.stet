@@ -1,4 +1,5 @@
 // The frame of a figure's picture: the room, with a machine between the hand and the piano.
+import ./aim { Aim }
 import ./bench
 import ./geometry { Point, floor_y, point, room_height, room_width }
 import ./gesture { gestures }
@@ -9,10 +10,10 @@ import ./travel { full_height }
 import ./verdict { distance_lifted, distance_pulled, hand_force }
 import ./work { Pull, pull_by_hand, pull_on_piano }
 
-fn nowhere(_: Point) -> Bool { false }
+fn nowhere(_: Aim) -> Bool { false }
 
-// `top` crops the room, for a closer view. The handlers follow one pointer, in the room's units.
-// `on.release` is given none if the gesture was interrupted.
+// `top` crops the room, for a closer view. The handlers follow one pointer, unless it's on the
+// hand. `on.release` is given none if the gesture was interrupted.
 //
 // A finger or a pen may only be scrolling or zooming, so the handlers hear nothing of it until it
 // has tapped, or has begun a drag from a point where `can_drag`. From anywhere else, it scrolls.
@@ -24,11 +25,11 @@ pub view Scene(
   track: Track = :down,
   width: F64 = room_width,
   top: F64 = 0.0,
-  can_drag: later nonblocking fn(Point) -> Bool = nowhere,
+  can_drag: later nonblocking fn(Aim) -> Bool = nowhere,
   children: view(),
-  on.press: Point,
-  on.drag: Point,
-  on.release: Point?,
+  on.press: Aim,
+  on.drag: Aim,
+  on.release: Aim?,
 ) {
   live gesture = gestures(
     figure,
