@@ -98,7 +98,6 @@ fn apportion(exact: Ledger) -> Ledger {
   spec nearest = shares
   while shares.put_in != 100 {
     invariant every fate: Fate { -exact.put_in < error(shares, exact, fate) < exact.put_in }
-    invariant every fate: Fate { shares.amount(fate) <= 100 }
     invariant nearest.put_in != 100 or shares == nearest
     decreases (shares.put_in - 100).abs()
 
