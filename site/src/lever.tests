@@ -89,3 +89,19 @@ test "a finger that nudges the pivot leaves it, and one that goes further drags 
     expect words_in(tab, :lever, ".arm") == arms
   }
 }
+
+test "README.md's example runs as it's shown" {
+  tab = open_tab("/")
+  pivot = position(tab, :lever, ".pivot")
+  drag_along(tab, :lever, [pivot, pivot + point(90.0, 0.0)])
+  expect words_in(tab, :lever, ".arm") == "3.7 m | 0.5 m"
+  guess(tab, :lever, "It will rise")
+  wait(4s)
+  expect words_in(tab, :lever, ".question :is(h3, .badge)") == "It rises! | You guessed right"
+  expect words_in(tab, :lever, ".explanation")
+    == "Your 300 N reaches the piano as 2,220 N, which is 420 N more than its weight. "
+      + "Once it’s moving you ease off to ≈243.24 N, but you pull 1.48 m to lift it 0.2 m. "
+      + "Move the pivot to guess again."
+  expect words_in(tab, :lever, ".equation")
+    == "360 J put in = 360 J delivered + 0 J lost to friction"
+}
